@@ -3,7 +3,12 @@
 
 pub module
 
+import ./src/mix
+import ./src/problem
 import ./src/scale
 
 pub type Value = scale.Value
 pub type Position = scale.Position
+pub type Channel = mix.Channel
+pub type Change = mix.Change
+pub type Problem = problem.Problem

@@ -1,0 +1,20 @@
+// Why a description or an event was refused.
+
+pub type Problem =
+  | no_such_fader(fader: Int)
+  | no_such_channel(channel: Int)
+  | empty_range(channel: Int)
+  | value_out_of_range(channel: Int, value: Int)
+  | position_out_of_range(fader: Int, position: Int)
+
+pub Problem is Shown {
+  fn text(self) -> Text {
+    match self {
+      :no_such_fader(fader) => "there is no fader {fader}"
+      :no_such_channel(channel) => "there is no channel {channel}"
+      :empty_range(channel) => "channel {channel}'s low limit isn't below its high limit"
+      :value_out_of_range(channel, value) => "{value} is outside the range of channel {channel}"
+      :position_out_of_range(fader, position) => "{position} is outside the travel of fader {fader}"
+    }
+  }
+}
