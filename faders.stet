@@ -1,14 +1,121 @@
-// Write the library here. Stet code can use whatever it marks `pub`, and other languages each
-// `export fn`. If only other languages will call it, remove the line `pub module`.
+// Maps a small bank of motorized faders onto many channels.
+//
+// Describe the channels to `Desk.new`, pass each event to `Desk.handle`, and carry out the `Update`
+// that it returns. The package uses no clock and no hardware. Faders, channels and pages are
+// numbered from 0.
 
 pub module
 
-import ./src/mix
+import ./src/fader as physical { Fader, position_of }
+import ./src/mix as mixing { Mix }
 import ./src/problem
-import ./src/scale
+import ./src/scale { Anchor }
 
 pub type Value = scale.Value
 pub type Position = scale.Position
-pub type Channel = mix.Channel
-pub type Change = mix.Change
+pub type Channel = mixing.Channel
+pub type Change = mixing.Change
+pub type Motor = physical.Motor
+pub type Label = physical.Label
 pub type Problem = problem.Problem
+
+// The hardware: how many faders it has, and the position that one reports at the top of its travel.
+pub data Surface { faders: Size, top: Position } where faders >= 1, top >= 1
+
+pub type Event =
+  | touch(fader: Int)
+  | release(fader: Int)
+  // A position that the hardware reported. Pass in all of them, including the motors' own.
+  | move(fader: Int, position: Int)
+  // A value that was changed elsewhere. It isn't reported back.
+  | set(channel: Int, value: Int)
+  // Asks for every label and every free fader's position, as when the hardware is plugged in.
+  | refresh
+
+// What the caller has to do after an event. Each list is in order of channel or fader.
+pub data Update { changes: List<Change> = [], motors: List<Motor> = [], labels: List<Label> = [] }
+
+pub type Desk { top: Position, mix: Mix, faders: List<Fader> }
+
+// Makes a desk that shows its first page. Its first update has every label and motor position.
+pub fn Desk.new(surface: Surface, channels: [Channel]) -> Desk fails Problem {
+  mix = Mix.new(channels)
+  faders = List.filled_by(surface.faders, number => {
+    channel = planned_channel(number, mix)
+    Fader { channel, position: position_of(channel, mix, surface.top) }
+  })
+
+  Desk { top: surface.top, mix, faders }
+}
+
+// Applies an event, and returns what has to be sent because of it.
+pub fn Desk.handle(edit self, event: Event) -> Update fails Problem {
+  var changes = List<Change>()
+  match event {
+    :touch(fader) => @faders[@checked_fader(fader)].touch()
+    :release(fader) => @faders[@checked_fader(fader)].release()
+    :move(fader, position) => changes = @move(@checked_fader(fader), position)
+    :set(channel, value) => @set(channel, value)
+    :refresh => for edit fader in @faders { fader.forget_what_was_sent() }
+  }
+
+  @update_surface(changes)
+}
+
+pub fn Desk.value(self, channel: Int) -> Value? { (try @mix.strips.get(channel)).value }
+
+// The channel that a fader controls now. It's none for an empty fader, or one that doesn't exist.
+pub fn Desk.channel_on(self, fader: Int) -> Int? { (try @faders.get(fader)).channel }
+
+pub fn Desk.is_held(self, fader: Int) -> Bool {
+  @faders.get(fader) is some(found) and found.is_held()
+}
+
+fn Desk.checked_fader(self, fader: Int) -> Int fails Problem {
+  if not 0 <= fader < @faders.size { fail :no_such_fader(fader) }
+  fader
+}
+
+fn Desk.move(edit self, number: Int, position: Int) -> List<Change> fails Problem {
+  if not 0 <= position <= @top { fail :position_out_of_range(number, position) }
+
+  edit fader = @faders[number]
+  from = replace(edit fader.position, position)
+  channel = fader.channel else return []
+  if position == from { return [] }
+  anchor = match fader.grip {
+    :free(_) => return []  // It was the motor that moved it.
+    :resting => Anchor { position: from, level: @mix.strips[channel].value }
+    :moving(anchor) => anchor
+  }
+
+  fader.grip = :moving(anchor)
+  @mix.follow(channel, anchor, position, @top)
+}
+
+fn Desk.set(edit self, channel: Int, value: Int) fails Problem {
+  if @value(channel) == value { return }
+  @mix.set(channel, value)
+  for edit fader in @faders {
+    if fader.channel == channel { fader.drop_anchor() }
+  }
+}
+
+// Brings every fader up to date. All motor commands and labels come from here.
+fn Desk.update_surface(edit self, take changes: List<Change>) -> Update {
+  var update = Update { changes }
+  for number, edit fader in @faders {
+    fader.assign(planned_channel(number, @mix))
+    if fader.drive(@mix, @top) is some(position) {
+      update.motors.push(Motor { fader: number, position })
+    }
+
+    if fader.relabel(number, @mix) is some(label) { update.labels.push(label) }
+  }
+
+  update
+}
+
+fn planned_channel(fader: Int, mix: Mix) -> Int? {
+  if fader < mix.strips.size { fader } else { none }
+}

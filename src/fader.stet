@@ -1,0 +1,78 @@
+// One physical fader: who is holding it, what it shows, and what it has been told.
+
+import ./mix { Mix }
+import ./scale { Anchor, Position }
+
+// A position for a fader's motor to go to.
+pub data Motor { fader: Int, position: Int }
+
+// What to display beside a fader. A fader with no channel has an empty text.
+pub data Label { fader: Int, channel: Int?, text: Text }
+
+pub type Grip =
+  // Nobody is touching it. The target is the last one that was sent, or none if one is due.
+  | free(target: Position?)
+  | resting
+  | moving(Anchor)
+
+pub data Fader {
+  channel: Int?,
+  // The later of its last report and its last target, since some hardware doesn't report a motor's
+  // travel.
+  position: Position,
+  grip: Grip = :free(none),
+  // The last label that was sent, or none if one is due.
+  label: Label? = none,
+}
+
+pub fn Fader.is_held(self) -> Bool { @grip is not :free(_) }
+
+pub fn Fader.touch(edit self) {
+  if not @is_held() { @grip = :resting }
+}
+
+// A motor command always follows a release, since some faders spring back to their last target.
+pub fn Fader.release(edit self) {
+  if @is_held() { @grip = :free(none) }
+}
+
+// Has the hand's next move start afresh, after something else has changed the channel's value.
+pub fn Fader.drop_anchor(edit self) {
+  if @is_held() { @grip = :resting }
+}
+
+// Has the label and, unless the fader is held, the motor command sent again.
+pub fn Fader.forget_what_was_sent(edit self) {
+  @label = none
+  if not @is_held() { @grip = :free(none) }
+}
+
+// Gives the fader a channel, unless someone is holding it.
+pub fn Fader.assign(edit self, channel: Int?) {
+  if @is_held() or @channel == channel { return }
+  @channel = channel
+  @grip = :free(none)
+}
+
+// Returns the position that the motor has to be sent to, if any.
+pub fn Fader.drive(edit self, mix: Mix, top: Position) -> Position? {
+  :free(sent) = @grip else return none
+  target = position_of(@channel, mix, top)
+  if sent == target { return none }
+  @grip = :free(target)
+  @position = target
+  target
+}
+
+// Returns the label that has to be sent, if any.
+pub fn Fader.relabel(edit self, number: Int, mix: Mix) -> Label? {
+  text: Str = if @channel is some(channel) { mix.strips[channel].label } else { "" }
+  if @label is some(sent) and sent.channel == @channel and sent.text == text { return none }
+  @label = Label { fader: number, channel: @channel, text }
+  @label
+}
+
+// A fader with no channel is parked at the bottom.
+pub fn position_of(channel: Int?, mix: Mix, top: Position) -> Position {
+  if channel is some(number) { mix.strips[number].position(top) } else { 0 }
+}

@@ -1,0 +1,76 @@
+import faders { Channel, Desk, Label, Surface, Update }
+import ./helpers { change, desk_with, motor, numbered, percent, play }
+
+test "the first update positions and labels every fader, and parks the spare ones" {
+  vocal = Channel { label: "Vocal", low: -9000, high: 1000, value: 0 }
+  var desk = Desk.new(Surface { faders: 2, top: 1023 }, [vocal])
+  update = desk.handle(:refresh)
+  expect update.changes == [] and update.motors == [motor(0, 921), motor(1, 0)]
+  expect update.labels
+    == [Label { fader: 0, channel: 0, text: "Vocal" }, Label { fader: 1, channel: none, text: "" }]
+}
+
+test "a hand changes the value, and the motor is told only on release" {
+  var desk = desk_with(2, numbered(2))
+  expect desk.handle(:touch(1)) == Update {}
+  expect desk.handle(:move(1, 60)) == Update { changes: [change(1, 60)] }
+  expect desk.handle(:release(1)) == Update { motors: [motor(1, 60)] }
+}
+
+test "a change made elsewhere drives the motor, whose travel is ignored" {
+  var desk = desk_with(2, numbered(2))
+  expect desk.handle(:set(0, 90)) == Update { motors: [motor(0, 90)] }
+  for position in [20, 55, 93, 89] { expect desk.handle(:move(0, position)) == Update {} }
+  expect desk.value(0) == 90
+}
+
+test "a change made elsewhere doesn't fight a hand" {
+  var desk = desk_with(1, [percent("Vocal", 50)])
+  expect play(edit desk, [:touch(0), :set(0, 20)]) == Update {}
+  expect desk.value(0) == 20
+  expect desk.handle(:refresh).motors == []
+  expect desk.handle(:release(0)).motors == [motor(0, 20)]
+}
+
+test "a hand carries on from a value that was changed under it" {
+  var desk = desk_with(1, [percent("Vocal", 40)])
+  _ = play(edit desk, [:touch(0), :move(0, 50), :set(0, 20)])
+  expect desk.handle(:move(0, 55)).changes == [change(0, 28)]
+  expect desk.handle(:move(0, 100)).changes == [change(0, 100)]
+}
+
+test "catching a fader in mid-travel doesn't make its value jump" {
+  var desk = desk_with(1, [percent("Vocal", 90)])
+  _ = play(edit desk, [:set(0, 10), :move(0, 70), :touch(0)])
+  expect desk.handle(:move(0, 70)).changes == []
+  expect desk.handle(:move(0, 63)).changes == [change(0, 9)]
+}
+
+test "a value that's finer than the fader's steps survives a wiggle" {
+  var desk = desk_with(1, [Channel { label: "Pan", low: 0, high: 65535, value: 12345 }])
+  _ = play(edit desk, [:touch(0), :move(0, 20), :move(0, 18), :move(0, 19), :release(0)])
+  expect desk.value(0) == 12345
+}
+
+test "a repeated touch or release does nothing" {
+  var desk = desk_with(1, numbered(1))
+  expect desk.handle(:release(0)) == Update {}
+  expect play(edit desk, [:touch(0), :touch(0), :release(0)]).motors == [motor(0, 0)]
+  expect not desk.is_held(0)
+}
+
+test "an empty fader controls nothing, and goes back down" {
+  var desk = desk_with(1, [])
+  expect play(edit desk, [:touch(0), :move(0, 80)]) == Update {}
+  expect desk.handle(:release(0)) == Update { motors: [motor(0, 0)] }
+}
+
+test "numbers that are out of range are refused" {
+  var desk = desk_with(2, numbered(3))
+  expect desk.handle(:touch(2)) fails :no_such_fader(2)
+  expect desk.handle(:release(-1)) fails :no_such_fader(-1)
+  expect desk.handle(:move(0, 101)) fails :position_out_of_range(0, 101)
+  expect desk.handle(:set(3, 0)) fails :no_such_channel(3)
+  expect desk.handle(:set(2, -1)) fails :value_out_of_range(2, -1)
+  expect desk.value(3) is none and desk.channel_on(2) is none
+}
