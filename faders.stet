@@ -7,6 +7,7 @@
 pub module
 
 import ./src/fader as physical { Fader, position_of }
+import ./src/layout { Layout }
 import ./src/mix as mixing { Mix }
 import ./src/problem
 import ./src/scale { Anchor }
@@ -29,23 +30,27 @@ pub type Event =
   | move(fader: Int, position: Int)
   // A value that was changed elsewhere. It isn't reported back.
   | set(channel: Int, value: Int)
+  // The page buttons do nothing at either end.
+  | next_page
+  | previous_page
+  | go_to_page(page: Int)
   // Asks for every label and every free fader's position, as when the hardware is plugged in.
   | refresh
 
 // What the caller has to do after an event. Each list is in order of channel or fader.
 pub data Update { changes: List<Change> = [], motors: List<Motor> = [], labels: List<Label> = [] }
 
-pub type Desk { top: Position, mix: Mix, faders: List<Fader> }
+pub type Desk { top: Position, mix: Mix, layout: Layout, faders: List<Fader> }
 
 // Makes a desk that shows its first page. Its first update has every label and motor position.
 pub fn Desk.new(surface: Surface, channels: [Channel]) -> Desk fails Problem {
   mix = Mix.new(channels)
-  faders = List.filled_by(surface.faders, number => {
-    channel = planned_channel(number, mix)
+  layout = Layout.new(surface.faders, channels.size)
+  faders = layout.plan().map(channel => {
     Fader { channel, position: position_of(channel, mix, surface.top) }
   })
 
-  Desk { top: surface.top, mix, faders }
+  Desk { top: surface.top, mix, layout, faders }
 }
 
 // Applies an event, and returns what has to be sent because of it.
@@ -56,6 +61,9 @@ pub fn Desk.handle(edit self, event: Event) -> Update fails Problem {
     :release(fader) => @faders[@checked_fader(fader)].release()
     :move(fader, position) => changes = @move(@checked_fader(fader), position)
     :set(channel, value) => @set(channel, value)
+    :next_page => @layout.next_page()
+    :previous_page => @layout.previous_page()
+    :go_to_page(page) => @layout.go_to_page(page)
     :refresh => for edit fader in @faders { fader.forget_what_was_sent() }
   }
 
@@ -70,6 +78,10 @@ pub fn Desk.channel_on(self, fader: Int) -> Int? { (try @faders.get(fader)).chan
 pub fn Desk.is_held(self, fader: Int) -> Bool {
   @faders.get(fader) is some(found) and found.is_held()
 }
+
+pub fn Desk.page(self) -> Int { @layout.page() }
+
+pub fn Desk.page_count(self) -> Int { @layout.page_count() }
 
 fn Desk.checked_fader(self, fader: Int) -> Int fails Problem {
   if not 0 <= fader < @faders.size { fail :no_such_fader(fader) }
@@ -103,9 +115,10 @@ fn Desk.set(edit self, channel: Int, value: Int) fails Problem {
 
 // Brings every fader up to date. All motor commands and labels come from here.
 fn Desk.update_surface(edit self, take changes: List<Change>) -> Update {
+  plan = @layout.plan()
   var update = Update { changes }
   for number, edit fader in @faders {
-    fader.assign(planned_channel(number, @mix))
+    fader.assign(plan[number])
     if fader.drive(@mix, @top) is some(position) {
       update.motors.push(Motor { fader: number, position })
     }
@@ -114,8 +127,4 @@ fn Desk.update_surface(edit self, take changes: List<Change>) -> Update {
   }
 
   update
-}
-
-fn planned_channel(fader: Int, mix: Mix) -> Int? {
-  if fader < mix.strips.size { fader } else { none }
 }

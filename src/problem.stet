@@ -3,6 +3,7 @@
 pub type Problem =
   | no_such_fader(fader: Int)
   | no_such_channel(channel: Int)
+  | no_such_page(page: Int)
   | empty_range(channel: Int)
   | value_out_of_range(channel: Int, value: Int)
   | position_out_of_range(fader: Int, position: Int)
@@ -12,6 +13,7 @@ pub Problem is Shown {
     match self {
       :no_such_fader(fader) => "there is no fader {fader}"
       :no_such_channel(channel) => "there is no channel {channel}"
+      :no_such_page(page) => "there is no page {page}"
       :empty_range(channel) => "channel {channel}'s low limit isn't below its high limit"
       :value_out_of_range(channel, value) => "{value} is outside the range of channel {channel}"
       :position_out_of_range(fader, position) => "{position} is outside the travel of fader {fader}"

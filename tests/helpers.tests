@@ -23,3 +23,12 @@ pub fn play(edit desk: Desk, events: [Event]) -> Update {
 pub fn change(channel: Int, value: Int) -> Change { Change { channel, value } }
 
 pub fn motor(fader: Int, position: Int) -> Motor { Motor { fader, position } }
+
+// The channel on each of the first faders, as in "4 5 -".
+pub fn shown(desk: Desk, fader_count: Int) -> Text {
+  List
+    .filled_by(fader_count, fader => {
+      if desk.channel_on(fader) is some(channel) { "{channel}" } else { "-" }
+    })
+    .join(" ")
+}
