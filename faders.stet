@@ -34,6 +34,9 @@ pub type Event =
   | next_page
   | previous_page
   | go_to_page(page: Int)
+  // Keeps a channel on a fader, whatever the page.
+  | pin(fader: Int, channel: Int)
+  | unpin(fader: Int)
   // Asks for every label and every free fader's position, as when the hardware is plugged in.
   | refresh
 
@@ -64,6 +67,8 @@ pub fn Desk.handle(edit self, event: Event) -> Update fails Problem {
     :next_page => @layout.next_page()
     :previous_page => @layout.previous_page()
     :go_to_page(page) => @layout.go_to_page(page)
+    :pin(fader, channel) => @layout.set_pin(@checked_fader(fader), @mix.checked_channel(channel))
+    :unpin(fader) => @layout.set_pin(@checked_fader(fader), none)
     :refresh => for edit fader in @faders { fader.forget_what_was_sent() }
   }
 
@@ -79,6 +84,8 @@ pub fn Desk.is_held(self, fader: Int) -> Bool {
   @faders.get(fader) is some(found) and found.is_held()
 }
 
+pub fn Desk.pinned_to(self, fader: Int) -> Int? { try @layout.pins.get(fader) }
+
 pub fn Desk.page(self) -> Int { @layout.page() }
 
 pub fn Desk.page_count(self) -> Int { @layout.page_count() }
@@ -91,18 +98,24 @@ fn Desk.checked_fader(self, fader: Int) -> Int fails Problem {
 fn Desk.move(edit self, number: Int, position: Int) -> List<Change> fails Problem {
   if not 0 <= position <= @top { fail :position_out_of_range(number, position) }
 
-  edit fader = @faders[number]
-  from = replace(edit fader.position, position)
-  channel = fader.channel else return []
+  from = replace(edit @faders[number].position, position)
+  channel = @faders[number].channel else return []
   if position == from { return [] }
-  anchor = match fader.grip {
+  anchor = match @faders[number].grip {
     :free(_) => return []  // It was the motor that moved it.
+    :resting if @is_being_moved(channel) => return []
     :resting => Anchor { position: from, level: @mix.strips[channel].value }
     :moving(anchor) => anchor
   }
 
-  fader.grip = :moving(anchor)
+  @faders[number].grip = :moving(anchor)
   @mix.follow(channel, anchor, position, @top)
+}
+
+// Two hands may hold the same channel. The first to move leads until it lets go, since following
+// both would double each move or make the value flicker between them.
+fn Desk.is_being_moved(self, channel: Int) -> Bool {
+  @faders.any(fader => fader.grip is :moving(_) and fader.channel == channel)
 }
 
 fn Desk.set(edit self, channel: Int, value: Int) fails Problem {

@@ -1,39 +1,101 @@
 // Decides which channel belongs on each fader. It knows nothing of values or hands.
+//
+// Pinned channels stay on their faders. The other channels are paged across the other faders.
 
 import ./problem { Problem }
 
+// A row of channels to page through, and how far along it the faders are. `first` counts pinned
+// channels too, so that pinning one doesn't shift the others.
+data View { row: List<Int>, first: Size = 0 }
+
 pub type Layout {
-  fader_count: Size,
-  channel_count: Size,
-  // The channel on the first fader.
-  first: Size = 0,
-} where fader_count >= 1
+  // The channel that's pinned to each fader.
+  pub readonly pins: List<Int?>,
+  view: View,
+}
 
 pub fn Layout.new(fader_count: Size, channel_count: Size) -> Layout {
-  Layout { fader_count, channel_count }
+  Layout {
+    pins: List.filled(fader_count, none),
+    view: View { row: List.filled_by(channel_count, channel => channel) },
+  }
 }
 
 // The channel that belongs on each fader, or none if there aren't enough to fill the page.
 pub fn Layout.plan(self) -> List<Int?> {
-  List.filled_by(@fader_count, fader => {
-    if @first + fader < @channel_count { @first + fader } else { none }
-  })
+  pages = @pages()
+  var plan = copy @pins, next = pages.start
+  for edit channel in plan {
+    if channel is none and next < pages.places.size {
+      channel = @view.row[pages.places[next]]
+      next += 1
+    }
+  }
+
+  plan
 }
 
-pub fn Layout.page(self) -> Int { @first / @fader_count }
+// Pins a channel to a fader, or with none, frees the fader.
+pub fn Layout.set_pin(edit self, fader: Int, channel: Int?) { @pins[fader] = channel }
 
-// Even a desk with no channels has one page.
-pub fn Layout.page_count(self) -> Int { max(@channel_count.ceil_div(@fader_count), 1) }
+pub fn Layout.page(self) -> Int { @pages().current() }
+
+pub fn Layout.page_count(self) -> Int { @pages().count() }
 
 pub fn Layout.go_to_page(edit self, page: Int) fails Problem {
-  if not 0 <= page < @page_count() { fail :no_such_page(page) }
-  @first = page * @fader_count
+  pages = @pages()
+  if not 0 <= page < pages.count() { fail :no_such_page(page) }
+  @view.first = pages.first_place(page)
 }
 
 pub fn Layout.next_page(edit self) {
-  if @page() + 1 < @page_count() { @first += @fader_count }
+  pages = @pages()
+  page = pages.current() + 1
+  if page < pages.count() { @view.first = pages.first_place(page) }
 }
 
+// After a pin, the faders may be between two pages. Going back then shows the earlier of the two,
+// so that no channel is skipped.
 pub fn Layout.previous_page(edit self) {
-  if @page() > 0 { @first -= @fader_count }
+  pages = @pages()
+  if pages.start == 0 or pages.width == 0 { return }
+  @view.first = pages.first_place((pages.start - 1) / pages.width)
+}
+
+// How a view falls into pages around the present pins.
+data Pages {
+  // Where the channels that aren't pinned are in the row.
+  places: List<Size>,
+  // The number of faders that aren't pinned.
+  width: Size,
+  // How many of the places come before those on the faders.
+  start: Size,
+}
+
+fn Layout.pages(self) -> Pages {
+  var places = List<Size>()
+  for place, channel in @view.row {
+    if not @pins.has(channel) { places.push(place) }
+  }
+
+  width = @pins.count(pin => pin is none)
+  passed = places.count(place => place < @view.first)
+
+  // If all that's left from here on has been pinned, show the channels before it.
+  start = if passed < places.size { passed } else { max(places.size - width, 0) }
+  Pages { places, width, start }
+}
+
+fn Pages.current(self) -> Int {
+  if @width == 0 { 0 } else { @start / @width }
+}
+
+// There's one page even if there are no channels to page through, or no faders to show them on.
+fn Pages.count(self) -> Int {
+  if @width == 0 { 1 } else { max(@places.size.ceil_div(@width), 1) }
+}
+
+// A page begins just after the last channel of the page before it.
+fn Pages.first_place(self, page: Int) -> Size {
+  if page == 0 { 0 } else { @places[page * @width - 1] + 1 }
 }

@@ -36,14 +36,14 @@ pub fn Mix.new(channels: [Channel]) -> Mix fails Problem {
   Mix { strips }
 }
 
-pub fn Mix.check_channel(self, channel: Int) fails Problem {
+pub fn Mix.checked_channel(self, channel: Int) -> Int fails Problem {
   if not 0 <= channel < @strips.size { fail :no_such_channel(channel) }
+  channel
 }
 
 // Takes a value that was changed elsewhere.
 pub fn Mix.set(edit self, channel: Int, value: Int) fails Problem {
-  @check_channel(channel)
-  edit strip = @strips[channel]
+  edit strip = @strips[@checked_channel(channel)]
   if not strip.low <= value <= strip.high { fail :value_out_of_range(channel, value) }
   strip.value = value
 }
