@@ -37,6 +37,10 @@ pub type Event =
   // Keeps a channel on a fader, whatever the page.
   | pin(fader: Int, channel: Int)
   | unpin(fader: Int)
+  // Shows a group's members on the faders that aren't pinned.
+  | spill(group: Int)
+  // Goes back to what was shown before the last spill, if one is open.
+  | close_spill
   // Asks for every label and every free fader's position, as when the hardware is plugged in.
   | refresh
 
@@ -69,6 +73,8 @@ pub fn Desk.handle(edit self, event: Event) -> Update fails Problem {
     :go_to_page(page) => @layout.go_to_page(page)
     :pin(fader, channel) => @layout.set_pin(@checked_fader(fader), @mix.checked_channel(channel))
     :unpin(fader) => @layout.set_pin(@checked_fader(fader), none)
+    :spill(group) => @layout.spill(group, @mix.strips[@mix.checked_channel(group)].members)
+    :close_spill => @layout.close_spill()
     :refresh => for edit fader in @faders { fader.forget_what_was_sent() }
   }
 
@@ -85,6 +91,9 @@ pub fn Desk.is_held(self, fader: Int) -> Bool {
 }
 
 pub fn Desk.pinned_to(self, fader: Int) -> Int? { try @layout.pins.get(fader) }
+
+// The group whose members are being shown, if any.
+pub fn Desk.open_group(self) -> Int? { @layout.open_group() }
 
 pub fn Desk.page(self) -> Int { @layout.page() }
 

@@ -4,14 +4,21 @@
 
 import ./problem { Problem }
 
-// A row of channels to page through, and how far along it the faders are. `first` counts pinned
-// channels too, so that pinning one doesn't shift the others.
-data View { row: List<Int>, first: Size = 0 }
+// A row of channels to page through: a group's members, or with no group, all the channels.
+data View {
+  group: Int? = none,
+  row: List<Int>,
+  // How far along the row the faders are. It counts pinned channels too, so that pinning one
+  // doesn't shift the others.
+  first: Size = 0,
+}
 
 pub type Layout {
   // The channel that's pinned to each fader.
   pub readonly pins: List<Int?>,
   view: View,
+  // The views that closing groups goes back to, with the outermost first.
+  outer: List<View> = [],
 }
 
 pub fn Layout.new(fader_count: Size, channel_count: Size) -> Layout {
@@ -37,6 +44,36 @@ pub fn Layout.plan(self) -> List<Int?> {
 
 // Pins a channel to a fader, or with none, frees the fader.
 pub fn Layout.set_pin(edit self, fader: Int, channel: Int?) { @pins[fader] = channel }
+
+pub fn Layout.open_group(self) -> Int? { @view.group }
+
+// Shows a group's members. It opens inside the innermost open group that it belongs to, and
+// replaces any others. If it's already open, this goes back to it.
+pub fn Layout.spill(edit self, group: Int, members: [Int]) fails Problem {
+  if members.is_empty() { fail :not_a_group(group) }
+
+  if @view.group == group { return }
+  if @outer.find_where(view => view.group == group) is some(depth) {
+    @go_back_to(depth)
+    return
+  }
+
+  if not @view.row.has(group)
+      and @outer.find_last_where(view => view.row.has(group)) is some(depth) {
+    @go_back_to(depth)
+  }
+
+  @outer.push(replace(edit @view, View { group, row: members }))
+}
+
+pub fn Layout.close_spill(edit self) {
+  if not @outer.is_empty() { @go_back_to(@outer.size - 1) }
+}
+
+fn Layout.go_back_to(edit self, depth: Size) {
+  @view = @outer.remove(depth)
+  @outer.truncate(depth)
+}
 
 pub fn Layout.page(self) -> Int { @pages().current() }
 

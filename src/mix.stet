@@ -4,7 +4,15 @@ import ./problem { Problem }
 import ./scale { Anchor, Position, Value, interpolate }
 
 // The caller's description of a channel. A channel's number is its place in their list, from 0.
-pub data Channel { label: Text, low: Value, high: Value, value: Value }
+pub data Channel {
+  label: Text,
+  low: Value,
+  high: Value,
+  value: Value,
+  // A channel with members is a group's master. They are in the order that a spill shows them, and
+  // may be groups themselves.
+  members: List<Int> = [],
+}
 
 // A value for the caller to pass on to the sound or lighting engine.
 pub data Change { channel: Int, value: Int }
@@ -15,6 +23,7 @@ pub type Strip {
   pub readonly low: Value,
   pub readonly high: Value,
   pub readonly value: Value,
+  pub readonly members: List<Int>,
 } where low < high, low <= value <= high
 
 // Where a fader has to be to show this channel's value.
@@ -27,10 +36,14 @@ pub type Mix { pub readonly strips: List<Strip> }
 pub fn Mix.new(channels: [Channel]) -> Mix fails Problem {
   var strips = List<Strip>()
   for number, channel in channels {
-    Channel { label, low, high, value } = channel
+    Channel { label, low, high, value, members } = channel
     if low >= high { fail :empty_range(number) }
     if not low <= value <= high { fail :value_out_of_range(number, value) }
-    strips.push(Strip { label, low, high, value })
+    for member in members {
+      if not 0 <= member < channels.size { fail :no_such_channel(member) }
+    }
+
+    strips.push(Strip { label, low, high, value, members })
   }
 
   Mix { strips }
