@@ -28,7 +28,7 @@ pub type Event =
   | release(fader: Int)
   // A position that the hardware reported. Pass in all of them, including the motors' own.
   | move(fader: Int, position: Int)
-  // A value that was changed elsewhere. It isn't reported back.
+  // A value that was changed elsewhere. It isn't reported back, but linked channels follow it.
   | set(channel: Int, value: Int)
   // The page buttons do nothing at either end.
   | next_page
@@ -41,6 +41,10 @@ pub type Event =
   | spill(group: Int)
   // Goes back to what was shown before the last spill, if one is open.
   | close_spill
+  // Has these channels move together, keeping the differences that they have now. Each leaves the
+  // link that it was in.
+  | link(channels: List<Int>)
+  | unlink(channel: Int)
   // Asks for every label and every free fader's position, as when the hardware is plugged in.
   | refresh
 
@@ -67,7 +71,7 @@ pub fn Desk.handle(edit self, event: Event) -> Update fails Problem {
     :touch(fader) => @faders[@checked_fader(fader)].touch()
     :release(fader) => @faders[@checked_fader(fader)].release()
     :move(fader, position) => changes = @move(@checked_fader(fader), position)
-    :set(channel, value) => @set(channel, value)
+    :set(channel, value) => changes = @set(channel, value)
     :next_page => @layout.next_page()
     :previous_page => @layout.previous_page()
     :go_to_page(page) => @layout.go_to_page(page)
@@ -75,13 +79,19 @@ pub fn Desk.handle(edit self, event: Event) -> Update fails Problem {
     :unpin(fader) => @layout.set_pin(@checked_fader(fader), none)
     :spill(group) => @layout.spill(group, @mix.strips[@mix.checked_channel(group)].members)
     :close_spill => @layout.close_spill()
+    :link(channels) => @link(channels)
+    :unlink(channel) => @link([channel])
     :refresh => for edit fader in @faders { fader.forget_what_was_sent() }
   }
 
   @update_surface(changes)
 }
 
-pub fn Desk.value(self, channel: Int) -> Value? { (try @mix.strips.get(channel)).value }
+pub fn Desk.value(self, channel: Int) -> Value? { (try @mix.strips.get(channel)).value() }
+
+pub fn Desk.are_linked(self, a: Int, b: Int) -> Bool {
+  @value(a) is not none and @value(b) is not none and @mix.are_linked(a, b)
+}
 
 // The channel that a fader controls now. It's none for an empty fader, or one that doesn't exist.
 pub fn Desk.channel_on(self, fader: Int) -> Int? { (try @faders.get(fader)).channel }
@@ -113,7 +123,7 @@ fn Desk.move(edit self, number: Int, position: Int) -> List<Change> fails Proble
   anchor = match @faders[number].grip {
     :free(_) => return []  // It was the motor that moved it.
     :resting if @is_being_moved(channel) => return []
-    :resting => Anchor { position: from, level: @mix.strips[channel].value }
+    :resting => Anchor { position: from, shift: @mix.strips[channel].shift }
     :moving(anchor) => anchor
   }
 
@@ -121,17 +131,26 @@ fn Desk.move(edit self, number: Int, position: Int) -> List<Change> fails Proble
   @mix.follow(channel, anchor, position, @top)
 }
 
-// Two hands may hold the same channel. The first to move leads until it lets go, since following
-// both would double each move or make the value flicker between them.
+// Two hands may hold the same channel, or linked ones. The first to move leads until it lets go,
+// since following both would double each move or make the values flicker between them.
 fn Desk.is_being_moved(self, channel: Int) -> Bool {
-  @faders.any(fader => fader.grip is :moving(_) and fader.channel == channel)
+  @faders.any(fader => fader.grip is :moving(_) and fader.controls(channel, @mix))
 }
 
-fn Desk.set(edit self, channel: Int, value: Int) fails Problem {
-  if @value(channel) == value { return }
-  @mix.set(channel, value)
+fn Desk.set(edit self, channel: Int, value: Int) -> List<Change> fails Problem {
+  if @value(channel) == value { return [] }
+  changes = @mix.set(channel, value)
   for edit fader in @faders {
-    if fader.channel == channel { fader.drop_anchor() }
+    if fader.controls(channel, @mix) { fader.drop_anchor() }
+  }
+
+  changes
+}
+
+fn Desk.link(edit self, channels: [Int]) fails Problem {
+  @mix.link(channels)
+  for edit fader in @faders {
+    if fader.channel is some(channel) and channels.has(channel) { fader.drop_anchor() }
   }
 }
 

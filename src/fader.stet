@@ -27,6 +27,11 @@ pub data Fader {
 
 pub fn Fader.is_held(self) -> Bool { @grip is not :free(_) }
 
+// Whether moving this fader would move the channel, directly or through a link.
+pub fn Fader.controls(self, channel: Int, mix: Mix) -> Bool {
+  @channel is some(own) and mix.are_linked(own, channel)
+}
+
 pub fn Fader.touch(edit self) {
   if not @is_held() { @grip = :resting }
 }

@@ -1,7 +1,7 @@
 // The channels and their values. Nothing here knows which fader shows which channel.
 
 import ./problem { Problem }
-import ./scale { Anchor, Position, Value, interpolate }
+import ./scale { Anchor, Position, Shift, Value, interpolate }
 
 // The caller's description of a channel. A channel's number is its place in their list, from 0.
 pub data Channel {
@@ -17,21 +17,28 @@ pub data Channel {
 // A value for the caller to pass on to the sound or lighting engine.
 pub data Change { channel: Int, value: Int }
 
-// A channel as it is now.
+// A channel as it is now. Moving it changes only its shift, which is the same for all the channels
+// in its link. Their bases stay as they were, so a limit can't wear down their differences.
 pub type Strip {
   pub readonly label: Text,
   pub readonly low: Value,
   pub readonly high: Value,
-  pub readonly value: Value,
   pub readonly members: List<Int>,
-} where low < high, low <= value <= high
+  // Channels with the same number here move together. One that isn't linked has its own.
+  pub readonly link: Int,
+  // Its value when it joined the link.
+  pub readonly base: Value,
+  pub readonly shift: Shift = 0,
+} where low < high
+
+pub fn Strip.value(self) -> Value { (@base + @shift).clamp(@low, @high) }
 
 // Where a fader has to be to show this channel's value.
 pub fn Strip.position(self, top: Position) -> Position {
-  interpolate(0, top, @value - @low, @high - @low)
+  interpolate(0, top, @value() - @low, @high - @low)
 }
 
-pub type Mix { pub readonly strips: List<Strip> }
+pub type Mix { pub readonly strips: List<Strip>, next_link: Int }
 
 pub fn Mix.new(channels: [Channel]) -> Mix fails Problem {
   var strips = List<Strip>()
@@ -43,10 +50,10 @@ pub fn Mix.new(channels: [Channel]) -> Mix fails Problem {
       if not 0 <= member < channels.size { fail :no_such_channel(member) }
     }
 
-    strips.push(Strip { label, low, high, value, members })
+    strips.push(Strip { label, low, high, members, link: number, base: value })
   }
 
-  Mix { strips }
+  Mix { strips, next_link: channels.size }
 }
 
 pub fn Mix.checked_channel(self, channel: Int) -> Int fails Problem {
@@ -54,14 +61,33 @@ pub fn Mix.checked_channel(self, channel: Int) -> Int fails Problem {
   channel
 }
 
-// Takes a value that was changed elsewhere.
-pub fn Mix.set(edit self, channel: Int, value: Int) fails Problem {
-  edit strip = @strips[@checked_channel(channel)]
-  if not strip.low <= value <= strip.high { fail :value_out_of_range(channel, value) }
-  strip.value = value
+pub fn Mix.are_linked(self, a: Int, b: Int) -> Bool { @strips[a].link == @strips[b].link }
+
+// Links these channels at their present values. Each leaves the link that it was in.
+pub fn Mix.link(edit self, channels: [Int]) fails Problem {
+  for channel in channels { _ = @checked_channel(channel) }
+
+  for channel in channels {
+    edit strip = @strips[channel]
+    strip.base = strip.value()
+    strip.shift = 0
+    strip.link = @next_link
+  }
+
+  @next_link += 1
 }
 
-// Moves a channel with the hand that is on its fader.
+// Takes a value that was changed elsewhere, and returns the changes to the channels linked with it.
+pub fn Mix.set(edit self, channel: Int, value: Int) -> List<Change> fails Problem {
+  strip = @strips[@checked_channel(channel)]
+  if not strip.low <= value <= strip.high { fail :value_out_of_range(channel, value) }
+
+  // A channel that's told the limit it's stopped at mustn't drag the others back.
+  if value == strip.value() { return [] }
+  @shift_link(strip.link, value - strip.base).filter(change => change.channel != channel)
+}
+
+// Moves a channel, and those linked with it, with the hand that is on its fader.
 pub fn Mix.follow(
   edit self,
   channel: Int,
@@ -69,9 +95,19 @@ pub fn Mix.follow(
   position: Position,
   top: Position,
 ) -> List<Change> {
-  edit strip = @strips[channel]
-  value = anchor.level_at(position, top, strip.low, strip.high)
-  if value == strip.value { return [] }
-  strip.value = value
-  [Change { channel, value }]
+  strip = @strips[channel]
+  shift = anchor.shift_at(position, top, strip.low - strip.base, strip.high - strip.base)
+  @shift_link(strip.link, shift)
+}
+
+fn Mix.shift_link(edit self, link: Int, shift: Shift) -> List<Change> {
+  var changes = List<Change>()
+  for channel, edit strip in @strips {
+    if strip.link != link { continue }
+    before = strip.value()
+    strip.shift = shift
+    if strip.value() != before { changes.push(Change { channel, value: strip.value() }) }
+  }
+
+  changes
 }

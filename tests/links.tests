@@ -1,0 +1,100 @@
+import faders { Channel, Desk, Update }
+import ./helpers { change, desk_with, motor, percent, play }
+
+// Three linked channels on two faders, and one that isn't linked.
+fn drums() -> Desk {
+  channels = [percent("Kick", 50), percent("Snare", 70), percent("Hat", 15), percent("Bass", 40)]
+  var desk = desk_with(2, channels)
+  _ = desk.handle(:link([0, 1, 2]))
+  desk
+}
+
+fn values(desk: Desk) -> List<Int> {
+  List.filled_by(4, n => desk.value(n) else panic("no channel"))
+}
+
+test "linked channels move together, whether or not they're on a fader" {
+  var desk = drums()
+  expect play(edit desk, [:touch(0), :move(0, 55)])
+    == Update { changes: [change(0, 55), change(1, 75), change(2, 20)], motors: [motor(1, 75)] }
+
+  expect desk.handle(:move(1, 73)) == Update {}
+  expect desk.are_linked(0, 2) and not desk.are_linked(0, 3) and not desk.are_linked(0, 4)
+}
+
+test "the differences survive both limits, a release and a change of page" {
+  var desk = drums()
+  _ = play(edit desk, [:touch(0), :move(0, 100), :release(0), :next_page, :previous_page])
+  expect values(desk) == [100, 100, 65, 40]
+  _ = play(edit desk, [:touch(0), :move(0, 0)])
+  expect values(desk) == [0, 20, 0, 40]
+  _ = desk.handle(:move(0, 50))
+  expect values(desk) == [50, 70, 15, 40]
+}
+
+test "a change made elsewhere moves the link, and only the other channels are reported" {
+  var desk = drums()
+  expect desk.handle(:set(2, 60)).changes == [change(0, 95), change(1, 100)]
+  expect desk.handle(:set(1, 100)) == Update {}
+  _ = desk.handle(:set(2, 15))
+  expect values(desk) == [50, 70, 15, 40]
+}
+
+test "raising a channel that was pushed below its limit doesn't make the others jump" {
+  var desk = drums()
+  _ = play(edit desk, [:touch(1), :move(1, 0), :release(1), :touch(0)])
+  expect desk.handle(:move(0, 1)).changes == [change(1, 1)]
+  _ = desk.handle(:move(0, 100))
+  expect values(desk) == [100, 100, 65, 40]
+}
+
+test "a held fader isn't driven by its partner" {
+  var desk = drums()
+  expect play(edit desk, [:touch(1), :touch(0), :move(0, 60)]).motors == []
+  expect desk.handle(:release(1)).motors == [motor(1, 80)]
+}
+
+test "two fingers that push a linked pair together move it once" {
+  var desk = drums()
+  _ = play(edit desk, [:touch(0), :touch(1)])
+  for step in 1..=10 {
+    _ = play(edit desk, [:move(0, 50 + step), :move(1, 70 + step)])
+  }
+
+  expect values(desk) == [60, 80, 25, 40]
+  _ = play(edit desk, [:release(0), :move(1, 81)])
+  expect values(desk) == [61, 81, 26, 40]
+}
+
+test "two hands on channels that aren't linked both move them" {
+  var desk = drums()
+  _ = play(edit desk, [:unlink(1), :touch(0), :touch(1), :move(0, 60), :move(1, 10)])
+  expect values(desk) == [60, 10, 25, 40]
+}
+
+test "a channel that leaves a link keeps its value, and the rest keep their differences" {
+  var desk = drums()
+  _ = play(edit desk, [:set(2, 100), :unlink(0), :set(2, 15)])
+  expect values(desk) == [100, 70, 15, 40]
+}
+
+test "linking a channel in the middle of a move doesn't make it jump" {
+  var desk = drums()
+  expect play(edit desk, [:touch(0), :move(0, 80), :link([0, 3])]) == Update {}
+  expect desk.handle(:move(0, 81)).changes == [change(0, 81), change(3, 41)]
+}
+
+test "channels with different ranges keep their difference" {
+  var desk =
+    desk_with(1, [percent("Wide", 50), Channel { label: "Narrow", low: -5, high: 5, value: 1 }])
+  _ = play(edit desk, [:link([0, 1]), :touch(0), :move(0, 0)])
+  expect desk.value(1) == -5
+  _ = desk.handle(:move(0, 52))
+  expect desk.value(1) == 3
+}
+
+test "a link with an unknown channel links nothing" {
+  var desk = drums()
+  expect desk.handle(:link([0, 3, 4])) fails :no_such_channel(4)
+  expect desk.are_linked(0, 1) and not desk.are_linked(0, 3)
+}
