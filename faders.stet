@@ -30,6 +30,10 @@ pub type Event =
   | move(fader: Int, position: Int)
   // A value that was changed elsewhere. It isn't reported back, but linked channels follow it.
   | set(channel: Int, value: Int)
+  // A whole scene from elsewhere, with a value for each channel. Linked channels take the scene's
+  // differences.
+  | recall(values: List<Int>)
+  | rename(channel: Int, label: Text)
   // The page buttons do nothing at either end.
   | next_page
   | previous_page
@@ -72,6 +76,8 @@ pub fn Desk.handle(edit self, event: Event) -> Update fails Problem {
     :release(fader) => @faders[@checked_fader(fader)].release()
     :move(fader, position) => changes = @move(@checked_fader(fader), position)
     :set(channel, value) => changes = @set(channel, value)
+    :recall(values) => @recall(values)
+    :rename(channel, label) => @mix.rename(channel, label)
     :next_page => @layout.next_page()
     :previous_page => @layout.previous_page()
     :go_to_page(page) => @layout.go_to_page(page)
@@ -145,6 +151,15 @@ fn Desk.set(edit self, channel: Int, value: Int) -> List<Change> fails Problem {
   }
 
   changes
+}
+
+fn Desk.recall(edit self, values: [Int]) fails Problem {
+  links = @mix.recall(values)
+  for edit fader in @faders {
+    if fader.channel is some(channel) and links.has(@mix.strips[channel].link) {
+      fader.drop_anchor()
+    }
+  }
 }
 
 fn Desk.link(edit self, channels: [Int]) fails Problem {

@@ -26,7 +26,7 @@ pub type Strip {
   pub readonly members: List<Int>,
   // Channels with the same number here move together. One that isn't linked has its own.
   pub readonly link: Int,
-  // Its value when it joined the link.
+  // Its value when it joined the link, or in the last scene that changed the link.
   pub readonly base: Value,
   pub readonly shift: Shift = 0,
 } where low < high
@@ -85,6 +85,32 @@ pub fn Mix.set(edit self, channel: Int, value: Int) -> List<Change> fails Proble
   // A channel that's told the limit it's stopped at mustn't drag the others back.
   if value == strip.value() { return [] }
   @shift_link(strip.link, value - strip.base).filter(change => change.channel != channel)
+}
+
+// Takes a value for every channel, and returns the links in which any changed. Those have their
+// differences set by the new values, and the others still remember what lies beyond a limit.
+pub fn Mix.recall(edit self, values: [Int]) -> Set<Int> fails Problem {
+  if values.size != @strips.size { fail :wrong_scene_size(@strips.size, values.size) }
+
+  var changed = Set<Int>()
+  for channel, strip in @strips {
+    value = values[channel]
+    if not strip.low <= value <= strip.high { fail :value_out_of_range(channel, value) }
+    if value != strip.value() { changed.add(strip.link) }
+  }
+
+  for channel, edit strip in @strips {
+    if changed.has(strip.link) {
+      strip.base = values[channel]
+      strip.shift = 0
+    }
+  }
+
+  changed
+}
+
+pub fn Mix.rename(edit self, channel: Int, label: Str) fails Problem {
+  @strips[@checked_channel(channel)].label = label
 }
 
 // Moves a channel, and those linked with it, with the hand that is on its fader.

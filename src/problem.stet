@@ -8,6 +8,7 @@ pub type Problem =
   | empty_range(channel: Int)
   | value_out_of_range(channel: Int, value: Int)
   | position_out_of_range(fader: Int, position: Int)
+  | wrong_scene_size(expected: Int, given: Int)
 
 pub Problem is Shown {
   fn text(self) -> Text {
@@ -19,6 +20,7 @@ pub Problem is Shown {
       :empty_range(channel) => "channel {channel}'s low limit isn't below its high limit"
       :value_out_of_range(channel, value) => "{value} is outside the range of channel {channel}"
       :position_out_of_range(fader, position) => "{position} is outside the travel of fader {fader}"
+      :wrong_scene_size(expected, given) => "a scene needs {expected} values, but has {given}"
     }
   }
 }
