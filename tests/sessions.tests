@@ -1,0 +1,251 @@
+// Plays generated sessions, with several hands at once, against a rig that stands for the hardware
+// and the engine. The rig knows only what it sent and what the updates told it.
+
+import faders { Channel, Desk, Event, Label, Surface, Update }
+import random
+import ./helpers { shown }
+
+const fader_count = 3
+const top = 12
+
+// Some ranges are finer than the faders and some are coarser. 4 and 5 are groups.
+const channels: List<Channel> = [
+  Channel { label: "A", low: 0, high: 12, value: 6 },
+  Channel { label: "B", low: 0, high: 12, value: 9 },
+  Channel { label: "C", low: -20, high: 20, value: 1 },
+  Channel { label: "D", low: 0, high: 3, value: 0 },
+  Channel { label: "E", low: 0, high: 12, value: 12, members: [3, 1, 0, 2] },
+  Channel { label: "F", low: 0, high: 12, value: 2, members: [4, 5] },
+]
+
+type FaderNumber = Int where 0 <= it <= 2
+type ChannelNumber = Int where 0 <= it <= 5
+type Amount = Int where -1 <= it <= 13
+
+type Step =
+  | touch(FaderNumber)
+  | release(FaderNumber)
+  | move(FaderNumber, Amount)
+  | push(FaderNumber, Amount)
+  | set(ChannelNumber, Amount)
+  | recall(Amount, Amount)
+  | rename(ChannelNumber, Bool)
+  | next_page
+  | previous_page
+  | go_to_page(FaderNumber)
+  | pin(FaderNumber, ChannelNumber)
+  | unpin(FaderNumber)
+  | spill(ChannelNumber)
+  | close_spill
+  | link(ChannelNumber, ChannelNumber, ChannelNumber)
+  | unlink(ChannelNumber)
+  | refresh
+
+fn events_of(step: Step) -> List<Event> {
+  match step {
+    :touch(fader) => [:touch(fader)]
+    :release(fader) => [:release(fader)]
+    :move(fader, position) => [:move(fader, position)]
+    :push(fader, position) => [:touch(fader), :move(fader, position)]
+    :set(channel, value) => [:set(channel, value)]
+    :recall(a, b) => [:recall([a, b, a - b, 1, 12, b])]
+    :rename(channel, is_blank) => [:rename(channel, if is_blank { "" } else { "New" })]
+    :next_page => [:next_page]
+    :previous_page => [:previous_page]
+    :go_to_page(page) => [:go_to_page(page)]
+    :pin(fader, channel) => [:pin(fader, channel)]
+    :unpin(fader) => [:unpin(fader)]
+    :spill(group) => [:spill(group)]
+    :close_spill => [:close_spill]
+    :link(a, b, c) => [:link([a, b, c])]
+    :unlink(channel) => [:unlink(channel)]
+    :refresh => [:refresh]
+  }
+}
+
+data Slider { is_held: Bool = false, position: Int = 0, target: Int = 0, label: Label? = none }
+
+// `origin` is the value that the channel's differences were taken from.
+data Output { name: Text, value: Int, link: Int, origin: Int }
+
+data Rig { sliders: List<Slider>, outputs: List<Output>, last_link: Int = channels.size }
+
+// Does what the hardware and the engine did before the desk heard of it.
+fn Rig.note(edit self, event: Event) {
+  match event {
+    :touch(fader) => @sliders[fader].is_held = true
+    :release(fader) => @sliders[fader].is_held = false
+    :move(fader, position) => @sliders[fader].position = position
+    :set(channel, value) => @outputs[channel].value = value
+    :rename(channel, name) => @outputs[channel].name = name
+    :link(linked) => @link(linked)
+    :unlink(channel) => @link([channel])
+    :recall(values) => {
+      before = copy @outputs
+      for n, edit output in @outputs {
+        output.value = values[n]
+        for other, was in before {
+          if was.link == output.link and was.value != values[other] { output.origin = values[n] }
+        }
+      }
+    }
+    else => {}
+  }
+}
+
+fn Rig.link(edit self, linked: [Int]) {
+  @last_link += 1
+  link = @last_link
+  for n in linked {
+    @outputs[n] = Output { ..@outputs[n], link, origin: @outputs[n].value }
+  }
+}
+
+// The channel that an event may move, along with its link.
+fn Rig.moved_by(self, event: Event) -> Int? {
+  match event {
+    :move(fader, _) if @sliders[fader].is_held => (try @sliders[fader].label).channel
+    :set(channel, _) => channel
+    else => none
+  }
+}
+
+fn Rig.carry_out(edit self, event: Event, update: Update) {
+  for change in update.changes {
+    moved = @moved_by(event) else panic("{event} changed a value")
+    expect @outputs[change.channel].link == @outputs[moved].link
+    expect @outputs[change.channel].value != change.value
+    @outputs[change.channel].value = change.value
+  }
+
+  for motor in update.motors {
+    edit slider = @sliders[motor.fader]
+    expect not slider.is_held
+    slider.target = motor.position
+    slider.position = motor.position
+  }
+
+  for label in update.labels {
+    edit slider = @sliders[label.fader]
+    if slider.is_held and slider.label is some(was) { expect was.channel == label.channel }
+    slider.label = label
+  }
+}
+
+fn Rig.check_values(self, desk: Desk) {
+  for n, output in @outputs {
+    expect desk.value(n) == output.value
+    expect channels[n].low <= output.value <= channels[n].high
+
+    // Some one distance takes every channel in the link from its origin to its value or its limit.
+    expect List.filled_by(101, i => i - 50).any(distance => {
+      every m, other in @outputs {
+        other.link != output.link
+          or other.value == max(channels[m].low, min(channels[m].high, other.origin + distance))
+      }
+    })
+  }
+}
+
+fn Rig.check_sliders(self, desk: Desk, untouched: Desk) {
+  for fader, slider in @sliders {
+    channel = desk.channel_on(fader)
+    text: Str = if channel is some(n) { @outputs[n].name } else { "" }
+    expect slider.label == Label { fader, channel, text }
+    if slider.is_held { continue }
+
+    expect channel == untouched.channel_on(fader)
+    if channel is some(n) {
+      span = channels[n].high - channels[n].low
+      expect 2 * (slider.target * span - (@outputs[n].value - channels[n].low) * top).abs() <= span
+    } else {
+      expect slider.target == 0
+    }
+  }
+}
+
+// A value never moves against the hand.
+fn check_direction(before: Rig, after: Rig, event: Event) {
+  :move(fader, position) = event else return
+  direction = (position - before.sliders[fader].position).sign()
+  for n, output in after.outputs {
+    moved = (output.value - before.outputs[n].value).sign()
+    expect moved == 0 or moved == direction
+  }
+}
+
+// Pages from the start to the end of the open row, and expects each unpinned channel once, in
+// order.
+fn check_pages(original: Desk) {
+  var desk = copy original, seen = List<Int>()
+  pins = List.filled_by(fader_count, fader => desk.pinned_to(fader))
+  for _ in 0..=desk.page() { _ = desk.handle(:previous_page) }
+  for page in 0..desk.page_count() {
+    expect desk.page() == page
+    for fader, pin in pins {
+      if pin is not none {
+        expect desk.channel_on(fader) == pin
+      } else if desk.channel_on(fader) is some(channel) {
+        seen.push(channel)
+      }
+    }
+
+    _ = desk.handle(:next_page)
+  }
+
+  row: List<Int> = if desk.open_group() is some(n) {
+    channels[n].members
+  } else {
+    [0, 1, 2, 3, 4, 5]
+  }
+
+  if pins.has(none) { expect seen == row.filter(channel => not pins.has(channel)) }
+}
+
+fn run_session(steps: [Step]) {
+  var desk = Desk.new(Surface { faders: fader_count, top }, channels)
+  var untouched = copy desk
+  var rig = Rig {
+    sliders: List.filled(fader_count, Slider {}),
+    outputs: List.filled_by(channels.size, n => {
+      Output {
+        name: channels[n].label,
+        value: channels[n].value,
+        link: n,
+        origin: channels[n].value,
+      }
+    }),
+  }
+
+  rig.carry_out(:refresh, desk.handle(:refresh))
+  for event in steps.flat_map(events_of) {
+    before = copy rig
+    was_shown = shown(desk, fader_count)
+    update = desk.handle(event) catch _ {
+      expect shown(desk, fader_count) == was_shown
+      rig.check_values(desk)
+      continue
+    }
+
+    if event is not :touch(_) { _ = untouched.handle(event) }
+    rig.note(event)
+    rig.carry_out(event, update)
+    rig.check_values(desk)
+    rig.check_sliders(desk, untouched)
+    check_direction(before, rig, event)
+    check_pages(untouched)
+  }
+}
+
+test "the rules hold through any session" (steps: List<Step>) { run_session(steps) }
+
+test "the rules hold through any session that begins with links" (steps: List<Step>) {
+  start: List<Step> = [:link(0, 1, 2), :link(3, 4, 4), :push(1, 12)]
+  run_session(start + steps)
+}
+
+// Generated lists are short, and some states take many steps to reach.
+test "the rules hold through a long session" (steps: [Step; 32], seed: u64) {
+  var rng = random.new(seed)
+  run_session(List.filled_by(150, _ => steps[rng.below(32)]))
+}
