@@ -1,0 +1,37 @@
+// Runs a usual desk and a very large one through each kind of work, and prints how long it took.
+
+import faders { Channel, Desk, Event, Surface }
+
+data WrongValue { channel: Int }
+
+fn time(edit desk: Desk, name: Str, count: Int, event: fn(Int) -> Event) {
+  began = Clock.monotonic()
+  for n in 0..count { _ = desk.handle(event(n)) }
+  Console.print("  {name}: {count} events in {Clock.monotonic() - began}")
+}
+
+fn run(fader_count: Size, channel_count: Size, count: Int) {
+  Console.print("{fader_count} faders, {channel_count} channels")
+  everything = List.filled_by(channel_count, n => n)
+  var channels = everything.map(n => Channel { label: "Lamp {n}", low: 0, high: 65535, value: n })
+  channels[0].members = everything
+
+  var desk = Desk.new(Surface { faders: fader_count, top: 1023 }, channels)
+  time(edit desk, "motor report", count, n => :move(0, n % 1024))
+  time(edit desk, "page", count, n => :go_to_page(n % 10))
+  time(edit desk, "spill", count, n => if n % 2 == 0 { :spill(0) } else { :close_spill })
+  time(edit desk, "pin", count, n => :pin(n % fader_count, n % fader_count))
+  time(edit desk, "scene", count, _ => :recall(everything))
+  time(edit desk, "link all", count, _ => :link(everything))
+  _ = desk.handle(:touch(0))
+  time(edit desk, "move all", count, n => :move(0, if n % 2 == 0 { 1023 } else { 0 }))
+
+  for channel in everything {
+    if desk.value(channel) != channel { fail WrongValue { channel } }
+  }
+}
+
+fn main() {
+  run(8, 100, 10_000)
+  run(64, 65_536, 100)
+}
