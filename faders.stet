@@ -70,6 +70,31 @@ pub fn Desk.new(surface: Surface, channels: [Channel]) -> Desk fails Problem {
 
 // Applies an event, and returns what has to be sent because of it.
 pub fn Desk.handle(edit self, event: Event) -> Update fails Problem {
+  // A fader is held from its touch to its release. It keeps its channel, and its motor is left
+  // alone.
+  claim if succeeds {
+    every fader in 0..@faders.size {
+      @is_held(fader)
+        == (event == :touch(fader) or ((old self).is_held(fader) and event != :release(fader)))
+    }
+  }
+
+  claim every fader in 0..@faders.size {
+    if @is_held(fader) { @channel_on(fader) == (old self).channel_on(fader) }
+  }
+
+  claim if succeeds {
+    every motor in result.motors { not @is_held(motor.fader) }
+  }
+
+  // Only a hand or a change made elsewhere alters a value. Pages, pins, spills and motors never do.
+  claim if not (old self).may_change_values(event) {
+    (every channel: Int { @value(channel) == (old self).value(channel) })
+      and if succeeds { result.changes.is_empty() }
+  }
+
+  claim if fails { identical(self, old self) }
+
   var changes = List<Change>()
   match event {
     :touch(fader) => @faders[@checked_fader(fader)].touch()
@@ -183,4 +208,14 @@ fn Desk.update_surface(edit self, take changes: List<Change>) -> Update {
   }
 
   update
+}
+
+// The claims above are written in terms of these definitions, which are never compiled.
+
+spec fn Desk.may_change_values(self, event: Event) -> Bool {
+  match event {
+    :move(fader, _) => @is_held(fader)
+    :set(_, _) | :recall(_) => true
+    else => false
+  }
 }
