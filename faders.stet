@@ -93,6 +93,38 @@ pub fn Desk.handle(edit self, event: Event) -> Update fails Problem {
       and if succeeds { result.changes.is_empty() }
   }
 
+  // The changes are exactly the values that the caller didn't supply and that are now different.
+  claim if succeeds {
+    every change in result.changes {
+      @value(change.channel) == change.value
+        and (old self).value(change.channel) != change.value
+        and not supplies(event, change.channel)
+    }
+  }
+
+  claim if succeeds {
+    every channel in 0..@mix.strips.size {
+      @value(channel) == (old self).value(channel)
+        or supplies(event, channel)
+        or result.changes.any(change => change.channel == channel)
+    }
+  }
+
+  claim if succeeds and event is :set(channel, value) { @value(channel) == value }
+  claim if succeeds and event is :recall(values) {
+    every channel, value in values { @value(channel) == value }
+  }
+
+  // Ranges never change, and nor do links and their differences unless the event says so.
+  claim @mix.strips.size == old @mix.strips.size
+  claim every channel, was in old @mix.strips {
+    @mix.strips[channel].low == was.low and @mix.strips[channel].high == was.high
+  }
+
+  claim sets_differences(event) or @has_links_of(old self)
+
+  claim if succeeds and event is :link(channels) { @is_newly_linked(channels) }
+
   claim if fails { identical(self, old self) }
 
   var changes = List<Change>()
@@ -218,4 +250,29 @@ spec fn Desk.may_change_values(self, event: Event) -> Bool {
     :set(_, _) | :recall(_) => true
     else => false
   }
+}
+
+spec fn supplies(event: Event, channel: Int) -> Bool {
+  event is :recall(_) or (event is :set(named, _) and named == channel)
+}
+
+pub spec fn sets_differences(event: Event) -> Bool { event is :link(_) | :unlink(_) | :recall(_) }
+
+pub spec fn Desk.has_links_of(self, other: Desk) -> Bool {
+  @mix.strips.size == other.mix.strips.size and every channel, was in other.mix.strips {
+    now = @mix.strips[channel]
+    now.link == was.link and now.base == was.base and now.low == was.low and now.high == was.high
+  }
+}
+
+spec fn Desk.is_newly_linked(self, channels: [Int]) -> Bool {
+  every a in channels {
+    0 <= a < @mix.strips.size
+      and @mix.strips[a].base == @value(a)
+      and every b in channels { @are_linked(a, b) }
+  }
+}
+
+pub spec fn Desk.is_clear_of_limits(self, channel: Int) -> Bool {
+  @mix.strips.get(channel) is some(strip) and strip.low < strip.value() < strip.high
 }

@@ -31,7 +31,11 @@ pub type Strip {
   pub readonly shift: Shift = 0,
 } where low < high
 
-pub fn Strip.value(self) -> Value { (@base + @shift).clamp(@low, @high) }
+pub fn Strip.value(self) -> Value {
+  claim @low <= result <= @high
+
+  (@base + @shift).clamp(@low, @high)
+}
 
 // Where a fader has to be to show this channel's value.
 pub fn Strip.position(self, top: Position) -> Position {
@@ -39,6 +43,10 @@ pub fn Strip.position(self, top: Position) -> Position {
 }
 
 pub type Mix { pub readonly strips: List<Strip>, next_link: Int }
+  claim every strip in @strips { strip.link < @next_link }
+  claim every a in @strips {
+    every b in @strips { a.link != b.link or a.shift == b.shift }
+  }
 
 pub fn Mix.new(channels: [Channel]) -> Mix fails Problem {
   var strips = List<Strip>()
@@ -127,6 +135,22 @@ pub fn Mix.follow(
 }
 
 fn Mix.shift_link(edit self, link: Int, shift: Shift) -> List<Change> {
+  claim @next_link == old @next_link and @strips.size == old @strips.size
+  claim every n, was in old @strips {
+    identical(@strips[n], if was.link == link { Strip { ..was, shift } } else { was })
+  }
+
+  claim every change in result {
+    0 <= change.channel < @strips.size
+      and change.value == @strips[change.channel].value()
+      and change.value != (old @strips)[change.channel].value()
+  }
+
+  claim every n, was in old @strips {
+    was.value() == @strips[n].value()
+      or result.has(Change { channel: n, value: @strips[n].value() })
+  }
+
   var changes = List<Change>()
   for channel, edit strip in @strips {
     if strip.link != link { continue }
