@@ -125,6 +125,16 @@ pub fn Desk.handle(edit self, event: Event) -> Update fails Problem {
 
   claim if succeeds and event is :link(channels) { @is_newly_linked(channels) }
 
+  // A hand or a single change made elsewhere reaches only its channel and those linked with it.
+  claim if succeeds {
+    every change in result.changes {
+      (old self).channel_moved_by(event) is some(moved)
+        and (old self).are_linked(moved, change.channel)
+    }
+  }
+
+  // An event is refused only for a good reason, and then nothing has changed.
+  claim succeeds == (old self).accepts(event)
   claim if fails { identical(self, old self) }
 
   var changes = List<Change>()
@@ -228,6 +238,45 @@ fn Desk.link(edit self, channels: [Int]) fails Problem {
 
 // Brings every fader up to date. All motor commands and labels come from here.
 fn Desk.update_surface(edit self, take changes: List<Change>) -> Update {
+  // Nothing here takes hold of a fader, lets one go, or takes a channel from a hand.
+  claim @faders.size == old @faders.size
+  claim every number, was in old @faders {
+    @faders[number].is_held() == was.is_held()
+      and (not was.is_held() or @faders[number].channel == was.channel)
+  }
+
+  // A fader that nobody holds takes the channel that the layout gives it.
+  claim every number, fader in @faders {
+    fader.is_held() or fader.channel == @layout.plan()[number]
+  }
+
+  // A motor is sent only to its channel's position, and always is if it was last sent elsewhere.
+  claim every motor in result.motors {
+    0 <= motor.fader < @faders.size
+      and @faders[motor.fader].grip is :free(sent)
+      and sent == motor.position
+  }
+
+  claim every number, fader in @faders {
+    fader.is_held()
+      or (fader.grip == :free(position_of(fader.channel, @mix, @top))
+        and (fader.grip == (old @faders)[number].grip
+          or result.motors.any(motor => motor.fader == number)))
+  }
+
+  // The same goes for labels, whether or not the fader is held.
+  claim every label in result.labels {
+    0 <= label.fader < @faders.size and @faders[label.fader].label == label
+  }
+
+  claim every number, fader in @faders {
+    fader.label is some(label)
+      and label.channel == fader.channel
+      and label.text
+        == (if fader.channel is some(channel) { @mix.strips[channel].label[..] } else { "" })
+      and (fader.label == (old @faders)[number].label or result.labels.has(label))
+  }
+
   plan = @layout.plan()
   var update = Update { changes }
   for number, edit fader in @faders {
@@ -250,6 +299,36 @@ spec fn Desk.may_change_values(self, event: Event) -> Bool {
     :set(_, _) | :recall(_) => true
     else => false
   }
+}
+
+spec fn Desk.channel_moved_by(self, event: Event) -> Int? {
+  match event {
+    :move(fader, _) => @channel_on(fader)
+    :set(channel, _) => channel
+    else => none
+  }
+}
+
+spec fn Desk.accepts(self, event: Event) -> Bool {
+  match event {
+    :touch(fader) | :release(fader) | :unpin(fader) => 0 <= fader < @faders.size
+    :move(fader, position) => 0 <= fader < @faders.size and 0 <= position <= @top
+    :set(channel, value) => @allows(channel, value)
+    :recall(values) => values.size == @mix.strips.size
+      and every channel, value in values { @allows(channel, value) }
+    :rename(channel, _) | :unlink(channel) => @has_channel(channel)
+    :go_to_page(page) => 0 <= page < @page_count()
+    :pin(fader, channel) => 0 <= fader < @faders.size and @has_channel(channel)
+    :spill(group) => @has_channel(group) and not @mix.strips[group].members.is_empty()
+    :link(channels) => every channel in channels { @has_channel(channel) }
+    :next_page | :previous_page | :close_spill | :refresh => true
+  }
+}
+
+spec fn Desk.has_channel(self, channel: Int) -> Bool { 0 <= channel < @mix.strips.size }
+
+spec fn Desk.allows(self, channel: Int, value: Int) -> Bool {
+  @mix.strips.get(channel) is some(strip) and strip.low <= value <= strip.high
 }
 
 spec fn supplies(event: Event, channel: Int) -> Bool {

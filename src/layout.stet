@@ -30,6 +30,9 @@ pub fn Layout.new(fader_count: Size, channel_count: Size) -> Layout {
 
 // The channel that belongs on each fader, or none if there aren't enough to fill the page.
 pub fn Layout.plan(self) -> List<Int?> {
+  claim result.size == @pins.size
+  claim every fader, pin in @pins { pin is none or result[fader] == pin }
+
   pages = @pages()
   var plan = copy @pins, next = pages.start
   for edit channel in plan {

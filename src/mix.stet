@@ -39,6 +39,9 @@ pub fn Strip.value(self) -> Value {
 
 // Where a fader has to be to show this channel's value.
 pub fn Strip.position(self, top: Position) -> Position {
+  // It's the nearest step to the value's place in the range.
+  claim 2 * (result * (@high - @low) - (@value() - @low) * top).abs() <= @high - @low
+
   interpolate(0, top, @value() - @low, @high - @low)
 }
 
@@ -73,6 +76,16 @@ pub fn Mix.are_linked(self, a: Int, b: Int) -> Bool { @strips[a].link == @strips
 
 // Links these channels at their present values. Each leaves the link that it was in.
 pub fn Mix.link(edit self, channels: [Int]) fails Problem {
+  claim @strips.size == old @strips.size
+  claim succeeds == every channel in channels { 0 <= channel < @strips.size }
+  claim if fails { identical(self, old self) }
+  claim if succeeds {
+    every n, was in old @strips {
+      joined = Strip { ..was, base: was.value(), shift: 0, link: old @next_link }
+      identical(@strips[n], if channels.has(n) { joined } else { was })
+    }
+  }
+
   for channel in channels { _ = @checked_channel(channel) }
 
   for channel in channels {
@@ -98,6 +111,11 @@ pub fn Mix.set(edit self, channel: Int, value: Int) -> List<Change> fails Proble
 // Takes a value for every channel, and returns the links in which any changed. Those have their
 // differences set by the new values, and the others still remember what lies beyond a limit.
 pub fn Mix.recall(edit self, values: [Int]) -> Set<Int> fails Problem {
+  claim @strips.size == old @strips.size
+  claim if succeeds {
+    values.size == @strips.size and every n, strip in @strips { strip.value() == values[n] }
+  }
+
   if values.size != @strips.size { fail :wrong_scene_size(@strips.size, values.size) }
 
   var changed = Set<Int>()
