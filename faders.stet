@@ -6,9 +6,12 @@
 
 pub module
 
+// A crash would stop a show, so every index and sum is proved safe.
+must only panic explicitly
+
 import ./src/fader as physical { Fader, position_of }
 import ./src/layout { Layout }
-import ./src/mix as mixing { Mix }
+import ./src/mix as mixing { Mix, fits }
 import ./src/problem
 import ./src/scale { Anchor }
 
@@ -56,6 +59,8 @@ pub type Event =
 pub data Update { changes: List<Change> = [], motors: List<Motor> = [], labels: List<Label> = [] }
 
 pub type Desk { top: Position, mix: Mix, layout: Layout, faders: List<Fader> }
+  claim @layout.channel_count == @mix.strips.size and @layout.pins.size == @faders.size
+  claim every fader in @faders { fits(fader.channel, @mix.strips.size) }
 
 // Makes a desk that shows its first page. Its first update has every label and motor position.
 pub fn Desk.new(surface: Surface, channels: [Channel]) -> Desk fails Problem {
@@ -188,6 +193,8 @@ fn Desk.checked_fader(self, fader: Int) -> Int fails Problem {
 }
 
 fn Desk.move(edit self, number: Int, position: Int) -> List<Change> fails Problem {
+  require 0 <= number < @faders.size
+
   if not 0 <= position <= @top { fail :position_out_of_range(number, position) }
 
   from = replace(edit @faders[number].position, position)
@@ -207,6 +214,8 @@ fn Desk.move(edit self, number: Int, position: Int) -> List<Change> fails Proble
 // Two hands may hold the same channel, or linked ones. The first to move leads until it lets go,
 // since following both would double each move or make the values flicker between them.
 fn Desk.is_being_moved(self, channel: Int) -> Bool {
+  proved require fits(channel, @mix.strips.size)
+
   @faders.any(fader => fader.grip is :moving(_) and fader.controls(channel, @mix))
 }
 

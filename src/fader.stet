@@ -1,6 +1,6 @@
 // One physical fader: who is holding it, what it shows, and what it has been told.
 
-import ./mix { Mix }
+import ./mix { Mix, fits }
 import ./scale { Anchor, Position }
 
 // A position for a fader's motor to go to.
@@ -29,6 +29,8 @@ pub fn Fader.is_held(self) -> Bool { @grip is not :free(_) }
 
 // Whether moving this fader would move the channel, directly or through a link.
 pub fn Fader.controls(self, channel: Int, mix: Mix) -> Bool {
+  proved require fits(@channel, mix.strips.size) and fits(channel, mix.strips.size)
+
   @channel is some(own) and mix.are_linked(own, channel)
 }
 
@@ -61,6 +63,8 @@ pub fn Fader.assign(edit self, channel: Int?) {
 
 // Returns the position that the motor has to be sent to, if any.
 pub fn Fader.drive(edit self, mix: Mix, top: Position) -> Position? {
+  proved require fits(@channel, mix.strips.size)
+
   :free(sent) = @grip else return none
   target = position_of(@channel, mix, top)
   if sent == target { return none }
@@ -71,6 +75,8 @@ pub fn Fader.drive(edit self, mix: Mix, top: Position) -> Position? {
 
 // Returns the label that has to be sent, if any.
 pub fn Fader.relabel(edit self, number: Int, mix: Mix) -> Label? {
+  proved require fits(@channel, mix.strips.size)
+
   text: Str = if @channel is some(channel) { mix.strips[channel].label } else { "" }
   if @label is some(sent) and sent.channel == @channel and sent.text == text { return none }
   @label = Label { fader: number, channel: @channel, text }
@@ -79,5 +85,7 @@ pub fn Fader.relabel(edit self, number: Int, mix: Mix) -> Label? {
 
 // A fader with no channel is parked at the bottom.
 pub fn position_of(channel: Int?, mix: Mix, top: Position) -> Position {
+  proved require fits(channel, mix.strips.size)
+
   if channel is some(number) { mix.strips[number].position(top) } else { 0 }
 }

@@ -2,6 +2,7 @@
 //
 // Pinned channels stay on their faders. The other channels are paged across the other faders.
 
+import ./mix { all_fit, fits }
 import ./problem { Problem }
 
 // A row of channels to page through: a group's members, or with no group, all the channels.
@@ -14,15 +15,20 @@ data View {
 }
 
 pub type Layout {
+  pub readonly channel_count: Size,
   // The channel that's pinned to each fader.
   pub readonly pins: List<Int?>,
   view: View,
   // The views that closing groups goes back to, with the outermost first.
   outer: List<View> = [],
 }
+  claim every pin in @pins { fits(pin, @channel_count) }
+  claim all_fit(@view.row, @channel_count)
+  claim every view in @outer { all_fit(view.row, @channel_count) }
 
 pub fn Layout.new(fader_count: Size, channel_count: Size) -> Layout {
   Layout {
+    channel_count,
     pins: List.filled(fader_count, none),
     view: View { row: List.filled_by(channel_count, channel => channel) },
   }
@@ -32,6 +38,7 @@ pub fn Layout.new(fader_count: Size, channel_count: Size) -> Layout {
 pub fn Layout.plan(self) -> List<Int?> {
   claim result.size == @pins.size
   claim every fader, pin in @pins { pin is none or result[fader] == pin }
+  claim every channel in result { fits(channel, @channel_count) }
 
   pages = @pages()
   var plan = copy @pins, next = pages.start
@@ -46,13 +53,19 @@ pub fn Layout.plan(self) -> List<Int?> {
 }
 
 // Pins a channel to a fader, or with none, frees the fader.
-pub fn Layout.set_pin(edit self, fader: Int, channel: Int?) { @pins[fader] = channel }
+pub fn Layout.set_pin(edit self, fader: Int, channel: Int?) {
+  proved require 0 <= fader < @pins.size and fits(channel, @channel_count)
+
+  @pins[fader] = channel
+}
 
 pub fn Layout.open_group(self) -> Int? { @view.group }
 
 // Shows a group's members. It opens inside the innermost open group that it belongs to, and
 // replaces any others. If it's already open, this goes back to it.
 pub fn Layout.spill(edit self, group: Int, members: [Int]) fails Problem {
+  proved require all_fit(members, @channel_count)
+
   if members.is_empty() { fail :not_a_group(group) }
 
   if @view.group == group { return }
@@ -74,6 +87,8 @@ pub fn Layout.close_spill(edit self) {
 }
 
 fn Layout.go_back_to(edit self, depth: Size) {
+  require depth < @outer.size
+
   @view = @outer.remove(depth)
   @outer.truncate(depth)
 }
@@ -113,6 +128,9 @@ data Pages {
 }
 
 fn Layout.pages(self) -> Pages {
+  claim every place in result.places { place < @view.row.size }
+  claim result.start <= result.places.size
+
   var places = List<Size>()
   for place, channel in @view.row {
     if not @pins.has(channel) { places.push(place) }
@@ -137,5 +155,8 @@ fn Pages.count(self) -> Int {
 
 // A page begins just after the last channel of the page before it.
 fn Pages.first_place(self, page: Int) -> Size {
+  proved require 0 <= page < @count()
+  proved require every place in @places { place < 1 << 56 }
+
   if page == 0 { 0 } else { @places[page * @width - 1] + 1 }
 }

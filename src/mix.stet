@@ -46,6 +46,7 @@ pub fn Strip.position(self, top: Position) -> Position {
 }
 
 pub type Mix { pub readonly strips: List<Strip>, next_link: Int }
+  claim every strip in @strips { all_fit(strip.members, @strips.size) }
   claim every strip in @strips { strip.link < @next_link }
   claim every a in @strips {
     every b in @strips { a.link != b.link or a.shift == b.shift }
@@ -54,6 +55,8 @@ pub type Mix { pub readonly strips: List<Strip>, next_link: Int }
 pub fn Mix.new(channels: [Channel]) -> Mix fails Problem {
   var strips = List<Strip>()
   for number, channel in channels {
+    invariant every strip in strips { all_fit(strip.members, channels.size) }
+
     Channel { label, low, high, value, members } = channel
     if low >= high { fail :empty_range(number) }
     if not low <= value <= high { fail :value_out_of_range(number, value) }
@@ -72,7 +75,11 @@ pub fn Mix.checked_channel(self, channel: Int) -> Int fails Problem {
   channel
 }
 
-pub fn Mix.are_linked(self, a: Int, b: Int) -> Bool { @strips[a].link == @strips[b].link }
+pub fn Mix.are_linked(self, a: Int, b: Int) -> Bool {
+  proved require fits(a, @strips.size) and fits(b, @strips.size)
+
+  @strips[a].link == @strips[b].link
+}
 
 // Links these channels at their present values. Each leaves the link that it was in.
 pub fn Mix.link(edit self, channels: [Int]) fails Problem {
@@ -147,6 +154,8 @@ pub fn Mix.follow(
   position: Position,
   top: Position,
 ) -> List<Change> {
+  proved require fits(channel, @strips.size) and position <= top
+
   strip = @strips[channel]
   shift = anchor.shift_at(position, top, strip.low - strip.base, strip.high - strip.base)
   @shift_link(strip.link, shift)
@@ -178,4 +187,13 @@ fn Mix.shift_link(edit self, link: Int, shift: Shift) -> List<Change> {
   }
 
   changes
+}
+
+// Whether a channel's number, if there is one, is that of one of `count` channels.
+pub spec fn fits(channel: Int?, count: Int) -> Bool {
+  if channel is some(number) { 0 <= number < count } else { true }
+}
+
+pub spec fn all_fit(channels: [Int], count: Int) -> Bool {
+  every channel in channels { 0 <= channel < count }
 }
