@@ -23,8 +23,16 @@ pub type Motor = physical.Motor
 pub type Label = physical.Label
 pub type Problem = problem.Problem
 
-// The hardware: how many faders it has, and the position that one reports at the top of its travel.
-pub data Surface { faders: Size, top: Position } where faders >= 1, top >= 1
+// The hardware.
+pub data Surface {
+  faders: Size,
+  // The position that a fader reports at the top of its travel.
+  top: Position,
+  // Whether a fader that has reported nothing since its last motor command is taken to have
+  // arrived. If not, its next report only says where it is, so one that's caught on its way can't
+  // make a value jump. That suits hardware that reports every step of a hand's movement.
+  trust_motors: Bool = true,
+} where faders >= 1, top >= 1
 
 pub type Event =
   | touch(fader: Int)
@@ -58,7 +66,7 @@ pub type Event =
 // What the caller has to do after an event. Each list is in order of channel or fader.
 pub data Update { changes: List<Change> = [], motors: List<Motor> = [], labels: List<Label> = [] }
 
-pub type Desk { top: Position, mix: Mix, layout: Layout, faders: List<Fader> }
+pub type Desk { top: Position, trust_motors: Bool, mix: Mix, layout: Layout, faders: List<Fader> }
   claim @layout.channel_count == @mix.strips.size and @layout.pins.size == @faders.size
   claim every fader in @faders { fits(fader.channel, @mix.strips.size) }
 
@@ -67,10 +75,10 @@ pub fn Desk.new(surface: Surface, channels: [Channel]) -> Desk fails Problem {
   mix = Mix.new(channels)
   layout = Layout.new(surface.faders, channels.size)
   faders = layout.plan().map(channel => {
-    Fader { channel, position: position_of(channel, mix, surface.top) }
+    Fader { channel, aimed_at: position_of(channel, mix, surface.top) }
   })
 
-  Desk { top: surface.top, mix, layout, faders }
+  Desk { top: surface.top, trust_motors: surface.trust_motors, mix, layout, faders }
 }
 
 // Applies an event, and returns what has to be sent because of it.
@@ -197,7 +205,7 @@ fn Desk.move(edit self, number: Int, position: Int) -> List<Change> fails Proble
 
   if not 0 <= position <= @top { fail :position_out_of_range(number, position) }
 
-  from = replace(edit @faders[number].position, position)
+  from = @faders[number].report(position, @trust_motors) else return []
   channel = @faders[number].channel else return []
   if position == from { return [] }
   anchor = match @faders[number].grip {

@@ -17,9 +17,10 @@ pub type Grip =
 
 pub data Fader {
   channel: Int?,
-  // The later of its last report and its last target, since some hardware doesn't report a motor's
-  // travel.
-  position: Position,
+  // Where it last reported being, or none if its motor has been given a target since.
+  reported: Position? = none,
+  // Where its motor was last sent.
+  aimed_at: Position,
   grip: Grip = :free(none),
   // The last label that was sent, or none if one is due.
   label: Label? = none,
@@ -41,6 +42,11 @@ pub fn Fader.touch(edit self) {
 // A motor command always follows a release, since some faders spring back to their last target.
 pub fn Fader.release(edit self) {
   if @is_held() { @grip = :free(none) }
+}
+
+// Records a reported position, and returns where the fader was before it, if that's known.
+pub fn Fader.report(edit self, position: Position, trust_motors: Bool) -> Position? {
+  replace(edit @reported, position) else if trust_motors { @aimed_at } else { none }
 }
 
 // Has the hand's next move start afresh, after something else has changed the channel's value.
@@ -69,7 +75,8 @@ pub fn Fader.drive(edit self, mix: Mix, top: Position) -> Position? {
   target = position_of(@channel, mix, top)
   if sent == target { return none }
   @grip = :free(target)
-  @position = target
+  @aimed_at = target
+  @reported = none
   target
 }
 

@@ -202,8 +202,8 @@ fn check_pages(original: Desk) {
   if pins.has(none) { expect seen == row.filter(channel => not pins.has(channel)) }
 }
 
-fn run_session(steps: [Step]) {
-  var desk = Desk.new(Surface { faders: fader_count, top }, channels)
+fn run_session(steps: [Step], trust_motors: Bool) {
+  var desk = Desk.new(Surface { faders: fader_count, top, trust_motors }, channels)
   var untouched = copy desk
   var rig = Rig {
     sliders: List.filled(fader_count, Slider {}),
@@ -237,15 +237,20 @@ fn run_session(steps: [Step]) {
   }
 }
 
-test "the rules hold through any session" (steps: List<Step>) { run_session(steps) }
+test "the rules hold through any session" (steps: List<Step>, trust_motors: Bool) {
+  run_session(steps, trust_motors)
+}
 
-test "the rules hold through any session that begins with links" (steps: List<Step>) {
+test "the rules hold through any session that begins with links" (
+  steps: List<Step>,
+  trust_motors: Bool,
+) {
   start: List<Step> = [:link(0, 1, 2), :link(3, 4, 4), :push(1, 12)]
-  run_session(start + steps)
+  run_session(start + steps, trust_motors)
 }
 
 // Generated lists are short, and some states take many steps to reach.
-test "the rules hold through a long session" (steps: [Step; 32], seed: u64) {
+test "the rules hold through a long session" (steps: [Step; 32], seed: u64, trust_motors: Bool) {
   var rng = random.new(seed)
-  run_session(List.filled_by(150, _ => steps[rng.below(32)]))
+  run_session(List.filled_by(150, _ => steps[rng.below(32)]), trust_motors)
 }

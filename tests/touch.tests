@@ -46,6 +46,16 @@ test "catching a fader in mid-travel doesn't make its value jump" {
   expect desk.handle(:move(0, 63)).changes == [change(0, 9)]
 }
 
+test "if motors aren't trusted, a fader that's caught before it has reported makes no jump" {
+  var desk = Desk.new(Surface { faders: 1, top: 100, trust_motors: false }, [
+    percent("Loud", 90),
+    percent("Quiet", 10),
+  ])
+  _ = play(edit desk, [:refresh, :move(0, 90), :next_page, :touch(0)])
+  expect desk.handle(:move(0, 80)).changes == []
+  expect desk.handle(:move(0, 72)).changes == [change(1, 9)]
+}
+
 test "a value that's finer than the fader's steps survives a wiggle" {
   var desk = desk_with(1, [Channel { label: "Pan", low: 0, high: 65535, value: 12345 }])
   _ = play(edit desk, [:touch(0), :move(0, 20), :move(0, 18), :move(0, 19), :release(0)])
