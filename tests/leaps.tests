@@ -1,0 +1,49 @@
+// A level never leaps when the hand has barely moved.
+
+import faders { Channel, Desk, Surface, Update }
+import ./helpers { change, desk_with, motor, percent, play }
+
+// A desk with one 10-bit fader, which has already sent its first update.
+fn fine_desk(channels: [Channel]) -> Desk {
+  var desk = Desk.new(Surface { faders: 1, top: 1023 }, channels)
+  _ = desk.handle(:refresh)
+  desk
+}
+
+test "a lamp that a cue put out stays dark when a finger trembles at the top" {
+  var desk = fine_desk([Channel { label: "Lamp", low: 0, high: 255, value: 255 }])
+  expect play(edit desk, [:touch(0), :move(0, 1022), :set(0, 0), :move(0, 1023)]) == Update {}
+  expect desk.value(0) == 0
+  expect desk.handle(:release(0)).motors == [motor(0, 0)]
+}
+
+test "a fader that's far out of place is at most twice as steep, and comes back exactly" {
+  var desk = desk_with(1, [percent("Vocal", 89)])
+  _ = play(edit desk, [:touch(0), :move(0, 90), :set(0, 10)])
+  for (position, value) in [(95, 20), (100, 30), (90, 10), (45, 5)] {
+    expect desk.handle(:move(0, position)).changes == [change(0, value)]
+  }
+}
+
+test "a fader that ran out of travel reaches the end once its motor has put it right" {
+  var desk = desk_with(1, [percent("Vocal", 11)])
+  expect play(edit desk, [:touch(0), :move(0, 10), :set(0, 90), :move(0, 0)]).changes
+    == [change(0, 70)]
+  expect desk.handle(:release(0)).motors == [motor(0, 70)]
+  expect play(edit desk, [:touch(0), :move(0, 69), :move(0, 0)]).changes == [change(0, 0)]
+}
+
+test "linked channels move no further than the held one may" {
+  var desk = desk_with(2, [percent("Left", 50), percent("Right", 70)])
+  _ = play(edit desk, [:link([0, 1]), :touch(0), :move(0, 51), :move(0, 90)])
+  expect desk.value(0) == 90 and desk.value(1) == 100
+  _ = desk.handle(:set(0, 10))
+  expect desk.value(0) == 10 and desk.value(1) == 30
+  expect desk.handle(:move(0, 100)).changes == [change(0, 30), change(1, 50)]
+}
+
+test "trusting the motors doesn't make a move any steeper" {
+  var desk = Desk.new(Surface { faders: 1, top: 100, trust_motors: true }, [percent("Vocal", 50)])
+  expect play(edit desk, [:refresh, :touch(0), :move(0, 80)]).changes == [change(0, 80)]
+  expect play(edit desk, [:set(0, 0), :move(0, 90)]).changes == [change(0, 20)]
+}
