@@ -146,6 +146,16 @@ pub fn Desk.handle(edit self, event: Event) -> Update fails Problem {
     }
   }
 
+  // A small movement never makes a large change. No value moves more than twice as fast as the held
+  // channel would on the plain scale, give or take one for rounding.
+  claim if event is :move(fader, position) and (old self).channel_on(fader) is some(held) {
+    span = (old @mix.strips)[held].high - (old @mix.strips)[held].low
+    steps = (position - (old @faders)[fader].expected()).abs()
+    every channel, was in old @mix.strips {
+      (@mix.strips[channel].value() - was.value()).abs() * @top <= 2 * span * steps + @top
+    }
+  }
+
   // An event is refused only for a good reason, and then nothing has changed.
   claim succeeds == (old self).accepts(event)
   claim if fails { identical(self, old self) }

@@ -28,6 +28,9 @@ pub data Fader {
 
 pub fn Fader.is_held(self) -> Bool { @grip is not :free(_) }
 
+// Where it's expected to be: at its last report or its last motor target, whichever came later.
+pub spec fn Fader.expected(self) -> Position { @reported else @aimed_at }
+
 // Whether moving this fader would move the channel, directly or through a link.
 pub fn Fader.controls(self, channel: Int, mix: Mix) -> Bool {
   proved require fits(@channel, mix.strips.size) and fits(channel, mix.strips.size)

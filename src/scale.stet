@@ -29,6 +29,11 @@ pub data Anchor { position: Position, shift: Shift }
 pub fn Anchor.shift_at(self, position: Position, top: Position, low: Shift, high: Shift) -> Shift {
   require position <= top
 
+  // The change is at most twice the range times the share of the travel, rounded to the nearest.
+  claim if low <= high {
+    2 * (result - @shift).abs() * top <= 4 * (high - low) * (position - @position).abs() + top
+  }
+
   // A linked channel may have been pushed beyond a limit. It then goes no further that way.
   if position > @position {
     interpolate(@shift, max(high, @shift), position - @position, top - @position)

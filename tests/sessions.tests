@@ -174,6 +174,18 @@ fn check_direction(before: Rig, after: Rig, event: Event) {
   }
 }
 
+// No value moves more than twice as fast as the held channel would on the plain scale, give or take
+// one for rounding.
+fn check_steepness(before: Rig, after: Rig, event: Event) {
+  :move(fader, position) = event else return
+  held = before.moved_by(event) else return
+  span = channels[held].high - channels[held].low
+  steps = (position - before.sliders[fader].position).abs()
+  for n, output in after.outputs {
+    expect (output.value - before.outputs[n].value).abs() <= 2 * span * steps / top + 1
+  }
+}
+
 // Pages from the start to the end of the open row, and expects each unpinned channel once, in
 // order.
 fn check_pages(original: Desk) {
@@ -233,6 +245,7 @@ fn run_session(steps: [Step], trust_motors: Bool) {
     rig.check_values(desk)
     rig.check_sliders(desk, untouched)
     check_direction(before, rig, event)
+    check_steepness(before, rig, event)
     check_pages(untouched)
   }
 }
