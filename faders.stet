@@ -69,6 +69,12 @@ pub data Update { changes: List<Change> = [], motors: List<Motor> = [], labels: 
 pub type Desk { top: Position, trust_motors: Bool, mix: Mix, layout: Layout, faders: List<Fader> }
   claim @layout.channel_count == @mix.strips.size and @layout.pins.size == @faders.size
   claim every fader in @faders { fits(fader.channel, @mix.strips.size) }
+  claim @top >= 1 and every fader in @faders { fader.expected() <= @top }
+  // A channel is where the hand that's moving it last put it, and a link has one such hand at most.
+  claim every fader in @faders { fader.is_in_step(@mix, @top) }
+  claim every a, one in @faders {
+    every b, other in @faders { a == b or not one.competes_with(other, @mix) }
+  }
 
 // Makes a desk that shows its first page. Its first update has every label and motor position.
 pub fn Desk.new(surface: Surface, channels: [Channel]) -> Desk fails Problem {
@@ -146,14 +152,9 @@ pub fn Desk.handle(edit self, event: Event) -> Update fails Problem {
     }
   }
 
-  // A small movement never makes a large change. No value moves more than twice as fast as the held
-  // channel would on the plain scale, give or take one for rounding.
-  claim if event is :move(fader, position) and (old self).channel_on(fader) is some(held) {
-    span = (old @mix.strips)[held].high - (old @mix.strips)[held].low
-    steps = (position - (old @faders)[fader].expected()).abs()
-    every channel, was in old @mix.strips {
-      (@mix.strips[channel].value() - was.value()).abs() * @top <= 2 * span * steps + @top
-    }
+  // A small movement never makes a large change.
+  claim if succeeds and event is :move(fader, position) and @channel_on(fader) is some(held) {
+    @mix.is_within(old @mix, held, (position - (old @faders)[fader].expected()).abs(), @top)
   }
 
   // An event is refused only for a good reason, and then nothing has changed.
@@ -177,7 +178,7 @@ pub fn Desk.handle(edit self, event: Event) -> Update fails Problem {
     :close_spill => @layout.close_spill()
     :link(channels) => @link(channels)
     :unlink(channel) => @link([channel])
-    :refresh => for edit fader in @faders { fader.forget_what_was_sent() }
+    :refresh => @refresh()
   }
 
   @update_surface(changes)
@@ -213,6 +214,20 @@ fn Desk.checked_fader(self, fader: Int) -> Int fails Problem {
 fn Desk.move(edit self, number: Int, position: Int) -> List<Change> fails Problem {
   require 0 <= number < @faders.size
 
+  claim succeeds == (0 <= position <= @top)
+  claim if fails { identical(self, old self) }
+  claim @has_holds_of(old self) and @has_links_of(old self)
+  claim if succeeds { @mix.differs_by(result, old @mix) }
+  claim if succeeds {
+    every change in result {
+      @is_held(number) and @channel_on(number) is some(held) and @are_linked(held, change.channel)
+    }
+  }
+
+  claim if succeeds and @faders[number].channel is some(held) {
+    @mix.is_within(old @mix, held, (position - (old @faders)[number].expected()).abs(), @top)
+  }
+
   if not 0 <= position <= @top { fail :position_out_of_range(number, position) }
 
   from = @faders[number].report(position, @trust_motors) else return []
@@ -238,6 +253,8 @@ fn Desk.is_being_moved(self, channel: Int) -> Bool {
 }
 
 fn Desk.set(edit self, channel: Int, value: Int) -> List<Change> fails Problem {
+  claim @has_holds_of(old self)
+
   if @value(channel) == value { return [] }
   changes = @mix.set(channel, value)
   for edit fader in @faders {
@@ -248,6 +265,8 @@ fn Desk.set(edit self, channel: Int, value: Int) -> List<Change> fails Problem {
 }
 
 fn Desk.recall(edit self, values: [Int]) fails Problem {
+  claim @has_holds_of(old self)
+
   links = @mix.recall(values)
   for edit fader in @faders {
     if fader.channel is some(channel) and links.has(@mix.strips[channel].link) {
@@ -257,14 +276,31 @@ fn Desk.recall(edit self, values: [Int]) fails Problem {
 }
 
 fn Desk.link(edit self, channels: [Int]) fails Problem {
+  claim succeeds == every channel in channels { @has_channel(channel) }
+  claim if fails { identical(self, old self) }
+  claim if succeeds { @is_newly_linked(channels) }
+  claim @has_holds_of(old self) and @mix.strips.size == old @mix.strips.size
+  claim every channel, was in old @mix.strips {
+    now = @mix.strips[channel]
+    now.value() == was.value() and now.low == was.low and now.high == was.high
+  }
+
   @mix.link(channels)
   for edit fader in @faders {
     if fader.channel is some(channel) and channels.has(channel) { fader.drop_anchor() }
   }
 }
 
+fn Desk.refresh(edit self) {
+  claim @has_holds_of(old self)
+
+  for edit fader in @faders { fader.forget_what_was_sent() }
+}
+
 // Brings every fader up to date. All motor commands and labels come from here.
 fn Desk.update_surface(edit self, take changes: List<Change>) -> Update {
+  claim result.changes == changes
+
   // Nothing here takes hold of a fader, lets one go, or takes a channel from a hand.
   claim @faders.size == old @faders.size
   claim every number, was in old @faders {
@@ -368,6 +404,12 @@ pub spec fn Desk.has_links_of(self, other: Desk) -> Bool {
   @mix.strips.size == other.mix.strips.size and every channel, was in other.mix.strips {
     now = @mix.strips[channel]
     now.link == was.link and now.base == was.base and now.low == was.low and now.high == was.high
+  }
+}
+
+spec fn Desk.has_holds_of(self, other: Desk) -> Bool {
+  @faders.size == other.faders.size and every number, was in other.faders {
+    @faders[number].is_held() == was.is_held() and @faders[number].channel == was.channel
   }
 }
 

@@ -99,3 +99,26 @@ pub fn position_of(channel: Int?, mix: Mix, top: Position) -> Position {
 
   if channel is some(number) { mix.strips[number].position(top) } else { 0 }
 }
+
+// Whether the move that's under way, if there is one, accounts for its channel's present shift.
+pub spec fn Fader.is_in_step(self, mix: Mix, top: Position) -> Bool {
+  :moving(anchor) = @grip else return true
+  @channel is some(channel)
+    and mix.strips.get(channel) is some(strip)
+    and @reported is some(position)
+    and position <= top
+    and anchor.position <= top
+    and top >= 1
+    and strip.shift == strip.shift_at(anchor, position, top)
+}
+
+// Whether both faders are moving the same link.
+pub spec fn Fader.competes_with(self, other: Fader, mix: Mix) -> Bool {
+  @grip is :moving(_)
+    and other.grip is :moving(_)
+    and @channel is some(a)
+    and mix.strips.get(a) is some(own)
+    and other.channel is some(b)
+    and mix.strips.get(b) is some(theirs)
+    and own.link == theirs.link
+}

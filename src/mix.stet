@@ -1,7 +1,7 @@
 // The channels and their values. Nothing here knows which fader shows which channel.
 
 import ./problem { Problem }
-import ./scale { Anchor, Position, Shift, Value, interpolate }
+import ./scale { Anchor, Position, Shift, Value, interpolate, is_never_steep }
 
 // The caller's description of a channel. A channel's number is its place in their list, from 0.
 pub data Channel {
@@ -43,6 +43,13 @@ pub fn Strip.position(self, top: Position) -> Position {
   claim 2 * (result * (@high - @low) - (@value() - @low) * top).abs() <= @high - @low
 
   interpolate(0, top, @value() - @low, @high - @low)
+}
+
+// The shift that a hand gives this channel by moving its fader from the anchor to `position`.
+pub fn Strip.shift_at(self, anchor: Anchor, position: Position, top: Position) -> Shift {
+  proved require position <= top and anchor.position <= top and top >= 1
+
+  anchor.shift_at(position, top, @low - @base, @high - @base)
 }
 
 pub type Mix { pub readonly strips: List<Strip>, next_link: Int }
@@ -154,11 +161,30 @@ pub fn Mix.follow(
   position: Position,
   top: Position,
 ) -> List<Change> {
-  proved require fits(channel, @strips.size) and position <= top
+  proved require fits(channel, @strips.size)
+  proved require position <= top and anchor.position <= top and top >= 1
+
+  claim @strips.size == old @strips.size
+  claim every from: Position {
+    if from <= top
+        and (old @strips)[channel].shift == (old @strips)[channel].shift_at(anchor, from, top) {
+      @is_within(old self, channel, (position - from).abs(), top)
+    }
+  }
 
   strip = @strips[channel]
-  shift = anchor.shift_at(position, top, strip.low - strip.base, strip.high - strip.base)
-  @shift_link(strip.link, shift)
+  prove every from: Position {
+    if from <= top {
+      (strip.shift_at(anchor, position, top) - strip.shift_at(anchor, from, top)).abs() * top
+        <= 2 * (strip.high - strip.low) * (position - from).abs() + top
+    }
+  } by {
+    if from <= top {
+      is_never_steep(anchor, position, from, top, strip.low - strip.base, strip.high - strip.base)
+    }
+  }
+
+  @shift_link(strip.link, strip.shift_at(anchor, position, top))
 }
 
 fn Mix.shift_link(edit self, link: Int, shift: Shift) -> List<Change> {
@@ -167,16 +193,7 @@ fn Mix.shift_link(edit self, link: Int, shift: Shift) -> List<Change> {
     identical(@strips[n], if was.link == link { Strip { ..was, shift } } else { was })
   }
 
-  claim every change in result {
-    0 <= change.channel < @strips.size
-      and change.value == @strips[change.channel].value()
-      and change.value != (old @strips)[change.channel].value()
-  }
-
-  claim every n, was in old @strips {
-    was.value() == @strips[n].value()
-      or result.has(Change { channel: n, value: @strips[n].value() })
-  }
+  claim @differs_by(result, old self)
 
   var changes = List<Change>()
   for channel, edit strip in @strips {
@@ -196,4 +213,28 @@ pub spec fn fits(channel: Int?, count: Int) -> Bool {
 
 pub spec fn all_fit(channels: [Int], count: Int) -> Bool {
   every channel in channels { 0 <= channel < count }
+}
+
+// Whether no value has changed by more than twice what these steps are worth on the held channel's
+// plain scale, give or take one for rounding.
+pub spec fn Mix.is_within(self, before: Mix, held: Int, steps: Int, top: Int) -> Bool {
+  before.strips.get(held) is some(strip)
+    and @strips.size == before.strips.size
+    and every n, was in before.strips {
+      (@strips[n].value() - was.value()).abs() * top <= 2 * (strip.high - strip.low) * steps + top
+    }
+}
+
+// Whether the changes are exactly the values that are different now.
+pub spec fn Mix.differs_by(self, changes: [Change], before: Mix) -> Bool {
+  @strips.size == before.strips.size
+    and (every change in changes {
+      0 <= change.channel < @strips.size
+        and change.value == @strips[change.channel].value()
+        and change.value != before.strips[change.channel].value()
+    })
+    and every n, was in before.strips {
+      was.value() == @strips[n].value()
+        or changes.has(Change { channel: n, value: @strips[n].value() })
+    }
 }

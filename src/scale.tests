@@ -5,6 +5,8 @@ expect interpolate(-9000, 1000, 1023, 1023) == 1000
 test "the widest range on the longest fader doesn't overflow" {
   top = (1 << 32) - 1
   expect interpolate(-(1 << 31), (1 << 31) - 1, top - 1, top) == (1 << 31) - 2
+  anchor = Anchor { position: 0, shift: 0 }
+  expect anchor.shift_at(top, top, 0, top) == top
 }
 
 test "a fader that began in the right place follows the plain scale" {
@@ -12,10 +14,16 @@ test "a fader that began in the right place follows the plain scale" {
   expect Anchor { position: 30, shift: 300 }.shift_at(position, 100, 0, 1000) == position * 10
 }
 
-test "a fader that began in the wrong place makes no jump, and reaches both ends" {
+test "a fader that began in the wrong place makes no jump, and is at most twice as steep" {
   anchor = Anchor { position: 80, shift: 200 }
   shifts = [0, 40, 79, 80, 81, 90, 100].map(position => anchor.shift_at(position, 100, 0, 1000))
-  expect shifts == [0, 100, 198, 200, 240, 600, 1000]
+  expect shifts == [0, 100, 198, 200, 220, 400, 600]
+}
+
+test "a fader that began a little out of place still reaches both ends" {
+  anchor = Anchor { position: 80, shift: 700 }
+  shifts = [0, 40, 80, 90, 100].map(position => anchor.shift_at(position, 100, 0, 1000))
+  expect shifts == [0, 350, 700, 850, 1000]
 }
 
 test "a higher position never gives a lower shift" {

@@ -1,0 +1,99 @@
+// Proves that a move is nowhere steep, given that it isn't steep when measured from its anchor.
+
+part of scale
+
+// The limit holds between any two positions of a move, give or take one for rounding.
+pub proof fn is_never_steep(
+  anchor: Anchor,
+  a: Position,
+  b: Position,
+  top: Position,
+  low: Shift,
+  high: Shift,
+) {
+  require a <= top and b <= top and anchor.position <= top and top >= 1 and low <= high
+
+  claim (anchor.shift_at(a, top, low, high) - anchor.shift_at(b, top, low, high)).abs() * top
+    <= 2 * (high - low) * (a - b).abs() + top
+
+  Anchor { position, shift } = anchor
+  if a > position and b > position {
+    end = max(high, shift)
+    travel = top - position
+    lesser_of_two_lines(
+      Line { rise: end - shift, run: travel },
+      Line { rise: 2 * (high - low), run: top },
+      a - position,
+      b - position,
+      interpolate(shift, end, a - position, travel) - shift,
+      interpolate(shift, end, b - position, travel) - shift,
+      largest_change(high - low, a - position, top),
+      largest_change(high - low, b - position, top),
+    )
+  } else if a < position and b < position {
+    end = min(low, shift)
+    lesser_of_two_lines(
+      Line { rise: shift - end, run: position },
+      Line { rise: 2 * (high - low), run: top },
+      position - a,
+      position - b,
+      shift - interpolate(end, shift, a, position),
+      shift - interpolate(end, shift, b, position),
+      largest_change(high - low, position - a, top),
+      largest_change(high - low, position - b, top),
+    )
+  }
+}
+
+// A rising line through the origin.
+spec data Line { rise: Int, run: Int }
+
+// Whether y is the line's height at x, rounded to the nearest.
+spec fn Line.passes(self, x: Int, y: Int) -> Bool {
+  @rise >= 0 and @run >= 1 and 2 * (y * @run - @rise * x).abs() <= @run
+}
+
+// The lesser of two rounded lines is no steeper than the second of them.
+proof fn lesser_of_two_lines(
+  line: Line,
+  limit: Line,
+  a: Int,
+  b: Int,
+  line_a: Int,
+  line_b: Int,
+  limit_a: Int,
+  limit_b: Int,
+) {
+  require a >= 1 and line.passes(a, line_a) and limit.passes(a, limit_a)
+  require b >= 1 and line.passes(b, line_b) and limit.passes(b, limit_b)
+
+  claim (min(line_a, limit_a) - min(line_b, limit_b)).abs() * limit.run
+    <= limit.rise * (a - b).abs() + limit.run
+
+  prove (limit_a - limit_b).abs() * limit.run <= limit.rise * (a - b).abs() + limit.run
+
+  if line.rise * limit.run <= limit.rise * line.run {
+    prove (line_a - line_b).abs() * line.run <= line.rise * (a - b).abs() + line.run
+    mul_monotonic(
+      (line_a - line_b).abs() * line.run,
+      line.rise * (a - b).abs() + line.run,
+      limit.run,
+    )
+    mul_monotonic(line.rise * limit.run, limit.rise * line.run, (a - b).abs())
+    prove (line_a - line_b).abs() * limit.run <= limit.rise * (a - b).abs() + limit.run
+  } else {
+    steeper_is_higher(line, limit, a, line_a, limit_a)
+    steeper_is_higher(line, limit, b, line_b, limit_b)
+  }
+}
+
+proof fn steeper_is_higher(steep: Line, gentle: Line, x: Int, steep_y: Int, gentle_y: Int) {
+  require x >= 1 and steep.passes(x, steep_y) and gentle.passes(x, gentle_y)
+  require steep.rise * gentle.run > gentle.rise * steep.run
+
+  claim steep_y >= gentle_y
+
+  mul_monotonic(gentle.rise * steep.run + 1, steep.rise * gentle.run, x)
+  mul_monotonic(2 * steep.rise * x, (2 * steep_y + 1) * steep.run, gentle.run)
+  mul_monotonic((2 * gentle_y - 1) * gentle.run, 2 * gentle.rise * x, steep.run)
+}
