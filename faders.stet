@@ -424,3 +424,14 @@ spec fn Desk.is_newly_linked(self, channels: [Int]) -> Bool {
 pub spec fn Desk.is_clear_of_limits(self, channel: Int) -> Bool {
   @mix.strips.get(channel) is some(strip) and strip.low < strip.value() < strip.high
 }
+
+pub spec fn Desk.trusts_motors(self) -> Bool { @trust_motors }
+
+// Whether no value has changed by more than a hand could do in a hundredth of the fader's travel.
+pub spec fn Desk.is_at_most_nudged(self, before: Desk, fader: Int) -> Bool {
+  if before.channel_on(fader) is some(held) {
+    @mix.is_within(before.mix, held, (before.top + 99) / 100, before.top)
+  } else {
+    every channel: Int { @value(channel) == before.value(channel) }
+  }
+}

@@ -37,6 +37,17 @@ pub fn link_then_play(edit desk: Desk, linked: [Int], events: [Event]) {
   }
 }
 
+// Catches a fader, wherever it is and whatever the desk has been through.
+pub fn catch_fader(edit desk: Desk, fader: Int, position: Int) {
+  proved require not desk.is_held(fader) and not desk.trusts_motors()
+
+  // No value leaps.
+  claim if succeeds { desk.is_at_most_nudged(old desk, fader) }
+
+  _ = desk.handle(:touch(fader))
+  _ = desk.handle(:move(fader, position))
+}
+
 // How far a channel's value has moved.
 spec fn distance(before: Desk, after: Desk, channel: Int) -> Int {
   (after.value(channel) else 0) - (before.value(channel) else 0)

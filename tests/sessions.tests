@@ -63,7 +63,13 @@ fn events_of(step: Step) -> List<Event> {
   }
 }
 
-data Slider { is_held: Bool = false, position: Int = 0, target: Int = 0, label: Label? = none }
+data Slider {
+  is_held: Bool = false,
+  is_just_caught: Bool = false,
+  position: Int = 0,
+  target: Int = 0,
+  label: Label? = none,
+}
 
 // `origin` is the value that the channel's differences were taken from.
 data Output { name: Text, value: Int, link: Int, origin: Int }
@@ -73,9 +79,15 @@ data Rig { sliders: List<Slider>, outputs: List<Output>, last_link: Int = channe
 // Does what the hardware and the engine did before the desk heard of it.
 fn Rig.note(edit self, event: Event) {
   match event {
-    :touch(fader) => @sliders[fader].is_held = true
+    :touch(fader) => {
+      if not @sliders[fader].is_held { @sliders[fader].is_just_caught = true }
+      @sliders[fader].is_held = true
+    }
     :release(fader) => @sliders[fader].is_held = false
-    :move(fader, position) => @sliders[fader].position = position
+    :move(fader, position) => {
+      @sliders[fader].position = position
+      @sliders[fader].is_just_caught = false
+    }
     :set(channel, value) => @outputs[channel].value = value
     :rename(channel, name) => @outputs[channel].name = name
     :link(linked) => @link(linked)
@@ -186,6 +198,16 @@ fn check_steepness(before: Rig, after: Rig, event: Event) {
   }
 }
 
+// A fader that's caught away from where it was expected changes nothing. A hundredth of this travel
+// rounds up to one step.
+fn check_catch(before: Rig, event: Event, update: Update) {
+  :move(fader, position) = event else return
+  slider = before.sliders[fader]
+  if slider.is_just_caught and (position - slider.position).abs() > 1 {
+    expect update.changes == []
+  }
+}
+
 // Pages from the start to the end of the open row, and expects each unpinned channel once, in
 // order.
 fn check_pages(original: Desk) {
@@ -246,6 +268,7 @@ fn run_session(steps: [Step], trust_motors: Bool) {
     rig.check_sliders(desk, untouched)
     check_direction(before, rig, event)
     check_steepness(before, rig, event)
+    if not trust_motors { check_catch(before, event, update) }
     check_pages(untouched)
   }
 }
