@@ -28,10 +28,10 @@ pub data Surface {
   faders: Size,
   // The position that a fader reports at the top of its travel.
   top: Position,
-  // Whether a fader that has reported nothing since its last motor command is taken to have
-  // arrived. If not, its next report only says where it is, so one that's caught on its way can't
-  // make a value jump. That suits hardware that reports every step of a hand's movement.
-  trust_motors: Bool = true,
+  // Whether the first report after a touch is the hand's move however far off it is, which suits
+  // sliders on a screen. If not, one that's more than a hundredth of the travel from where the
+  // fader was expected only says where it is, so catching a fader can't make a value leap.
+  trust_motors: Bool = false,
 } where faders >= 1, top >= 1
 
 pub type Event =
@@ -69,7 +69,7 @@ pub data Update { changes: List<Change> = [], motors: List<Motor> = [], labels: 
 pub type Desk { top: Position, trust_motors: Bool, mix: Mix, layout: Layout, faders: List<Fader> }
   claim @layout.channel_count == @mix.strips.size and @layout.pins.size == @faders.size
   claim every fader in @faders { fits(fader.channel, @mix.strips.size) }
-  claim @top >= 1 and every fader in @faders { fader.expected() <= @top }
+  claim @top >= 1 and every fader in @faders { fader.expected <= @top }
   // A channel is where the hand that's moving it last put it, and a link has one such hand at most.
   claim every fader in @faders { fader.is_in_step(@mix, @top) }
   claim every a, one in @faders {
@@ -81,7 +81,7 @@ pub fn Desk.new(surface: Surface, channels: [Channel]) -> Desk fails Problem {
   mix = Mix.new(channels)
   layout = Layout.new(surface.faders, channels.size)
   faders = layout.plan().map(channel => {
-    Fader { channel, aimed_at: position_of(channel, mix, surface.top) }
+    Fader { channel, expected: position_of(channel, mix, surface.top) }
   })
 
   Desk { top: surface.top, trust_motors: surface.trust_motors, mix, layout, faders }
@@ -154,7 +154,19 @@ pub fn Desk.handle(edit self, event: Event) -> Update fails Problem {
 
   // A small movement never makes a large change.
   claim if succeeds and event is :move(fader, position) and @channel_on(fader) is some(held) {
-    @mix.is_within(old @mix, held, (position - (old @faders)[fader].expected()).abs(), @top)
+    @mix.is_within(old @mix, held, (position - (old @faders)[fader].expected).abs(), @top)
+  }
+
+  // A new hold waits for its first report. Unless motors are trusted, that report changes nothing
+  // if it's far off.
+  claim if succeeds and event is :touch(fader) and not (old self).is_held(fader) {
+    @faders[fader].grip is :caught
+  }
+
+  claim if succeeds
+      and event is :move(fader, position)
+      and (old self).is_surprised(fader, position) {
+    result.changes.is_empty()
   }
 
   // An event is refused only for a good reason, and then nothing has changed.
@@ -218,6 +230,7 @@ fn Desk.move(edit self, number: Int, position: Int) -> List<Change> fails Proble
   claim if fails { identical(self, old self) }
   claim @has_holds_of(old self) and @has_links_of(old self)
   claim if succeeds { @mix.differs_by(result, old @mix) }
+  claim if succeeds and (old self).is_surprised(number, position) { result.is_empty() }
   claim if succeeds {
     every change in result {
       @is_held(number) and @channel_on(number) is some(held) and @are_linked(held, change.channel)
@@ -225,18 +238,18 @@ fn Desk.move(edit self, number: Int, position: Int) -> List<Change> fails Proble
   }
 
   claim if succeeds and @faders[number].channel is some(held) {
-    @mix.is_within(old @mix, held, (position - (old @faders)[number].expected()).abs(), @top)
+    @mix.is_within(old @mix, held, (position - (old @faders)[number].expected).abs(), @top)
   }
 
   if not 0 <= position <= @top { fail :position_out_of_range(number, position) }
 
-  from = @faders[number].report(position, @trust_motors) else return []
+  from = @faders[number].report(position, @top, @trust_motors) else return []
   channel = @faders[number].channel else return []
   if position == from { return [] }
   anchor = match @faders[number].grip {
     :free(_) => return []  // It was the motor that moved it.
-    :resting if @is_being_moved(channel) => return []
-    :resting => Anchor { position: from, shift: @mix.strips[channel].shift }
+    :caught | :resting if @is_being_moved(channel) => return []
+    :caught | :resting => Anchor { position: from, shift: @mix.strips[channel].shift }
     :moving(anchor) => anchor
   }
 
@@ -266,6 +279,9 @@ fn Desk.set(edit self, channel: Int, value: Int) -> List<Change> fails Problem {
 
 fn Desk.recall(edit self, values: [Int]) fails Problem {
   claim @has_holds_of(old self)
+  claim if succeeds {
+    every channel, value in values { @value(channel) == value }
+  }
 
   links = @mix.recall(values)
   for edit fader in @faders {
@@ -305,7 +321,8 @@ fn Desk.update_surface(edit self, take changes: List<Change>) -> Update {
   claim @faders.size == old @faders.size
   claim every number, was in old @faders {
     @faders[number].is_held() == was.is_held()
-      and (not was.is_held() or @faders[number].channel == was.channel)
+      and (not was.is_held()
+        or (@faders[number].channel == was.channel and @faders[number].grip == was.grip))
   }
 
   // A fader that nobody holds takes the channel that the layout gives it.
@@ -370,6 +387,14 @@ spec fn Desk.channel_moved_by(self, event: Event) -> Int? {
     :set(channel, _) => channel
     else => none
   }
+}
+
+// Whether this is the first report of a hold, and too far off to be taken for the hand's move.
+spec fn Desk.is_surprised(self, fader: Int, position: Int) -> Bool {
+  not @trust_motors
+    and @faders.get(fader) is some(found)
+    and found.grip is :caught
+    and (position - found.expected).abs() > (@top + 99) / 100
 }
 
 spec fn Desk.accepts(self, event: Event) -> Bool {

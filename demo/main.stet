@@ -43,11 +43,12 @@ fn main() {
   play(edit desk, "Link the keys, and push the left to the top.", [
     :link([2, 3]),
     :touch(2),
+    :move(2, 801),
     :move(2, 1000),
   ])
   play(edit desk, "Bring it back. They are 3 dB apart again.", [:move(2, 800), :release(2)])
 
-  play(edit desk, "Hold the guitar, and turn the page.", [:touch(1), :next_page])
+  play(edit desk, "Hold the guitar, and turn the page.", [:touch(1), :move(1, 840), :next_page])
   play(edit desk, "The motors report their travel, which is ignored.", [
     :move(0, 885),
     :move(2, 770),

@@ -12,24 +12,21 @@ pub data Label { fader: Int, channel: Int?, text: Text }
 pub type Grip =
   // Nobody is touching it. The target is the last one that was sent, or none if one is due.
   | free(target: Position?)
+  // It has been touched, and hasn't reported since.
+  | caught
   | resting
   | moving(Anchor)
 
 pub data Fader {
   channel: Int?,
-  // Where it last reported being, or none if its motor has been given a target since.
-  reported: Position? = none,
-  // Where its motor was last sent.
-  aimed_at: Position,
+  // Where it's taken to be: at its last report or its last motor target, whichever came later.
+  expected: Position,
   grip: Grip = :free(none),
   // The last label that was sent, or none if one is due.
   label: Label? = none,
 }
 
 pub fn Fader.is_held(self) -> Bool { @grip is not :free(_) }
-
-// Where it's expected to be: at its last report or its last motor target, whichever came later.
-pub spec fn Fader.expected(self) -> Position { @reported else @aimed_at }
 
 // Whether moving this fader would move the channel, directly or through a link.
 pub fn Fader.controls(self, channel: Int, mix: Mix) -> Bool {
@@ -39,7 +36,7 @@ pub fn Fader.controls(self, channel: Int, mix: Mix) -> Bool {
 }
 
 pub fn Fader.touch(edit self) {
-  if not @is_held() { @grip = :resting }
+  if not @is_held() { @grip = :caught }
 }
 
 // A motor command always follows a release, since some faders spring back to their last target.
@@ -47,14 +44,18 @@ pub fn Fader.release(edit self) {
   if @is_held() { @grip = :free(none) }
 }
 
-// Records a reported position, and returns where the fader was before it, if that's known.
-pub fn Fader.report(edit self, position: Position, trust_motors: Bool) -> Position? {
-  replace(edit @reported, position) else if trust_motors { @aimed_at } else { none }
+// Records a reported position, and returns where the fader was before it, if that's known. It isn't
+// if the first report of a hold is far from what was expected, since the motor may have done that.
+pub fn Fader.report(edit self, position: Position, top: Position, trust_motors: Bool) -> Position? {
+  from = replace(edit @expected, position)
+  if @grip is not :caught { return from }
+  @grip = :resting
+  if trust_motors or (position - from).abs() <= top.ceil_div(100) { from } else { none }
 }
 
 // Has the hand's next move start afresh, after something else has changed the channel's value.
 pub fn Fader.drop_anchor(edit self) {
-  if @is_held() { @grip = :resting }
+  if @grip is :moving(_) { @grip = :resting }
 }
 
 // Has the label and, unless the fader is held, the motor command sent again.
@@ -78,8 +79,7 @@ pub fn Fader.drive(edit self, mix: Mix, top: Position) -> Position? {
   target = position_of(@channel, mix, top)
   if sent == target { return none }
   @grip = :free(target)
-  @aimed_at = target
-  @reported = none
+  @expected = target
   target
 }
 
@@ -105,11 +105,10 @@ pub spec fn Fader.is_in_step(self, mix: Mix, top: Position) -> Bool {
   :moving(anchor) = @grip else return true
   @channel is some(channel)
     and mix.strips.get(channel) is some(strip)
-    and @reported is some(position)
-    and position <= top
+    and @expected <= top
     and anchor.position <= top
     and top >= 1
-    and strip.shift == strip.shift_at(anchor, position, top)
+    and strip.shift == strip.shift_at(anchor, @expected, top)
 }
 
 // Whether both faders are moving the same link.

@@ -24,6 +24,7 @@ fn run(fader_count: Size, channel_count: Size, count: Int) {
   time(edit desk, "scene", count, _ => :recall(everything))
   time(edit desk, "link all", count, _ => :link(everything))
   _ = desk.handle(:touch(0))
+  _ = desk.handle(:move(0, 0))
   time(edit desk, "move all", count, n => :move(0, if n % 2 == 0 { 1023 } else { 0 }))
 
   for channel in everything {

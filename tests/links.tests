@@ -15,7 +15,7 @@ fn values(desk: Desk) -> List<Int> {
 
 test "linked channels move together, whether or not they're on a fader" {
   var desk = drums()
-  expect play(edit desk, [:touch(0), :move(0, 55)])
+  expect play(edit desk, [:touch(0), :move(0, 50), :move(0, 55)])
     == Update { changes: [change(0, 55), change(1, 75), change(2, 20)], motors: [motor(1, 75)] }
 
   expect desk.handle(:move(1, 73)) == Update {}
@@ -24,9 +24,16 @@ test "linked channels move together, whether or not they're on a fader" {
 
 test "the differences survive both limits, a release and a change of page" {
   var desk = drums()
-  _ = play(edit desk, [:touch(0), :move(0, 100), :release(0), :next_page, :previous_page])
+  _ = play(edit desk, [
+    :touch(0),
+    :move(0, 50),
+    :move(0, 100),
+    :release(0),
+    :next_page,
+    :previous_page,
+  ])
   expect values(desk) == [100, 100, 65, 40]
-  _ = play(edit desk, [:touch(0), :move(0, 0)])
+  _ = play(edit desk, [:touch(0), :move(0, 100), :move(0, 0)])
   expect values(desk) == [0, 20, 0, 40]
   _ = desk.handle(:move(0, 50))
   expect values(desk) == [50, 70, 15, 40]
@@ -42,7 +49,7 @@ test "a change made elsewhere moves the link, and only the other channels are re
 
 test "raising a channel that was pushed below its limit doesn't make the others jump" {
   var desk = drums()
-  _ = play(edit desk, [:touch(1), :move(1, 0), :release(1), :touch(0)])
+  _ = play(edit desk, [:touch(1), :move(1, 70), :move(1, 0), :release(1), :touch(0)])
   expect desk.handle(:move(0, 1)).changes == [change(1, 1)]
   _ = desk.handle(:move(0, 100))
   expect values(desk) == [100, 100, 65, 40]
@@ -50,7 +57,7 @@ test "raising a channel that was pushed below its limit doesn't make the others 
 
 test "a held fader isn't driven by its partner" {
   var desk = drums()
-  expect play(edit desk, [:touch(1), :touch(0), :move(0, 60)]).motors == []
+  expect play(edit desk, [:touch(1), :touch(0), :move(0, 50), :move(0, 60)]).motors == []
   expect desk.handle(:release(1)).motors == [motor(1, 80)]
 }
 
@@ -68,7 +75,8 @@ test "two fingers that push a linked pair together move it once" {
 
 test "two hands on channels that aren't linked both move them" {
   var desk = drums()
-  _ = play(edit desk, [:unlink(1), :touch(0), :touch(1), :move(0, 60), :move(1, 10)])
+  _ = play(edit desk, [:unlink(1), :touch(0), :touch(1), :move(0, 50), :move(1, 70)])
+  _ = play(edit desk, [:move(0, 60), :move(1, 10)])
   expect values(desk) == [60, 10, 25, 40]
 }
 
@@ -80,14 +88,14 @@ test "a channel that leaves a link keeps its value, and the rest keep their diff
 
 test "linking a channel in the middle of a move doesn't make it jump" {
   var desk = drums()
-  expect play(edit desk, [:touch(0), :move(0, 80), :link([0, 3])]) == Update {}
+  expect play(edit desk, [:touch(0), :move(0, 50), :move(0, 80), :link([0, 3])]) == Update {}
   expect desk.handle(:move(0, 81)).changes == [change(0, 81), change(3, 41)]
 }
 
 test "channels with different ranges keep their difference" {
   var desk =
     desk_with(1, [percent("Wide", 50), Channel { label: "Narrow", low: -5, high: 5, value: 1 }])
-  _ = play(edit desk, [:link([0, 1]), :touch(0), :move(0, 0)])
+  _ = play(edit desk, [:link([0, 1]), :touch(0), :move(0, 50), :move(0, 0)])
   expect desk.value(1) == -5
   _ = desk.handle(:move(0, 52))
   expect desk.value(1) == 3

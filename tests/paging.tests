@@ -33,7 +33,7 @@ test "there is no empty page after a full one" {
 
 test "a held fader keeps its channel, and catches up when it's released" {
   var desk = desk_with(2, numbered(6))
-  update = play(edit desk, [:touch(0), :next_page, :next_page])
+  update = play(edit desk, [:touch(0), :move(0, 0), :next_page, :next_page])
   expect shown(desk, 2) == "0 5"
   expect update.motors == [motor(1, 5)] and update.labels.size == 1
   expect desk.handle(:move(0, 70)).changes == [change(0, 70)]
@@ -44,7 +44,8 @@ test "a held fader keeps its channel, and catches up when it's released" {
 
 test "a report that trails a release doesn't reach the fader's new channel" {
   var desk = desk_with(1, numbered(2))
-  update = play(edit desk, [:touch(0), :next_page, :move(0, 70), :release(0), :move(0, 71)])
+  _ = play(edit desk, [:touch(0), :move(0, 0)])
+  update = play(edit desk, [:next_page, :move(0, 70), :release(0), :move(0, 71)])
   expect update == Update {} and desk.value(0) == 70 and desk.value(1) == 1
 }
 

@@ -3,7 +3,7 @@ import ./helpers { change, desk_with, motor, numbered, play }
 
 test "a scene drives the free faders, and isn't reported back" {
   var desk = desk_with(2, numbered(3))
-  update = play(edit desk, [:touch(0), :move(0, 50), :recall([10, 20, 30])])
+  update = play(edit desk, [:touch(0), :move(0, 0), :move(0, 50), :recall([10, 20, 30])])
   expect update == Update { motors: [motor(1, 20)] } and desk.value(2) == 30
   expect desk.handle(:move(0, 55)).changes == [change(0, 19)]
 }

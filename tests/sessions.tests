@@ -281,7 +281,7 @@ test "the rules hold through any session that begins with links" (
   steps: List<Step>,
   trust_motors: Bool,
 ) {
-  start: List<Step> = [:link(0, 1, 2), :link(3, 4, 4), :push(1, 12)]
+  start: List<Step> = [:link(0, 1, 2), :link(3, 4, 4), :push(1, 9), :move(1, 12)]
   run_session(start + steps, trust_motors)
 }
 

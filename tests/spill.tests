@@ -55,7 +55,8 @@ test "pinned and held faders stay through a spill" {
 
 test "a group's master has its own value" {
   var desk = band()
-  update = play(edit desk, [:pin(fader: 2, channel: 7), :spill(7), :touch(2), :move(2, 50)])
+  _ = play(edit desk, [:pin(fader: 2, channel: 7), :spill(7), :touch(2), :move(2, 7)])
+  update = desk.handle(:move(2, 50))
   expect update == Update { changes: [change(7, 50)] }
 }
 

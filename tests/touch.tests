@@ -13,6 +13,7 @@ test "the first update positions and labels every fader, and parks the spare one
 test "a hand changes the value, and the motor is told only on release" {
   var desk = desk_with(2, numbered(2))
   expect desk.handle(:touch(1)) == Update {}
+  expect desk.handle(:move(1, 1)) == Update {}
   expect desk.handle(:move(1, 60)) == Update { changes: [change(1, 60)] }
   expect desk.handle(:release(1)) == Update { motors: [motor(1, 60)] }
 }
@@ -34,7 +35,7 @@ test "a change made elsewhere doesn't fight a hand" {
 
 test "a hand carries on from a value that was changed under it" {
   var desk = desk_with(1, [percent("Vocal", 40)])
-  _ = play(edit desk, [:touch(0), :move(0, 50), :set(0, 20)])
+  _ = play(edit desk, [:touch(0), :move(0, 40), :move(0, 50), :set(0, 20)])
   expect desk.handle(:move(0, 55)).changes == [change(0, 28)]
   expect desk.handle(:move(0, 100)).changes == [change(0, 100)]
 }
@@ -71,7 +72,7 @@ test "a repeated touch or release does nothing" {
 
 test "an empty fader controls nothing, and goes back down" {
   var desk = desk_with(1, [])
-  expect play(edit desk, [:touch(0), :move(0, 80)]) == Update {}
+  expect play(edit desk, [:touch(0), :move(0, 0), :move(0, 80)]) == Update {}
   expect desk.handle(:release(0)) == Update { motors: [motor(0, 0)] }
 }
 
