@@ -106,3 +106,25 @@ test "a link with an unknown channel links nothing" {
   expect desk.handle(:link([0, 3, 4])) fails :no_such_channel(4)
   expect desk.are_linked(0, 1) and not desk.are_linked(0, 3)
 }
+
+// The narrow channel is pushed 45 beyond its top by the wide one.
+fn stranded() -> Desk {
+  narrow = Channel { label: "Narrow", low: 0, high: 10, value: 5 }
+  var desk = desk_with(1, [narrow, percent("Wide", 50)])
+  _ = play(edit desk, [:link([0, 1]), :set(1, 100)])
+  desk
+}
+
+test "a channel that's left alone beyond a limit follows its fader at once, and all the way" {
+  var desk = stranded()
+  _ = play(edit desk, [:unlink(1), :touch(0), :move(0, 100)])
+  expect desk.handle(:move(0, 90)).changes == [change(0, 9)]
+  expect desk.handle(:move(0, 0)).changes == [change(0, 0)]
+}
+
+test "so does one that's left alone in the middle of a move" {
+  var desk = stranded()
+  _ = play(edit desk, [:touch(0), :move(0, 99), :move(0, 100), :unlink(1)])
+  expect desk.handle(:move(0, 90)).changes == [change(0, 9)]
+  expect desk.handle(:move(0, 0)).changes == [change(0, 0)]
+}
