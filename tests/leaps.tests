@@ -1,7 +1,7 @@
 // A level never leaps when the hand has barely moved.
 
 import faders { Channel, Desk, Surface, Update }
-import ./helpers { change, desk_with, motor, percent, play }
+import ./helpers { change, check_slides, desk_with, motor, percent, play }
 
 // A desk with one 10-bit fader, which has already sent its first update.
 fn fine_desk(channels: [Channel]) -> Desk {
@@ -91,4 +91,14 @@ test "trusting the motors doesn't make a move any steeper" {
   var desk = Desk.new(Surface { faders: 1, top: 100, trust_motors: true }, [percent("Vocal", 50)])
   expect play(edit desk, [:refresh, :touch(0), :move(0, 80)]).changes == [change(0, 80)]
   expect play(edit desk, [:set(0, 0), :move(0, 90)]).changes == [change(0, 20)]
+}
+
+type Travel = Int where 1 <= it <= 1023
+
+test "a fader that's in place reaches both ends of any range" (top: Travel, values: [i32; 3]) {
+  [low, value, high] = values.map(n => Int(n)).sorted() else panic("not three")
+  if low == high { return }
+  var desk = Desk.new(Surface { faders: 1, top }, [Channel { label: "Any", low, high, value }])
+  start = desk.handle(:refresh).motors[0].position
+  check_slides(desk, 0, start, top, low, high)
 }

@@ -3,7 +3,7 @@
 
 import faders { Channel, Desk, Event, Label, Surface, Update }
 import random
-import ./helpers { shown }
+import ./helpers { check_slides, shown }
 
 const fader_count = 3
 const top = 12
@@ -176,6 +176,22 @@ fn Rig.check_sliders(self, desk: Desk, untouched: Desk) {
   }
 }
 
+// Once every hand has let go, a fader takes a channel that isn't linked smoothly to both its ends.
+fn Rig.check_reach(self, original: Desk) {
+  var desk = copy original, rig = copy self
+  for fader in 0..fader_count {
+    rig.note(:release(fader))
+    rig.carry_out(:release(fader), desk.handle(:release(fader)))
+  }
+
+  rig.carry_out(:refresh, desk.handle(:refresh))
+  for fader, slider in rig.sliders {
+    n = desk.channel_on(fader) else continue
+    if @outputs.count(output => output.link == @outputs[n].link) > 1 { continue }
+    check_slides(desk, fader, slider.position, top, channels[n].low, channels[n].high)
+  }
+}
+
 // A value never moves against the hand.
 fn check_direction(before: Rig, after: Rig, event: Event) {
   :move(fader, position) = event else return
@@ -266,6 +282,7 @@ fn run_session(steps: [Step], trust_motors: Bool) {
     rig.carry_out(event, update)
     rig.check_values(desk)
     rig.check_sliders(desk, untouched)
+    rig.check_reach(desk)
     check_direction(before, rig, event)
     check_steepness(before, rig, event)
     if not trust_motors { check_catch(before, event, update) }
