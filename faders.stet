@@ -13,7 +13,7 @@ import ./src/fader as physical { Fader, position_of }
 import ./src/layout { Layout }
 import ./src/mix as mixing { Mix, fits }
 import ./src/problem
-import ./src/scale { Anchor }
+import ./src/scale
 
 pub type Value = scale.Value
 pub type Position = scale.Position
@@ -249,7 +249,7 @@ fn Desk.move(edit self, number: Int, position: Int) -> List<Change> fails Proble
   anchor = match @faders[number].grip {
     :free(_) => return []  // It was the motor that moved it.
     :caught | :resting if @is_being_moved(channel) => return []
-    :caught | :resting => Anchor { position: from, shift: @mix.strips[channel].shift }
+    :caught | :resting => @mix.begin_move(channel, from)
     :moving(anchor) => anchor
   }
 
@@ -303,7 +303,9 @@ fn Desk.link(edit self, channels: [Int]) fails Problem {
 
   @mix.link(channels)
   for edit fader in @faders {
-    if fader.channel is some(channel) and channels.has(channel) { fader.drop_anchor() }
+    channel = fader.channel else continue
+    :moving(anchor) = fader.grip else continue
+    if channels.has(channel) or @mix.is_stranded(channel, anchor.shift) { fader.drop_anchor() }
   }
 }
 

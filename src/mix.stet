@@ -153,6 +153,25 @@ pub fn Mix.rename(edit self, channel: Int, label: Str) fails Problem {
   @strips[@checked_channel(channel)].label = label
 }
 
+// Whether this shift has the channel beyond a limit, with no other channel left in its link.
+pub fn Mix.is_stranded(self, channel: Int, shift: Shift) -> Bool {
+  proved require fits(channel, @strips.size)
+
+  strip = @strips[channel]
+  not strip.low <= strip.base + shift <= strip.high
+    and every n, other in @strips { n == channel or other.link != strip.link }
+}
+
+// Begins a hand's move at `position`. A channel that's alone in its link has no difference to
+// recover, so it forgets how far beyond a limit it was pushed.
+pub fn Mix.begin_move(edit self, channel: Int, position: Position) -> Anchor {
+  proved require fits(channel, @strips.size)
+
+  strip = @strips[channel]
+  if @is_stranded(channel, strip.shift) { @strips[channel].shift = strip.value() - strip.base }
+  Anchor { position, shift: @strips[channel].shift }
+}
+
 // Moves a channel, and those linked with it, with the hand that is on its fader.
 pub fn Mix.follow(
   edit self,
