@@ -1,17 +1,7 @@
 # Notes
 
 ## Open questions about the spec
-- **What happens when a held fader isn't where its channel's value is?** It may have been caught in
-  mid-travel, or the value may have been changed elsewhere. The value doesn't jump to the fader.
-  It carries on from where it is, and the travel that's left covers the range that's left. So near
-  an end of the travel, a small move can make a large change.
-- **Does a change made elsewhere reach a channel that someone is holding?** Yes. The value changes,
-  and the motor waits for the release.
-- **Does a change made elsewhere move linked channels?** Yes, as a hand would.
-- **Is a group's fader a channel?** Yes. It has a value of its own, and moving it doesn't change its
-  members' values. Combining the two is the job of the sound or lighting engine.
-- **Whose movement is a position that arrives just after a touch?** The hand's. A motor that coasts
-  under a finger can't be told from the finger.
+None.
 
 ## What must always hold
 1. The fader under my finger keeps its channel, and its motor leaves me alone until I let go.
@@ -21,14 +11,27 @@
 5. A value never leaves its channel's range, and I'm told of every value that the desk changes.
 6. A fader that nobody holds shows the right channel, at the right position, under the right label.
 7. An event that's refused changes nothing.
+8. Unless I chose to trust the motors, catching a fader, wherever it is, never makes its value leap.
+9. A small movement of my hand never makes a large change.
+10. A fader that's in place, on a channel that isn't linked, takes it smoothly to both ends of its
+    range.
 
 ## Other rules
+- A change made elsewhere reaches a channel that someone is holding. The value changes, and the
+  motor waits for the release. It moves linked channels too, as a hand would.
+- A group's fader is a channel with a value of its own, and moving it doesn't change its members'
+  values. Combining the two is the job of the sound or lighting engine.
+- A move begins afresh when its channel is linked or unlinked, or its link is changed from elsewhere.
+- A value within half a step of an end has its fader at that end. Going back there gives the value
+  that it had, so it reaches the very end only in a move that begins somewhere else.
+- The limit on a move's steepness rounds an exact half to the even number, as the scale does.
 - If several hands hold one channel or linked ones, the first to move leads until it lets go, or
   until the link is changed from elsewhere. The others change nothing meanwhile.
 - A linked channel that was pushed beyond a limit stays at that limit until it has been brought back
   as far, even by its own fader. The others in the link start moving at once.
 - Linking a channel while it's at a limit forgets how far beyond the limit it was. So does a scene
-  that changes any value in its link.
+  that changes any value in its link. A channel whose last partner has left follows its fader at
+  once, and a move that began beyond the limit starts afresh.
 - A channel can be on two faders, if it's held on one or pinned to both. The free one follows.
 - A fader with no channel goes to the bottom, and has an empty label.
 - A release is always followed by a motor command, and so is a change of channel.

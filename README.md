@@ -26,6 +26,7 @@ fn main() {
   send(desk.handle(:refresh))
   send(desk.handle(:link([0, 1])))
   send(desk.handle(:touch(0)))
+  send(desk.handle(:move(0, 405)))  // A hold's first report has to be near the motor's 401.
   send(desk.handle(:move(0, 1023)))  // Both stop at 255.
   send(desk.handle(:next_page))  // Fader 0 is held, so it stays with Left.
   send(desk.handle(:move(0, 401)))  // They are 100 and 120 again.
@@ -53,10 +54,17 @@ Faders, channels and pages are numbered from 0. `handle` fails with a `Problem` 
 
 To light buttons and fill displays, ask `value`, `channel_on`, `is_held`, `pinned_to`, `are_linked`, `open_group`, `page` and `page_count`.
 
+## How far a hand moves a value
+A report can't say who moved the fader, so there are two limits.
+
+**The first report of a hold.** The desk expects a fader to be at its last report or its last motor target, whichever came later. If the first report after a touch is within a hundredth of the travel of there, rounded up to whole steps (11 of 1023), it's the hand's move from there. If it's further off, it changes no value, takes no lead from another hand, and only says where the fader is. Later reports in that hold are the hand's, however far they go. Touching a fader that's already held begins no new hold.
+
+**The steepest move.** A held fader that's out of place carries on from its value, and the travel that's left covers the range that's left. But the change since the move began is at most twice the held channel's range, times the steps from where it began, divided by the whole travel, rounded to the nearest value. Linked channels move by that same amount. So a fader that's far out of place may not reach the end of its range until it's released and its motor has put it right. Going back to where the move began gives exactly the value that it had.
+
 ## Connecting it
 - **Values** are signed 32-bit whole numbers in your own unit, such as DMX levels or tenths of a decibel. They are spread evenly along the fader. For an audio taper, convert positions on their way in and out.
 - **The faders have to sense touch.** One that's moved without a touch looks like a motor, and is ignored. If the hardware is unplugged, release its held faders, and refresh when it's back.
-- **If the hardware reports every step of a hand's movement, set `trust_motors: false`** in `Surface`. Otherwise a fader that's caught on its way, before it has reported, is taken to have arrived, and its value jumps to where it really is. The cost is that the first report after a motor command changes nothing.
+- **Set `trust_motors: true` in `Surface` only for sliders on a screen,** which are always where they were sent. The first report of a hold then counts however far off it is, and the limit on steepness still applies. With real motors leave it off, or catching a fader can make its value leap.
 - **Don't pass the engine's echoes of your own changes to `:set`.** An echo of the present value does nothing, but a late one looks like a new change.
 - **An event takes time in proportion to the number of channels.** We measured about a microsecond for 100, and 2 ms for 65,536.
 
@@ -66,6 +74,8 @@ These hold for any desk and any events.
 - Only a held fader's move, `:set` and `:recall` can change a value. So pages, pins, spills, linking and the moves of untouched faders never do.
 - After channels are linked, and until the next `:link`, `:unlink` or `:recall`, any two that are clear of their limits have exactly their first difference. If one is back at its first value and clear of its limits, all of them are back.
 - A move or a `:set` reaches only its channel and those linked with it.
+- No report changes a value by more than twice what its steps are worth on the held channel's scale, plus one for rounding. The steps are counted from where the desk expected the fader.
+- Unless motors are trusted, a touch and a report straight after it change nothing if the report is more than a hundredth of the travel off. So wherever a fader is caught, no value changes by more than that hundredth allows.
 - Values stay in their ranges. `:set` and `:recall` give the values that they name, and an update's changes are exactly the other values that changed.
 - A free fader gets the channel that the layout gives it, which is its pin if it has one. Its motor is sent only to the nearest step to that channel's value, and always is when the desk's record has it elsewhere. Likewise a label is sent whenever the recorded one isn't the channel's.
 - An event is refused only for the reasons above, or a scene of the wrong size, and then nothing changes.
@@ -73,7 +83,9 @@ These hold for any desk and any events.
 
 ## What's only tested
 - Which channels a page or a spill shows, and that paging reaches each of them.
-- How far a hand moves a value, which of two hands leads, and that the differences still recover after a scene or after other channels are linked or unlinked.
+- Exactly how far a hand moves a value, where a move begins, and that a fader in place reaches both ends.
+- That the desk expects a fader at its last report or motor target, and that other events between a touch and its first report don't use that report up.
+- Which of two hands leads, and that the differences still recover after a scene or after other channels are linked or unlinked.
 - That the desk's record of what it sent agrees with hardware that sees only the updates.
 
 tests/sessions.tests plays generated sessions, with several hands at once, against a simulated surface. It hasn't been tried on real hardware. That a `Surface` has at least one fader and one step, and that a `Channel`'s numbers fit in 32 bits, is checked at run time when you build them, and a bad one panics.
