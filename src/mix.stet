@@ -184,6 +184,8 @@ pub fn Mix.follow(
   proved require position <= top and anchor.position <= top and top >= 1
 
   claim @strips.size == old @strips.size
+
+  // If the move had got as far as `from`, the change is no more than the steps since then allow.
   claim every from: Position {
     if from <= top
         and (old @strips)[channel].shift == (old @strips)[channel].shift_at(anchor, from, top) {

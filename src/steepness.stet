@@ -1,4 +1,5 @@
-// Proves that a move is nowhere steep, given that it isn't steep when measured from its anchor.
+// Proves that no part of a move is too steep. On each side of its anchor, a move follows the lesser
+// of two rounded lines: the travel that's left, and the limit.
 
 part of scale
 
@@ -74,13 +75,6 @@ proof fn lesser_of_two_lines(
 
   if line.rise * limit.run <= limit.rise * line.run {
     prove (line_a - line_b).abs() * line.run <= line.rise * (a - b).abs() + line.run
-    mul_monotonic(
-      (line_a - line_b).abs() * line.run,
-      line.rise * (a - b).abs() + line.run,
-      limit.run,
-    )
-    mul_monotonic(line.rise * limit.run, limit.rise * line.run, (a - b).abs())
-    prove (line_a - line_b).abs() * limit.run <= limit.rise * (a - b).abs() + limit.run
   } else {
     steeper_is_higher(line, limit, a, line_a, limit_a)
     steeper_is_higher(line, limit, b, line_b, limit_b)
@@ -93,7 +87,5 @@ proof fn steeper_is_higher(steep: Line, gentle: Line, x: Int, steep_y: Int, gent
 
   claim steep_y >= gentle_y
 
-  mul_monotonic(gentle.rise * steep.run + 1, steep.rise * gentle.run, x)
   mul_monotonic(2 * steep.rise * x, (2 * steep_y + 1) * steep.run, gentle.run)
-  mul_monotonic((2 * gentle_y - 1) * gentle.run, 2 * gentle.rise * x, steep.run)
 }
