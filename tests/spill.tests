@@ -36,6 +36,22 @@ test "an unrelated group replaces those that are open" {
   expect shown(desk, 3) == "0 1 2"
 }
 
+test "a group opens inside the innermost open group that holds it" {
+  var channels = numbered(5)
+  channels[0].members = [1, 3]
+  channels[1].members = [2, 3]
+  channels[2].members = [4]
+  channels[3].members = [4]
+  var desk = desk_with(2, channels)
+  _ = play(edit desk, [:spill(0), :spill(1), :spill(2), :spill(3)])
+  for group in [3, 1, 0] {
+    expect desk.open_group() == group
+    _ = desk.handle(:close_spill)
+  }
+
+  expect desk.open_group() is none
+}
+
 test "groups that hold each other are each opened only once" {
   var channels = numbered(2)
   channels[0].members = [0, 1]

@@ -85,3 +85,22 @@ test "numbers that are out of range are refused" {
   expect desk.handle(:set(2, -1)) fails :value_out_of_range(2, -1)
   expect desk.value(3) is none and desk.channel_on(2) is none
 }
+
+test "a refresh sends every label again, and every free fader's position" {
+  var desk = desk_with(3, [percent("Vocal", 50), percent("Bass", 30)])
+  expect play(edit desk, [:touch(1), :refresh]) == Update {
+    motors: [motor(0, 50), motor(2, 0)],
+    labels: [
+      Label { fader: 0, channel: 0, text: "Vocal" },
+      Label { fader: 1, channel: 1, text: "Bass" },
+      Label { fader: 2, channel: none, text: "" },
+    ],
+  }
+}
+
+test "a fader that's touched before the first update is expected at its channel's value" {
+  var desk = Desk.new(Surface { faders: 1, top: 100 }, [percent("Vocal", 50)])
+  (position, value) = each((51, 51), (49, 49), (1, 50))
+  _ = play(edit desk, [:touch(0), :move(0, position)])
+  expect desk.value(0) == value
+}

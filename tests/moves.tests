@@ -1,0 +1,55 @@
+// A hand's move starts afresh only when something happens to its own channel or link.
+
+import faders { Desk, Event }
+import ./helpers { change, desk_with, percent, play }
+
+// Vocal is alone or linked with Echo, and Bass is linked with Keys. A move of Vocal began out of
+// place, at position 50 and value 10, and has reached position 70 and value 46.
+fn mid_move(with_echo: Bool) -> Desk {
+  channels = [percent("Vocal", 50), percent("Echo", 60), percent("Bass", 30), percent("Keys", 40)]
+  var desk = desk_with(2, channels)
+  if with_echo { _ = desk.handle(:link([0, 1])) }
+  _ = play(edit desk, [:link([2, 3]), :touch(0), :move(0, 50), :set(0, 10), :move(0, 70)])
+  expect desk.value(0) == 46
+  desk
+}
+
+// Vocal's value once its fader is back at 50. That's 10 if the move went on, and 33 if it didn't.
+fn value_on_return(edit desk: Desk) -> Int {
+  _ = desk.handle(:move(0, 50))
+  desk.value(0) else panic("no channel")
+}
+
+test "a move goes on through whatever happens to other channels" {
+  with_echo = each(false, true)
+  echo = if with_echo { 56 } else { 60 }
+  var desk = mid_move(with_echo)
+  _ = desk.handle(each(Event.set(2, 35), :recall([46, echo, 0, 5]), :link([3, 2]), :unlink(2)))
+  expect value_on_return(edit desk) == 10
+}
+
+test "a move goes on through an echo, a second touch, and whatever the surface does" {
+  var desk = mid_move(each(false, true))
+  _ = desk.handle(each(Event.set(0, 46), :touch(0), :touch(1), :next_page, :pin(0, 2), :refresh))
+  expect value_on_return(edit desk) == 10
+}
+
+test "a move goes on when its partner is echoed or leaves" {
+  var desk = mid_move(true)
+  _ = desk.handle(each(Event.set(1, 56), :unlink(1), :link([1, 2])))
+  expect value_on_return(edit desk) == 10
+}
+
+test "a move starts afresh when its channel is linked or unlinked, or its partner is changed" {
+  var desk = mid_move(true)
+  _ = desk.handle(each(Event.link([0, 1]), :link([2, 0]), :unlink(0), :recall([46, 0, 30, 40])))
+  expect value_on_return(edit desk) == 33
+}
+
+test "a hand keeps its lead through an echo, a second touch, or a change to other channels" {
+  var desk = desk_with(2, [percent("Left", 50), percent("Right", 70), percent("Other", 0)])
+  _ = play(edit desk, [:link([0, 1]), :touch(0), :touch(1), :move(1, 70), :move(0, 51)])
+  _ = desk.handle(each(Event.set(0, 51), :touch(0), :set(2, 9), :recall([51, 71, 9]), :unlink(2)))
+  expect desk.handle(:move(1, 80)).changes == []
+  expect desk.handle(:move(0, 52)).changes == [change(0, 52), change(1, 72)]
+}
