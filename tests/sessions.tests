@@ -1,5 +1,6 @@
 // Plays generated sessions, with several hands at once, against a rig that stands for the hardware
-// and the engine. The rig knows only what it sent and what the updates told it.
+// and the engine. The rig knows only what it sent and what the updates told it. Its motors take
+// time, and may travel without reporting, so a hand can catch a fader part of the way.
 
 import faders { Channel, Desk, Event, Label, Surface, Update }
 import random
@@ -21,12 +22,17 @@ const channels: List<Channel> = [
 type FaderNumber = Int where 0 <= it <= 2
 type ChannelNumber = Int where 0 <= it <= 5
 type Amount = Int where -1 <= it <= 13
+type Nudge = Int where -2 <= it <= 2
 
 type Step =
   | touch(FaderNumber)
   | release(FaderNumber)
   | move(FaderNumber, Amount)
   | push(FaderNumber, Amount)
+  // The motors of the free faders go up to this many steps toward their targets.
+  | travel(steps: Amount, is_reported: Bool)
+  // A hand takes a fader where it really is, and moves it a little.
+  | nudge(FaderNumber, Nudge)
   | set(ChannelNumber, Amount)
   | recall(Amount, Amount)
   | rename(ChannelNumber, Bool)
@@ -41,12 +47,17 @@ type Step =
   | unlink(ChannelNumber)
   | refresh
 
-fn events_of(step: Step) -> List<Event> {
+fn Rig.events_of(edit self, step: Step) -> List<Event> {
   match step {
     :touch(fader) => [:touch(fader)]
     :release(fader) => [:release(fader)]
     :move(fader, position) => [:move(fader, position)]
     :push(fader, position) => [:touch(fader), :move(fader, position)]
+    :travel(steps, is_reported) => {
+      reports = @run_motors(steps)
+      if is_reported { reports } else { [] }
+    }
+    :nudge(fader, steps) => [:touch(fader), :move(fader, @sliders[fader].position + steps)]
     :set(channel, value) => [:set(channel, value)]
     :recall(a, b) => [:recall([a, b, a - b, 1, 12, b])]
     :rename(channel, is_blank) => [:rename(channel, if is_blank { "" } else { "New" })]
@@ -66,15 +77,32 @@ fn events_of(step: Step) -> List<Event> {
 data Slider {
   is_held: Bool = false,
   is_just_caught: Bool = false,
+  // Where it really is.
   position: Int = 0,
+  // Its last report or motor target, whichever came later. That's all that the desk can know.
+  expected: Int = 0,
   target: Int = 0,
   label: Label? = none,
 }
+
+fn Slider.is_traveling(self) -> Bool { not @is_held and @position != @target }
 
 // `origin` is the value that the channel's differences were taken from.
 data Output { name: Text, value: Int, link: Int, origin: Int }
 
 data Rig { sliders: List<Slider>, outputs: List<Output>, last_link: Int = channels.size }
+
+// Moves the free faders toward their targets, and returns what they would report.
+fn Rig.run_motors(edit self, steps: Int) -> List<Event> {
+  var reports = List<Event>()
+  for fader, edit slider in @sliders {
+    if not slider.is_traveling() or steps <= 0 { continue }
+    slider.position += (slider.target - slider.position).clamp(-steps, steps)
+    reports.push(:move(fader, slider.position))
+  }
+
+  reports
+}
 
 // Does what the hardware and the engine did before the desk heard of it.
 fn Rig.note(edit self, event: Event) {
@@ -86,6 +114,7 @@ fn Rig.note(edit self, event: Event) {
     :release(fader) => @sliders[fader].is_held = false
     :move(fader, position) => {
       @sliders[fader].position = position
+      @sliders[fader].expected = position
       @sliders[fader].is_just_caught = false
     }
     :set(channel, value) => @outputs[channel].value = value
@@ -134,7 +163,7 @@ fn Rig.carry_out(edit self, event: Event, update: Update) {
     edit slider = @sliders[motor.fader]
     expect not slider.is_held
     slider.target = motor.position
-    slider.position = motor.position
+    slider.expected = motor.position
   }
 
   for label in update.labels {
@@ -188,14 +217,14 @@ fn Rig.check_reach(self, original: Desk) {
   for fader, slider in rig.sliders {
     n = desk.channel_on(fader) else continue
     if @outputs.count(output => output.link == @outputs[n].link) > 1 { continue }
-    check_slides(desk, fader, slider.position, top, channels[n].low, channels[n].high)
+    check_slides(desk, fader, slider.target, top, channels[n].low, channels[n].high)
   }
 }
 
 // A value never moves against the hand.
 fn check_direction(before: Rig, after: Rig, event: Event) {
   :move(fader, position) = event else return
-  direction = (position - before.sliders[fader].position).sign()
+  direction = (position - before.sliders[fader].expected).sign()
   for n, output in after.outputs {
     moved = (output.value - before.outputs[n].value).sign()
     expect moved == 0 or moved == direction
@@ -208,7 +237,7 @@ fn check_steepness(before: Rig, after: Rig, event: Event) {
   :move(fader, position) = event else return
   held = before.moved_by(event) else return
   span = channels[held].high - channels[held].low
-  steps = (position - before.sliders[fader].position).abs()
+  steps = (position - before.sliders[fader].expected).abs()
   for n, output in after.outputs {
     expect (output.value - before.outputs[n].value).abs() <= 2 * span * steps / top + 1
   }
@@ -219,8 +248,20 @@ fn check_steepness(before: Rig, after: Rig, event: Event) {
 fn check_catch(before: Rig, event: Event, update: Update) {
   :move(fader, position) = event else return
   slider = before.sliders[fader]
-  if slider.is_just_caught and (position - slider.position).abs() > 1 {
+  if slider.is_just_caught and (position - slider.expected).abs() > 1 {
     expect update.changes == []
+  }
+}
+
+// Whatever the desk expected, a value changes by no more than the hand's real movement is worth, or
+// a hundredth of the travel if that's more.
+fn check_real_movement(before: Rig, after: Rig, event: Event) {
+  :move(fader, position) = event else return
+  held = before.moved_by(event) else return
+  span = channels[held].high - channels[held].low
+  steps = max((position - before.sliders[fader].position).abs(), 1)
+  for n, output in after.outputs {
+    expect (output.value - before.outputs[n].value).abs() <= 2 * span * steps / top + 1
   }
 }
 
@@ -252,7 +293,8 @@ fn check_pages(original: Desk) {
   if pins.has(none) { expect seen == row.filter(channel => not pins.has(channel)) }
 }
 
-fn run_session(steps: [Step], trust_motors: Bool) {
+// Returns how many times a hand caught a fader that was on its way to its target.
+fn run_session(steps: [Step], trust_motors: Bool) -> Int {
   var desk = Desk.new(Surface { faders: fader_count, top, trust_motors }, channels)
   var untouched = copy desk
   var rig = Rig {
@@ -268,30 +310,51 @@ fn run_session(steps: [Step], trust_motors: Bool) {
   }
 
   rig.carry_out(:refresh, desk.handle(:refresh))
-  for event in steps.flat_map(events_of) {
-    before = copy rig
-    was_shown = shown(desk, fader_count)
-    update = desk.handle(event) catch _ {
-      expect shown(desk, fader_count) == was_shown
-      rig.check_values(desk)
-      continue
+  var catches = 0
+  for step in steps {
+    for event in rig.events_of(step) {
+      if event is :touch(fader) and rig.sliders[fader].is_traveling() { catches += 1 }
+      check_event(edit desk, edit untouched, edit rig, event, trust_motors)
     }
-
-    if event is not :touch(_) { _ = untouched.handle(event) }
-    rig.note(event)
-    rig.carry_out(event, update)
-    rig.check_values(desk)
-    rig.check_sliders(desk, untouched)
-    rig.check_reach(desk)
-    check_direction(before, rig, event)
-    check_steepness(before, rig, event)
-    if not trust_motors { check_catch(before, event, update) }
-    check_pages(untouched)
   }
+
+  catches
+}
+
+// `untouched` is a desk that hears of everything but the touches.
+fn check_event(
+  edit desk: Desk,
+  edit untouched: Desk,
+  edit rig: Rig,
+  event: Event,
+  trust_motors: Bool,
+) {
+  before = copy rig
+  was_shown = shown(desk, fader_count)
+  update = desk.handle(event) catch _ {
+    expect shown(desk, fader_count) == was_shown
+    rig.check_values(desk)
+    return
+  }
+
+  if event is not :touch(_) { _ = untouched.handle(event) }
+  rig.note(event)
+  rig.carry_out(event, update)
+  rig.check_values(desk)
+  rig.check_sliders(desk, untouched)
+  rig.check_reach(desk)
+  check_direction(before, rig, event)
+  check_steepness(before, rig, event)
+  if not trust_motors {
+    check_catch(before, event, update)
+    check_real_movement(before, rig, event)
+  }
+
+  check_pages(untouched)
 }
 
 test "the rules hold through any session" (steps: List<Step>, trust_motors: Bool) {
-  run_session(steps, trust_motors)
+  _ = run_session(steps, trust_motors)
 }
 
 test "the rules hold through any session that begins with links" (
@@ -299,11 +362,19 @@ test "the rules hold through any session that begins with links" (
   trust_motors: Bool,
 ) {
   start: List<Step> = [:link(0, 1, 2), :link(3, 4, 4), :push(1, 9), :move(1, 12)]
-  run_session(start + steps, trust_motors)
+  _ = run_session(start + steps, trust_motors)
+}
+
+// The new page sends fader 0 from 6 to the bottom.
+test "the rules hold wherever a fader is caught on its way to a new page" {
+  travel = Step.travel(each(0..=5), each(false, true))
+  others = each(Step.refresh, :nudge(1, 1), :travel(1, true))
+  start: List<Step> = [:travel(top, true), :next_page, travel, :touch(0), others]
+  expect run_session(start + [:nudge(0, each(-1..=2)), :nudge(0, 1)], false) >= 1
 }
 
 // Generated lists are short, and some states take many steps to reach.
 test "the rules hold through a long session" (steps: [Step; 32], seed: u64, trust_motors: Bool) {
   var rng = random.new(seed)
-  run_session(List.filled_by(150, _ => steps[rng.below(32)]), trust_motors)
+  _ = run_session(List.filled_by(150, _ => steps[rng.below(32)]), trust_motors)
 }
