@@ -1,0 +1,96 @@
+// Plays long random sessions on random desks, and expects exactly the answers of the plain model.
+
+import faders { Channel, Desk, Event, Surface }
+import random { Rng }
+import ./model { Model }
+
+// Some ranges are finer than the faders and some are coarser. Groups may hold groups, themselves
+// included, and may list a member twice.
+fn random_channels(edit rng: Rng) -> List<Channel> {
+  count = 1 + rng.below(7)
+  List.filled_by(count, n => {
+    (low, span) = (rng.below(41) - 30, 1 + rng.below([3, 20, 1000][rng.below(3)]))
+    members = List.filled_by(rng.below(5), _ => rng.below(count))
+    Channel { label: "Ch {n}", low, high: low + span, value: low + rng.below(span + 1), members }
+  })
+}
+
+// A number in the range, which is often one of its ends, and now and then just outside it.
+fn random_number(edit rng: Rng, low: Int, high: Int) -> Int {
+  match rng.below(40) {
+    0 => low - 1
+    1 => high + 1
+    2..=5 => low
+    6..=9 => high
+    else => low + rng.below(high - low + 1)
+  }
+}
+
+// Hands are the commonest. Many reports are near where the fader is expected, and many values are
+// echoes, since those are treated differently.
+fn random_event(edit rng: Rng, model: Model, surface: Surface, channels: [Channel]) -> Event {
+  fader = random_number(edit rng, 0, surface.faders - 1)
+  channel = random_number(edit rng, 0, channels.size - 1)
+  expected = model.slots.get(fader)?.expected else 0
+  var scene = model.values()
+  if channels.get(channel) is some(described) and rng.below(4) > 0 {
+    scene[channel] = random_number(edit rng, described.low, described.high)
+  }
+
+  match rng.below(40) {
+    0..=3 => :touch(fader)
+    4..=5 => :release(fader)
+    6..=12 => :move(fader, expected + rng.below(9) - 4)
+    13..=19 => :move(fader, random_number(edit rng, 0, surface.top))
+    20..=21 => :set(channel, scene.get(channel) else 0)
+    22 => :recall(scene)
+    23 => :recall(channels.map(each => random_number(edit rng, each.low, each.high)))
+    24 => if rng.below(2) == 0 { :recall(scene[1..]) } else { :recall(scene + [0]) }
+    25 => :rename(channel, "Name {rng.below(2)}")
+    26..=27 => :next_page
+    28 => :previous_page
+    29 => :go_to_page(random_number(edit rng, 0, model.page_count() - 1))
+    30 => :pin(fader, channel)
+    31 => :unpin(fader)
+    32..=33 => :spill(channel)
+    34 => :close_spill
+    35..=36 =>
+      :link(List.filled_by(rng.below(4), _ => random_number(edit rng, 0, channels.size - 1)))
+    37..=38 => :unlink(channel)
+    else => :refresh
+  }
+}
+
+fn check_queries(desk: Desk, model: Model) {
+  values = model.values()
+  for a, value in values {
+    expect desk.value(a) == value
+    for b in 0..values.size { expect desk.are_linked(a, b) == model.are_linked(a, b) }
+  }
+
+  for fader, slot in model.slots {
+    expect (desk.channel_on(fader), desk.is_held(fader), desk.pinned_to(fader))
+      == (slot.channel, slot.is_held, slot.pin)
+  }
+
+  expect (desk.open_group(), desk.page(), desk.page_count())
+    == (model.open_group(), model.page(), model.page_count())
+}
+
+test "the desk gives exactly the plain model's answers" (seed: u64, trust_motors: Bool) {
+  var rng = random.new(seed)
+  for _ in 0..5 {
+    top = [1, 12, 100, 101, 255][rng.below(5)]
+    surface = Surface { faders: 1 + rng.below(4), top, trust_motors }
+    channels = random_channels(edit rng)
+    var desk = Desk.new(surface, channels), model = Model.new(surface, channels)
+    for step in 0..300 {
+      check_queries(desk, model)
+      event = random_event(edit rng, model, surface, channels)
+      update: faders.Update? = desk.handle(event) catch _ { none }
+
+      // The step and the event are here to be shown by a failure.
+      expect (step, event, update) == (step, event, model.handle(event))
+    }
+  }
+}

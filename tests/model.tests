@@ -1,0 +1,288 @@
+// A plain desk, written from README.md and NOTES.md, that says exactly what each event has to do.
+// It shares no code with the package, and has to stay that way.
+
+import faders { Change, Channel, Event, Label, Motor, Surface, Update }
+
+// `wanted` is where the channel would be if it had no limits.
+data Level { label: Text, low: Int, high: Int, members: List<Int>, wanted: Int, link: Int }
+
+fn Level.value(self) -> Int { max(@low, min(@high, @wanted)) }
+
+// Where a move began, and what its channel wanted then.
+data Start { position: Int, wanted: Int }
+
+pub data Slot {
+  channel: Int? = none,
+  pin: Int? = none,
+  is_held: Bool = false,
+  has_reported: Bool = false,
+  start: Start? = none,
+  expected: Int = 0,
+  sent_target: Int? = none,
+  sent_label: Label? = none,
+}
+
+// The faders have been paged past the first `passed` channels of the row, whether pinned or not.
+data Row { group: Int?, channels: List<Int>, passed: Int = 0 }
+
+pub type Model {
+  surface: Surface,
+  levels: List<Level>,
+  pub readonly slots: List<Slot>,
+  // The open rows, with the innermost last.
+  rows: List<Row>,
+}
+
+pub fn Model.new(surface: Surface, channels: [Channel]) -> Model {
+  var model = Model {
+    surface,
+    levels: List.filled_by(channels.size, n => {
+      Channel { label, low, high, value, members } = channels[n]
+      Level { label, low, high, members, wanted: value, link: n }
+    }),
+    slots: List.filled(surface.faders, Slot {}),
+    rows: [Row { group: none, channels: List.filled_by(channels.size, n => n) }],
+  }
+
+  for fader, channel in model.plan() {
+    model.slots[fader] = Slot { channel, expected: model.position_of(channel) }
+  }
+
+  model
+}
+
+pub fn Model.values(self) -> List<Int> { @levels.map(level => level.value()) }
+
+pub fn Model.are_linked(self, a: Int, b: Int) -> Bool { @levels[a].link == @levels[b].link }
+
+pub fn Model.open_group(self) -> Int? { @row().group }
+
+pub fn Model.page(self) -> Int {
+  if @width() == 0 { 0 } else { @skipped() / @width() }
+}
+
+pub fn Model.page_count(self) -> Int {
+  if @width() == 0 { 1 } else { max(@places().chunks(@width()).count(), 1) }
+}
+
+// Returns none if the event has to be refused.
+pub fn Model.handle(edit self, event: Event) -> Update? {
+  if not @accepts(event) { return none }
+  before = @values()
+  match event {
+    :touch(fader) => @slots[fader].is_held = true
+    :release(fader) => if @slots[fader].is_held {
+      @slots[fader] = Slot {
+        ..@slots[fader],
+        is_held: false,
+        has_reported: false,
+        start: none,
+        sent_target: none,
+      }
+    }
+    :move(fader, position) => @move(fader, position)
+    :set(channel, value) => if value != before[channel] {
+      @move_link(channel, value)
+      @restart_link(channel)
+    }
+    :recall(values) => @recall(values)
+    :rename(channel, label) => @levels[channel].label = label
+    :next_page => if @page() + 1 < @page_count() { @go_to(@page() + 1) }
+    :previous_page => if @width() > 0 and @skipped() > 0 {
+      @go_to(if @skipped() % @width() == 0 { @page() - 1 } else { @page() })
+    }
+    :go_to_page(page) => @go_to(page)
+    :pin(fader, channel) => @slots[fader].pin = channel
+    :unpin(fader) => @slots[fader].pin = none
+    :spill(group) => @spill(group)
+    :close_spill => if @rows.size > 1 { _ = @rows.pop() }
+    :link(channels) => @link(channels)
+    :unlink(channel) => @link([channel])
+    :refresh => for edit slot in @slots { (slot.sent_target, slot.sent_label) = (none, none) }
+  }
+
+  var update = @show()
+  for channel, value in @values() {
+    is_supplied = event is :recall(_) or (event is :set(named, _) and named == channel)
+    if value != before[channel] and not is_supplied {
+      update.changes.push(Change { channel, value })
+    }
+  }
+
+  update
+}
+
+fn Model.accepts(self, event: Event) -> Bool {
+  match event {
+    :touch(fader) | :release(fader) | :unpin(fader) => 0 <= fader < @slots.size
+    :move(fader, position) => 0 <= fader < @slots.size and 0 <= position <= @surface.top
+    :set(channel, value) => @allows(channel, value)
+    :recall(values) => values.size == @levels.size
+      and every n, value in values { @allows(n, value) }
+    :rename(channel, _) | :unlink(channel) => 0 <= channel < @levels.size
+    :go_to_page(page) => 0 <= page < @page_count()
+    :pin(fader, channel) => 0 <= fader < @slots.size and 0 <= channel < @levels.size
+    :spill(group) => @levels.get(group) is some(level) and level.members.size > 0
+    :link(channels) => channels.all(channel => 0 <= channel < @levels.size)
+    :next_page | :previous_page | :close_spill | :refresh => true
+  }
+}
+
+fn Model.allows(self, channel: Int, value: Int) -> Bool {
+  @levels.get(channel) is some(level) and level.low <= value <= level.high
+}
+
+fn Model.move(edit self, fader: Int, position: Int) {
+  top = @surface.top
+  slot = copy @slots[fader]
+  @slots[fader].expected = position
+  if not slot.is_held { return }
+
+  @slots[fader].has_reported = true
+  channel = slot.channel else return
+  steps = (position - slot.expected).abs()
+  if steps == 0 { return }
+  if not slot.has_reported and not @surface.trust_motors and (steps - 1) * 100 >= top { return }
+
+  if slot.start is none {
+    if @slots.any(other => other.start is not none and @holds_link_of(other, channel)) { return }
+    if @is_alone(channel) { @levels[channel].wanted = @levels[channel].value() }
+    @slots[fader].start = Start { position: slot.expected, wanted: @levels[channel].wanted }
+  }
+
+  // The travel that's left covers the range that's left, at no more than twice the plain steepness.
+  start = @slots[fader].start else panic("no move")
+  Level { low, high, .. } = @levels[channel]
+  distance = (position - start.position).abs()
+  limit = nearest(2 * (high - low) * distance, top)
+  var change = 0
+  if position > start.position {
+    room = max(high - start.wanted, 0)
+    change = min(nearest(room * distance, top - start.position), limit)
+  } else if position < start.position {
+    room = max(start.wanted - low, 0)
+    change = -min(room - nearest(room * position, start.position), limit)
+  }
+
+  @move_link(channel, start.wanted + change)
+}
+
+// Rounds a fraction to the nearest whole number, and an exact half to the even one.
+fn nearest(numerator: Int, denominator: Int) -> Int {
+  (whole, twice_rest) = (numerator / denominator, 2 * (numerator % denominator))
+  if twice_rest > denominator or (twice_rest == denominator and whole % 2 == 1) {
+    whole + 1
+  } else {
+    whole
+  }
+}
+
+fn Model.holds_link_of(self, slot: Slot, channel: Int) -> Bool {
+  slot.channel is some(held) and @are_linked(held, channel)
+}
+
+fn Model.is_alone(self, channel: Int) -> Bool {
+  @levels.count(level => level.link == @levels[channel].link) == 1
+}
+
+fn Model.move_link(edit self, channel: Int, wanted: Int) {
+  (link, distance) = (@levels[channel].link, wanted - @levels[channel].wanted)
+  for edit level in @levels {
+    if level.link == link { level.wanted += distance }
+  }
+}
+
+fn Model.restart_link(edit self, channel: Int) {
+  for fader in 0..@slots.size {
+    if @holds_link_of(@slots[fader], channel) { @slots[fader].start = none }
+  }
+}
+
+fn Model.recall(edit self, values: [Int]) {
+  for channel, was in @values() {
+    if was == values[channel] { continue }
+    @restart_link(channel)
+    for n, value in values {
+      if @are_linked(n, channel) { @levels[n].wanted = value }
+    }
+  }
+}
+
+fn Model.link(edit self, channels: [Int]) {
+  link = 1 + (@levels.map(level => level.link).max() else 0)
+  for n in channels {
+    @levels[n] = Level { ..@levels[n], wanted: @levels[n].value(), link }
+  }
+
+  for fader in 0..@slots.size {
+    channel = @slots[fader].channel else continue
+    start = @slots[fader].start else continue
+    if channels.has(channel) or (@is_alone(channel) and not @allows(channel, start.wanted)) {
+      @slots[fader].start = none
+    }
+  }
+}
+
+fn Model.row(self) -> Row { @rows.last() else panic("no row") }
+
+fn Model.width(self) -> Int { @slots.count(slot => slot.pin is none) }
+
+// Where the channels that aren't pinned are in the open row.
+fn Model.places(self) -> List<Int> {
+  channels = @row().channels
+  List.filled_by(channels.size, n => n).filter(n => @slots.all(slot => slot.pin != channels[n]))
+}
+
+// How many of those come before the faders. A page is never left empty while there's one to show.
+fn Model.skipped(self) -> Int {
+  @places().find_where(place => place >= @row().passed) else max(@places().size - @width(), 0)
+}
+
+fn Model.go_to(edit self, page: Int) {
+  earlier = copy @places().first_items(page * @width())
+  @rows[@rows.size - 1].passed = (earlier.last() else -1) + 1
+}
+
+fn Model.spill(edit self, group: Int) {
+  if @rows.any(row => row.group == group) {
+    while @row().group != group { _ = @rows.pop() }
+  } else {
+    while not @row().channels.has(group) { _ = @rows.pop() }
+    @rows.push(Row { group, channels: @levels[group].members })
+  }
+}
+
+fn Model.plan(self) -> List<Int?> {
+  var waiting = @places()[@skipped()..].map(place => @row().channels[place]).reversed()
+  var plan = List<Int?>()
+  for slot in @slots {
+    plan.push(if slot.pin is none { waiting.pop() } else { slot.pin })
+  }
+
+  plan
+}
+
+fn Model.position_of(self, channel: Int?) -> Int {
+  level = @levels[channel else return 0]
+  nearest((level.value() - level.low) * @surface.top, level.high - level.low)
+}
+
+// Brings the faders up to date, and returns the motor commands and labels that it takes.
+fn Model.show(edit self) -> Update {
+  var update = Update {}
+  for fader, planned in @plan() {
+    var slot = copy @slots[fader]
+    target = @position_of(planned)
+    if not slot.is_held and (slot.channel != planned or slot.sent_target != target) {
+      slot = Slot { ..slot, channel: planned, sent_target: target, expected: target }
+      update.motors.push(Motor { fader, position: target })
+    }
+
+    text: Str = if slot.channel is some(channel) { @levels[channel].label } else { "" }
+    label = Label { fader, channel: slot.channel, text }
+    if slot.sent_label != label { update.labels.push(label) }
+    @slots[fader] = Slot { ..slot, sent_label: label }
+  }
+
+  update
+}
