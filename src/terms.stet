@@ -1,0 +1,91 @@
+// The terms that the desk's claims are written in. They are never compiled.
+
+part of faders
+
+spec fn Desk.may_change_values(self, event: Event) -> Bool {
+  match event {
+    :move(fader, _) => @is_held(fader)
+    :set(_, _) | :recall(_) => true
+    else => false
+  }
+}
+
+spec fn Desk.channel_moved_by(self, event: Event) -> Int? {
+  match event {
+    :move(fader, _) => @channel_on(fader)
+    :set(channel, _) => channel
+    else => none
+  }
+}
+
+// Whether this is the first report of a hold, and too far off to be taken for the hand's move.
+spec fn Desk.is_surprised(self, fader: Int, position: Int) -> Bool {
+  not @trust_motors
+    and @faders.get(fader) is some(found)
+    and found.grip is :caught
+    and (position - found.expected).abs() > (@top + 99) / 100
+}
+
+spec fn Desk.accepts(self, event: Event) -> Bool {
+  match event {
+    :touch(fader) | :release(fader) | :unpin(fader) => 0 <= fader < @faders.size
+    :move(fader, position) => 0 <= fader < @faders.size and 0 <= position <= @top
+    :set(channel, value) => @allows(channel, value)
+    :recall(values) => values.size == @mix.strips.size
+      and every channel, value in values { @allows(channel, value) }
+    :rename(channel, _) | :unlink(channel) => @has_channel(channel)
+    :go_to_page(page) => 0 <= page < @page_count()
+    :pin(fader, channel) => 0 <= fader < @faders.size and @has_channel(channel)
+    :spill(group) => @has_channel(group) and not @mix.strips[group].members.is_empty()
+    :link(channels) => every channel in channels { @has_channel(channel) }
+    :next_page | :previous_page | :close_spill | :refresh => true
+  }
+}
+
+spec fn Desk.has_channel(self, channel: Int) -> Bool { 0 <= channel < @mix.strips.size }
+
+spec fn Desk.allows(self, channel: Int, value: Int) -> Bool {
+  @mix.strips.get(channel) is some(strip) and strip.low <= value <= strip.high
+}
+
+spec fn supplies(event: Event, channel: Int) -> Bool {
+  event is :recall(_) or (event is :set(named, _) and named == channel)
+}
+
+pub spec fn sets_differences(event: Event) -> Bool { event is :link(_) | :unlink(_) | :recall(_) }
+
+pub spec fn Desk.has_links_of(self, other: Desk) -> Bool {
+  @mix.strips.size == other.mix.strips.size and every channel, was in other.mix.strips {
+    now = @mix.strips[channel]
+    now.link == was.link and now.base == was.base and now.low == was.low and now.high == was.high
+  }
+}
+
+spec fn Desk.has_holds_of(self, other: Desk) -> Bool {
+  @faders.size == other.faders.size and every number, was in other.faders {
+    @faders[number].is_held() == was.is_held() and @faders[number].channel == was.channel
+  }
+}
+
+spec fn Desk.is_newly_linked(self, channels: [Int]) -> Bool {
+  every a in channels {
+    0 <= a < @mix.strips.size
+      and @mix.strips[a].base == @value(a)
+      and every b in channels { @are_linked(a, b) }
+  }
+}
+
+pub spec fn Desk.is_clear_of_limits(self, channel: Int) -> Bool {
+  @mix.strips.get(channel) is some(strip) and strip.low < strip.value() < strip.high
+}
+
+pub spec fn Desk.trusts_motors(self) -> Bool { @trust_motors }
+
+// Whether no value has changed by more than a hand could do in a hundredth of the fader's travel.
+pub spec fn Desk.is_at_most_nudged(self, before: Desk, fader: Int) -> Bool {
+  if before.channel_on(fader) is some(held) {
+    @mix.is_within(before.mix, held, (before.top + 99) / 100, before.top)
+  } else {
+    every channel: Int { @value(channel) == before.value(channel) }
+  }
+}
