@@ -13,7 +13,7 @@ part src/terms
 
 import ./src/fader as physical { Fader, position_of }
 import ./src/layout { Layout }
-import ./src/mix as mixing { Mix, fits }
+import ./src/mix as mixing { Mix, all_fit, fits }
 import ./src/problem
 import ./src/scale
 
@@ -80,6 +80,30 @@ pub type Desk { top: Position, trust_motors: Bool, mix: Mix, layout: Layout, fad
 
 // Makes a desk that shows its first page. Its first update has every label and motor position.
 pub fn Desk.new(surface: Surface, channels: [Channel]) -> Desk fails Problem {
+  claim succeeds == every channel in channels {
+    channel.low < channel.high
+      and channel.low <= channel.value <= channel.high
+      and all_fit(channel.members, channels.size)
+  }
+
+  // The desk is the one that the caller described.
+  claim if succeeds {
+    result.top == surface.top
+      and result.trust_motors == surface.trust_motors
+      and result.faders.size == surface.faders
+      and result.mix.is_described_by(channels)
+  }
+
+  // Nothing is held, pinned or open. Each fader is expected at its channel's value.
+  claim if succeeds {
+    result.open_group() is none and every number, fader in result.faders {
+      fader.grip == :free(none)
+        and fader.label is none
+        and result.pinned_to(number) is none
+        and result.is_right_position(number, fader.expected)
+    }
+  }
+
   mix = Mix.new(channels)
   layout = Layout.new(surface.faders, channels.size)
   faders = layout.plan().map(channel => {
@@ -136,12 +160,22 @@ pub fn Desk.handle(edit self, event: Event) -> Update fails Problem {
     every channel, value in values { @value(channel) == value }
   }
 
-  // Ranges never change, and nor do links and their differences unless the event says so.
+  // The caller's description never changes, apart from a label that they rename.
+  claim @top == old @top and @trust_motors == old @trust_motors and @faders.size == old @faders.size
   claim @mix.strips.size == old @mix.strips.size
   claim every channel, was in old @mix.strips {
-    @mix.strips[channel].low == was.low and @mix.strips[channel].high == was.high
+    now = @mix.strips[channel]
+    now.low == was.low and now.high == was.high and now.members == was.members
   }
 
+  claim if succeeds {
+    every channel, was in old @mix.strips {
+      @mix.strips[channel].label
+        == if event is :rename(named, label) and named == channel { label } else { was.label }
+    }
+  }
+
+  // Nor do links and their differences, unless the event says so.
   claim sets_differences(event) or @has_links_of(old self)
 
   claim if succeeds and event is :link(channels) { @is_newly_linked(channels) }

@@ -60,6 +60,8 @@ pub type Mix { pub readonly strips: List<Strip>, next_link: Int }
   }
 
 pub fn Mix.new(channels: [Channel]) -> Mix fails Problem {
+  claim if succeeds { result.is_described_by(channels) }
+
   var strips = List<Strip>()
   for number, channel in channels {
     invariant every strip in strips { all_fit(strip.members, channels.size) }
@@ -234,6 +236,19 @@ pub spec fn fits(channel: Int?, count: Int) -> Bool {
 
 pub spec fn all_fit(channels: [Int], count: Int) -> Bool {
   every channel in channels { 0 <= channel < count }
+}
+
+// Whether each channel is as the caller described it, and none is linked with another.
+pub spec fn Mix.is_described_by(self, channels: [Channel]) -> Bool {
+  @strips.size == channels.size and every n, strip in @strips {
+    Channel { label, low, high, value, members } = channels[n]
+    strip.label == label
+      and strip.members == members
+      and strip.low == low
+      and strip.high == high
+      and strip.value() == value
+      and every m, other in @strips { m == n or other.link != strip.link }
+  }
 }
 
 // Whether no value has changed by more than twice what these steps are worth on the held channel's

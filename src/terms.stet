@@ -89,3 +89,12 @@ pub spec fn Desk.is_at_most_nudged(self, before: Desk, fader: Int) -> Bool {
     every channel: Int { @value(channel) == before.value(channel) }
   }
 }
+
+// Whether this is the nearest step to the value of the fader's channel, or the bottom if it has
+// none.
+pub spec fn Desk.is_right_position(self, fader: Int, position: Int) -> Bool {
+  channel = @channel_on(fader) else return position == 0
+  strip = @mix.strips.get(channel) else return false
+  span = strip.high - strip.low
+  2 * (position * span - (strip.value() - strip.low) * @top).abs() <= span
+}
