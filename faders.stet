@@ -180,6 +180,33 @@ pub fn Desk.handle(edit self, event: Event) -> Update fails Problem {
 
   claim if succeeds and event is :link(channels) { @is_newly_linked(channels) }
 
+  // The channels that a link or an unlink names are then linked with each other and with no others.
+  // The rest stay linked as they were.
+  claim if succeeds {
+    every a in 0..@mix.strips.size {
+      every b in 0..@mix.strips.size {
+        @are_linked(a, b)
+          == if relinks(event, a) or relinks(event, b) {
+            relinks(event, a) and relinks(event, b)
+          } else {
+            (old self).are_linked(a, b)
+          }
+      }
+    }
+  }
+
+  // Differences are taken afresh for those channels, and for a link in which a scene changes a
+  // value. Every other channel keeps the value that its differences are measured from.
+  claim if succeeds {
+    every channel, was in old @mix.strips {
+      if relinks(event, channel) or (old self).is_recalled(event, channel) {
+        @mix.strips[channel].base == @value(channel) and @mix.strips[channel].shift == 0
+      } else {
+        @mix.strips[channel].base == was.base
+      }
+    }
+  }
+
   // A hand or a single change made elsewhere reaches only its channel and those linked with it.
   claim if succeeds {
     every change in result.changes {
@@ -302,6 +329,7 @@ fn Desk.is_being_moved(self, channel: Int) -> Bool {
 }
 
 fn Desk.set(edit self, channel: Int, value: Int) -> List<Change> fails Problem {
+  claim succeeds == (old self).allows(channel, value)
   claim @has_holds_of(old self)
 
   if @value(channel) == value { return [] }
@@ -314,7 +342,9 @@ fn Desk.set(edit self, channel: Int, value: Int) -> List<Change> fails Problem {
 }
 
 fn Desk.recall(edit self, values: [Int]) fails Problem {
+  claim succeeds == (old self).allows_scene(values)
   claim @has_holds_of(old self)
+  claim if succeeds { @mix.is_scene_on(values, old @mix) }
   claim if succeeds {
     every channel, value in values { @value(channel) == value }
   }

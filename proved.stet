@@ -1,40 +1,70 @@
 // Laws about several events in a row. This file is only here for its proofs, and the package's
 // users can't import it.
 
-import ./faders { Desk, Event, sets_differences }
+import ./faders { Desk, Event, relinks }
 
-// Links some channels, and then lets anything happen to them short of setting new differences:
-// hands, limits, pages, changes made elsewhere and events that are refused.
-pub fn link_then_play(edit desk: Desk, linked: [Int], events: [Event]) {
-  proved require every event in events { not sets_differences(event) }
+// Links some channels, of which `a` and `b` are any two, and plays on.
+pub fn link_then_play(edit desk: Desk, linked: [Int], a: Int, b: Int, events: [Event]) {
+  proved require linked.has(a) and linked.has(b)
 
-  // Two of them that are clear of their limits have exactly the difference that they began with.
   claim if succeeds {
-    every a in linked {
-      every b in linked {
-        if desk.is_clear_of_limits(a) and desk.is_clear_of_limits(b) {
-          distance(old desk, desk, a) == distance(old desk, desk, b)
-        }
-      }
-    }
-  }
-
-  // Bringing one back to where it began, clear of its limits, brings all of them back.
-  claim if succeeds {
-    every a in linked {
-      if desk.is_clear_of_limits(a) and desk.value(a) == (old desk).value(a) {
-        every b in linked { desk.value(b) == (old desk).value(b) }
-      }
-    }
+    has_difference(desk, a, (old desk).value(a), b, (old desk).value(b))
   }
 
   _ = desk.handle(:link(linked))
-  spec start = desk
-  for event in events {
-    invariant desk.has_links_of(start)
+  play_on(edit desk, a, b, events)
+}
 
+// Recalls a scene that changes the link of `a` and `b`, and plays on.
+pub fn recall_then_play(edit desk: Desk, values: List<Int>, a: Int, b: Int, events: [Event]) {
+  proved require desk.are_linked(a, b) and changes_link(desk, values, a)
+
+  claim if succeeds { has_difference(desk, a, values.get(a), b, values.get(b)) }
+
+  _ = desk.handle(:recall(values))
+  play_on(edit desk, a, b, events)
+}
+
+// Whether two linked channels have the difference between their first values.
+spec fn has_difference(desk: Desk, a: Int, first_a: Int?, b: Int, first_b: Int?) -> Bool {
+  now_a = desk.value(a) else return false
+  now_b = desk.value(b) else return false
+  was_a = first_a else return false
+  was_b = first_b else return false
+
+  // It's exact while both are clear of their limits.
+  (if desk.is_clear_of_limits(a) and desk.is_clear_of_limits(b) { now_a - now_b == was_a - was_b })
+    // Bringing one back to where it began, clear of its limits, brings the other back too.
+    and if desk.is_clear_of_limits(a) and now_a == was_a { now_b == was_b }
+}
+
+// Lets anything happen short of giving `a` and `b` a new difference: hands, limits, pages, changes
+// made elsewhere, other links and their scenes, partners that leave, and events that are refused.
+fn play_on(edit desk: Desk, a: Int, b: Int, events: [Event]) {
+  proved require desk.are_linked(a, b)
+
+  claim desk.keeps_pair(old desk, a, b)
+
+  for event in events {
+    invariant desk.keeps_pair(old desk, a, b)
+
+    is_new_difference = match event {
+      :link(channels) => channels.has(a) or channels.has(b)
+      :unlink(channel) => channel == a or channel == b
+      :recall(values) => changes_link(desk, values, a)
+      else => false
+    }
+
+    if is_new_difference { continue }
+    prove not desk.is_recalled(event, a) and not desk.is_recalled(event, b)
+    prove not relinks(event, a) and not relinks(event, b)
     _ = desk.handle(event) catch _ { continue }
   }
+}
+
+// Whether a scene changes the value of this channel, or of one that's linked with it.
+fn changes_link(desk: Desk, values: [Int], channel: Int) -> Bool {
+  any n, value in values { desk.are_linked(channel, n) and desk.value(n) != value }
 }
 
 // Catches a fader, wherever it is and whatever the desk has been through.
@@ -46,9 +76,4 @@ pub fn catch_fader(edit desk: Desk, fader: Int, position: Int) {
 
   _ = desk.handle(:touch(fader))
   _ = desk.handle(:move(fader, position))
-}
-
-// How far a channel's value has moved.
-spec fn distance(before: Desk, after: Desk, channel: Int) -> Int {
-  (after.value(channel) else 0) - (before.value(channel) else 0)
 }

@@ -132,6 +132,12 @@ pub fn Mix.recall(edit self, values: [Int]) -> Set<Int> fails Problem {
     values.size == @strips.size and every n, strip in @strips { strip.value() == values[n] }
   }
 
+  claim if succeeds {
+    @is_scene_on(values, old self) and every n, was in old @strips {
+      result.has(was.link) == (old self).is_changed_by(values, n)
+    }
+  }
+
   if values.size != @strips.size { fail :wrong_scene_size(@strips.size, values.size) }
 
   var changed = Set<Int>()
@@ -248,6 +254,25 @@ pub spec fn Mix.is_described_by(self, channels: [Channel]) -> Bool {
       and strip.high == high
       and strip.value() == value
       and every m, other in @strips { m == n or other.link != strip.link }
+  }
+}
+
+// Whether a scene changes the value of this channel, or of one that's linked with it.
+pub spec fn Mix.is_changed_by(self, values: [Int], channel: Int) -> Bool {
+  @strips.get(channel) is some(strip) and any n, value in values {
+    @strips.get(n) is some(other) and other.link == strip.link and other.value() != value
+  }
+}
+
+// Whether the links that a scene changes have taken its differences, and nothing else has changed.
+pub spec fn Mix.is_scene_on(self, values: [Int], before: Mix) -> Bool {
+  @strips.size == before.strips.size and every n, was in before.strips {
+    now = @strips[n]
+    if before.is_changed_by(values, n) {
+      values.get(n) == now.base and identical(now, Strip { ..was, base: now.base, shift: 0 })
+    } else {
+      identical(now, was)
+    }
   }
 }
 

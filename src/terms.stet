@@ -31,8 +31,7 @@ spec fn Desk.accepts(self, event: Event) -> Bool {
     :touch(fader) | :release(fader) | :unpin(fader) => 0 <= fader < @faders.size
     :move(fader, position) => 0 <= fader < @faders.size and 0 <= position <= @top
     :set(channel, value) => @allows(channel, value)
-    :recall(values) => values.size == @mix.strips.size
-      and every channel, value in values { @allows(channel, value) }
+    :recall(values) => @allows_scene(values)
     :rename(channel, _) | :unlink(channel) => @has_channel(channel)
     :go_to_page(page) => 0 <= page < @page_count()
     :pin(fader, channel) => 0 <= fader < @faders.size and @has_channel(channel)
@@ -48,13 +47,27 @@ spec fn Desk.allows(self, channel: Int, value: Int) -> Bool {
   @mix.strips.get(channel) is some(strip) and strip.low <= value <= strip.high
 }
 
+spec fn Desk.allows_scene(self, values: [Int]) -> Bool {
+  values.size == @mix.strips.size and every channel, value in values { @allows(channel, value) }
+}
+
 spec fn supplies(event: Event, channel: Int) -> Bool {
   event is :recall(_) or (event is :set(named, _) and named == channel)
 }
 
-pub spec fn sets_differences(event: Event) -> Bool { event is :link(_) | :unlink(_) | :recall(_) }
+spec fn sets_differences(event: Event) -> Bool { event is :link(_) | :unlink(_) | :recall(_) }
 
-pub spec fn Desk.has_links_of(self, other: Desk) -> Bool {
+pub spec fn relinks(event: Event, channel: Int) -> Bool {
+  (event is :link(channels) and channels.has(channel))
+    or (event is :unlink(named) and named == channel)
+}
+
+// Whether the event is a scene that changes a value in this channel's link.
+pub spec fn Desk.is_recalled(self, event: Event, channel: Int) -> Bool {
+  event is :recall(values) and @mix.is_changed_by(values, channel)
+}
+
+spec fn Desk.has_links_of(self, other: Desk) -> Bool {
   @mix.strips.size == other.mix.strips.size and every channel, was in other.mix.strips {
     now = @mix.strips[channel]
     now.link == was.link and now.base == was.base and now.low == was.low and now.high == was.high
@@ -77,6 +90,19 @@ spec fn Desk.is_newly_linked(self, channels: [Int]) -> Bool {
 
 pub spec fn Desk.is_clear_of_limits(self, channel: Int) -> Bool {
   @mix.strips.get(channel) is some(strip) and strip.low < strip.value() < strip.high
+}
+
+// Whether two channels are still linked, with the same ranges and the same difference to recover.
+pub spec fn Desk.keeps_pair(self, before: Desk, a: Int, b: Int) -> Bool {
+  @are_linked(a, b) and @keeps_scale(before, a) and @keeps_scale(before, b)
+}
+
+spec fn Desk.keeps_scale(self, before: Desk, channel: Int) -> Bool {
+  @mix.strips.get(channel) is some(now)
+    and before.mix.strips.get(channel) is some(was)
+    and now.base == was.base
+    and now.low == was.low
+    and now.high == was.high
 }
 
 pub spec fn Desk.trusts_motors(self) -> Bool { @trust_motors }
