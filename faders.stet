@@ -232,6 +232,34 @@ pub fn Desk.handle(edit self, event: Event) -> Update fails Problem {
     result.changes.is_empty()
   }
 
+  // Nothing but its own reports and its release affects a hold, except that a move starts afresh
+  // when something happens to its link.
+  claim if succeeds {
+    every fader, was in old @faders {
+      if was.is_held() and not is_report_or_release(event, fader) {
+        @faders[fader].grip
+          == if (old self).restarts_move(event, fader) { :resting } else { was.grip }
+      }
+    }
+  }
+
+  // A fader is expected at its last report or its last motor target, whichever came later.
+  claim if succeeds {
+    every motor in result.motors { @expects(motor.fader, motor.position) }
+  }
+
+  claim if succeeds {
+    every fader, was in old @faders {
+      result.motors.any(motor => motor.fader == fader)
+        or @faders[fader].expected
+          == if event is :move(moved, position) and moved == fader {
+            position
+          } else {
+            was.expected
+          }
+    }
+  }
+
   // An event is refused only for a good reason, and then nothing has changed.
   claim succeeds == (old self).accepts(event)
   claim if fails { identical(self, old self) }
@@ -330,6 +358,7 @@ fn Desk.is_being_moved(self, channel: Int) -> Bool {
 
 fn Desk.set(edit self, channel: Int, value: Int) -> List<Change> fails Problem {
   claim succeeds == (old self).allows(channel, value)
+  claim if succeeds { @has_moves_of(old self, :set(channel, value)) }
   claim @has_holds_of(old self)
 
   if @value(channel) == value { return [] }
@@ -343,6 +372,7 @@ fn Desk.set(edit self, channel: Int, value: Int) -> List<Change> fails Problem {
 
 fn Desk.recall(edit self, values: [Int]) fails Problem {
   claim succeeds == (old self).allows_scene(values)
+  claim if succeeds { @has_moves_of(old self, :recall(values)) }
   claim @has_holds_of(old self)
   claim if succeeds { @mix.is_scene_on(values, old @mix) }
   claim if succeeds {
@@ -361,6 +391,7 @@ fn Desk.link(edit self, channels: [Int]) fails Problem {
   claim succeeds == every channel in channels { @has_channel(channel) }
   claim if fails { identical(self, old self) }
   claim if succeeds { @is_newly_linked(channels) }
+  claim if succeeds { @has_moves_of(old self, :link(channels)) }
   claim @has_holds_of(old self) and @mix.strips.size == old @mix.strips.size
   claim every channel, was in old @mix.strips {
     now = @mix.strips[channel]
@@ -391,6 +422,11 @@ fn Desk.update_surface(edit self, take changes: List<Change>) -> Update {
     @faders[number].is_held() == was.is_held()
       and (not was.is_held()
         or (@faders[number].channel == was.channel and @faders[number].grip == was.grip))
+  }
+
+  claim every motor in result.motors { @expects(motor.fader, motor.position) }
+  claim every number, was in old @faders {
+    @faders[number].expected == was.expected or result.motors.any(motor => motor.fader == number)
   }
 
   // A fader that nobody holds takes the channel that the layout gives it.

@@ -1,7 +1,7 @@
 // Laws about several events in a row. This file is only here for its proofs, and the package's
 // users can't import it.
 
-import ./faders { Desk, Event, relinks }
+import ./faders { Desk, Event, is_report_or_release, relinks }
 
 // Links some channels, of which `a` and `b` are any two, and plays on.
 pub fn link_then_play(edit desk: Desk, linked: [Int], a: Int, b: Int, events: [Event]) {
@@ -67,13 +67,28 @@ fn changes_link(desk: Desk, values: [Int], channel: Int) -> Bool {
   any n, value in values { desk.are_linked(channel, n) and desk.value(n) != value }
 }
 
-// Catches a fader, wherever it is and whatever the desk has been through.
-pub fn catch_fader(edit desk: Desk, fader: Int, position: Int) {
+// Catches a fader, wherever it is and whatever the desk has been through, and lets anything else
+// happen before its first report. Returns the desk as it was just before that report.
+pub fn catch_fader(edit desk: Desk, fader: Int, meanwhile: [Event], position: Int) -> Desk {
   proved require not desk.is_held(fader) and not desk.trusts_motors()
+  proved require every event in meanwhile { not is_report_or_release(event, fader) }
 
   // No value leaps.
-  claim if succeeds { desk.is_at_most_nudged(old desk, fader) }
+  claim if succeeds { desk.is_at_most_nudged(result, fader) }
+
+  // None changes at all if the report is far from where the fader was expected at the touch.
+  claim if succeeds and (old desk).is_far_off(fader, position) {
+    every channel: Int { desk.value(channel) == result.value(channel) }
+  }
 
   _ = desk.handle(:touch(fader))
+  for event in meanwhile {
+    invariant desk.is_still_caught(old desk, fader)
+
+    _ = desk.handle(event) catch _ { continue }
+  }
+
+  before = copy desk
   _ = desk.handle(:move(fader, position))
+  before
 }

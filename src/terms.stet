@@ -23,7 +23,59 @@ spec fn Desk.is_surprised(self, fader: Int, position: Int) -> Bool {
   not @trust_motors
     and @faders.get(fader) is some(found)
     and found.grip is :caught
-    and (position - found.expected).abs() > (@top + 99) / 100
+    and @is_far_off(fader, position)
+}
+
+// Whether this is more than a hundredth of the travel from where the fader is expected.
+pub spec fn Desk.is_far_off(self, fader: Int, position: Int) -> Bool {
+  @faders.get(fader) is some(found) and (position - found.expected).abs() > (@top + 99) / 100
+}
+
+pub spec fn Desk.expects(self, fader: Int, position: Int) -> Bool {
+  @faders.get(fader) is some(found) and found.expected == position
+}
+
+// Whether the fader has been touched, and is still waiting for its first report as it was before.
+pub spec fn Desk.is_still_caught(self, before: Desk, fader: Int) -> Bool {
+  before.faders.get(fader) is some(was)
+    and @expects(fader, was.expected)
+    and @faders[fader].grip is :caught
+    and @top == before.top
+    and @trust_motors == before.trust_motors
+}
+
+pub spec fn is_report_or_release(event: Event, fader: Int) -> Bool {
+  (event is :move(moved, _) and moved == fader) or event == :release(fader)
+}
+
+// Whether the fader has a move under way, which this event makes it start afresh.
+spec fn Desk.restarts_move(self, event: Event, fader: Int) -> Bool {
+  found = @faders.get(fader) else return false
+  :moving(anchor) = found.grip else return false
+  held = found.channel else return false
+  match event {
+    :set(channel, value) => @are_linked(channel, held) and @value(channel) != value
+    :recall(_) => @is_recalled(event, held)
+    :link(_) | :unlink(_) => relinks(event, held)
+      or (@is_beyond_limit(held, anchor.shift) and every n in 0..@mix.strips.size {
+        n == held or relinks(event, n) or not @are_linked(n, held)
+      })
+    else => false
+  }
+}
+
+spec fn Desk.is_beyond_limit(self, channel: Int, shift: Int) -> Bool {
+  @mix.strips.get(channel) is some(strip) and not strip.low <= strip.base + shift <= strip.high
+}
+
+// Whether the faders are as they were, apart from the moves that the event starts afresh.
+spec fn Desk.has_moves_of(self, before: Desk, event: Event) -> Bool {
+  @faders.size == before.faders.size and every fader, was in before.faders {
+    identical(
+      @faders[fader],
+      if before.restarts_move(event, fader) { Fader { ..was, grip: :resting } } else { was },
+    )
+  }
 }
 
 spec fn Desk.accepts(self, event: Event) -> Bool {
