@@ -232,6 +232,11 @@ pub fn Desk.handle(edit self, event: Event) -> Update fails Problem {
     result.changes.is_empty()
   }
 
+  // A held fader's report carries on its move, or begins one, or else changes nothing.
+  claim if succeeds and event is :move(fader, position) and (old self).is_held(fader) {
+    @follows_report(old self, fader, position)
+  }
+
   // Nothing but its own reports and its release affects a hold, except that a move starts afresh
   // when something happens to its link.
   claim if succeeds {
@@ -322,6 +327,7 @@ fn Desk.move(edit self, number: Int, position: Int) -> List<Change> fails Proble
   claim @has_holds_of(old self) and @has_links_of(old self)
   claim if succeeds { @mix.differs_by(result, old @mix) }
   claim if succeeds and (old self).is_surprised(number, position) { result.is_empty() }
+  claim if succeeds and (old self).is_held(number) { @follows_report(old self, number, position) }
   claim if succeeds {
     every change in result {
       @is_held(number) and @channel_on(number) is some(held) and @are_linked(held, change.channel)

@@ -64,6 +64,10 @@ fn play_on(edit desk: Desk, a: Int, b: Int, events: [Event]) {
 
 // Whether a scene changes the value of this channel, or of one that's linked with it.
 fn changes_link(desk: Desk, values: [Int], channel: Int) -> Bool {
+  claim every n: Int {
+    if desk.are_linked(channel, n) { result == desk.is_recalled(:recall(values), n) }
+  }
+
   any n, value in values { desk.are_linked(channel, n) and desk.value(n) != value }
 }
 
@@ -91,4 +95,51 @@ pub fn catch_fader(edit desk: Desk, fader: Int, meanwhile: [Event], position: In
   before = copy desk
   _ = desk.handle(:move(fader, position))
   before
+}
+
+// Begins a move of `held` from the position `start`, lets anything happen short of a release or a
+// change to its link from elsewhere, and takes the fader back to `start`. `partner` is any channel
+// in that link, which may be `held` itself.
+pub fn move_and_return(
+  edit desk: Desk,
+  fader: Int,
+  held: Int,
+  partner: Int,
+  start: Int,
+  first: Int,
+  events: [Event],
+) {
+  proved require desk.channel_on(fader) == held and desk.are_linked(held, partner)
+  proved require desk.expects(fader, start) and desk.begins_move(fader, first)
+
+  // It has exactly the value that it had, even if that's at a limit or the fader was out of place.
+  claim if succeeds { desk.value(partner) == (old desk).value(partner) }
+
+  _ = desk.handle(:move(fader, first))
+  for event in events {
+    invariant desk.is_moving_from(old desk, fader)
+    invariant desk.keeps_pair(old desk, held, partner)
+    invariant every n: Int { desk.are_linked(n, held) == (old desk).are_linked(n, held) }
+
+    ends_move = match event {
+      :release(released) => released == fader
+      :set(channel, value) => desk.are_linked(channel, held) and desk.value(channel) != value
+      :recall(values) => changes_link(desk, values, held)
+      :link(channels) => channels.any(channel => desk.are_linked(channel, held))
+      :unlink(channel) => desk.are_linked(channel, held)
+      else => false
+    }
+
+    if ends_move { continue }
+    prove not desk.is_recalled(event, held) and not desk.is_recalled(event, partner)
+    prove every n: Int { not (relinks(event, n) and desk.are_linked(n, held)) }
+    prove not desk.restarts_move(event, fader)
+    _ = desk.handle(event) catch _ { continue }
+  }
+
+  _ = desk.handle(:move(fader, start))
+  prove desk.is_moving_from(old desk, fader)
+  prove desk.keeps_pair(old desk, held, partner)
+  prove desk.expects(fader, start)
+  prove desk.value(held) == (old desk).value(held)
 }

@@ -48,8 +48,51 @@ pub spec fn is_report_or_release(event: Event, fader: Int) -> Bool {
   (event is :move(moved, _) and moved == fader) or event == :release(fader)
 }
 
+// Whether a report is the first movement of a hand that nobody else is leading.
+pub spec fn Desk.begins_move(self, fader: Int, position: Int) -> Bool {
+  @faders.get(fader) is some(found)
+    and found.grip is :caught | :resting
+    and found.channel is some(channel)
+    and position != found.expected
+    and not @is_surprised(fader, position)
+    and not @is_led(channel)
+}
+
+// Whether some hand has a move under way on this channel, or on one that's linked with it.
+pub spec fn Desk.is_led(self, channel: Int) -> Bool {
+  any fader in @faders {
+    fader.grip is :moving(_) and fader.channel is some(held) and @are_linked(held, channel)
+  }
+}
+
+pub spec fn Desk.is_alone(self, channel: Int) -> Bool {
+  every n in 0..@mix.strips.size { n == channel or not @are_linked(n, channel) }
+}
+
+// Whether the fader has a move under way that began from where it and its channel were before. A
+// channel that's alone begins from its value, and a linked one from as far as it was pushed.
+pub spec fn Desk.is_moving_from(self, before: Desk, fader: Int) -> Bool {
+  was = before.faders.get(fader) else return false
+  channel = was.channel else return false
+  strip = before.mix.strips.get(channel) else return false
+  @faders.get(fader) is some(now)
+    and now.channel == channel
+    and now.grip is :moving(anchor)
+    and anchor.position == was.expected
+    and anchor.shift
+      == if before.is_alone(channel) { strip.value() - strip.base } else { strip.shift }
+}
+
+spec fn Desk.follows_report(self, before: Desk, fader: Int, position: Int) -> Bool {
+  was = before.faders.get(fader) else return false
+  now = @faders.get(fader) else return false
+  if was.grip is :moving(_) { return now.grip == was.grip }
+  if before.begins_move(fader, position) { return @is_moving_from(before, fader) }
+  now.grip is :resting and identical(@mix, before.mix)
+}
+
 // Whether the fader has a move under way, which this event makes it start afresh.
-spec fn Desk.restarts_move(self, event: Event, fader: Int) -> Bool {
+pub spec fn Desk.restarts_move(self, event: Event, fader: Int) -> Bool {
   found = @faders.get(fader) else return false
   :moving(anchor) = found.grip else return false
   held = found.channel else return false
