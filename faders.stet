@@ -77,6 +77,9 @@ pub type Desk { top: Position, trust_motors: Bool, mix: Mix, layout: Layout, fad
   claim every a, one in @faders {
     every b, other in @faders { a == b or not one.competes_with(other, @mix) }
   }
+  claim every number, fader in @faders {
+    if fader.label is some(label) { label.fader == number }
+  }
 
 // Makes a desk that shows its first page. Its first update has every label and motor position.
 pub fn Desk.new(surface: Surface, channels: [Channel]) -> Desk fails Problem {
@@ -265,6 +268,42 @@ pub fn Desk.handle(edit self, event: Event) -> Update fails Problem {
     }
   }
 
+  // A fader that nobody holds takes the channel that the layout gives it.
+  claim if succeeds {
+    every fader in 0..@faders.size {
+      @is_held(fader) or @channel_on(fader) == @layout.plan()[fader]
+    }
+  }
+
+  // Whatever is sent is right, and is recorded.
+  claim if succeeds {
+    every motor in result.motors { @is_driven_to(motor.fader, motor.position) }
+  }
+
+  claim if succeeds {
+    every label in result.labels { @is_labeled(label.fader, label) }
+  }
+
+  // A free fader's motor command and any fader's label are left out only if the record already had
+  // them right, and this isn't a refresh. A release or a change of channel always sends the motor.
+  claim if succeeds {
+    every fader, was in old @faders {
+      @is_held(fader)
+        or result.motors.any(motor => motor.fader == fader)
+        or (event is not :refresh
+          and @channel_on(fader) == was.channel
+          and was.grip is :free(some(sent))
+          and @is_driven_to(fader, sent))
+    }
+  }
+
+  claim if succeeds {
+    every fader, was in old @faders {
+      result.labels.any(label => label.fader == fader)
+        or (event is not :refresh and was.label is some(sent) and @is_labeled(fader, sent))
+    }
+  }
+
   // An event is refused only for a good reason, and then nothing has changed.
   claim succeeds == (old self).accepts(event)
   claim if fails { identical(self, old self) }
@@ -285,7 +324,10 @@ pub fn Desk.handle(edit self, event: Event) -> Update fails Problem {
     :spill(group) => @layout.spill(group, @mix.strips[@mix.checked_channel(group)].members)
     :close_spill => @layout.close_spill()
     :link(channels) => @link(channels)
-    :unlink(channel) => @link([channel])
+    :unlink(channel) => {
+      @link([channel])
+      prove @has_moves_of(old self, event)
+    }
     :refresh => @refresh()
   }
 
@@ -328,6 +370,7 @@ fn Desk.move(edit self, number: Int, position: Int) -> List<Change> fails Proble
   claim if succeeds { @mix.differs_by(result, old @mix) }
   claim if succeeds and (old self).is_surprised(number, position) { result.is_empty() }
   claim if succeeds and (old self).is_held(number) { @follows_report(old self, number, position) }
+  claim every n, was in old @faders { n == number or identical(@faders[n], was) }
   claim if succeeds {
     every change in result {
       @is_held(number) and @channel_on(number) is some(held) and @are_linked(held, change.channel)
@@ -364,6 +407,7 @@ fn Desk.is_being_moved(self, channel: Int) -> Bool {
 
 fn Desk.set(edit self, channel: Int, value: Int) -> List<Change> fails Problem {
   claim succeeds == (old self).allows(channel, value)
+  claim if fails { identical(self, old self) }
   claim if succeeds { @has_moves_of(old self, :set(channel, value)) }
   claim @has_holds_of(old self)
 
@@ -378,6 +422,7 @@ fn Desk.set(edit self, channel: Int, value: Int) -> List<Change> fails Problem {
 
 fn Desk.recall(edit self, values: [Int]) fails Problem {
   claim succeeds == (old self).allows_scene(values)
+  claim if fails { identical(self, old self) }
   claim if succeeds { @has_moves_of(old self, :recall(values)) }
   claim @has_holds_of(old self)
   claim if succeeds { @mix.is_scene_on(values, old @mix) }
@@ -398,6 +443,7 @@ fn Desk.link(edit self, channels: [Int]) fails Problem {
   claim if fails { identical(self, old self) }
   claim if succeeds { @is_newly_linked(channels) }
   claim if succeeds { @has_moves_of(old self, :link(channels)) }
+  claim if succeeds { @mix.is_link_on(channels, old @mix) }
   claim @has_holds_of(old self) and @mix.strips.size == old @mix.strips.size
   claim every channel, was in old @mix.strips {
     now = @mix.strips[channel]
@@ -414,6 +460,10 @@ fn Desk.link(edit self, channels: [Int]) fails Problem {
 
 fn Desk.refresh(edit self) {
   claim @has_holds_of(old self)
+  claim every number, was in old @faders {
+    grip = if was.is_held() { was.grip } else { :free(none) }
+    identical(@faders[number], Fader { ..was, grip, label: none })
+  }
 
   for edit fader in @faders { fader.forget_what_was_sent() }
 }
@@ -450,7 +500,8 @@ fn Desk.update_surface(edit self, take changes: List<Change>) -> Update {
   claim every number, fader in @faders {
     fader.is_held()
       or (fader.grip == :free(position_of(fader.channel, @mix, @top))
-        and (fader.grip == (old @faders)[number].grip
+        and ((fader.grip == (old @faders)[number].grip
+            and fader.channel == (old @faders)[number].channel)
           or result.motors.any(motor => motor.fader == number)))
   }
 
@@ -470,6 +521,28 @@ fn Desk.update_surface(edit self, take changes: List<Change>) -> Update {
   plan = @layout.plan()
   var update = Update { changes }
   for number, edit fader in @faders {
+    invariant every motor in update.motors {
+      0 <= motor.fader < number
+        and @faders[motor.fader].grip is :free(sent)
+        and sent == motor.position
+        and @faders[motor.fader].expected == motor.position
+    }
+
+    invariant every label in update.labels {
+      0 <= label.fader < number and @faders[label.fader].label == label
+    }
+
+    invariant every n in 0..number {
+      (now, was) = (@faders[n], (old @faders)[n])
+      (now.grip == was.grip and now.channel == was.channel and now.expected == was.expected)
+        or update.motors.any(motor => motor.fader == n)
+    }
+
+    invariant every n in 0..number {
+      @faders[n].label is some(label)
+        and ((old @faders)[n].label == label or update.labels.has(label))
+    }
+
     fader.assign(plan[number])
     if fader.drive(@mix, @top) is some(position) {
       update.motors.push(Motor { fader: number, position })

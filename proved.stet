@@ -1,7 +1,7 @@
 // Laws about several events in a row. This file is only here for its proofs, and the package's
 // users can't import it.
 
-import ./faders { Desk, Event, is_report_or_release, relinks }
+import ./faders { Desk, Event, Label, Update, is_report_or_release, relinks }
 
 // Links some channels, of which `a` and `b` are any two, and plays on.
 pub fn link_then_play(edit desk: Desk, linked: [Int], a: Int, b: Int, events: [Event]) {
@@ -142,4 +142,51 @@ pub fn move_and_return(
   prove desk.keeps_pair(old desk, held, partner)
   prove desk.expects(fader, start)
   prove desk.value(held) == (old desk).value(held)
+}
+
+// One fader of the hardware, which knows only what the updates have told it.
+pub data Slider { fader: Int, target: Int, label: Label }
+
+fn Slider.obey(edit self, update: Update) {
+  if update.motors.last_where(motor => motor.fader == @fader) is some(motor) {
+    @target = motor.position
+  }
+
+  if update.labels.last_where(label => label.fader == @fader) is some(label) { @label = label }
+}
+
+// Plugs in a slider, whatever it shows, and lets anything happen.
+pub fn refresh_then_play(edit desk: Desk, edit slider: Slider, events: [Event]) {
+  proved require desk.has_fader(slider.fader)
+
+  // It has its channel's label and, unless it's held, has been sent to its channel's value.
+  claim succeeds and slider.fader == old slider.fader
+  claim desk.is_right_label(slider.fader, slider.label)
+  claim desk.is_held(slider.fader) or desk.is_right_position(slider.fader, slider.target)
+
+  slider.obey(desk.handle(:refresh))
+  for event in events {
+    invariant desk.is_labeled(slider.fader, slider.label)
+    invariant desk.is_held(slider.fader) or desk.is_driven_to(slider.fader, slider.target)
+
+    slider.obey(desk.handle(event) catch _ { continue })
+  }
+}
+
+// Follows one channel's value as the engine does, from its own changes and those that it's told of.
+pub fn follow_value(edit desk: Desk, channel: Int, edit value: Int, events: [Event]) {
+  proved require desk.value(channel) == value
+
+  claim desk.value(channel) == value
+
+  for event in events {
+    invariant desk.value(channel) == value
+
+    update = desk.handle(event) catch _ { continue }
+    if event is :set(named, given) and named == channel { value = given }
+    if event is :recall(values) { value = values[channel] }
+    if update.changes.last_where(change => change.channel == channel) is some(change) {
+      value = change.value
+    }
+  }
 }

@@ -95,12 +95,7 @@ pub fn Mix.link(edit self, channels: [Int]) fails Problem {
   claim @strips.size == old @strips.size
   claim succeeds == every channel in channels { 0 <= channel < @strips.size }
   claim if fails { identical(self, old self) }
-  claim if succeeds {
-    every n, was in old @strips {
-      joined = Strip { ..was, base: was.value(), shift: 0, link: old @next_link }
-      identical(@strips[n], if channels.has(n) { joined } else { was })
-    }
-  }
+  claim if succeeds { @is_link_on(channels, old self) }
 
   for channel in channels { _ = @checked_channel(channel) }
 
@@ -254,6 +249,14 @@ pub spec fn Mix.is_described_by(self, channels: [Channel]) -> Bool {
       and strip.high == high
       and strip.value() == value
       and every m, other in @strips { m == n or other.link != strip.link }
+  }
+}
+
+// Whether these channels have joined a new link at their values, and nothing else has changed.
+pub spec fn Mix.is_link_on(self, channels: [Int], before: Mix) -> Bool {
+  @strips.size == before.strips.size and every n, was in before.strips {
+    joined = Strip { ..was, base: was.value(), shift: 0, link: before.next_link }
+    identical(@strips[n], if channels.has(n) { joined } else { was })
   }
 }
 
