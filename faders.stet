@@ -268,6 +268,27 @@ pub fn Desk.handle(edit self, event: Event) -> Update fails Problem {
     }
   }
 
+  // Only a pin or an unpin of that fader changes a pin.
+  claim if succeeds {
+    every fader in 0..@faders.size {
+      @pinned_to(fader) == match event {
+        :pin(named, channel) if named == fader => channel
+        :unpin(named) if named == fader => none
+        else => (old self).pinned_to(fader)
+      }
+    }
+  }
+
+  // Only a spill or its closing changes which groups are open, and only a page button turns a page.
+  claim if succeeds {
+    match event {
+      :spill(group) => @layout.is_spill_on(group, @mix.strips[group].members, old @layout)
+      :close_spill => @layout.is_close_on(old @layout)
+      :next_page | :previous_page | :go_to_page(_) => @layout.has_groups_of(old @layout)
+      else => @layout.has_views_of(old @layout)
+    }
+  }
+
   // A fader that nobody holds takes the channel that the layout gives it.
   claim if succeeds {
     every fader in 0..@faders.size {

@@ -25,6 +25,8 @@ pub type Layout {
   claim every pin in @pins { fits(pin, @channel_count) }
   claim all_fit(@view.row, @channel_count)
   claim every view in @outer { all_fit(view.row, @channel_count) }
+  // The outermost view has every channel, in order.
+  claim (@outer.first() else @view).is_whole(@channel_count)
 
 pub fn Layout.new(fader_count: Size, channel_count: Size) -> Layout {
   Layout {
@@ -65,6 +67,10 @@ pub fn Layout.open_group(self) -> Int? { @view.group }
 // replaces any others. If it's already open, this goes back to it.
 pub fn Layout.spill(edit self, group: Int, members: [Int]) fails Problem {
   proved require all_fit(members, @channel_count)
+  proved require fits(group, @channel_count)
+
+  claim fails == members.is_empty()
+  claim if fails { identical(self, old self) } else { @is_spill_on(group, members, old self) }
 
   if members.is_empty() { fail :not_a_group(group) }
 
@@ -83,6 +89,8 @@ pub fn Layout.spill(edit self, group: Int, members: [Int]) fails Problem {
 }
 
 pub fn Layout.close_spill(edit self) {
+  claim @is_close_on(old self)
+
   if not @outer.is_empty() { @go_back_to(@outer.size - 1) }
 }
 
@@ -159,4 +167,47 @@ fn Pages.first_place(self, page: Int) -> Size {
   proved require every place in @places { place < 1 << 56 }
 
   if page == 0 { 0 } else { @places[page * @width - 1] + 1 }
+}
+
+spec fn View.is_whole(self, channel_count: Int) -> Bool {
+  @group is none and @row.size == channel_count and every n, channel in @row { channel == n }
+}
+
+// The open view at this depth. The outermost is at 0.
+spec fn Layout.view_at(self, depth: Int) -> View { @outer.get(depth) else @view }
+
+// Whether the views down to this depth are as they were, each at the page where it was left.
+spec fn Layout.keeps_views(self, before: Layout, depth: Int) -> Bool {
+  0 <= depth <= min(@outer.size, before.outer.size)
+    and every n in 0..=depth { @view_at(n) == before.view_at(n) }
+}
+
+// Whether the desk has gone back to the group if it was open, and otherwise has opened it at its
+// first page, inside the innermost open view that holds it.
+pub spec fn Layout.is_spill_on(self, group: Int, members: [Int], before: Layout) -> Bool {
+  depth = @outer.size
+  if any n in 0..=before.outer.size { before.view_at(n).group == group } {
+    return @view.group == group and @keeps_views(before, depth)
+  }
+
+  @view.group == group
+    and @view.row == members
+    and @view.first == 0
+    and @keeps_views(before, depth - 1)
+    and before.view_at(depth - 1).row.has(group)
+    and every n in depth..=before.outer.size { not before.view_at(n).row.has(group) }
+}
+
+// Whether the innermost open group, if there was one, has been closed.
+pub spec fn Layout.is_close_on(self, before: Layout) -> Bool {
+  @outer.size == max(before.outer.size - 1, 0) and @keeps_views(before, @outer.size)
+}
+
+// Whether the same groups are open, and only the innermost view may be at another page.
+pub spec fn Layout.has_groups_of(self, before: Layout) -> Bool {
+  @outer == before.outer and @view.group == before.view.group and @view.row == before.view.row
+}
+
+pub spec fn Layout.has_views_of(self, before: Layout) -> Bool {
+  @outer == before.outer and @view == before.view
 }
