@@ -289,10 +289,19 @@ pub fn Desk.handle(edit self, event: Event) -> Update fails Problem {
     }
   }
 
+  claim if succeeds {
+    match event {
+      :go_to_page(page) => @layout.is_at_page(page)
+      :next_page => @layout.is_after(old @layout)
+      :previous_page => @layout.is_before(old @layout)
+      else => true
+    }
+  }
+
   // A fader that nobody holds takes the channel that the layout gives it.
   claim if succeeds {
     every fader in 0..@faders.size {
-      @is_held(fader) or @channel_on(fader) == @layout.plan()[fader]
+      @is_held(fader) or @channel_on(fader) == @layout.channel_for(fader, @layout.start())
     }
   }
 

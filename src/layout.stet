@@ -41,10 +41,14 @@ pub fn Layout.plan(self) -> List<Int?> {
   claim result.size == @pins.size
   claim every fader, pin in @pins { pin is none or result[fader] == pin }
   claim every channel in result { fits(channel, @channel_count) }
+  claim every fader, channel in result { channel == @channel_for(fader, @start()) }
 
   pages = @pages()
   var plan = copy @pins, next = pages.start
-  for edit channel in plan {
+  for fader, edit channel in plan {
+    invariant next == min(pages.start + @pins[..fader].count(pin => pin is none), pages.places.size)
+    invariant every n in 0..fader { plan[n] == @channel_for(n, pages.start) }
+
     if channel is none and next < pages.places.size {
       channel = @view.row[pages.places[next]]
       next += 1
@@ -101,17 +105,29 @@ fn Layout.go_back_to(edit self, depth: Size) {
   @outer.truncate(depth)
 }
 
-pub fn Layout.page(self) -> Int { @pages().current() }
+pub fn Layout.page(self) -> Int {
+  claim result == if @width() == 0 { 0 } else { @start() / @width() }
 
-pub fn Layout.page_count(self) -> Int { @pages().count() }
+  @pages().current()
+}
+
+pub fn Layout.page_count(self) -> Int {
+  claim result == if @width() == 0 { 1 } else { max(@paged().size.ceil_div(@width()), 1) }
+
+  @pages().count()
+}
 
 pub fn Layout.go_to_page(edit self, page: Int) fails Problem {
+  claim if succeeds { @is_at_page(page) }
+
   pages = @pages()
   if not 0 <= page < pages.count() { fail :no_such_page(page) }
   @view.first = pages.first_place(page)
 }
 
 pub fn Layout.next_page(edit self) {
+  claim @is_after(old self)
+
   pages = @pages()
   page = pages.current() + 1
   if page < pages.count() { @view.first = pages.first_place(page) }
@@ -120,6 +136,8 @@ pub fn Layout.next_page(edit self) {
 // After a pin, the faders may be between two pages. Going back then shows the earlier of the two,
 // so that no channel is skipped.
 pub fn Layout.previous_page(edit self) {
+  claim @is_before(old self)
+
   pages = @pages()
   if pages.start == 0 or pages.width == 0 { return }
   @view.first = pages.first_place((pages.start - 1) / pages.width)
@@ -138,9 +156,20 @@ data Pages {
 fn Layout.pages(self) -> Pages {
   claim every place in result.places { place < @view.row.size }
   claim result.start <= result.places.size
+  claim result.width == @width() and result.start == @start()
+  claim result.places.size == @paged().size
+  claim every n, place in result.places {
+    @view.row[place] == @paged()[n] and @paged_before(place + 1) == n + 1
+  }
 
   var places = List<Size>()
   for place, channel in @view.row {
+    invariant places.size == @paged_before(place)
+    invariant places.count(at => at < @view.first) == @paged_before(min(place, @view.first))
+    invariant every n, at in places {
+      at < place and @paged().get(n) == @view.row[at] and @paged_before(at + 1) == n + 1
+    }
+
     if not @pins.has(channel) { places.push(place) }
   }
 
@@ -167,6 +196,83 @@ fn Pages.first_place(self, page: Int) -> Size {
   proved require every place in @places { place < 1 << 56 }
 
   if page == 0 { 0 } else { @places[page * @width - 1] + 1 }
+}
+
+// While some fader isn't pinned, every channel of the open view is on a fader on some page.
+pub proof fn no_channel_is_out_of_reach(layout: Layout, channel: Int) {
+  require layout.width() >= 1 and layout.view.row.has(channel)
+
+  claim any page in 0..layout.page_count() {
+    any fader in 0..layout.pins.size { layout.channel_for(fader, page * layout.width()) == channel }
+  }
+
+  prove layout.pins.has(channel) or layout.paged().has(channel)
+
+  if layout.pins.find(channel) is some(fader) {
+    prove layout.channel_for(fader, 0 * layout.width()) == channel
+  } else if layout.paged().find(channel) is some(n) {
+    page = n / layout.width()
+    prove 0 <= page < layout.page_count()
+    fader = unpinned_fader(layout.pins, n % layout.width())
+    prove layout.channel_for(fader, page * layout.width()) == channel
+  }
+}
+
+// The fader that isn't pinned, and has `rank` others like it to its left.
+spec fn unpinned_fader(pins: [Int?], rank: Int) -> Int {
+  claim if 0 <= rank < pins.count(pin => pin is none) {
+    0 <= result < pins.size
+      and pins[result] is none
+      and pins[..result].count(pin => pin is none) == rank
+  }
+
+  if pins.is_empty() { return 0 }
+  rest = pins[..pins.size - 1]
+  if rank < rest.count(pin => pin is none) { unpinned_fader(rest, rank) } else { rest.size }
+}
+
+// The channels that are paged through: those of the open view that aren't pinned, in order.
+pub spec fn Layout.paged(self) -> [Int] { @view.row.filter(channel => not @pins.has(channel)) }
+
+// How many of them come before this place in the row.
+spec fn Layout.paged_before(self, place: Int) -> Int {
+  @view.row[..place.clamp(0, @view.row.size)].count(channel => not @pins.has(channel))
+}
+
+// The number of faders that aren't pinned.
+pub spec fn Layout.width(self) -> Int { @pins.count(pin => pin is none) }
+
+// How many of the paged channels come before those on the faders.
+pub spec fn Layout.start(self) -> Int {
+  passed = @paged_before(@view.first)
+  if passed < @paged().size { passed } else { max(@paged().size - @width(), 0) }
+}
+
+// A fader has its pin. The others have the paged channels in order from `start`, while those last.
+pub spec fn Layout.channel_for(self, fader: Int, start: Int) -> Int? {
+  pin = @pins.get(fader) else return none
+  pin else @paged().get(start + @pins[..fader].count(other => other is none))
+}
+
+pub spec fn Layout.is_at_page(self, page: Int) -> Bool {
+  @width() == 0 or @start() == page * @width()
+}
+
+// Whether the faders have gone on to the next whole page, if there was one.
+pub spec fn Layout.is_after(self, before: Layout) -> Bool {
+  if before.width() <= 0 { return @has_views_of(before) }
+  page = before.start() / before.width() + 1
+  if page * before.width() < before.paged().size {
+    @is_at_page(page)
+  } else {
+    @has_views_of(before)
+  }
+}
+
+// Whether they have gone back to the page of the last channel before them, if there was one.
+pub spec fn Layout.is_before(self, before: Layout) -> Bool {
+  if before.width() <= 0 or before.start() == 0 { return @has_views_of(before) }
+  @is_at_page((before.start() - 1) / before.width())
 }
 
 spec fn View.is_whole(self, channel_count: Int) -> Bool {
