@@ -164,7 +164,7 @@ pub fn Desk.handle(edit self, event: Event) -> Update fails Problem {
   }
 
   // The caller's description never changes, apart from a label that they rename.
-  claim @top == old @top and @trust_motors == old @trust_motors and @faders.size == old @faders.size
+  claim @has_surface_of(old self)
   claim @mix.strips.size == old @mix.strips.size
   claim every channel, was in old @mix.strips {
     now = @mix.strips[channel]

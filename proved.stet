@@ -1,7 +1,9 @@
 // Laws about several events in a row. This file is only here for its proofs, and the package's
 // users can't import it.
 
-import ./faders { Desk, Event, Label, Update, is_report_or_release, relinks }
+import ./faders {
+  Desk, Event, Label, Update, in_place_move_reaches_ends, is_report_or_release, relinks,
+}
 
 // Links some channels, of which `a` and `b` are any two, and plays on.
 pub fn link_then_play(edit desk: Desk, linked: [Int], a: Int, b: Int, events: [Event]) {
@@ -142,6 +144,42 @@ pub fn move_and_return(
   prove desk.keeps_pair(old desk, held, partner)
   prove desk.expects(fader, start)
   prove desk.value(held) == (old desk).value(held)
+}
+
+// Takes a fader that's in place at `start`, on a channel that isn't linked and that no other hand
+// is moving. Its first report is `first`, then it goes anywhere, and its last report is `last`.
+pub fn slide(
+  edit desk: Desk,
+  fader: Int,
+  channel: Int,
+  start: Int,
+  first: Int,
+  path: [Int],
+  last: Int,
+) {
+  proved require desk.channel_on(fader) == channel and desk.is_alone(channel)
+  proved require not desk.is_held(fader) and not desk.is_led(channel)
+  proved require desk.expects(fader, start) and desk.is_right_position(fader, start)
+  proved require not desk.is_far_off(fader, first)
+
+  // At an end of the travel that it didn't start from, the value is at that end of its range.
+  claim if succeeds and last != start { desk.matches_end(channel, last) }
+
+  _ = desk.handle(:touch(fader))
+  prove first == start or desk.begins_move(fader, first)
+  _ = desk.handle(:move(fader, first))
+  for position in path {
+    invariant desk.is_moving_from(old desk, fader) or desk.is_resting_as(old desk, fader, channel)
+    invariant desk.keeps_pair(old desk, channel, channel) and desk.has_surface_of(old desk)
+
+    _ = desk.handle(:move(fader, position))
+  }
+
+  _ = desk.handle(:move(fader, last))
+  if last == start { return }
+  prove desk.is_moving_from(old desk, fader)
+  prove desk.keeps_pair(old desk, channel, channel) and desk.expects(fader, last)
+  proof in_place_move_reaches_ends(old desk, desk, fader, channel, start, last)
 }
 
 // One fader of the hardware, which knows only what the updates have told it.

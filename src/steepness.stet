@@ -1,5 +1,6 @@
-// Proves that no part of a move is too steep. On each side of its anchor, a move follows the lesser
-// of two rounded lines: the travel that's left, and the limit.
+// Proves that no part of a move is too steep, and that the limit doesn't hinder a fader that's in
+// place. On each side of its anchor, a move follows the lesser of two rounded lines: the travel
+// that's left, and the limit.
 
 part of scale
 
@@ -43,6 +44,26 @@ pub proof fn is_never_steep(
       largest_change(high - low, position - a, top),
       largest_change(high - low, position - b, top),
     )
+  }
+}
+
+// A move that begins at the nearest step to its value reaches each end that it isn't already at.
+pub proof fn reaches_both_ends(anchor: Anchor, top: Position, low: Shift, high: Shift) {
+  require anchor.position <= top and top >= 1 and low <= anchor.shift <= high
+  require 2 * (anchor.position * (high - low) - (anchor.shift - low) * top).abs() <= high - low
+
+  claim anchor.position == top or anchor.shift_at(top, top, low, high) == high
+  claim anchor.position == 0 or anchor.shift_at(0, top, low, high) == low
+
+  Anchor { position, shift } = anchor
+  if position < top {
+    prove (high - shift) * top <= 2 * (high - low) * (top - position)
+    prove largest_change(high - low, top - position, top) >= high - shift
+  }
+
+  if position > 0 {
+    prove (shift - low) * top <= 2 * (high - low) * position
+    prove largest_change(high - low, position, top) >= shift - low
   }
 }
 

@@ -40,8 +40,11 @@ pub spec fn Desk.is_still_caught(self, before: Desk, fader: Int) -> Bool {
   before.faders.get(fader) is some(was)
     and @expects(fader, was.expected)
     and @faders[fader].grip is :caught
-    and @top == before.top
-    and @trust_motors == before.trust_motors
+    and @has_surface_of(before)
+}
+
+pub spec fn Desk.has_surface_of(self, other: Desk) -> Bool {
+  @top == other.top and @trust_motors == other.trust_motors and @faders.size == other.faders.size
 }
 
 pub spec fn is_report_or_release(event: Event, fader: Int) -> Bool {
@@ -81,6 +84,16 @@ pub spec fn Desk.is_moving_from(self, before: Desk, fader: Int) -> Bool {
     and anchor.position == was.expected
     and anchor.shift
       == if before.is_alone(channel) { strip.value() - strip.base } else { strip.shift }
+}
+
+// Whether the fader has reported since its touch but not moved, and no hand has moved its channel.
+pub spec fn Desk.is_resting_as(self, before: Desk, fader: Int, channel: Int) -> Bool {
+  before.faders.get(fader) is some(was)
+    and @expects(fader, was.expected)
+    and @faders[fader].grip is :resting
+    and @channel_on(fader) == channel
+    and identical(@mix, before.mix)
+    and not @is_led(channel)
 }
 
 spec fn Desk.follows_report(self, before: Desk, fader: Int, position: Int) -> Bool {
@@ -240,4 +253,33 @@ pub spec fn Desk.is_driven_to(self, fader: Int, position: Int) -> Bool {
 // Whether the desk's record has this as the fader's last label, which is right.
 pub spec fn Desk.is_labeled(self, fader: Int, label: Label) -> Bool {
   @faders.get(fader) is some(found) and found.label == label and @is_right_label(fader, label)
+}
+
+// Whether the channel is at the matching end of its range, if this is an end of the travel.
+pub spec fn Desk.matches_end(self, channel: Int, position: Int) -> Bool {
+  @mix.strips.get(channel) is some(strip)
+    and (position != 0 or strip.value() == strip.low)
+    and (position != @top or strip.value() == strip.high)
+}
+
+// This is the last step of `slide`, in proved.stet, which can't see a desk's fields.
+pub proof fn in_place_move_reaches_ends(
+  before: Desk,
+  now: Desk,
+  fader: Int,
+  channel: Int,
+  start: Int,
+  last: Int,
+) {
+  require before.channel_on(fader) == channel and before.is_alone(channel)
+  require before.expects(fader, start) and before.is_right_position(fader, start)
+  require now.is_moving_from(before, fader) and now.expects(fader, last)
+  require now.keeps_pair(before, channel, channel) and now.has_surface_of(before)
+
+  claim last == start or now.matches_end(channel, last)
+
+  strip = now.mix.strips[channel]
+  if now.faders[fader].grip is :moving(anchor) {
+    scale.reaches_both_ends(anchor, now.top, strip.low - strip.base, strip.high - strip.base)
+  }
 }
