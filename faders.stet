@@ -9,7 +9,7 @@ pub module
 // A crash would stop a show, so every index and sum is proved safe.
 must only panic explicitly
 
-part src/terms
+part src/lemmas, src/terms
 
 import ./src/fader as physical { Fader, position_of }
 import ./src/layout { Layout }

@@ -3,6 +3,7 @@
 
 import ./faders {
   Desk, Event, Label, Update, in_place_move_reaches_ends, is_report_or_release, relinks,
+  return_restores_value,
 }
 
 // Links some channels, of which `a` and `b` are any two, and plays on.
@@ -48,6 +49,7 @@ fn play_on(edit desk: Desk, a: Int, b: Int, events: [Event]) {
   claim desk.keeps_pair(old desk, a, b)
 
   for event in events {
+    // Linked channels share one shift, so with their bases kept, so is their difference.
     invariant desk.keeps_pair(old desk, a, b)
 
     is_new_difference = match event {
@@ -58,8 +60,6 @@ fn play_on(edit desk: Desk, a: Int, b: Int, events: [Event]) {
     }
 
     if is_new_difference { continue }
-    prove not desk.is_recalled(event, a) and not desk.is_recalled(event, b)
-    prove not relinks(event, a) and not relinks(event, b)
     _ = desk.handle(event) catch _ { continue }
   }
 }
@@ -140,10 +140,7 @@ pub fn move_and_return(
   }
 
   _ = desk.handle(:move(fader, start))
-  prove desk.is_moving_from(old desk, fader)
-  prove desk.keeps_pair(old desk, held, partner)
-  prove desk.expects(fader, start)
-  prove desk.value(held) == (old desk).value(held)
+  proof return_restores_value(old desk, desk, fader, held, partner, start)
 }
 
 // Takes a fader that's in place at `start`, on a channel that isn't linked and that no other hand
@@ -178,7 +175,6 @@ pub fn slide(
   _ = desk.handle(:move(fader, last))
   if last == start { return }
   prove desk.is_moving_from(old desk, fader)
-  prove desk.keeps_pair(old desk, channel, channel) and desk.expects(fader, last)
   proof in_place_move_reaches_ends(old desk, desk, fader, channel, start, last)
 }
 
@@ -218,8 +214,6 @@ pub fn follow_value(edit desk: Desk, channel: Int, edit value: Int, events: [Eve
   claim desk.value(channel) == value
 
   for event in events {
-    invariant desk.value(channel) == value
-
     update = desk.handle(event) catch _ { continue }
     if event is :set(named, given) and named == channel { value = given }
     if event is :recall(values) { value = values[channel] }

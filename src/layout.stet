@@ -47,7 +47,6 @@ pub fn Layout.plan(self) -> List<Int?> {
   var plan = copy @pins, next = pages.start
   for fader, edit channel in plan {
     invariant next == min(pages.start + @pins[..fader].count(pin => pin is none), pages.places.size)
-    invariant every n in 0..fader { plan[n] == @channel_for(n, pages.start) }
 
     if channel is none and next < pages.places.size {
       channel = @view.row[pages.places[next]]
@@ -164,11 +163,7 @@ fn Layout.pages(self) -> Pages {
 
   var places = List<Size>()
   for place, channel in @view.row {
-    invariant places.size == @paged_before(place)
     invariant places.count(at => at < @view.first) == @paged_before(min(place, @view.first))
-    invariant every n, at in places {
-      at < place and @paged().get(n) == @view.row[at] and @paged_before(at + 1) == n + 1
-    }
 
     if not @pins.has(channel) { places.push(place) }
   }
@@ -206,13 +201,10 @@ pub proof fn no_channel_is_out_of_reach(layout: Layout, channel: Int) {
     any fader in 0..layout.pins.size { layout.channel_for(fader, page * layout.width()) == channel }
   }
 
-  prove layout.pins.has(channel) or layout.paged().has(channel)
-
   if layout.pins.find(channel) is some(fader) {
     prove layout.channel_for(fader, 0 * layout.width()) == channel
   } else if layout.paged().find(channel) is some(n) {
     page = n / layout.width()
-    prove 0 <= page < layout.page_count()
     fader = unpinned_fader(layout.pins, n % layout.width())
     prove layout.channel_for(fader, page * layout.width()) == channel
   }

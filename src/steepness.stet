@@ -55,16 +55,13 @@ pub proof fn reaches_both_ends(anchor: Anchor, top: Position, low: Shift, high: 
   claim anchor.position == top or anchor.shift_at(top, top, low, high) == high
   claim anchor.position == 0 or anchor.shift_at(0, top, low, high) == low
 
+  // It's out by half a step at most, with a step or more to go, so twice the steepness is enough.
   Anchor { position, shift } = anchor
   if position < top {
     prove (high - shift) * top <= 2 * (high - low) * (top - position)
-    prove largest_change(high - low, top - position, top) >= high - shift
   }
 
-  if position > 0 {
-    prove (shift - low) * top <= 2 * (high - low) * position
-    prove largest_change(high - low, position, top) >= shift - low
-  }
+  if position > 0 { prove (shift - low) * top <= 2 * (high - low) * position }
 }
 
 // A rising line through the origin.
@@ -92,6 +89,7 @@ proof fn lesser_of_two_lines(
   claim (min(line_a, limit_a) - min(line_b, limit_b)).abs() * limit.run
     <= limit.rise * (a - b).abs() + limit.run
 
+  // The limit's own line keeps to the limit. The other is either gentler, or never the lesser.
   prove (limit_a - limit_b).abs() * limit.run <= limit.rise * (a - b).abs() + limit.run
 
   if line.rise * limit.run <= limit.rise * line.run {

@@ -261,25 +261,3 @@ pub spec fn Desk.matches_end(self, channel: Int, position: Int) -> Bool {
     and (position != 0 or strip.value() == strip.low)
     and (position != @top or strip.value() == strip.high)
 }
-
-// This is the last step of `slide`, in proved.stet, which can't see a desk's fields.
-pub proof fn in_place_move_reaches_ends(
-  before: Desk,
-  now: Desk,
-  fader: Int,
-  channel: Int,
-  start: Int,
-  last: Int,
-) {
-  require before.channel_on(fader) == channel and before.is_alone(channel)
-  require before.expects(fader, start) and before.is_right_position(fader, start)
-  require now.is_moving_from(before, fader) and now.expects(fader, last)
-  require now.keeps_pair(before, channel, channel) and now.has_surface_of(before)
-
-  claim last == start or now.matches_end(channel, last)
-
-  strip = now.mix.strips[channel]
-  if now.faders[fader].grip is :moving(anchor) {
-    scale.reaches_both_ends(anchor, now.top, strip.low - strip.base, strip.high - strip.base)
-  }
-}
