@@ -107,6 +107,13 @@ pub fn Desk.new(surface: Surface, channels: [Channel]) -> Desk fails Problem {
     }
   }
 
+  // It shows the first page.
+  claim if succeeds {
+    result.layout.start() == 0 and every number, fader in result.faders {
+      fader.channel == result.layout.channel_for(number, 0)
+    }
+  }
+
   mix = Mix.new(channels)
   layout = Layout.new(surface.faders, channels.size)
   faders = layout.plan().map(channel => {
@@ -178,7 +185,7 @@ pub fn Desk.handle(edit self, event: Event) -> Update fails Problem {
     }
   }
 
-  // Nor do links and their differences, unless the event says so.
+  // Links and their differences don't change unless the event says so.
   claim sets_differences(event) or @has_links_of(old self)
 
   claim if succeeds and event is :link(channels) { @is_newly_linked(channels) }
