@@ -22,6 +22,8 @@ None.
 - A group's fader is a channel with a value of its own, and moving it doesn't change its members'
   values. Combining the two is the job of the sound or lighting engine.
 - A move begins afresh when its channel is linked or unlinked, or its link is changed from elsewhere.
+  An echo, a second touch, or a change to channels outside its link leaves it alone.
+- Until a new desk has sent a fader anywhere, it expects that fader at its channel's value.
 - A value within half a step of an end has its fader at that end. Going back there gives the value
   that it had, so it reaches the very end only in a move that begins somewhere else.
 - The limit on a move's steepness rounds an exact half to the even number, as the scale does.
@@ -40,5 +42,6 @@ None.
   page empty. The faders may then be between two pages, so the next page may repeat some channels.
 - The pages have every channel that isn't pinned, in order, including groups and their members.
 - A spill shows its group's master only if that is pinned, or is listed among its own members.
+- A member that's listed twice in a group is shown twice.
 - A group opens inside the innermost open group that holds it, and replaces any others. Spilling a
   group that's already open goes back to it. Closing a spill goes back to the page that was left.

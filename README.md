@@ -69,23 +69,40 @@ A report can't say who moved the fader, so there are two limits.
 - **An event takes time in proportion to the number of channels.** We measured about a microsecond for 100, and 2 ms for 65,536.
 
 ## What's proved
-These hold for any desk and any events.
+These hold for any desk and any events. The claims are on `Desk.new` and `Desk.handle`, and those about several events in a row are in proved.stet.
+
+**Hands**
 - A fader is held from its touch to its release. Meanwhile it keeps its channel and gets no motor command.
-- Only a held fader's move, `:set` and `:recall` can change a value. So pages, pins, spills, linking and the moves of untouched faders never do.
-- After channels are linked, and until the next `:link`, `:unlink` or `:recall`, any two that are clear of their limits have exactly their first difference. If one is back at its first value and clear of its limits, all of them are back.
-- A move or a `:set` reaches only its channel and those linked with it.
+- The desk expects a fader at its last report or motor target. A move begins from there, with the first report that counts and is somewhere else, unless another hand has a move under way in that link. Then the report changes nothing.
+- A move starts afresh when its channel is linked or unlinked, when a `:set` or a scene changes a value in its link, or when it began beyond a limit and its last partner leaves. Nothing else but a release interrupts it.
+- Going back to where a move began gives its channel and those linked with it exactly the values that they had. This stops at a release, a `:set` or a scene that changes the link, or a `:link` or `:unlink` that names one of its channels.
 - No report changes a value by more than twice what its steps are worth on the held channel's scale, plus one for rounding. The steps are counted from where the desk expected the fader.
-- Unless motors are trusted, a touch and a report straight after it change nothing if the report is more than a hundredth of the travel off. So wherever a fader is caught, no value changes by more than that hundredth allows.
-- Values stay in their ranges. `:set` and `:recall` give the values that they name, and an update's changes are exactly the other values that changed.
-- A free fader gets the channel that the layout gives it, which is its pin if it has one. Its motor is sent only to the nearest step to that channel's value, and always is when the desk's record has it elsewhere. Likewise a label is sent whenever the recorded one isn't the channel's.
-- An event is refused only for the reasons above, or a scene of the wrong size, and then nothing changes.
+- Unless motors are trusted, a hold's first report changes nothing if it's more than a hundredth of the travel off, whatever else happens between the touch and that report. So wherever a fader is caught, that report changes no value by more than a hundredth allows. Later reports are taken for the hand's, even if the motor made them.
+- A fader that's in place, on a channel that isn't linked and that no other hand is moving, takes it to the end of its range at each end of the travel that it didn't start from. This covers a touch and a run of that fader's reports, of which the first is within the hundredth.
+
+**Values and links**
+- A new desk has the ranges, values, labels and groups that you described, with nothing linked, held or pinned. Ranges and groups never change, and only `:rename` changes a label.
+- Only a held fader's move, `:set` and `:recall` can change a value. So pages, pins, spills, linking and the moves of untouched faders never do.
+- A move or a `:set` reaches only its channel and those linked with it.
+- Values stay in their ranges. `:set` and `:recall` give the values that they name, and an update's changes are exactly the other values that changed. So an engine that applies them always has the desk's values.
+- The channels that a `:link` or an `:unlink` names are then linked with each other and with no others. The rest stay linked as they were.
+- After a `:link`, or a scene that changes a link, any two of its channels have exactly that difference whenever both are clear of their limits. If one is back at its first value and clear of its limits, the other is back too. This lasts until a `:link` or an `:unlink` names one of the two, or a scene changes a value in their link.
+
+**The surface**
+- A free fader has its pin. The other faders have the open view's unpinned channels in order, from the start of the page, and a held one keeps its place in that order. `:go_to_page` goes to that page, and the buttons go to the next whole page or back to the one with the channel before. While some fader isn't pinned, each channel of the view is on some page.
+- Only `:pin` and `:unpin` change a pin. A group opens inside the innermost open view that holds it, or is gone back to if it's open. Closing it goes back to the view that was left, at the same place in its row.
+- A motor is sent only to the nearest step to its channel's value, or to the bottom if it has no channel. From a `:refresh` on, hardware that obeys every update has the right label on each fader, and the right target on each free one. Whether a motor gets there is up to the hardware.
+
+**Refusals**
+- An event is refused just for the reasons above, or a scene of the wrong size, and then nothing changes. A description is refused just for an empty range, a value outside its range, or a member that doesn't exist.
 - No index or sum in the package can fail, apart from a 64-bit count of link events.
 
 ## What's only tested
-- Which channels a page or a spill shows, and that paging reaches each of them.
-- Exactly how far a hand moves a value, where a move begins, and that a fader in place reaches both ends.
-- That the desk expects a fader at its last report or motor target, and that other events between a touch and its first report don't use that report up.
-- Which of two hands leads, and that the differences still recover after a scene or after other channels are linked or unlinked.
-- That the desk's record of what it sent agrees with hardware that sees only the updates.
+- Exactly how far a hand moves a value within the limits above, how that's rounded, and that a value never moves against the hand.
+- Where the page starts after a pin or an unpin, and so that pinning a channel where it is moves no other.
+- That nothing is sent twice or without need, the order of an update's lists, and which `Problem` a refusal gives.
 
-tests/sessions.tests plays generated sessions, with several hands at once, against a simulated surface. It hasn't been tried on real hardware. That a `Surface` has at least one fader and one step, and that a `Channel`'s numbers fit in 32 bits, is checked at run time when you build them, and a bad one panics.
+tests/agreement.tests compares each answer with that of a plain model, in long sessions on random desks. It sees that an event is refused, and the example tests say with which `Problem`. tests/sessions.tests plays generated sessions, with several hands at once, against a simulated surface whose motors take time and get caught part of the way. It hasn't been tried on real hardware.
+
+## What's checked at run time
+That a `Surface` has at least one fader and one step, and that a `Channel`'s numbers fit in 32 bits, is checked when you build them, and a bad one panics.
