@@ -1,4 +1,4 @@
-import faders { Channel, Desk, Update }
+import faders { Channel, Desk, Event, Update }
 import ./helpers { change, desk_with, motor, percent, play }
 
 // Three linked channels on two faders, and one that isn't linked.
@@ -127,4 +127,33 @@ test "so does one that's left alone in the middle of a move" {
   _ = play(edit desk, [:touch(0), :move(0, 99), :move(0, 100), :unlink(1)])
   expect desk.handle(:move(0, 90)).changes == [change(0, 9)]
   expect desk.handle(:move(0, 0)).changes == [change(0, 0)]
+}
+
+// The third channel has pushed the pair 90 and 80 beyond their tops.
+fn stranded_pair() -> Desk {
+  var desk = desk_with(1, [percent("Left", 90), percent("Right", 80), percent("Click", 0)])
+  _ = play(edit desk, [:link([0, 1, 2]), :set(2, 100)])
+  desk
+}
+
+test "a pair that's left beyond a limit follows a fader at once, and gets its difference back" {
+  var desk = stranded_pair()
+  _ = play(edit desk, [each(Event.unlink(2), :link([2])), :touch(0)])
+  expect desk.handle(:move(0, 99)).changes == [change(1, 99)]
+  expect desk.handle(:move(0, 50)).changes == [change(0, 55), change(1, 45)]
+  expect desk.handle(:move(0, 100)).changes == [change(0, 100), change(1, 100)]
+}
+
+test "so does a pair that's left there in the middle of a move" {
+  var desk = stranded_pair()
+  _ = play(edit desk, [:touch(0), :move(0, 99), :move(0, 100), :unlink(2)])
+  expect desk.handle(:move(0, 99)).changes == [change(1, 99)]
+}
+
+test "one stroke brings up a pair that a much wider channel left far below its range" {
+  lamp = Channel { label: "Lamp", low: 0, high: 255, value: 200 }
+  wide = Channel { label: "Wide", low: 0, high: 65535, value: 65535 }
+  var desk = desk_with(1, [lamp, Channel { ..lamp, value: 180 }, wide])
+  _ = play(edit desk, [:link([0, 1, 2]), :set(2, 0), :unlink(2), :touch(0), :move(0, 0)])
+  expect desk.handle(:move(0, 100)).changes == [change(0, 255), change(1, 235)]
 }
