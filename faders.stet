@@ -77,6 +77,8 @@ pub type Desk { top: Position, trust_motors: Bool, mix: Mix, layout: Layout, fad
   claim every a, one in @faders {
     every b, other in @faders { a == b or not one.competes_with(other, @mix) }
   }
+  // No move has dead travel, since it begins where some channel in its link is ready to follow.
+  claim every fader in @faders { fader.has_follower(@mix) }
   claim every number, fader in @faders {
     if fader.label is some(label) { label.fader == number }
   }

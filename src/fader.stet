@@ -111,6 +111,15 @@ pub spec fn Fader.is_in_step(self, mix: Mix, top: Position) -> Bool {
     and strip.shift == strip.shift_at(anchor, @expected, top)
 }
 
+// Whether the move that's under way, if there is one, began with a channel in its link that wasn't
+// beyond a limit.
+pub spec fn Fader.has_follower(self, mix: Mix) -> Bool {
+  :moving(anchor) = @grip else return true
+  @channel is some(channel) and mix.strips.get(channel) is some(own) and any strip in mix.strips {
+    strip.link == own.link and strip.low <= strip.base + anchor.shift <= strip.high
+  }
+}
+
 // Whether both faders are moving the same link.
 pub spec fn Fader.competes_with(self, other: Fader, mix: Mix) -> Bool {
   @grip is :moving(_)

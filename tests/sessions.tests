@@ -4,7 +4,7 @@
 
 import faders { Channel, Desk, Event, Label, Surface, Update }
 import random
-import ./helpers { check_slides, shown }
+import ./helpers { check_slides, play, shown }
 
 const fader_count = 3
 const top = 12
@@ -205,7 +205,8 @@ fn Rig.check_sliders(self, desk: Desk, untouched: Desk) {
   }
 }
 
-// Once every hand has let go, a fader takes a channel that isn't linked smoothly to both its ends.
+// Once every hand has let go, no fader has dead travel, and each takes a channel that isn't linked
+// smoothly to both its ends.
 fn Rig.check_reach(self, original: Desk) {
   var desk = copy original, rig = copy self
   for fader in 0..fader_count {
@@ -216,8 +217,21 @@ fn Rig.check_reach(self, original: Desk) {
   rig.carry_out(:refresh, desk.handle(:refresh))
   for fader, slider in rig.sliders {
     n = desk.channel_on(fader) else continue
+    check_response(desk, fader, slider.target, channels[n], @outputs[n].value)
     if @outputs.count(output => output.link == @outputs[n].link) > 1 { continue }
     check_slides(desk, fader, slider.target, top, channels[n].low, channels[n].high)
+  }
+}
+
+// A fader that's in place changes some value as soon as it has gone a whole value's worth of steps,
+// unless its channel is already at that end.
+fn check_response(original: Desk, fader: Int, start: Int, channel: Channel, value: Int) {
+  steps = top.ceil_div(channel.high - channel.low)
+  for (position, limit) in [(start - steps, channel.low), (start + steps, channel.high)] {
+    if value == limit or not 0 <= position <= top { continue }
+    var desk = copy original
+    expect play(edit desk, [:touch(fader), :move(fader, start), :move(fader, position)]).changes
+      != []
   }
 }
 
@@ -362,6 +376,16 @@ test "the rules hold through any session that begins with links" (
   trust_motors: Bool,
 ) {
   start: List<Step> = [:link(0, 1, 2), :link(3, 4, 4), :push(1, 9), :move(1, 12)]
+  _ = run_session(start + steps, trust_motors)
+}
+
+// Channel 2 pushes its two partners some way, perhaps beyond their limits, and then leaves them.
+test "the rules hold through any session that begins with a link losing a channel" (
+  steps: List<Step>,
+  value: Amount,
+  trust_motors: Bool,
+) {
+  start: List<Step> = [:link(0, 1, 2), :set(2, value), :unlink(2)]
   _ = run_session(start + steps, trust_motors)
 }
 
