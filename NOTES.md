@@ -15,6 +15,8 @@ None.
 9. A small movement of my hand never makes a large change.
 10. A fader that's in place, on a channel that isn't linked, takes it smoothly to both ends of its
     range.
+11. When I move a channel's fader away from a limit, that channel or one linked with it follows at
+    once, unless another hand is moving them.
 
 ## Other rules
 - A change made elsewhere reaches a channel that someone is holding. The value changes, and the
@@ -32,8 +34,10 @@ None.
 - A linked channel that was pushed beyond a limit stays at that limit until it has been brought back
   as far, even by its own fader. The others in the link start moving at once.
 - Linking a channel while it's at a limit forgets how far beyond the limit it was. So does a scene
-  that changes any value in its link. A channel whose last partner has left follows its fader at
-  once, and a move that began beyond the limit starts afresh.
+  that changes any value in its link.
+- If a channel leaves a link and all the rest are beyond a limit, the nearest to its limit follows a
+  fader at once, and they keep their differences. A move that began with all of those beyond a limit
+  starts afresh.
 - A channel can be on two faders, if it's held on one or pinned to both. The free one follows.
 - A fader with no channel goes to the bottom, and has an empty label.
 - A release is always followed by a motor command, and so is a change of channel.

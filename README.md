@@ -74,7 +74,8 @@ These hold for any desk and any events. The claims are on `Desk.new` and `Desk.h
 **Hands**
 - A fader is held from its touch to its release. Meanwhile it keeps its channel and gets no motor command.
 - The desk expects a fader at its last report or motor target. A move begins from there, with the first report that counts and is somewhere else, unless another hand has a move under way in that link. Then the report changes nothing.
-- A move starts afresh when its channel is linked or unlinked, when a `:set` or a scene changes a value in its link, or when it began beyond a limit and its last partner leaves. Nothing else but a release interrupts it.
+- A move starts afresh when its channel is linked or unlinked, when a `:set` or a scene changes a value in its link, or when a partner leaves and all the rest were beyond a limit as the move began. Nothing else but a release interrupts it.
+- A move never begins with every channel in its link pushed beyond a limit, where they would all ignore the hand.
 - Going back to where a move began gives its channel and those linked with it exactly the values that they had. This stops at a release, a `:set` or a scene that changes the link, or a `:link` or `:unlink` that names one of its channels.
 - No report changes a value by more than twice what its steps are worth on the held channel's scale, plus one for rounding. The steps are counted from where the desk expected the fader.
 - Unless motors are trusted, a hold's first report changes nothing if it's more than a hundredth of the travel off, whatever else happens between the touch and that report. So wherever a fader is caught, that report changes no value by more than a hundredth allows. Later reports are taken for the hand's, even if the motor made them.

@@ -168,6 +168,7 @@ pub fn slide(
   for position in path {
     invariant desk.is_moving_from(old desk, fader) or desk.is_resting_as(old desk, fader, channel)
     invariant desk.keeps_pair(old desk, channel, channel) and desk.has_surface_of(old desk)
+    invariant desk.is_alone(channel)
 
     _ = desk.handle(:move(fader, position))
   }

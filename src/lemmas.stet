@@ -10,7 +10,7 @@ pub proof fn in_place_move_reaches_ends(
   start: Int,
   last: Int,
 ) {
-  require before.channel_on(fader) == channel and before.is_alone(channel)
+  require before.channel_on(fader) == channel and now.is_alone(channel)
   require before.expects(fader, start) and before.is_right_position(fader, start)
   require now.is_moving_from(before, fader) and now.expects(fader, last)
   require now.keeps_pair(before, channel, channel) and now.has_surface_of(before)
@@ -19,6 +19,8 @@ pub proof fn in_place_move_reaches_ends(
 
   strip = now.mix.strips[channel]
   if now.faders[fader].grip is :moving(anchor) {
+    // It's alone, so it's the channel that was ready to follow.
+    prove strip.low <= strip.base + anchor.shift <= strip.high
     scale.reaches_both_ends(anchor, now.top, strip.low - strip.base, strip.high - strip.base)
   }
 }

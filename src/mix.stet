@@ -55,6 +55,7 @@ pub fn Strip.shift_at(self, anchor: Anchor, position: Position, top: Position) -
 pub type Mix { pub readonly strips: List<Strip>, next_link: Int }
   claim every strip in @strips { all_fit(strip.members, @strips.size) }
   claim every strip in @strips { strip.link < @next_link }
+  claim every strip in @strips { strip.low <= strip.base <= strip.high }
   claim every a in @strips {
     every b in @strips { a.link != b.link or a.shift == b.shift }
   }
@@ -156,23 +157,38 @@ pub fn Mix.rename(edit self, channel: Int, label: Str) fails Problem {
   @strips[@checked_channel(channel)].label = label
 }
 
-// Whether this shift has the channel beyond a limit, with no other channel left in its link.
+// Whether this shift has every channel in this one's link beyond a limit, as it may once the
+// channel that pushed them there has left.
 pub fn Mix.is_stranded(self, channel: Int, shift: Shift) -> Bool {
   proved require fits(channel, @strips.size)
 
-  strip = @strips[channel]
-  not strip.low <= strip.base + shift <= strip.high
-    and every n, other in @strips { n == channel or other.link != strip.link }
+  link = @strips[channel].link
+  @strips.all(strip => strip.link != link or not strip.low <= strip.base + shift <= strip.high)
 }
 
-// Begins a hand's move at `position`. A channel that's alone in its link has no difference to
-// recover, so it forgets how far beyond a limit it was pushed.
+// Begins a hand's move at `position`. A link that's stranded is first brought back until one of its
+// channels is just at its limit, which changes no value and no difference.
 pub fn Mix.begin_move(edit self, channel: Int, position: Position) -> Anchor {
   proved require fits(channel, @strips.size)
 
-  strip = @strips[channel]
-  if @is_stranded(channel, strip.shift) { @strips[channel].shift = strip.value() - strip.base }
-  Anchor { position, shift: @strips[channel].shift }
+  claim result.position == position and not @is_stranded(channel, result.shift)
+  claim (old self).has_values_at(channel, result.shift)
+
+  own = @strips[channel]
+  var lowest: Shift = own.low - own.base, highest: Shift = own.high - own.base
+  for strip in @strips {
+    invariant lowest <= 0 <= highest
+    invariant @strips.any(other => other.link == own.link and other.low - other.base == lowest)
+    invariant @strips.any(other => other.link == own.link and other.high - other.base == highest)
+
+    if strip.link != own.link { continue }
+    lowest = min(lowest, strip.low - strip.base)
+    highest = max(highest, strip.high - strip.base)
+  }
+
+  shift = own.shift.clamp(lowest, highest)
+  _ = @shift_link(own.link, shift)
+  Anchor { position, shift }
 }
 
 // Moves a channel, and those linked with it, with the hand that is on its fader.
@@ -249,6 +265,13 @@ pub spec fn Mix.is_described_by(self, channels: [Channel]) -> Bool {
       and strip.high == high
       and strip.value() == value
       and every m, other in @strips { m == n or other.link != strip.link }
+  }
+}
+
+// Whether each channel in this one's link would have its present value at this shift.
+pub spec fn Mix.has_values_at(self, channel: Int, shift: Int) -> Bool {
+  @strips.get(channel) is some(own) and every strip in @strips {
+    strip.link != own.link or strip.value() == max(strip.low, min(strip.base + shift, strip.high))
   }
 }
 

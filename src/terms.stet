@@ -72,18 +72,16 @@ pub spec fn Desk.is_alone(self, channel: Int) -> Bool {
   every n in 0..@mix.strips.size { n == channel or not @are_linked(n, channel) }
 }
 
-// Whether the fader has a move under way that began from where it and its channel were before. A
-// channel that's alone begins from its value, and a linked one from as far as it was pushed.
+// Whether the fader has a move under way that began from where it and its link's values were
+// before.
 pub spec fn Desk.is_moving_from(self, before: Desk, fader: Int) -> Bool {
   was = before.faders.get(fader) else return false
   channel = was.channel else return false
-  strip = before.mix.strips.get(channel) else return false
   @faders.get(fader) is some(now)
     and now.channel == channel
     and now.grip is :moving(anchor)
     and anchor.position == was.expected
-    and anchor.shift
-      == if before.is_alone(channel) { strip.value() - strip.base } else { strip.shift }
+    and before.mix.has_values_at(channel, anchor.shift)
 }
 
 // Whether the fader has reported since its touch but not moved, and no hand has moved its channel.
@@ -112,10 +110,9 @@ pub spec fn Desk.restarts_move(self, event: Event, fader: Int) -> Bool {
   match event {
     :set(channel, value) => @are_linked(channel, held) and @value(channel) != value
     :recall(_) => @is_recalled(event, held)
-    :link(_) | :unlink(_) => relinks(event, held)
-      or (@is_beyond_limit(held, anchor.shift) and every n in 0..@mix.strips.size {
-        n == held or relinks(event, n) or not @are_linked(n, held)
-      })
+    :link(_) | :unlink(_) => relinks(event, held) or every n in 0..@mix.strips.size {
+      relinks(event, n) or not @are_linked(n, held) or @is_beyond_limit(n, anchor.shift)
+    }
     else => false
   }
 }

@@ -146,7 +146,7 @@ fn Model.move(edit self, fader: Int, position: Int) {
 
   if slot.start is none {
     if @slots.any(other => other.start is not none and @holds_link_of(other, channel)) { return }
-    if @is_alone(channel) { @levels[channel].wanted = @levels[channel].value() }
+    @move_link(channel, @levels[channel].wanted - @slack(channel, @levels[channel].wanted))
     @slots[fader].start = Start { position: slot.expected, wanted: @levels[channel].wanted }
   }
 
@@ -181,8 +181,15 @@ fn Model.holds_link_of(self, slot: Slot, channel: Int) -> Bool {
   slot.channel is some(held) and @are_linked(held, channel)
 }
 
-fn Model.is_alone(self, channel: Int) -> Bool {
-  @levels.count(level => level.link == @levels[channel].link) == 1
+// How far beyond its limit the nearest channel in the link would be, if this one wanted this much.
+fn Model.slack(self, channel: Int, wanted: Int) -> Int {
+  own = @levels[channel]
+  excesses = @levels.filter(level => level.link == own.link).map(level => {
+    moved = Level { ..level, wanted: level.wanted + wanted - own.wanted }
+    moved.wanted - moved.value()
+  })
+
+  excesses.min_by(excess => excess.abs()) else panic("no channel")
 }
 
 fn Model.move_link(edit self, channel: Int, wanted: Int) {
@@ -217,9 +224,7 @@ fn Model.link(edit self, channels: [Int]) {
   for fader in 0..@slots.size {
     channel = @slots[fader].channel else continue
     start = @slots[fader].start else continue
-    if channels.has(channel) or (@is_alone(channel) and not @allows(channel, start.wanted)) {
-      @slots[fader].start = none
-    }
+    if channels.has(channel) or @slack(channel, start.wanted) != 0 { @slots[fader].start = none }
   }
 }
 
