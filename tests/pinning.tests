@@ -77,3 +77,9 @@ test "a pin needs a real fader and a real channel" {
   expect desk.handle(:pin(fader: 0, channel: 4)) fails :no_such_channel(4)
   expect desk.handle(:unpin(2)) fails :no_such_fader(2)
 }
+
+test "channels that all fit once a second pin of one is gone are all shown" {
+  var desk = desk_with(4, numbered(4))
+  _ = play(edit desk, [:pin(0, 0), :pin(1, 0), :next_page, :unpin(1)])
+  expect (shown(desk, 4), desk.page(), desk.page_count()) == ("0 1 2 3", 0, 1)
+}

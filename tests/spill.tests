@@ -85,3 +85,22 @@ test "only a group can be spilled, and its members have to exist" {
   channels[0].members = [2]
   expect Desk.new(Surface { faders: 1, top: 100 }, channels) fails :no_such_channel(2)
 }
+
+test "a group that fits once its master is unpinned is shown whole" {
+  var channels = numbered(5)
+  channels[4].members = [0, 1, 2, 3]
+  var desk = desk_with(4, channels)
+  _ = play(edit desk, [:pin(fader: 3, channel: 4), :spill(4), :next_page])
+  expect shown(desk, 4) == "3 - - 4" and desk.page_count() == 2
+  _ = desk.handle(:unpin(3))
+  expect (shown(desk, 4), desk.page(), desk.page_count()) == ("0 1 2 3", 0, 1)
+}
+
+test "so is one that came to fit while another group was open inside it" {
+  var channels = numbered(5)
+  channels[4].members = [0, 1, 2, 3]
+  channels[3].members = [0]
+  var desk = desk_with(4, channels)
+  _ = play(edit desk, [:pin(3, 4), :spill(4), :next_page, :spill(3), :unpin(3), :close_spill])
+  expect (shown(desk, 4), desk.page(), desk.page_count()) == ("0 1 2 3", 0, 1)
+}
