@@ -210,6 +210,15 @@ pub proof fn no_channel_is_out_of_reach(layout: Layout, channel: Int) {
   }
 }
 
+// If there's only one page, the faders have all of it, however the desk got there.
+pub proof fn only_page_hides_nothing(layout: Layout, channel: Int) {
+  require layout.width() >= 1 and layout.view.row.has(channel) and layout.page_count() == 1
+
+  claim layout.plan().has(channel)
+
+  no_channel_is_out_of_reach(layout, channel)
+}
+
 // The fader that isn't pinned, and has `rank` others like it to its left.
 spec fn unpinned_fader(pins: [Int?], rank: Int) -> Int {
   claim if 0 <= rank < pins.count(pin => pin is none) {
