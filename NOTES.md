@@ -44,6 +44,8 @@ None.
 - The page buttons stop at each end, and the last page may be partly empty.
 - Pinning a channel to the fader that it's on moves no other channel, unless that would leave the
   page empty. The faders may then be between two pages, so the next page may repeat some channels.
+- If an unpin lets all the open view's channels fit on the faders, they are all shown. Pinning again
+  goes back to the place that was left.
 - The pages have every channel that isn't pinned, in order, including groups and their members.
 - A spill shows its group's master only if that is pinned, or is listed among its own members.
 - A member that's listed twice in a group is shown twice.

@@ -90,7 +90,7 @@ These hold for any desk and any events. The claims are on `Desk.new` and `Desk.h
 - After a `:link`, or a scene that changes a link, any two of its channels have exactly that difference whenever both are clear of their limits. If one is back at its first value and clear of its limits, the other is back too. This lasts until a `:link` or an `:unlink` names one of the two, or a scene changes a value in their link.
 
 **The surface**
-- A free fader has its pin. The other faders have the open view's unpinned channels in order, from the start of the page, and a held one keeps its place in that order. `:go_to_page` goes to that page, and the buttons go to the next whole page or back to the one with the channel before. While some fader isn't pinned, each channel of the view is on some page.
+- A free fader has its pin. The other faders have the open view's unpinned channels in order, from the start of the page, and a held one keeps its place in that order. `:go_to_page` goes to that page, and the buttons go to the next whole page or back to the one with the channel before. While some fader isn't pinned, each channel of the view is on some page, and if there's only one page, that's the one shown, from its start.
 - Only `:pin` and `:unpin` change a pin. A group opens inside the innermost open view that holds it, or is gone back to if it's open. Closing it goes back to the view that was left, at the same place in its row.
 - A motor is sent only to the nearest step to its channel's value, or to the bottom if it has no channel. From a `:refresh` on, hardware that obeys every update has the right label on each fader, and the right target on each free one. Whether a motor gets there is up to the hardware.
 

@@ -171,8 +171,14 @@ fn Layout.pages(self) -> Pages {
   width = @pins.count(pin => pin is none)
   passed = places.count(place => place < @view.first)
 
-  // If all that's left from here on has been pinned, show the channels before it.
-  start = if passed < places.size { passed } else { max(places.size - width, 0) }
+  start = if places.size <= width {
+    0  // They all fit.
+  } else if passed < places.size {
+    passed
+  } else {
+    places.size - width  // All that's left from here on has been pinned, so show what's before it.
+  }
+
   Pages { places, width, start }
 }
 
@@ -245,8 +251,9 @@ pub spec fn Layout.width(self) -> Int { @pins.count(pin => pin is none) }
 
 // How many of the paged channels come before those on the faders.
 pub spec fn Layout.start(self) -> Int {
+  if @paged().size <= @width() { return 0 }
   passed = @paged_before(@view.first)
-  if passed < @paged().size { passed } else { max(@paged().size - @width(), 0) }
+  if passed < @paged().size { passed } else { @paged().size - @width() }
 }
 
 // A fader has its pin. The others have the paged channels in order from `start`, while those last.

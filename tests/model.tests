@@ -240,7 +240,8 @@ fn Model.places(self) -> List<Int> {
 
 // How many of those come before the faders. A page is never left empty while there's one to show.
 fn Model.skipped(self) -> Int {
-  @places().find_where(place => place >= @row().passed) else max(@places().size - @width(), 0)
+  if @places().size <= @width() { return 0 }
+  @places().find_where(place => place >= @row().passed) else (@places().size - @width())
 }
 
 fn Model.go_to(edit self, page: Int) {
