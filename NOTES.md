@@ -43,7 +43,10 @@ None.
 - A release is always followed by a motor command, and so is a change of channel.
 - The page buttons stop at each end, and the last page may be partly empty.
 - Pinning a channel to the fader that it's on moves no other channel, unless that would leave the
-  page empty. The faders may then be between two pages, so the next page may repeat some channels.
+  page empty, the channel is only there because it was held through a change of page or pin, or the
+  open group lists it twice.
+- After a pin or an unpin the faders may be between two pages, so the next page may repeat some
+  channels.
 - If an unpin lets all the open view's channels fit on the faders, they are all shown. Pinning again
   goes back to the place that was left.
 - The pages have every channel that isn't pinned, in order, including groups and their members.

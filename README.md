@@ -52,7 +52,7 @@ Faders, channels and pages are numbered from 0. `handle` fails with a `Problem` 
 | `:link(channels)`, `:unlink(channel)` | Has channels move together, with the differences that they have now. Each leaves the link that it was in. |
 | `:refresh` | Sends every label and every free fader's position again. |
 
-To light buttons and fill displays, ask `value`, `channel_on`, `is_held`, `pinned_to`, `are_linked`, `open_group`, `page` and `page_count`.
+To light buttons and fill displays, ask `value`, `channel_on`, `is_held`, `pinned_to`, `are_linked`, `open_group`, `page` and `page_count`. A pin or an unpin can leave the faders between two pages, and `page` then gives the earlier. So it may be 0 while there are channels to go back to: don't disable the back button by it.
 
 ## How far a hand moves a value
 A report can't say who moved the fader, so there are two limits.
@@ -100,7 +100,7 @@ These hold for any desk and any events. The claims are on `Desk.new` and `Desk.h
 
 ## What's only tested
 - Exactly how far a hand moves a value within the limits above, how that's rounded, and that a value never moves against the hand.
-- Where the page starts after a pin or an unpin, and so that pinning a channel where it is moves no other.
+- Where the page starts after a pin or an unpin, and so when pinning a channel where it is moves no other.
 - That nothing is sent twice or without need, the order of an update's lists, and which `Problem` a refusal gives.
 
 tests/agreement.tests compares each answer with that of a plain model, in long sessions on random desks. It sees that an event is refused, and the example tests say with which `Problem`. tests/sessions.tests plays generated sessions, with several hands at once, against a simulated surface whose motors take time and get caught part of the way. It hasn't been tried on real hardware.

@@ -1,4 +1,5 @@
-import faders { Update }
+import faders { Desk, Event, Update }
+import random
 import ./helpers { change, desk_with, motor, numbered, play, shown }
 
 test "a pinned channel stays, and the others are paged around it" {
@@ -18,6 +19,71 @@ test "pinning a channel where it is moves nothing, and nor does unpinning it" {
   _ = desk.handle(:go_to_page(page))
   expect desk.handle(:pin(fader, page * 8 + fader)) == Update {}
   expect desk.handle(:unpin(fader)) == Update {}
+}
+
+// Pins each fader's channel where it is, on a copy of the desk, and then unpins it.
+fn check_pins_in_place(original: Desk, fader_count: Int) {
+  paged = List.filled_by(fader_count, fader => fader).filter(fader => {
+    original.pinned_to(fader) is none and original.channel_on(fader) is not none
+  })
+
+  for fader in paged {
+    var desk = copy original
+    update = desk.handle(:pin(fader, desk.channel_on(fader) else panic("no channel")))
+
+    // Pinning a page's only channel would leave it empty.
+    expect update == Update {} or paged.size == 1
+    _ = desk.handle(:unpin(fader))
+    expect shown(desk, fader_count) == shown(original, fader_count)
+  }
+}
+
+test "that holds after any pages, pins and spills" (seed: u64) {
+  var rng = random.new(seed)
+  (fader_count, channel_count) = (1 + rng.below(5), 1 + rng.below(14))
+  var channels = numbered(channel_count)
+  for edit channel in channels {
+    for _ in 0..=rng.below(8) { channel.members.push_unique(rng.below(channel_count)) }
+  }
+
+  var desk = desk_with(fader_count, channels)
+  for _ in 0..200 {
+    event: Event = match rng.below(9) {
+      0..=1 => :next_page
+      2 => :previous_page
+      3 => :pin(rng.below(fader_count), rng.below(channel_count))
+      4..=6 => :unpin(rng.below(fader_count))
+      7 => :spill(rng.below(channel_count))
+      else => :close_spill
+    }
+
+    _ = desk.handle(event)
+    check_pins_in_place(desk, fader_count)
+  }
+}
+
+test "pinning a channel that was held through a page change makes room for the one that it hid" {
+  var desk = desk_with(4, numbered(12))
+  _ = play(edit desk, [:touch(0), :next_page])
+  expect shown(desk, 4) == "0 5 6 7"
+  _ = desk.handle(:pin(fader: 0, channel: 0))
+  expect shown(desk, 4) == "0 4 5 6"
+}
+
+test "pinning a member that's listed twice takes both from the pages" {
+  var channels = numbered(4)
+  channels[3].members = [0, 1, 0, 2]
+  var desk = desk_with(4, channels)
+  _ = play(edit desk, [:spill(3), :pin(fader: 0, channel: 0)])
+  expect shown(desk, 4) == "0 1 2 -"
+}
+
+test "faders that are between two pages have the earlier one's number" {
+  var desk = desk_with(4, numbered(12))
+  _ = play(edit desk, [:pin(fader: 3, channel: 11), :next_page, :unpin(3)])
+  expect shown(desk, 4) == "3 4 5 6" and desk.page() == 0
+  _ = desk.handle(:previous_page)
+  expect shown(desk, 4) == "0 1 2 3" and desk.page() == 0
 }
 
 test "no channel is skipped when a pin leaves the faders between two pages" {
