@@ -1,7 +1,29 @@
 # Notes
 
 ## Open questions about the spec
-None.
+Each gives what's built, and then the alternative. Faders run from 0 to 1023 unless it says otherwise.
+1. **May a motor that runs on under a finger change a value?** It does, since every report after a
+   hold's first is the hand's, which bends rule 3. A fader on its way up to a channel at -10 dB, on
+   a range of -90 to +10, is caught at 200. If its motor still takes it to 818, the channel goes to
+   +5 dB. Reports that keep heading for the target could be ignored, but a hand's would be too.
+2. **Should a fader that's pulled to an end always give that end's value?** It doesn't in two cases,
+   which bend rule 10. The end could win, at the cost of the limit on steepness or the exact return.
+   - A quick flick. A lamp at 25 of 255 has its fader at 100. Reports of 20 and 0 leave it at 15,
+     since the first is too far off to count, and the motor lifts the fader again on release.
+   - A value within half a step of the end. On a fader of 127 steps, a lamp at 1 of 255 is still at
+     1 after a stroke up and back down. It goes out only if the hand lets go on the way.
+3. **Should adding a channel to a link keep the differences that a limit is hiding?** It doesn't,
+   which bends rule 4. A pair at 50 and 70 is pushed to 100 and 100, and then linked with a third.
+   It comes back as 50 and 50. Channels that were already linked could keep their difference.
+4. **Should linked channels with different ranges move by the same amount?** They do, which bends
+   rule 9. Four steps of a channel from 0 to 65535 take a linked one from 0 to 255 all the way. Such
+   a link could be refused.
+5. **Should a change from elsewhere to a channel that's beyond a limit restore its differences at
+   once?** It does. A pair at 10 and 90 is pushed to 100 and 100. Setting the second to 99 drops the
+   first to 19. Moving both by one would avoid that leap, and lose the difference.
+6. **Should the faders ever be between two pages?** They may be, so that a pin moves few channels.
+   With 8 faders, pin channel 50, turn the page and unpin it: channels 7 to 14 are shown, and `page`
+   is 0. An unpin could go to a whole page, or the desk could say whether there's one to go back to.
 
 ## What must always hold
 1. The fader under my finger keeps its channel, and its motor leaves me alone until I let go.

@@ -66,7 +66,8 @@ A report can't say who moved the fader, so there are two limits.
 - **The faders have to sense touch.** One that's moved without a touch looks like a motor, and is ignored. If the hardware is unplugged, release its held faders, and refresh when it's back.
 - **Set `trust_motors: true` in `Surface` only for sliders on a screen,** which are always where they were sent. The first report of a hold then counts however far off it is, and the limit on steepness still applies. With real motors leave it off, or catching a fader can make its value leap.
 - **Don't pass the engine's echoes of your own changes to `:set`.** An echo of the present value does nothing, but a late one looks like a new change.
-- **An event takes time in proportion to the number of channels.** We measured about a microsecond for 100, and 2 ms for 65,536.
+- **Link only channels that share a unit.** They move by the same amount, so a few steps of a 16-bit channel take an 8-bit one through its whole range.
+- **An event takes time in proportion to the channels times the faders.** We measured about a microsecond for 100 channels on 8 faders, and 2 ms for 65,536 on 64.
 
 ## What's proved
 These hold for any desk and any events. The claims are on `Desk.new` and `Desk.handle`, and those about several events in a row are in proved.stet.
@@ -99,11 +100,11 @@ These hold for any desk and any events. The claims are on `Desk.new` and `Desk.h
 - No index or sum in the package can fail, apart from a 64-bit count of link events.
 
 ## What's only tested
-- Exactly how far a hand moves a value within the limits above, how that's rounded, and that a value never moves against the hand.
+- Exactly how far a hand moves a value within the limits above, how that's rounded, how soon a link follows, and that a value never moves against the hand.
 - Where the page starts after a pin or an unpin, and so when pinning a channel where it is moves no other.
 - That nothing is sent twice or without need, the order of an update's lists, and which `Problem` a refusal gives.
 
 tests/agreement.tests compares each answer with that of a plain model, in long sessions on random desks. It sees that an event is refused, and the example tests say with which `Problem`. tests/sessions.tests plays generated sessions, with several hands at once, against a simulated surface whose motors take time and get caught part of the way. It hasn't been tried on real hardware.
 
 ## What's checked at run time
-That a `Surface` has at least one fader and one step, and that a `Channel`'s numbers fit in 32 bits, is checked when you build them, and a bad one panics.
+That a `Surface` has at least one fader and one step, and that its `top` and a `Channel`'s numbers fit in 32 bits, is checked when you build them, and a bad one panics.
