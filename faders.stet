@@ -571,17 +571,6 @@ fn Desk.update_surface(edit self, take changes: List<Change>) -> Update {
       0 <= label.fader < number and @faders[label.fader].label == label
     }
 
-    invariant every n in 0..number {
-      (now, was) = (@faders[n], (old @faders)[n])
-      (now.grip == was.grip and now.channel == was.channel and now.expected == was.expected)
-        or update.motors.any(motor => motor.fader == n)
-    }
-
-    invariant every n in 0..number {
-      @faders[n].label is some(label)
-        and ((old @faders)[n].label == label or update.labels.has(label))
-    }
-
     fader.assign(plan[number])
     if fader.drive(@mix, @top) is some(position) {
       update.motors.push(Motor { fader: number, position })

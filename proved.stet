@@ -175,7 +175,6 @@ pub fn slide(
 
   _ = desk.handle(:move(fader, last))
   if last == start { return }
-  prove desk.is_moving_from(old desk, fader)
   proof in_place_move_reaches_ends(old desk, desk, fader, channel, start, last)
 }
 

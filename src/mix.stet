@@ -177,6 +177,8 @@ pub fn Mix.begin_move(edit self, channel: Int, position: Position) -> Anchor {
   own = @strips[channel]
   var lowest: Shift = own.low - own.base, highest: Shift = own.high - own.base
   for strip in @strips {
+    // Each channel is in range at a shift of 0. So any shift from `lowest` to `highest` suits one
+    // of the two channels that set them.
     invariant lowest <= 0 <= highest
     invariant @strips.any(other => other.link == own.link and other.low - other.base == lowest)
     invariant @strips.any(other => other.link == own.link and other.high - other.base == highest)
