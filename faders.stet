@@ -207,6 +207,16 @@ pub fn Desk.handle(edit self, event: Event) -> Update fails Problem {
     }
   }
 
+  // Channels that stay linked with each other keep their exact difference, whatever the event,
+  // unless it's a scene that changes their link.
+  claim every a in 0..@mix.strips.size {
+    every b in 0..@mix.strips.size {
+      if (old self).are_linked(a, b) and @are_linked(a, b) and not (old self).is_recalled(event, a) {
+        @difference(a, b) == (old self).difference(a, b)
+      }
+    }
+  }
+
   // Differences are taken afresh for those channels, and for a link in which a scene changes a
   // value. Every other channel keeps the value that its differences are measured from.
   claim if succeeds {

@@ -199,6 +199,11 @@ pub spec fn Desk.is_clear_of_limits(self, channel: Int) -> Bool {
   @mix.strips.get(channel) is some(strip) and strip.low < strip.value() < strip.high
 }
 
+// How far one channel is above another that's linked with it, including what a limit is hiding.
+pub spec fn Desk.difference(self, a: Int, b: Int) -> Int? {
+  (try @mix.strips.get(a)).base - (try @mix.strips.get(b)).base
+}
+
 // Whether two channels are still linked, with the same ranges and the same difference to recover.
 pub spec fn Desk.keeps_pair(self, before: Desk, a: Int, b: Int) -> Bool {
   @are_linked(a, b) and @keeps_scale(before, a) and @keeps_scale(before, b)

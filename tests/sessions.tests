@@ -87,7 +87,7 @@ data Slider {
 
 fn Slider.is_traveling(self) -> Bool { not @is_held and @position != @target }
 
-// `origin` is the value that the channel's differences were taken from.
+// The origins of linked channels have the differences that they have to keep.
 data Output { name: Text, value: Int, link: Int, origin: Int }
 
 data Rig { sliders: List<Slider>, outputs: List<Output>, last_link: Int = channels.size }
@@ -137,9 +137,23 @@ fn Rig.note(edit self, event: Event) {
 fn Rig.link(edit self, linked: [Int]) {
   @last_link += 1
   link = @last_link
+  before = copy @outputs
   for n in linked {
-    @outputs[n] = Output { ..@outputs[n], link, origin: @outputs[n].value }
+    partners = linked.filter(m => before[m].link == before[n].link)
+    distance = distance_of(before, partners) else panic("a difference was lost")
+    @outputs[n] = Output { ..before[n], link, origin: before[n].origin + distance }
   }
+}
+
+// The one distance, if there is one, that takes each of these channels from its origin to its value
+// or its limit, without taking them all beyond a limit.
+fn distance_of(outputs: [Output], linked: [Int]) -> Int? {
+  distances = linked.map(n => outputs[n].value - outputs[n].origin)
+  distances.first_where(distance => {
+    every n in linked {
+      outputs[n].value == max(channels[n].low, min(channels[n].high, outputs[n].origin + distance))
+    }
+  })
 }
 
 // The channel that an event may move, along with its link.
@@ -178,13 +192,8 @@ fn Rig.check_values(self, desk: Desk) {
     expect desk.value(n) == output.value
     expect channels[n].low <= output.value <= channels[n].high
 
-    // Some one distance takes every channel in the link from its origin to its value or its limit.
-    expect List.filled_by(101, i => i - 50).any(distance => {
-      every m, other in @outputs {
-        other.link != output.link
-          or other.value == max(channels[m].low, min(channels[m].high, other.origin + distance))
-      }
-    })
+    linked = List.filled_by(channels.size, m => m).filter(m => @outputs[m].link == output.link)
+    expect distance_of(@outputs, linked) is not none
   }
 }
 
@@ -387,6 +396,18 @@ test "the rules hold through any session that begins with a link losing a channe
 ) {
   start: List<Step> = [:link(0, 1, 2), :set(2, value), :unlink(2)]
   _ = run_session(start + steps, trust_motors)
+}
+
+// Two links are pushed some way, perhaps beyond their limits, and a third draws on them.
+test "the rules hold through any session that begins with linking again" (
+  steps: List<Step>,
+  values: [Amount; 3],
+  named: [ChannelNumber; 3],
+  trust_motors: Bool,
+) {
+  pushes: List<Step> = [:link(0, 1, 2), :link(3, 4, 5), :set(0, values[0]), :set(5, values[1])]
+  again: List<Step> = [:link(named[0], named[1], named[2]), :set(named[0], values[2])]
+  _ = run_session(pushes + again + steps, trust_motors)
 }
 
 // The new page sends fader 0 from 6 to the bottom.
