@@ -12,24 +12,23 @@ Each gives what's built, and then the alternative. Faders run from 0 to 1023 unl
      since the first is too far off to count, and the motor lifts the fader again on release.
    - A value within half a step of the end. On a fader of 127 steps, a lamp at 1 of 255 is still at
      1 after a stroke up and back down. It goes out only if the hand lets go on the way.
-3. **Should adding a channel to a link keep the differences that a limit is hiding?** It doesn't,
-   which bends rule 4. A pair at 50 and 70 is pushed to 100 and 100, and then linked with a third.
-   It comes back as 50 and 50. Channels that were already linked could keep their difference.
-4. **Should linked channels with different ranges move by the same amount?** They do, which bends
+3. **Should linked channels with different ranges move by the same amount?** They do, which bends
    rule 9. Four steps of a channel from 0 to 65535 take a linked one from 0 to 255 all the way. Such
    a link could be refused.
-5. **Should a change from elsewhere to a channel that's beyond a limit restore its differences at
+4. **Should a change from elsewhere to a channel that's beyond a limit restore its differences at
    once?** It does. A pair at 10 and 90 is pushed to 100 and 100. Setting the second to 99 drops the
    first to 19. Moving both by one would avoid that leap, and lose the difference.
-6. **Should the faders ever be between two pages?** They may be, so that a pin moves few channels.
+5. **Should the faders ever be between two pages?** They may be, so that a pin moves few channels.
    With 8 faders, pin channel 50, turn the page and unpin it: channels 7 to 14 are shown, and `page`
    is 0. An unpin could go to a whole page, or the desk could say whether there's one to go back to.
 
 ## What must always hold
 1. The fader under my finger keeps its channel, and its motor leaves me alone until I let go.
-2. Paging, pinning and opening a group never change a value.
+2. Paging, pinning, linking and opening a group never change a value.
 3. A motor's own movement never changes a value.
 4. Linked channels get their exact differences back after I push them against a limit and return.
+   Channels that stay linked with each other keep them, whatever I link them with, until a scene
+   changes them.
 5. A value never leaves its channel's range, and I'm told of every value that the desk changes.
 6. A fader that nobody holds shows the right channel, at the right position, under the right label.
 7. An event that's refused changes nothing.
@@ -55,7 +54,7 @@ Each gives what's built, and then the alternative. Faders run from 0 to 1023 unl
   until the link is changed from elsewhere. The others change nothing meanwhile.
 - A linked channel that was pushed beyond a limit stays at that limit until it has been brought back
   as far, even by its own fader. The others in the link start moving at once.
-- Linking a channel while it's at a limit forgets how far beyond the limit it was. So does a scene
+- Unlinking a channel while it's at a limit forgets how far beyond the limit it was. So does a scene
   that changes any value in its link.
 - If a channel leaves a link and all the rest are beyond a limit, the nearest to its limit follows a
   fader at once, and they keep their differences. A move that began with all of those beyond a limit

@@ -37,7 +37,7 @@ fn main() {
 demo/main.stet is a longer sound check. Build it with `stet build demo/main.stet -o tmp/demo`, and run `tmp/demo`.
 
 ## Events
-Faders, channels and pages are numbered from 0. `handle` fails with a `Problem` for a number that's out of range, or a spill of a channel that has no members.
+Faders, channels and pages are numbered from 0. `handle` fails with a `Problem` for a number that's out of range, a spill of a channel that has no members, or a link whose channels would be too far apart.
 
 | Event | What it means |
 |-|-|
@@ -49,10 +49,17 @@ Faders, channels and pages are numbered from 0. `handle` fails with a `Problem` 
 | `:next_page`, `:previous_page`, `:go_to_page(page)` | Pages through all the channels, or through the open group. |
 | `:pin(fader, channel)`, `:unpin(fader)` | Keeps a channel on a fader through pages and spills. The other channels are paged across the other faders. |
 | `:spill(group)`, `:close_spill` | Shows a group's members, and goes back. A group is a channel that has `members`. |
-| `:link(channels)`, `:unlink(channel)` | Has channels move together, with the differences that they have now. Each leaves the link that it was in. |
+| `:link(channels)`, `:unlink(channel)` | Has channels move together, with the differences that they have now. Each leaves the link that it was in. See Linking at a limit, below. |
 | `:refresh` | Sends every label and every free fader's position again. |
 
 To light buttons and fill displays, ask `value`, `channel_on`, `is_held`, `pinned_to`, `are_linked`, `open_group`, `page` and `page_count`. A pin or an unpin can leave the faders between two pages, and `page` then gives the earlier. So it may be 0 while there are channels to go back to: don't disable the back button by it.
+
+## Linking at a limit
+A limit can hide a difference: a pair at 50 and 70 that's faded out shows 0 and 0. Channels that a `:link` names, and that were already linked with each other, keep their exact differences, including what's hidden. That holds for each old link that it draws on. **To take the differences that show, unlink first.**
+
+If all the channels named from one old link are beyond a limit, they join as if the nearest were just at its limit. So a channel that's named without any of its old partners joins at its value.
+
+If the new link's channels could never all be within their ranges at once with those differences, it's refused with `:too_far_apart(upper, lower)`, which names two that couldn't. On a range of 0 to 100, push that pair up to 100 and 100, and it can be linked with a channel at 20, but not with one at 19. A link that hides nothing is never refused for this.
 
 ## How far a hand moves a value
 A report can't say who moved the fader, so there are two limits.
@@ -88,7 +95,8 @@ These hold for any desk and any events. The claims are on `Desk.new` and `Desk.h
 - A move or a `:set` reaches only its channel and those linked with it.
 - Values stay in their ranges. `:set` and `:recall` give the values that they name, and an update's changes are exactly the other values that changed. So an engine that applies them always has the desk's values.
 - The channels that a `:link` or an `:unlink` names are then linked with each other and with no others. The rest stay linked as they were.
-- After a `:link`, or a scene that changes a link, any two of its channels have exactly that difference whenever both are clear of their limits. If one is back at its first value and clear of its limits, the other is back too. This lasts until a `:link` or an `:unlink` names one of the two, or a scene changes a value in their link.
+- Channels that stay linked with each other keep their exact differences through every event, including what a limit is hiding, except for a scene that changes a value in their link.
+- A `:link` gives its channels the differences that Linking at a limit describes, and a scene that changes a link gives it the scene's. Any two of its channels then have exactly that difference whenever both are clear of their limits. If one is back at its first value and clear of its limits, the other is back too. This lasts until a `:link` names just one of the two, an `:unlink` names either, or a scene changes a value in their link.
 
 **The surface**
 - A free fader has its pin. The other faders have the open view's unpinned channels in order, from the start of the page, and a held one keeps its place in that order. `:go_to_page` goes to that page, and the buttons go to the next whole page or back to the one with the channel before. While some fader isn't pinned, each channel of the view is on some page, and if there's only one page, that's the one shown, from its start.
@@ -96,7 +104,7 @@ These hold for any desk and any events. The claims are on `Desk.new` and `Desk.h
 - A motor is sent only to the nearest step to its channel's value, or to the bottom if it has no channel. From a `:refresh` on, hardware that obeys every update has the right label on each fader, and the right target on each free one. Whether a motor gets there is up to the hardware.
 
 **Refusals**
-- An event is refused just for the reasons above, or a scene of the wrong size, and then nothing changes. A description is refused just for an empty range, a value outside its range, or a member that doesn't exist.
+- An event is refused just for the reasons above, or a scene of the wrong size, and then nothing changes. A link that hides nothing is refused only for a channel that doesn't exist. A description is refused just for an empty range, a value outside its range, or a member that doesn't exist.
 - No index or sum in the package can fail, apart from a 64-bit count of link events.
 
 ## What's only tested

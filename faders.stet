@@ -59,7 +59,8 @@ pub type Event =
   // Goes back to what was shown before the last spill, if one is open.
   | close_spill
   // Has these channels move together, keeping the differences that they have now. Each leaves the
-  // link that it was in.
+  // link that it was in, but those that come from one link keep what a limit is hiding of theirs.
+  // It's refused if they could then never all be within their ranges.
   | link(channels: List<Int>)
   | unlink(channel: Int)
   // Asks for every label and every free fader's position, as when the hardware is plugged in.
@@ -190,8 +191,6 @@ pub fn Desk.handle(edit self, event: Event) -> Update fails Problem {
   // Links and their differences don't change unless the event says so.
   claim sets_differences(event) or @has_links_of(old self)
 
-  claim if succeeds and event is :link(channels) { @is_newly_linked(channels) }
-
   // The channels that a link or an unlink names are then linked with each other and with no others.
   // The rest stay linked as they were.
   claim if succeeds {
@@ -211,17 +210,22 @@ pub fn Desk.handle(edit self, event: Event) -> Update fails Problem {
   // unless it's a scene that changes their link.
   claim every a in 0..@mix.strips.size {
     every b in 0..@mix.strips.size {
-      if (old self).are_linked(a, b) and @are_linked(a, b) and not (old self).is_recalled(event, a) {
+      if (old self).are_linked(a, b)
+          and @are_linked(a, b)
+          and not (old self).is_recalled(event, a) {
         @difference(a, b) == (old self).difference(a, b)
       }
     }
   }
 
-  // Differences are taken afresh for those channels, and for a link in which a scene changes a
-  // value. Every other channel keeps the value that its differences are measured from.
+  // A link keeps what a limit is hiding. An unlink forgets it, and so does a scene that changes a
+  // value in the link. Every other channel keeps the value that its differences are measured from.
   claim if succeeds {
     every channel, was in old @mix.strips {
-      if relinks(event, channel) or (old self).is_recalled(event, channel) {
+      if event is :link(channels) and channels.has(channel) {
+        @mix.strips[channel].base + @mix.strips[channel].shift
+          == (old self).joining_level(channels, channel)
+      } else if event == :unlink(channel) or (old self).is_recalled(event, channel) {
         @mix.strips[channel].base == @value(channel) and @mix.strips[channel].shift == 0
       } else {
         @mix.strips[channel].base == was.base
@@ -356,6 +360,7 @@ pub fn Desk.handle(edit self, event: Event) -> Update fails Problem {
   // An event is refused only for a good reason, and then nothing has changed.
   claim succeeds == (old self).accepts(event)
   claim if fails { identical(self, old self) }
+  claim if event is :link(channels) and (old self).hides_nothing(channels) { succeeds }
 
   var changes = List<Change>()
   match event {
@@ -488,11 +493,11 @@ fn Desk.recall(edit self, values: [Int]) fails Problem {
 }
 
 fn Desk.link(edit self, channels: [Int]) fails Problem {
-  claim succeeds == every channel in channels { @has_channel(channel) }
+  claim succeeds == (old @mix).can_link(channels)
   claim if fails { identical(self, old self) }
-  claim if succeeds { @is_newly_linked(channels) }
   claim if succeeds { @has_moves_of(old self, :link(channels)) }
   claim if succeeds { @mix.is_link_on(channels, old @mix) }
+  claim if succeeds and channels is [only] { @mix.strips[only].shift == 0 }
   claim @has_holds_of(old self) and @mix.strips.size == old @mix.strips.size
   claim every channel, was in old @mix.strips {
     now = @mix.strips[channel]

@@ -10,8 +10,11 @@ import ./faders {
 pub fn link_then_play(edit desk: Desk, linked: [Int], a: Int, b: Int, events: [Event]) {
   proved require linked.has(a) and linked.has(b)
 
+  spec difference = (old desk).joining_level(linked, a) - (old desk).joining_level(linked, b)
+
   claim if succeeds {
-    has_difference(desk, a, (old desk).value(a), b, (old desk).value(b))
+    has_difference(desk, a, b, difference)
+      and comes_back(desk, a, (old desk).value(a), b, (old desk).value(b))
   }
 
   _ = desk.handle(:link(linked))
@@ -22,38 +25,41 @@ pub fn link_then_play(edit desk: Desk, linked: [Int], a: Int, b: Int, events: [E
 pub fn recall_then_play(edit desk: Desk, values: List<Int>, a: Int, b: Int, events: [Event]) {
   proved require desk.are_linked(a, b) and changes_link(desk, values, a)
 
-  claim if succeeds { has_difference(desk, a, values.get(a), b, values.get(b)) }
+  claim if succeeds {
+    has_difference(desk, a, b, values[a] - values[b])
+      and comes_back(desk, a, values[a], b, values[b])
+  }
 
   _ = desk.handle(:recall(values))
   play_on(edit desk, a, b, events)
 }
 
-// Whether two linked channels have the difference between their first values.
-spec fn has_difference(desk: Desk, a: Int, first_a: Int?, b: Int, first_b: Int?) -> Bool {
+// Whether two linked channels have exactly this difference, if both are clear of their limits.
+spec fn has_difference(desk: Desk, a: Int, b: Int, difference: Int) -> Bool {
   now_a = desk.value(a) else return false
   now_b = desk.value(b) else return false
-  was_a = first_a else return false
-  was_b = first_b else return false
+  if desk.is_clear_of_limits(a) and desk.is_clear_of_limits(b) { now_a - now_b == difference }
+}
 
-  // It's exact while both are clear of their limits.
-  (if desk.is_clear_of_limits(a) and desk.is_clear_of_limits(b) { now_a - now_b == was_a - was_b })
-    // Bringing one back to where it began, clear of its limits, brings the other back too.
-    and if desk.is_clear_of_limits(a) and now_a == was_a { now_b == was_b }
+// Whether `b` is back at its first value, if `a` is back at its own and clear of its limits.
+spec fn comes_back(desk: Desk, a: Int, first_a: Int?, b: Int, first_b: Int?) -> Bool {
+  if desk.is_clear_of_limits(a) and desk.value(a) == first_a { desk.value(b) == first_b }
 }
 
 // Lets anything happen short of giving `a` and `b` a new difference: hands, limits, pages, changes
-// made elsewhere, other links and their scenes, partners that leave, and events that are refused.
+// made elsewhere, links that name them both, other links and their scenes, partners that leave, and
+// events that are refused.
 fn play_on(edit desk: Desk, a: Int, b: Int, events: [Event]) {
   proved require desk.are_linked(a, b)
 
-  claim desk.keeps_pair(old desk, a, b)
+  claim desk.keeps_difference(old desk, a, b)
 
   for event in events {
-    // Linked channels share one shift, so with their bases kept, so is their difference.
-    invariant desk.keeps_pair(old desk, a, b)
+    // Linked channels share one shift, so they differ as their bases do.
+    invariant desk.keeps_difference(old desk, a, b)
 
     is_new_difference = match event {
-      :link(channels) => channels.has(a) or channels.has(b)
+      :link(channels) => channels.has(a) != channels.has(b)
       :unlink(channel) => channel == a or channel == b
       :recall(values) => changes_link(desk, values, a)
       else => false

@@ -26,7 +26,7 @@ pub type Strip {
   pub readonly members: List<Int>,
   // Channels with the same number here move together. One that isn't linked has its own.
   pub readonly link: Int,
-  // Its value when it joined the link, or in the last scene that changed the link.
+  // Its value at a shift of 0, where every channel in its link is within its range.
   pub readonly base: Value,
   pub readonly shift: Shift = 0,
 } where low < high
@@ -36,6 +36,9 @@ pub fn Strip.value(self) -> Value {
 
   (@base + @shift).clamp(@low, @high)
 }
+
+// How far it has been pushed beyond a limit, which is negative below its range.
+fn Strip.overshoot(self) -> Int { @base + @shift - @value() }
 
 // Where a fader has to be to show this channel's value.
 pub fn Strip.position(self, top: Position) -> Position {
@@ -91,23 +94,83 @@ pub fn Mix.are_linked(self, a: Int, b: Int) -> Bool {
   @strips[a].link == @strips[b].link
 }
 
-// Links these channels at their present values. Each leaves the link that it was in.
+// Links these channels, which changes no value. Each leaves the link that it was in, and keeps its
+// differences from the channels that come with it.
 pub fn Mix.link(edit self, channels: [Int]) fails Problem {
   claim @strips.size == old @strips.size
-  claim succeeds == every channel in channels { 0 <= channel < @strips.size }
+  claim succeeds == (old self).can_link(channels)
   claim if fails { identical(self, old self) }
   claim if succeeds { @is_link_on(channels, old self) }
+  claim if succeeds and channels is [only] { @strips[only].shift == 0 }
 
   for channel in channels { _ = @checked_channel(channel) }
+  joiners = @joiners(channels)
 
-  for channel in channels {
-    edit strip = @strips[channel]
-    strip.base = strip.value()
-    strip.shift = 0
+  // The bases are the levels less a shift, which has to bring them all within their ranges.
+  upper = joiners.max_by(joiner => joiner.level - joiner.high) else return
+  lower = joiners.min_by(joiner => joiner.level - joiner.low) else return
+  (least, most) = (upper.level - upper.high, lower.level - lower.low)
+  if least > most { fail :too_far_apart(upper.channel, lower.channel) }
+  shift = 0.clamp(least, most)
+
+  for at, joiner in joiners {
+    invariant @strips.size == old @strips.size
+    invariant every n, was in old @strips {
+      now = @strips[n]
+      if channels[..at].has(n) {
+        now.base + shift == (old self).joining_level(channels, n)
+          and identical(now, Strip { ..was, base: now.base, shift, link: @next_link })
+      } else {
+        identical(now, was)
+      }
+    }
+
+    edit strip = @strips[joiner.channel]
+    strip.base = joiner.level - shift
+    strip.shift = shift
     strip.link = @next_link
   }
 
   @next_link += 1
+}
+
+// A channel that's about to be linked. Its level is the value that it would have without limits.
+data Joiner { channel: Int, low: Value, high: Value, level: Int }
+  where low - (1 << 32) < level < high + (1 << 32)
+
+// If the channels that come from one link are all beyond a limit, they are brought back until the
+// nearest is just at it.
+fn Mix.joiners(self, channels: [Int]) -> List<Joiner> {
+  proved require all_fit(channels, @strips.size)
+
+  claim result.size == channels.size
+  claim every at, joiner in result {
+    joiner.channel == channels[at]
+      and joiner.low == @strips[joiner.channel].low
+      and joiner.high == @strips[joiner.channel].high
+      and joiner.level == @joining_level(channels, joiner.channel)
+  }
+
+  // For each link, the overshoot of the nearest.
+  var slacks = Map<Int, Int>()
+  for at, channel in channels {
+    invariant every n in channels[..at] {
+      slacks.get(@strips[n].link) is some(slack) and slack.abs() <= @strips[n].overshoot().abs()
+    }
+
+    invariant every link, slack in slacks {
+      any n in channels { @strips[n].link == link and @strips[n].overshoot() == slack }
+    }
+
+    strip = @strips[channel]
+    edit slack = slacks.get_or_insert(strip.link, strip.overshoot())
+    if strip.overshoot().abs() < slack.abs() { slack = strip.overshoot() }
+  }
+
+  channels.map(channel => {
+    Strip { low, high, link, base, shift, .. } = @strips[channel]
+    Joiner { channel, low, high, level: base + shift - slacks[link] }
+  })
 }
 
 // Takes a value that was changed elsewhere, and returns the changes to the channels linked with it.
@@ -277,11 +340,70 @@ pub spec fn Mix.has_values_at(self, channel: Int, shift: Int) -> Bool {
   }
 }
 
-// Whether these channels have joined a new link at their values, and nothing else has changed.
+// The overshoot of the nearest to its range among this channel and its partners in the list.
+spec fn Mix.slack(self, channels: [Int], own: Strip) -> Int {
+  claim result.abs() <= own.overshoot().abs()
+  claim every n in channels {
+    if @strips.get(n) is some(other) and other.link == own.link {
+      result.abs() <= other.overshoot().abs()
+    }
+  }
+
+  claim result == own.overshoot() or any n in channels {
+    @strips.get(n) is some(other) and other.link == own.link and result == other.overshoot()
+  }
+
+  last = channels.last() else return own.overshoot()
+  rest = @slack(channels[..channels.size - 1], own)
+  other = @strips.get(last) else return rest
+  if other.link == own.link and other.overshoot().abs() < rest.abs() {
+    other.overshoot()
+  } else {
+    rest
+  }
+}
+
+// The value that a channel would have without limits, once it has been linked with these.
+pub spec fn Mix.joining_level(self, channels: [Int], channel: Int) -> Int {
+  // It gives the channel the value that it has now.
+  claim if @strips.get(channel) is some(strip) {
+    strip.value() == max(strip.low, min(result, strip.high))
+  }
+
+  // It's just that value, unless the channel is beyond a limit and comes with an old partner.
+  claim if @strips.get(channel) is some(strip) and result != strip.value() {
+    strip.overshoot() != 0 and any n in channels {
+      n != channel and @strips.get(n) is some(other) and other.link == strip.link
+    }
+  }
+
+  own = @strips.get(channel) else return 0
+  own.base + own.shift - @slack(channels, own)
+}
+
+// Whether these channels exist, and no two would be further apart than their ranges allow.
+pub spec fn Mix.can_link(self, channels: [Int]) -> Bool {
+  all_fit(channels, @strips.size) and every a in channels {
+    every b in channels {
+      @joining_level(channels, a) - @joining_level(channels, b) <= @strips[a].high - @strips[b].low
+    }
+  }
+}
+
+// Whether these channels have joined a new link, and nothing else has changed.
 pub spec fn Mix.is_link_on(self, channels: [Int], before: Mix) -> Bool {
   @strips.size == before.strips.size and every n, was in before.strips {
-    joined = Strip { ..was, base: was.value(), shift: 0, link: before.next_link }
-    identical(@strips[n], if channels.has(n) { joined } else { was })
+    now = @strips[n]
+    if channels.has(n) {
+      now.base + now.shift == before.joining_level(channels, n) and identical(now, Strip {
+        ..was,
+        base: now.base,
+        shift: now.shift,
+        link: before.next_link,
+      })
+    } else {
+      identical(now, was)
+    }
   }
 }
 

@@ -9,6 +9,9 @@ pub type Problem =
   | value_out_of_range(channel: Int, value: Int)
   | position_out_of_range(fader: Int, position: Int)
   | wrong_scene_size(expected: Int, given: Int)
+  // In the link that was asked for, `upper` would be over its range whenever `lower` wasn't under
+  // its own.
+  | too_far_apart(upper: Int, lower: Int)
 
 pub Problem is Shown {
   fn text(self) -> Text {
@@ -21,6 +24,8 @@ pub Problem is Shown {
       :value_out_of_range(channel, value) => "{value} is outside the range of channel {channel}"
       :position_out_of_range(fader, position) => "{position} is outside the travel of fader {fader}"
       :wrong_scene_size(expected, given) => "a scene needs {expected} values, but has {given}"
+      :too_far_apart(upper, lower) =>
+        "channel {upper} would be too far above channel {lower} for both to be in range"
     }
   }
 }

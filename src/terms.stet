@@ -141,7 +141,7 @@ spec fn Desk.accepts(self, event: Event) -> Bool {
     :go_to_page(page) => 0 <= page < @page_count()
     :pin(fader, channel) => 0 <= fader < @faders.size and @has_channel(channel)
     :spill(group) => @has_channel(group) and not @mix.strips[group].members.is_empty()
-    :link(channels) => every channel in channels { @has_channel(channel) }
+    :link(channels) => @mix.can_link(channels)
     :next_page | :previous_page | :close_spill | :refresh => true
   }
 }
@@ -187,12 +187,19 @@ spec fn Desk.has_holds_of(self, other: Desk) -> Bool {
   }
 }
 
-spec fn Desk.is_newly_linked(self, channels: [Int]) -> Bool {
-  every a in channels {
-    0 <= a < @mix.strips.size
-      and @mix.strips[a].base == @value(a)
-      and every b in channels { @are_linked(a, b) }
+// Whether these channels exist, and any two that are linked differ by just what their values show.
+spec fn Desk.hides_nothing(self, channels: [Int]) -> Bool {
+  all_fit(channels, @mix.strips.size) and every a in channels {
+    every b in channels {
+      if @are_linked(a, b) {
+        @difference(a, b) == @mix.strips[a].value() - @mix.strips[b].value()
+      }
+    }
   }
+}
+
+pub spec fn Desk.joining_level(self, channels: [Int], channel: Int) -> Int {
+  @mix.joining_level(channels, channel)
 }
 
 pub spec fn Desk.is_clear_of_limits(self, channel: Int) -> Bool {
@@ -205,16 +212,27 @@ pub spec fn Desk.difference(self, a: Int, b: Int) -> Int? {
 }
 
 // Whether two channels are still linked, with the same ranges and the same difference to recover.
+pub spec fn Desk.keeps_difference(self, before: Desk, a: Int, b: Int) -> Bool {
+  @are_linked(a, b)
+    and @difference(a, b) == before.difference(a, b)
+    and @keeps_range(before, a)
+    and @keeps_range(before, b)
+}
+
+spec fn Desk.keeps_range(self, before: Desk, channel: Int) -> Bool {
+  @mix.strips.get(channel) is some(now)
+    and before.mix.strips.get(channel) is some(was)
+    and now.low == was.low
+    and now.high == was.high
+}
+
+// Whether two channels are still linked, and any shift gives them the values that it did before.
 pub spec fn Desk.keeps_pair(self, before: Desk, a: Int, b: Int) -> Bool {
   @are_linked(a, b) and @keeps_scale(before, a) and @keeps_scale(before, b)
 }
 
 spec fn Desk.keeps_scale(self, before: Desk, channel: Int) -> Bool {
-  @mix.strips.get(channel) is some(now)
-    and before.mix.strips.get(channel) is some(was)
-    and now.base == was.base
-    and now.low == was.low
-    and now.high == was.high
+  @keeps_range(before, channel) and @mix.strips[channel].base == before.mix.strips[channel].base
 }
 
 pub spec fn Desk.trusts_motors(self) -> Bool { @trust_motors }

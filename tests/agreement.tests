@@ -77,7 +77,21 @@ fn check_queries(desk: Desk, model: Model) {
     == (model.open_group(), model.page(), model.page_count())
 }
 
-test "the desk gives exactly the plain model's answers" (seed: u64, trust_motors: Bool) {
+// Links are pushed against their limits and drawn on again far more often than by `random_event`.
+fn linking_event(edit rng: Rng, model: Model, surface: Surface, channels: [Channel]) -> Event {
+  channel = rng.below(channels.size)
+  match rng.below(4) {
+    0 => :link(List.filled_by(2 + rng.below(5), _ => rng.below(channels.size)))
+    1 => :set(channel, random_number(edit rng, channels[channel].low, channels[channel].high))
+    else => random_event(edit rng, model, surface, channels)
+  }
+}
+
+fn check_sessions(
+  seed: u64,
+  trust_motors: Bool,
+  next_event: fn(edit Rng, Model, Surface, [Channel]) -> Event,
+) {
   var rng = random.new(seed)
   for _ in 0..5 {
     top = [1, 12, 100, 101, 255][rng.below(5)]
@@ -86,11 +100,19 @@ test "the desk gives exactly the plain model's answers" (seed: u64, trust_motors
     var desk = Desk.new(surface, channels), model = Model.new(surface, channels)
     for step in 0..300 {
       check_queries(desk, model)
-      event = random_event(edit rng, model, surface, channels)
+      event = next_event(edit rng, model, surface, channels)
       update: faders.Update? = desk.handle(event) catch _ { none }
 
       // The step and the event are here to be shown by a failure.
       expect (step, event, update) == (step, event, model.handle(event))
     }
   }
+}
+
+test "the desk gives exactly the plain model's answers" (seed: u64, trust_motors: Bool) {
+  check_sessions(seed, trust_motors, random_event)
+}
+
+test "so it does when channels are linked again and again" (seed: u64, trust_motors: Bool) {
+  check_sessions(seed, trust_motors, linking_event)
 }

@@ -8,6 +8,9 @@ data Level { label: Text, low: Int, high: Int, members: List<Int>, wanted: Int, 
 
 fn Level.value(self) -> Int { max(@low, min(@high, @wanted)) }
 
+// Whether it wouldn't be beyond a limit if it were moved this far.
+fn Level.is_in_range(self, distance: Int) -> Bool { @low <= @wanted + distance <= @high }
+
 // Where a move began, and what its channel wanted then.
 data Start { position: Int, wanted: Int }
 
@@ -124,6 +127,7 @@ fn Model.accepts(self, event: Event) -> Bool {
     :pin(fader, channel) => 0 <= fader < @slots.size and 0 <= channel < @levels.size
     :spill(group) => @levels.get(group) is some(level) and level.members.size > 0
     :link(channels) => channels.all(channel => 0 <= channel < @levels.size)
+      and can_all_be_in_range(channels.map(channel => @joining(channels, channel)))
     :next_page | :previous_page | :close_spill | :refresh => true
   }
 }
@@ -215,11 +219,31 @@ fn Model.recall(edit self, values: [Int]) {
   }
 }
 
+// A channel as it joins a link. It and the old partners that are named too are brought back a step
+// at a time, until one of them isn't beyond a limit.
+fn Model.joining(self, channels: [Int], channel: Int) -> Level {
+  own = @levels[channel]
+  partners = channels.filter(n => @are_linked(n, channel)).map(n => @levels[n])
+  var distance = 0
+  while not partners.any(partner => partner.is_in_range(distance)) {
+    distance += (own.value() - own.wanted).sign()
+  }
+
+  Level { ..own, wanted: own.wanted + distance }
+}
+
+// Tries each value of the first channel.
+fn can_all_be_in_range(levels: [Level]) -> Bool {
+  first = levels.first() else return true
+  any value in first.low..=first.high {
+    levels.all(level => level.is_in_range(value - first.wanted))
+  }
+}
+
 fn Model.link(edit self, channels: [Int]) {
   link = 1 + (@levels.map(level => level.link).max() else 0)
-  for n in channels {
-    @levels[n] = Level { ..@levels[n], wanted: @levels[n].value(), link }
-  }
+  joined = channels.map(n => Level { ..@joining(channels, n), link })
+  for at, n in channels { @levels[n] = joined[at] }
 
   for fader in 0..@slots.size {
     channel = @slots[fader].channel else continue

@@ -64,7 +64,7 @@ test "channels that are all beyond a limit join as if the nearest were just at i
 
 test "a link whose channels could never all be in range is refused, and changes nothing" {
   var desk = pair_at_top(19)
-  expect desk.handle(:link([0, 1, 2])) fails _
+  expect desk.handle(:link([0, 1, 2])) fails :too_far_apart(1, 2)
   _ = desk.handle(:set(0, 50))
   expect has_values(desk, [50, 70, 19])
 }

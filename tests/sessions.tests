@@ -344,7 +344,8 @@ fn run_session(steps: [Step], trust_motors: Bool) -> Int {
   catches
 }
 
-// `untouched` is a desk that hears of everything but the touches.
+// `untouched` is a desk that hears of everything but the touches and the links. Its values aren't
+// the same, so it might refuse a link.
 fn check_event(
   edit desk: Desk,
   edit untouched: Desk,
@@ -360,7 +361,7 @@ fn check_event(
     return
   }
 
-  if event is not :touch(_) { _ = untouched.handle(event) }
+  if event is not :touch(_) | :link(_) { _ = untouched.handle(event) }
   rig.note(event)
   rig.carry_out(event, update)
   rig.check_values(desk)
