@@ -276,7 +276,9 @@ pub fn Desk.handle(edit self, event: Event) -> Update fails Problem {
 
   // A fader is expected at its last report or its last motor target, whichever came later.
   claim if succeeds {
-    every motor in result.motors { @expects(motor.fader, motor.position) }
+    every motor in result.motors {
+      @expects(motor.fader, motor.position) and @is_in_place(motor.fader)
+    }
   }
 
   claim if succeeds {

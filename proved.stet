@@ -168,6 +168,13 @@ pub fn slide(
   // At an end of the travel that it didn't start from, the value is at that end of its range.
   claim if succeeds and last != start { desk.matches_end(channel, last) }
 
+  // So it is at the end that it started from, if its motor would be sent there and it has moved.
+  claim if succeeds
+      and (old desk).is_in_place(fader)
+      and (first != start or path.any(at => at != start)) {
+    desk.matches_end(channel, last)
+  }
+
   _ = desk.handle(:touch(fader))
   prove first == start or desk.begins_move(fader, first)
   _ = desk.handle(:move(fader, first))

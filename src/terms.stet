@@ -255,6 +255,11 @@ pub spec fn Desk.is_right_position(self, fader: Int, position: Int) -> Bool {
   2 * (position * span - (strip.value() - strip.low) * @top).abs() <= span
 }
 
+// Whether the fader is expected just where its motor would be sent, even if two steps are as near.
+pub spec fn Desk.is_in_place(self, fader: Int) -> Bool {
+  @faders.get(fader) is some(found) and found.expected == position_of(found.channel, @mix, @top)
+}
+
 // Whether this label has the number and the present name of the fader's channel.
 pub spec fn Desk.is_right_label(self, fader: Int, label: Label) -> Bool {
   if label.fader != fader or label.channel != @channel_on(fader) { return false }

@@ -21,21 +21,25 @@ pub fn play(edit desk: Desk, events: [Event]) -> Update {
 }
 
 // Takes a free fader that's in place on a channel that isn't linked, and slides it a step at a time
-// to each end. The value has to stay with it, to the nearest step and value, and reach the end.
+// to each end, and back again if it started at the other. The value has to stay with it, to the
+// nearest step and value, and reach each end.
 pub fn check_slides(original: Desk, fader: Int, start: Int, top: Int, low: Int, high: Int) {
-  for (end, limit) in [(0, low), (top, high)] {
-    if start == end { continue }
+  for far in [0, top] {
+    if start == far { continue }
     var desk = copy original, position = start
     channel = desk.channel_on(fader) else panic("no channel")
     _ = desk.handle(:touch(fader))
-    while position != end {
-      position += (end - start).sign()
-      _ = desk.handle(:move(fader, position))
-      value = desk.value(channel) else panic("no channel")
-      expect 2 * ((value - low) * top - position * (high - low)).abs() <= high - low + top
-    }
+    for end in [far, start] {
+      if 0 < end < top { continue }
+      while position != end {
+        position += (end - position).sign()
+        _ = desk.handle(:move(fader, position))
+        value = desk.value(channel) else panic("no channel")
+        expect 2 * ((value - low) * top - position * (high - low)).abs() <= high - low + top
+      }
 
-    expect desk.value(channel) == limit
+      expect desk.value(channel) == if end == 0 { low } else { high }
+    }
   }
 }
 

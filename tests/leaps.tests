@@ -102,3 +102,13 @@ test "a fader that's in place reaches both ends of any range" (top: Travel, valu
   start = desk.handle(:refresh).motors[0].position
   check_slides(desk, 0, start, top, low, high)
 }
+
+test "so it does from every value of a small range" {
+  (top, high) = (each(1..=5), each(1..=24))
+  for value in 0..=high {
+    channel = Channel { label: "Any", low: 0, high, value }
+    var desk = Desk.new(Surface { faders: 1, top }, [channel])
+    start = desk.handle(:refresh).motors[0].position
+    check_slides(desk, 0, start, top, 0, high)
+  }
+}
