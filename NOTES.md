@@ -6,12 +6,9 @@ Each gives what's built, and then the alternative. Faders run from 0 to 1023 unl
    hold's first is the hand's, which bends rule 3. A fader on its way up to a channel at -10 dB, on
    a range of -90 to +10, is caught at 200. If its motor still takes it to 818, the channel goes to
    +5 dB. Reports that keep heading for the target could be ignored, but a hand's would be too.
-2. **Should a fader that's pulled to an end always give that end's value?** It doesn't in two cases,
-   which bend rule 10. The end could win, at the cost of the limit on steepness or the exact return.
-   - A quick flick. A lamp at 25 of 255 has its fader at 100. Reports of 20 and 0 leave it at 15,
-     since the first is too far off to count, and the motor lifts the fader again on release.
-   - A value within half a step of the end. On a fader of 127 steps, a lamp at 1 of 255 is still at
-     1 after a stroke up and back down. It goes out only if the hand lets go on the way.
+2. **Should a fader that's pulled to an end always give that end's value?** It doesn't after a quick
+   flick. A lamp at 25 of 255 has its fader at 100. Reports of 20 and 0 leave it at 15, since the
+   first is too far off to count. The end could win, at the cost of the limit on steepness.
 3. **Should linked channels with different ranges move by the same amount?** They do, which bends
    rule 9. Four steps of a channel from 0 to 65535 take a linked one from 0 to 255 all the way. Such
    a link could be refused.
@@ -35,7 +32,7 @@ Each gives what's built, and then the alternative. Faders run from 0 to 1023 unl
 8. Unless I chose to trust the motors, catching a fader, wherever it is, never makes its value leap.
 9. A small movement of my hand never makes a large change.
 10. A fader that's in place, on a channel that isn't linked, takes it smoothly to both ends of its
-    range.
+    range, even the end where it started, if its first report counts.
 11. When I move a channel's fader away from a limit, that channel or one linked with it follows at
     once, unless another hand is moving them.
 
@@ -47,9 +44,8 @@ Each gives what's built, and then the alternative. Faders run from 0 to 1023 unl
 - A move begins afresh when its channel is linked or unlinked, or its link is changed from elsewhere.
   An echo, a second touch, or a change to channels outside its link leaves it alone.
 - Until a new desk has sent a fader anywhere, it expects that fader at its channel's value.
-- A value within half a step of an end has its fader at that end. Going back there gives the value
-  that it had, so it reaches the very end only in a move that begins somewhere else.
-- The limit on a move's steepness rounds an exact half to the even number, as the scale does.
+- The limit on a move's steepness rounds an exact half to the even number, as the scale does. So if
+  `top` is odd, a value just half a step below it is shown a step down, and isn't at the end.
 - If several hands hold one channel or linked ones, the first to move leads until it lets go, or
   until the link is changed from elsewhere. The others change nothing meanwhile.
 - A linked channel that was pushed beyond a limit stays at that limit until it has been brought back

@@ -66,7 +66,9 @@ A report can't say who moved the fader, so there are two limits.
 
 **The first report of a hold.** The desk expects a fader to be at its last report or its last motor target, whichever came later. If the first report after a touch is within a hundredth of the travel of there, rounded up to whole steps (11 of 1023), it's the hand's move from there. If it's further off, it changes no value, takes no lead from another hand, and only says where the fader is. Later reports in that hold are the hand's, however far they go. Touching a fader that's already held begins no new hold.
 
-**The steepest move.** A held fader that's out of place carries on from its value, and the travel that's left covers the range that's left. But the change since the move began is at most twice the held channel's range, times the steps from where it began, divided by the whole travel, rounded to the nearest value. Linked channels move by that same amount. So a fader that's far out of place may not reach the end of its range until it's released and its motor has put it right. Going back to where the move began gives exactly the value that it had.
+**The steepest move.** A held fader that's out of place carries on from its value, and the travel that's left covers the range that's left. But the change since the move began is at most twice the held channel's range, times the steps from where it began, divided by the whole travel, rounded to the nearest value. Linked channels move by that same amount. So a fader that's far out of place may not reach the end of its range until it's released and its motor has put it right. Going back to where the move began gives exactly the value that it had, with one exception.
+
+**A move from an end.** On a fader of 127 steps, a lamp at 1 of 255 has its fader at the bottom. When a move begins at an end of the travel, and that's where the motor would be sent for the channel's value, it counts as beginning from that end of the range. So going back there puts the lamp out, and the limit on steepness is counted from 0. Linked channels move by the same amount. This doesn't apply to a channel that's beyond a limit, and a touch or a report of the same position changes nothing.
 
 ## Connecting it
 - **Values** are signed 32-bit whole numbers in your own unit, such as DMX levels or tenths of a decibel. They are spread evenly along the fader. For an audio taper, convert positions on their way in and out.
@@ -84,10 +86,10 @@ These hold for any desk and any events. The claims are on `Desk.new` and `Desk.h
 - The desk expects a fader at its last report or motor target. A move begins from there, with the first report that counts and is somewhere else, unless another hand has a move under way in that link. Then the report changes nothing.
 - A move starts afresh when its channel is linked or unlinked, when a `:set` or a scene changes a value in its link, or when a partner leaves and all the rest were beyond a limit as the move began. Nothing else but a release interrupts it.
 - A move never begins with every channel in its link pushed beyond a limit, where they would all ignore the hand.
-- Going back to where a move began gives its channel and those linked with it exactly the values that they had. This stops at a release, a `:set` or a scene that changes the link, or a `:link` or `:unlink` that names one of its channels.
+- Going back to where a move began gives its channel and those linked with it exactly the values that they had. The only exception is a move from an end, as above, which gives its channel that end's value. This stops at a release, a `:set` or a scene that changes the link, or a `:link` or `:unlink` that names one of its channels.
 - No report changes a value by more than twice what its steps are worth on the held channel's scale, plus one for rounding. The steps are counted from where the desk expected the fader.
 - Unless motors are trusted, a hold's first report changes nothing if it's more than a hundredth of the travel off, whatever else happens between the touch and that report. So wherever a fader is caught, that report changes no value by more than a hundredth allows. Later reports are taken for the hand's, even if the motor made them.
-- A fader that's in place, on a channel that isn't linked and that no other hand is moving, takes it to the end of its range at each end of the travel that it didn't start from. This covers a touch and a run of that fader's reports, of which the first is within the hundredth.
+- A fader that's in place, on a channel that isn't linked and that no other hand is moving, takes it to the end of its range at each end of the travel, even the one where it started, once it has moved. This covers a touch and a run of that fader's reports, of which the first counts.
 
 **Values and links**
 - A new desk has the ranges, values, labels and groups that you described, with nothing linked, held or pinned. Ranges and groups never change, and only `:rename` changes a label.

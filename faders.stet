@@ -445,7 +445,7 @@ fn Desk.move(edit self, number: Int, position: Int) -> List<Change> fails Proble
   anchor = match @faders[number].grip {
     :free(_) => return []  // It was the motor that moved it.
     :caught | :resting if @is_being_moved(channel) => return []
-    :caught | :resting => @mix.begin_move(channel, from)
+    :caught | :resting => @mix.begin_move(channel, from, @top)
     :moving(anchor) => anchor
   }
 

@@ -121,12 +121,17 @@ pub fn move_and_return(
   proved require desk.expects(fader, start) and desk.begins_move(fader, first)
 
   // It has exactly the value that it had, even if that's at a limit or the fader was out of place.
-  claim if succeeds { desk.value(partner) == (old desk).value(partner) }
+  claim if succeeds and (old desk).gap_to_end(fader) == 0 {
+    desk.value(partner) == (old desk).value(partner)
+  }
+
+  // The only exception is a fader that began in place at an end, which gives that end's value.
+  claim if succeeds and (old desk).gap_to_end(fader) != 0 { desk.matches_end(held, start) }
 
   _ = desk.handle(:move(fader, first))
   for event in events {
     invariant desk.is_moving_from(old desk, fader)
-    invariant desk.keeps_pair(old desk, held, partner)
+    invariant desk.keeps_pair(old desk, held, partner) and desk.has_surface_of(old desk)
     invariant every n: Int { desk.are_linked(n, held) == (old desk).are_linked(n, held) }
 
     ends_move = match event {
@@ -163,7 +168,7 @@ pub fn slide(
   proved require desk.channel_on(fader) == channel and desk.is_alone(channel)
   proved require not desk.is_held(fader) and not desk.is_led(channel)
   proved require desk.expects(fader, start) and desk.is_right_position(fader, start)
-  proved require not desk.is_far_off(fader, first)
+  proved require desk.trusts_motors() or not desk.is_far_off(fader, first)
 
   // At an end of the travel that it didn't start from, the value is at that end of its range.
   claim if succeeds and last != start { desk.matches_end(channel, last) }
@@ -178,16 +183,19 @@ pub fn slide(
   _ = desk.handle(:touch(fader))
   prove first == start or desk.begins_move(fader, first)
   _ = desk.handle(:move(fader, first))
-  for position in path {
+  for done, position in path {
     invariant desk.is_moving_from(old desk, fader) or desk.is_resting_as(old desk, fader, channel)
     invariant desk.keeps_pair(old desk, channel, channel) and desk.has_surface_of(old desk)
     invariant desk.is_alone(channel)
+    invariant if first != start or path[..done].any(at => at != start) {
+      desk.is_moving_from(old desk, fader)
+    }
 
     _ = desk.handle(:move(fader, position))
   }
 
   _ = desk.handle(:move(fader, last))
-  if last == start { return }
+  if last == start and first == start and path.all(at => at == start) { return }
   proof in_place_move_reaches_ends(old desk, desk, fader, channel, start, last)
 }
 

@@ -15,7 +15,7 @@ pub proof fn in_place_move_reaches_ends(
   require now.is_moving_from(before, fader) and now.expects(fader, last)
   require now.keeps_pair(before, channel, channel) and now.has_surface_of(before)
 
-  claim last == start or now.matches_end(channel, last)
+  claim if last != start or before.is_in_place(fader) { now.matches_end(channel, last) }
 
   strip = now.mix.strips[channel]
   if now.faders[fader].grip is :moving(anchor) {
@@ -36,8 +36,13 @@ pub proof fn return_restores_value(
   require before.channel_on(fader) == held and before.are_linked(held, partner)
   require before.expects(fader, start) and now.expects(fader, start)
   require now.is_moving_from(before, fader) and now.keeps_pair(before, held, partner)
+  require now.has_surface_of(before)
 
-  claim now.value(partner) == before.value(partner)
+  claim if before.gap_to_end(fader) == 0 {
+    now.value(partner) == before.value(partner)
+  } else {
+    now.matches_end(held, start)
+  }
 
   // A channel is where its hand last put it, and that's now the anchor.
   prove now.faders[fader].grip is :moving(anchor) and now.mix.strips[held].shift == anchor.shift

@@ -1,7 +1,9 @@
 // The channels and their values. Nothing here knows which fader shows which channel.
 
 import ./problem { Problem }
-import ./scale { Anchor, Position, Shift, Value, interpolate, is_never_steep }
+import ./scale {
+  Anchor, Position, Shift, Value, interpolate, is_never_steep, is_never_steep_from_near,
+}
 
 // The caller's description of a channel. A channel's number is its place in their list, from 0.
 pub data Channel {
@@ -46,6 +48,17 @@ pub fn Strip.position(self, top: Position) -> Position {
   claim 2 * (result * (@high - @low) - (@value() - @low) * top).abs() <= @high - @low
 
   interpolate(0, top, @value() - @low, @high - @low)
+}
+
+// The anchor for a move that begins at `position`. A value that's shown at an end of the travel
+// counts as that end of the range, or else the hand could never get it there.
+pub fn Strip.anchor_at(self, position: Position, top: Position) -> Anchor {
+  if @overshoot() == 0 and position == @position(top) {
+    if position == 0 { return Anchor { position, shift: @low - @base } }
+    if position == top { return Anchor { position, shift: @high - @base } }
+  }
+
+  Anchor { position, shift: @shift }
 }
 
 // The shift that a hand gives this channel by moving its fader from the anchor to `position`.
@@ -231,11 +244,12 @@ pub fn Mix.is_stranded(self, channel: Int, shift: Shift) -> Bool {
 
 // Begins a hand's move at `position`. A link that's stranded is first brought back until one of its
 // channels is just at its limit, which changes no value and no difference.
-pub fn Mix.begin_move(edit self, channel: Int, position: Position) -> Anchor {
+pub fn Mix.begin_move(edit self, channel: Int, position: Position, top: Position) -> Anchor {
   proved require fits(channel, @strips.size)
 
   claim result.position == position and not @is_stranded(channel, result.shift)
-  claim (old self).has_values_at(channel, result.shift)
+  claim (old self).has_values_at(channel, @strips[channel].shift)
+  claim result == @strips[channel].anchor_at(position, top)
 
   own = @strips[channel]
   var lowest: Shift = own.low - own.base, highest: Shift = own.high - own.base
@@ -251,9 +265,8 @@ pub fn Mix.begin_move(edit self, channel: Int, position: Position) -> Anchor {
     highest = max(highest, strip.high - strip.base)
   }
 
-  shift = own.shift.clamp(lowest, highest)
-  _ = @shift_link(own.link, shift)
-  Anchor { position, shift }
+  _ = @shift_link(own.link, own.shift.clamp(lowest, highest))
+  @strips[channel].anchor_at(position, top)
 }
 
 // Moves a channel, and those linked with it, with the hand that is on its fader.
@@ -277,6 +290,12 @@ pub fn Mix.follow(
     }
   }
 
+  // The same goes for its first report, even if it counts from an end of the range.
+  claim if anchor == (old @strips)[channel].anchor_at(anchor.position, top)
+      and position != anchor.position {
+    @is_within(old self, channel, (position - anchor.position).abs(), top)
+  }
+
   strip = @strips[channel]
   prove every from: Position {
     if from <= top {
@@ -287,6 +306,20 @@ pub fn Mix.follow(
     if from <= top {
       is_never_steep(anchor, position, from, top, strip.low - strip.base, strip.high - strip.base)
     }
+  }
+
+  prove if anchor == strip.anchor_at(anchor.position, top) and position != anchor.position {
+    (strip.shift_at(anchor, position, top) - strip.shift).abs() * top
+      <= 2 * (strip.high - strip.low) * (position - anchor.position).abs() + top
+  } by {
+    is_never_steep_from_near(
+      anchor,
+      strip.shift,
+      position,
+      top,
+      strip.low - strip.base,
+      strip.high - strip.base,
+    )
   }
 
   @shift_link(strip.link, strip.shift_at(anchor, position, top))

@@ -20,7 +20,7 @@ pub fn interpolate(from: Shift, to: Shift, part: Int, whole: Int) -> Shift {
   from + ((to - from).mul_div(part, whole, :half_even) else never)
 }
 
-// Where a hand began to move a fader, and its channel's shift at the time.
+// Where a hand began to move a fader, and the shift that its move counts from.
 pub data Anchor { position: Position, shift: Shift }
 
 // Returns the shift for a fader that a hand has moved from the anchor to `position`.
@@ -28,7 +28,7 @@ pub data Anchor { position: Position, shift: Shift }
 // The travel above the anchor covers the shifts from the anchor's up to `high`, and the travel
 // below it those down to `low`, but never more than twice as steeply as the whole travel covers the
 // whole range. So a fader that began in the wrong place makes no jump, though it may stop short of
-// an end, and one that comes back to the anchor gives exactly the shift that it had.
+// an end, and one that comes back to the anchor gives exactly the anchor's shift.
 pub fn Anchor.shift_at(self, position: Position, top: Position, low: Shift, high: Shift) -> Shift {
   require position <= top and @position <= top and top >= 1
   require low <= high

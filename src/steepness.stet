@@ -47,6 +47,28 @@ pub proof fn is_never_steep(
   }
 }
 
+// The limit also holds from a shift that's within half a step of the anchor's, on the side that the
+// hand moves to.
+pub proof fn is_never_steep_from_near(
+  anchor: Anchor,
+  near: Shift,
+  position: Position,
+  top: Position,
+  low: Shift,
+  high: Shift,
+) {
+  require position <= top and anchor.position <= top and top >= 1 and low <= high
+  require 2 * (near - anchor.shift).abs() * top <= high - low
+  require (position > anchor.position and near >= anchor.shift)
+    or (position < anchor.position and near <= anchor.shift)
+
+  claim (anchor.shift_at(position, top, low, high) - near).abs() * top
+    <= 2 * (high - low) * (position - anchor.position).abs() + top
+
+  is_never_steep(anchor, position, anchor.position, top, low, high)
+  prove high - low <= (high - low) * (position - anchor.position).abs()
+}
+
 // A move that begins at the nearest step to its value reaches each end that it isn't already at.
 pub proof fn reaches_both_ends(anchor: Anchor, top: Position, low: Shift, high: Shift) {
   require anchor.position <= top and top >= 1 and low <= anchor.shift <= high

@@ -72,8 +72,18 @@ pub spec fn Desk.is_alone(self, channel: Int) -> Bool {
   every n in 0..@mix.strips.size { n == channel or not @are_linked(n, channel) }
 }
 
+// How far the fader's channel is above the end of its range that a move would begin from. It's 0
+// unless the fader is in place at an end of its travel, and the value isn't quite at that end.
+pub spec fn Desk.gap_to_end(self, fader: Int) -> Int {
+  channel = @channel_on(fader) else return 0
+  strip = @mix.strips.get(channel) else return 0
+  if not @is_in_place(fader) { return 0 }
+  if @expects(fader, 0) { return strip.value() - strip.low }
+  if @expects(fader, @top) { strip.value() - strip.high } else { 0 }
+}
+
 // Whether the fader has a move under way that began from where it and its link's values were
-// before.
+// before, less any gap to the end of the range.
 pub spec fn Desk.is_moving_from(self, before: Desk, fader: Int) -> Bool {
   was = before.faders.get(fader) else return false
   channel = was.channel else return false
@@ -81,7 +91,7 @@ pub spec fn Desk.is_moving_from(self, before: Desk, fader: Int) -> Bool {
     and now.channel == channel
     and now.grip is :moving(anchor)
     and anchor.position == was.expected
-    and before.mix.has_values_at(channel, anchor.shift)
+    and before.mix.has_values_at(channel, anchor.shift + before.gap_to_end(fader))
 }
 
 // Whether the fader has reported since its touch but not moved, and no hand has moved its channel.

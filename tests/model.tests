@@ -151,7 +151,16 @@ fn Model.move(edit self, fader: Int, position: Int) {
   if slot.start is none {
     if @slots.any(other => other.start is not none and @holds_link_of(other, channel)) { return }
     @move_link(channel, @levels[channel].wanted - @slack(channel, @levels[channel].wanted))
-    @slots[fader].start = Start { position: slot.expected, wanted: @levels[channel].wanted }
+
+    // A fader that's in place at an end begins from that end of the range, unless that's passed.
+    level = @levels[channel]
+    var wanted = level.wanted
+    if slot.expected == @position_of(channel) {
+      if slot.expected == 0 { wanted = min(wanted, level.low) }
+      if slot.expected == top { wanted = max(wanted, level.high) }
+    }
+
+    @slots[fader].start = Start { position: slot.expected, wanted }
   }
 
   // The travel that's left covers the range that's left, at no more than twice the plain steepness.
