@@ -1,28 +1,12 @@
 # Notes
 
 ## Open questions about the spec
-Each gives what's built, and then the alternative. Faders run from 0 to 1023 unless it says otherwise.
-1. **May a motor that runs on under a finger change a value?** It does, since every report after a
-   hold's first is the hand's, which bends rule 3. A fader on its way up to a channel at -10 dB, on
-   a range of -90 to +10, is caught at 200. If its motor still takes it to 818, the channel goes to
-   +5 dB. Reports that keep heading for the target could be ignored, but a hand's would be too.
-2. **Should a fader that's pulled to an end always give that end's value?** It doesn't after a quick
-   flick. A lamp at 25 of 255 has its fader at 100. Reports of 20 and 0 leave it at 15, since the
-   first is too far off to count. The end could win, at the cost of the limit on steepness.
-3. **Should linked channels with different ranges move by the same amount?** They do, which bends
-   rule 9. Four steps of a channel from 0 to 65535 take a linked one from 0 to 255 all the way. Such
-   a link could be refused.
-4. **Should a change from elsewhere to a channel that's beyond a limit restore its differences at
-   once?** It does. A pair at 10 and 90 is pushed to 100 and 100. Setting the second to 99 drops the
-   first to 19. Moving both by one would avoid that leap, and lose the difference.
-5. **Should the faders ever be between two pages?** They may be, so that a pin moves few channels.
-   With 8 faders, pin channel 50, turn the page and unpin it: channels 7 to 14 are shown, and `page`
-   is 0. An unpin could go to a whole page, or the desk could say whether there's one to go back to.
+None.
 
 ## What must always hold
 1. The fader under my finger keeps its channel, and its motor leaves me alone until I let go.
 2. Paging, pinning, linking and opening a group never change a value.
-3. A motor's own movement never changes a value.
+3. A motor's own movement never changes a value, on hardware that cuts its motor on touch.
 4. Linked channels get their exact differences back after I push them against a limit and return.
    Channels that stay linked with each other keep them, whatever I link them with, until a scene
    changes them.
@@ -30,7 +14,7 @@ Each gives what's built, and then the alternative. Faders run from 0 to 1023 unl
 6. A fader that nobody holds shows the right channel, at the right position, under the right label.
 7. An event that's refused changes nothing.
 8. Unless I chose to trust the motors, catching a fader, wherever it is, never makes its value leap.
-9. A small movement of my hand never makes a large change.
+9. A small movement of my hand never makes a large change, on the scale of the channel that I hold.
 10. A fader that's in place, on a channel that isn't linked, takes it smoothly to both ends of its
     range, even the end where it started, if its first report counts.
 11. When I move a channel's fader away from a limit, that channel or one linked with it follows at
@@ -62,8 +46,6 @@ Each gives what's built, and then the alternative. Faders run from 0 to 1023 unl
 - Pinning a channel to the fader that it's on moves no other channel, unless that would leave the
   page empty, the channel is only there because it was held through a change of page or pin, or the
   open group lists it twice.
-- After a pin or an unpin the faders may be between two pages, so the next page may repeat some
-  channels.
 - If an unpin lets all the open view's channels fit on the faders, they are all shown. Pinning again
   goes back to the place that was left.
 - The pages have every channel that isn't pinned, in order, including groups and their members.

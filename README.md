@@ -52,7 +52,7 @@ Faders, channels and pages are numbered from 0. `handle` fails with a `Problem` 
 | `:link(channels)`, `:unlink(channel)` | Has channels move together, with the differences that they have now. Each leaves the link that it was in. See Linking at a limit, below. |
 | `:refresh` | Sends every label and every free fader's position again. |
 
-To light buttons and fill displays, ask `value`, `channel_on`, `is_held`, `pinned_to`, `are_linked`, `open_group`, `page` and `page_count`. A pin or an unpin can leave the faders between two pages, and `page` then gives the earlier. So it may be 0 while there are channels to go back to: don't disable the back button by it.
+To light buttons and fill displays, ask `value`, `channel_on`, `is_held`, `pinned_to`, `are_linked`, `open_group`, `page` and `page_count`.
 
 ## Linking at a limit
 A limit can hide a difference: a pair at 50 and 70 that's faded out shows 0 and 0. Channels that a `:link` names, and that were already linked with each other, keep their exact differences, including what's hidden. That holds for each old link that it draws on. **To take the differences that show, unlink first.**
@@ -75,7 +75,13 @@ A report can't say who moved the fader, so there are two limits.
 - **The faders have to sense touch.** One that's moved without a touch looks like a motor, and is ignored. If the hardware is unplugged, release its held faders, and refresh when it's back.
 - **Set `trust_motors: true` in `Surface` only for sliders on a screen,** which are always where they were sent. The first report of a hold then counts however far off it is, and the limit on steepness still applies. With real motors leave it off, or catching a fader can make its value leap.
 - **Don't pass the engine's echoes of your own changes to `:set`.** An echo of the present value does nothing, but a late one looks like a new change.
-- **Link only channels that share a unit.** They move by the same amount, so a few steps of a 16-bit channel take an 8-bit one through its whole range.
+
+## Limits
+- **The hardware has to cut its motor on touch.** Every report after a hold's first is taken for the hand's, so a motor that runs on under a finger changes the value.
+- **A flick may stop short of the end,** if its first report is too far off to count. On a fader of 1023 steps, a lamp at 25 of 255 has its fader at 100. Reports of 20 and 0 leave it at 15, and the motor lifts the fader again on release.
+- **Linked channels move by the same amount, whatever their ranges.** A few steps of a 16-bit channel take an 8-bit one through its whole range, so link only channels that share a unit.
+- **Setting a channel that's beyond a limit restores its link's differences at once.** If a pair at 10 and 90 has been pushed to 100 and 100, setting the second to 99 drops the first to 19.
+- **The faders may be between two pages** after a pin or an unpin. The next page may then repeat some channels, and `page` gives the earlier of the two. So it may be 0 while there are channels to go back to: don't disable the back button by it.
 - **An event takes time in proportion to the channels times the faders.** We measured about a microsecond for 100 channels on 8 faders, and 2 ms for 65,536 on 64.
 
 ## What's proved
