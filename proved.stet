@@ -132,7 +132,6 @@ pub fn move_and_return(
   for event in events {
     invariant desk.is_moving_from(old desk, fader)
     invariant desk.keeps_pair(old desk, held, partner) and desk.has_surface_of(old desk)
-    invariant every n: Int { desk.are_linked(n, held) == (old desk).are_linked(n, held) }
 
     ends_move = match event {
       :release(released) => released == fader

@@ -127,7 +127,6 @@ pub fn Mix.link(edit self, channels: [Int]) fails Problem {
   shift = 0.clamp(least, most)
 
   for at, joiner in joiners {
-    invariant @strips.size == old @strips.size
     invariant every n, was in old @strips {
       now = @strips[n]
       if channels[..at].has(n) {

@@ -65,7 +65,6 @@ pub proof fn is_never_steep_from_near(
   claim (anchor.shift_at(position, top, low, high) - near).abs() * top
     <= 2 * (high - low) * (position - anchor.position).abs() + top
 
-  is_never_steep(anchor, position, anchor.position, top, low, high)
   prove high - low <= (high - low) * (position - anchor.position).abs()
 }
 
