@@ -23,6 +23,9 @@ fn run(fader_count: Size, channel_count: Size, count: Int) {
   time(edit desk, "pin", count, n => :pin(n % fader_count, n % fader_count))
   time(edit desk, "scene", count, _ => :recall(everything))
   time(edit desk, "link all", count, _ => :link(everything))
+  _ = desk.handle(:set(0, 65535))
+  time(edit desk, "link all at a limit", count, _ => :link(everything))
+  _ = desk.handle(:set(0, 0))
   _ = desk.handle(:touch(0))
   _ = desk.handle(:move(0, 0))
   time(edit desk, "move all", count, n => :move(0, if n % 2 == 0 { 1023 } else { 0 }))
