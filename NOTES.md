@@ -4,7 +4,8 @@
 None.
 
 ## What must always hold
-1. The fader under my finger keeps its channel, and its motor leaves me alone until I let go.
+1. The fader under my finger keeps its channel, and its motor leaves me alone until I let go,
+   whatever I add, remove or regroup.
 2. Paging, pinning, linking and opening a group never change a value.
 3. A motor's own movement never changes a value, on hardware that cuts its motor on touch.
 4. Linked channels get their exact differences back after I push them against a limit and return.
@@ -12,13 +13,17 @@ None.
    changes them.
 5. A value never leaves its channel's range, and I'm told of every value that the desk changes.
 6. A fader that nobody holds shows the right channel, at the right position, under the right label.
-7. An event that's refused changes nothing.
+7. An event that's refused changes nothing, and uses up no channel number.
 8. Unless I chose to trust the motors, catching a fader, wherever it is, never makes its value leap.
 9. A small movement of my hand never makes a large change, on the scale of the channel that I hold.
 10. A fader that's in place, on a channel that isn't linked, takes it smoothly to both ends of its
     range, even the end where it started, if its first report counts.
 11. When I move a channel's fader away from a limit, that channel or one linked with it follows at
-    once, unless another hand is moving them.
+    once, unless another hand is moving them or the channel has been removed.
+12. A removed channel never comes back: no change is reported for it, no free fader shows it, and its
+    number is never given to another.
+13. Adding, removing and regrouping never change another channel's value, or the differences between
+    channels that stay linked.
 
 ## Other rules
 - A change made elsewhere reaches a channel that someone is holding. The value changes, and the
@@ -26,7 +31,8 @@ None.
 - A group's fader is a channel with a value of its own, and moving it doesn't change its members'
   values. Combining the two is the job of the sound or lighting engine.
 - A move begins afresh when its channel is linked or unlinked, or its link is changed from elsewhere.
-  An echo, a second touch, or a change to channels outside its link leaves it alone.
+  An echo, a second touch, an add, a regroup, or a change to channels outside its link leaves it
+  alone. Removing a partner counts as unlinking that partner.
 - Until a new desk has sent a fader anywhere, it expects that fader at its channel's value.
 - The limit on a move's steepness rounds an exact half to the even number, as the scale does. So if
   `top` is odd, a value just half a step below it is shown a step down, and isn't at the end.
@@ -47,9 +53,16 @@ None.
   page empty, the channel is only there because it was held through a change of page or pin, or the
   open group lists it twice.
 - If an unpin lets all the open view's channels fit on the faders, they are all shown. Pinning again
-  goes back to the place that was left.
-- The pages have every channel that isn't pinned, in order, including groups and their members.
+  goes back to the place that was left, unless the view's list has changed meanwhile.
+- The pages have every channel that isn't pinned, including groups and their members. They are in
+  the order of their numbers, except that an added channel goes where it was asked to.
 - A spill shows its group's master only if that is pinned, or is listed among its own members.
 - A member that's listed twice in a group is shown twice.
 - A group opens inside the innermost open group that holds it, and replaces any others. Spilling a
   group that's already open goes back to it. Closing a spill goes back to the page that was left.
+- A view whose list changes keeps its place among the pinned channels too, as far as it can. So a
+  channel that was pinned where it was is still there when it's unpinned after a change elsewhere.
+- A view that's waiting under a spill is taken to begin where it would if it were gone back to now.
+- While every fader is pinned, a view still keeps its place, and its last page is the end of its list.
+- To an open group that doesn't list it, removing a pinned channel is just an unpin.
+- A channel can't be added before itself, though it can be its own member.
