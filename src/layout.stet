@@ -43,7 +43,7 @@ pub fn Layout.plan(self) -> List<Int?> {
   claim every channel in result { fits(channel, @channel_count) }
   claim every fader, channel in result { channel == @channel_for(fader, @start()) }
 
-  pages = @pages()
+  pages = @view.pages(@pins)
   var plan = copy @pins, next = pages.start
   for fader, edit channel in plan {
     invariant next == min(pages.start + @pins[..fader].count(pin => pin is none), pages.places.size)
@@ -107,19 +107,19 @@ fn Layout.go_back_to(edit self, depth: Size) {
 pub fn Layout.page(self) -> Int {
   claim result == if @width() == 0 { 0 } else { @start() / @width() }
 
-  @pages().current()
+  @view.pages(@pins).current()
 }
 
 pub fn Layout.page_count(self) -> Int {
   claim result == if @width() == 0 { 1 } else { max(@paged().size.ceil_div(@width()), 1) }
 
-  @pages().count()
+  @view.pages(@pins).count()
 }
 
 pub fn Layout.go_to_page(edit self, page: Int) fails Problem {
   claim if succeeds { @is_at_page(page) }
 
-  pages = @pages()
+  pages = @view.pages(@pins)
   if not 0 <= page < pages.count() { fail :no_such_page(page) }
   @view.first = pages.first_place(page)
 }
@@ -127,7 +127,7 @@ pub fn Layout.go_to_page(edit self, page: Int) fails Problem {
 pub fn Layout.next_page(edit self) {
   claim @is_after(old self)
 
-  pages = @pages()
+  pages = @view.pages(@pins)
   page = pages.current() + 1
   if page < pages.count() { @view.first = pages.first_place(page) }
 }
@@ -137,12 +137,12 @@ pub fn Layout.next_page(edit self) {
 pub fn Layout.previous_page(edit self) {
   claim @is_before(old self)
 
-  pages = @pages()
+  pages = @view.pages(@pins)
   if pages.start == 0 or pages.width == 0 { return }
   @view.first = pages.first_place((pages.start - 1) / pages.width)
 }
 
-// How a view falls into pages around the present pins.
+// How a view falls into pages around some pins.
 data Pages {
   // Where the channels that aren't pinned are in the row.
   places: List<Size>,
@@ -152,24 +152,24 @@ data Pages {
   start: Size,
 }
 
-fn Layout.pages(self) -> Pages {
-  claim every place in result.places { place < @view.row.size }
+fn View.pages(self, pins: [Int?]) -> Pages {
+  claim every place in result.places { place < @row.size }
   claim result.start <= result.places.size
-  claim result.width == @width() and result.start == @start()
-  claim result.places.size == @paged().size
+  claim result.width == width_of(pins) and result.start == @start(pins)
+  claim result.places.size == @paged(pins).size
   claim every n, place in result.places {
-    @view.row[place] == @paged()[n] and @paged_before(place + 1) == n + 1
+    @row[place] == @paged(pins)[n] and @paged_before(pins, place + 1) == n + 1
   }
 
   var places = List<Size>()
-  for place, channel in @view.row {
-    invariant places.count(at => at < @view.first) == @paged_before(min(place, @view.first))
+  for place, channel in @row {
+    invariant places.count(at => at < @first) == @paged_before(pins, min(place, @first))
 
-    if not @pins.has(channel) { places.push(place) }
+    if not pins.has(channel) { places.push(place) }
   }
 
-  width = @pins.count(pin => pin is none)
-  passed = places.count(place => place < @view.first)
+  width = pins.count(pin => pin is none)
+  passed = places.count(place => place < @first)
 
   start = if places.size <= width {
     0  // They all fit.
@@ -238,23 +238,29 @@ spec fn unpinned_fader(pins: [Int?], rank: Int) -> Int {
   if rank < rest.count(pin => pin is none) { unpinned_fader(rest, rank) } else { rest.size }
 }
 
-// The channels that are paged through: those of the open view that aren't pinned, in order.
-pub spec fn Layout.paged(self) -> [Int] { @view.row.filter(channel => not @pins.has(channel)) }
+// The channels that are paged through: those of the view that aren't pinned, in order.
+spec fn View.paged(self, pins: [Int?]) -> [Int] { @row.filter(channel => not pins.has(channel)) }
 
 // How many of them come before this place in the row.
-spec fn Layout.paged_before(self, place: Int) -> Int {
-  @view.row[..place.clamp(0, @view.row.size)].count(channel => not @pins.has(channel))
+spec fn View.paged_before(self, pins: [Int?], place: Int) -> Int {
+  @row[..place.clamp(0, @row.size)].count(channel => not pins.has(channel))
 }
 
 // The number of faders that aren't pinned.
-pub spec fn Layout.width(self) -> Int { @pins.count(pin => pin is none) }
+spec fn width_of(pins: [Int?]) -> Int { pins.count(pin => pin is none) }
 
 // How many of the paged channels come before those on the faders.
-pub spec fn Layout.start(self) -> Int {
-  if @paged().size <= @width() { return 0 }
-  passed = @paged_before(@view.first)
-  if passed < @paged().size { passed } else { @paged().size - @width() }
+spec fn View.start(self, pins: [Int?]) -> Int {
+  if @paged(pins).size <= width_of(pins) { return 0 }
+  passed = @paged_before(pins, @first)
+  if passed < @paged(pins).size { passed } else { @paged(pins).size - width_of(pins) }
 }
+
+pub spec fn Layout.paged(self) -> [Int] { @view.paged(@pins) }
+
+pub spec fn Layout.width(self) -> Int { width_of(@pins) }
+
+pub spec fn Layout.start(self) -> Int { @view.start(@pins) }
 
 // A fader has its pin. The others have the paged channels in order from `start`, while those last.
 pub spec fn Layout.channel_for(self, fader: Int, start: Int) -> Int? {
