@@ -63,6 +63,8 @@ pub type Event =
   // It's refused if they could then never all be within their ranges.
   | link(channels: List<Int>)
   | unlink(channel: Int)
+  // Gives a channel a new list of members. With none, it's a plain channel.
+  | regroup(channel: Int, members: List<Int>)
   // Asks for every label and every free fader's position, as when the hardware is plugged in.
   | refresh
 
@@ -384,6 +386,7 @@ pub fn Desk.handle(edit self, event: Event) -> Update fails Problem {
       @link([channel])
       prove @has_moves_of(old self, event)
     }
+    :regroup(channel, members) => @regroup(channel, members)
     :refresh => @refresh()
   }
 
@@ -391,6 +394,9 @@ pub fn Desk.handle(edit self, event: Event) -> Update fails Problem {
 }
 
 pub fn Desk.value(self, channel: Int) -> Value? { (try @mix.strips.get(channel)).value() }
+
+// A channel's members, in the order that a spill shows them. A plain channel has an empty list.
+pub fn Desk.members(self, channel: Int) -> List<Int>? { (try @mix.strips.get(channel)).members }
 
 pub fn Desk.are_linked(self, a: Int, b: Int) -> Bool {
   @value(a) is not none and @value(b) is not none and @mix.are_linked(a, b)
@@ -512,6 +518,11 @@ fn Desk.link(edit self, channels: [Int]) fails Problem {
     :moving(anchor) = fader.grip else continue
     if channels.has(channel) or @mix.is_stranded(channel, anchor.shift) { fader.drop_anchor() }
   }
+}
+
+fn Desk.regroup(edit self, channel: Int, members: [Int]) fails Problem {
+  @mix.regroup(channel, members)
+  @layout.regroup(channel, members)
 }
 
 fn Desk.refresh(edit self) {

@@ -2,6 +2,7 @@
 //
 // Pinned channels stay on their faders. The other channels are paged across the other faders.
 
+import ./listing { find_again }
 import ./mix { all_fit, fits }
 import ./problem { Problem }
 
@@ -104,6 +105,47 @@ fn Layout.go_back_to(edit self, depth: Size) {
   @outer.truncate(depth)
 }
 
+// Gives a group's view its new members, if it's open.
+pub fn Layout.regroup(edit self, group: Int, members: [Int]) {
+  proved require all_fit(members, @channel_count)
+
+  for edit view in @outer {
+    if view.group == group { view.relist(members, @pins, @pins) }
+  }
+
+  if @view.group == group { @view.relist(members, @pins, @pins) }
+  @close_empty_groups()
+}
+
+// The other groups stay open, even those that were opened inside these.
+fn Layout.close_empty_groups(edit self) {
+  @outer.retain(view => not view.is_empty_group())
+  if @view.is_empty_group() { @close_spill() }
+}
+
+fn View.is_empty_group(self) -> Bool { @group is not none and @row.is_empty() }
+
+// Gives the view another row, and keeps the faders' place in it. The pins may be changing too.
+fn View.relist(edit self, take row: List<Int>, old_pins: [Int?], pins: [Int?]) {
+  if row == @row { return }
+  was = replace(edit self, View { group: @group, row })
+  old_pages = was.pages(old_pins)
+  if old_pages.start == 0 { return }
+
+  pages = @pages(pins)
+  old_paged = old_pages.places.map(place => was.row[place])
+  paged = pages.places.map(place => @row[place])
+  start = find_again(old_paged, old_pages.start, paged) else {
+    @first = pages.place_after(pages.last_start())
+    return
+  }
+
+  // Any place since the unpinned channel before it shows the same. But the place among the pinned
+  // ones is kept too, or else unpinning one of them would shift the faders.
+  place = find_again(was.row, was.first, @row) else @row.size
+  @first = place.clamp(pages.place_after(start), pages.places[start])
+}
+
 pub fn Layout.page(self) -> Int {
   claim result == if @width() == 0 { 0 } else { @start() / @width() }
 
@@ -196,7 +238,20 @@ fn Pages.first_place(self, page: Int) -> Size {
   proved require 0 <= page < @count()
   proved require every place in @places { place < 1 << 56 }
 
-  if page == 0 { 0 } else { @places[page * @width - 1] + 1 }
+  @place_after(page * @width)
+}
+
+// The place in the row that's just after this many of the channels that aren't pinned.
+fn Pages.place_after(self, passed: Int) -> Size {
+  proved require 0 <= passed <= @places.size
+  proved require every place in @places { place < 1 << 56 }
+
+  if passed == 0 { 0 } else { @places[passed - 1] + 1 }
+}
+
+// How many of the places come before the last page. With no faders to show them on, they all do.
+fn Pages.last_start(self) -> Int {
+  if @width == 0 { @places.size } else { (@count() - 1) * @width }
 }
 
 // While some fader isn't pinned, every channel of the open view is on a fader on some page.

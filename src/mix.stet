@@ -232,6 +232,12 @@ pub fn Mix.rename(edit self, channel: Int, label: Str) fails Problem {
   @strips[@checked_channel(channel)].label = label
 }
 
+pub fn Mix.regroup(edit self, channel: Int, members: [Int]) fails Problem {
+  group = @checked_channel(channel)
+  for member in members { _ = @checked_channel(member) }
+  @strips[group].members = members
+}
+
 // Whether this shift has every channel in this one's link beyond a limit, as it may once the
 // channel that pushed them there has left.
 pub fn Mix.is_stranded(self, channel: Int, shift: Shift) -> Bool {

@@ -152,6 +152,7 @@ spec fn Desk.accepts(self, event: Event) -> Bool {
     :pin(fader, channel) => 0 <= fader < @faders.size and @has_channel(channel)
     :spill(group) => @has_channel(group) and not @mix.strips[group].members.is_empty()
     :link(channels) => @mix.can_link(channels)
+    :regroup(channel, members) => @has_channel(channel) and all_fit(members, @mix.strips.size)
     :next_page | :previous_page | :close_spill | :refresh => true
   }
 }

@@ -64,7 +64,7 @@ fn random_event(edit rng: Rng, model: Model, surface: Surface, channels: [Channe
 fn check_queries(desk: Desk, model: Model) {
   values = model.values()
   for a, value in values {
-    expect desk.value(a) == value
+    expect desk.value(a) == value and desk.members(a) == model.members(a)
     for b in 0..values.size { expect desk.are_linked(a, b) == model.are_linked(a, b) }
   }
 
@@ -83,6 +83,28 @@ fn linking_event(edit rng: Rng, model: Model, surface: Surface, channels: [Chann
   match rng.below(4) {
     0 => :link(List.filled_by(2 + rng.below(5), _ => rng.below(channels.size)))
     1 => :set(channel, random_number(edit rng, channels[channel].low, channels[channel].high))
+    else => random_event(edit rng, model, surface, channels)
+  }
+}
+
+// Groups are changed while they're open, and often only a little, so that there's a place to keep.
+fn changing_event(edit rng: Rng, model: Model, surface: Surface, channels: [Channel]) -> Event {
+  channel = random_number(edit rng, 0, channels.size - 1)
+  group = if rng.below(2) == 0 { model.open_group() else channel } else { channel }
+  var members = if 0 <= group < channels.size { model.members(group) } else { [] }
+  if rng.below(8) == 0 { members.clear() }
+  if rng.below(4) == 0 { rng.shuffle(edit members) }
+  members.retain(_ => rng.below(5) > 0)
+  for _ in 0..rng.below(4) {
+    members.insert(rng.below(members.size + 1), random_number(edit rng, 0, channels.size - 1))
+  }
+
+  match rng.below(20) {
+    0..=3 => :regroup(group, members)
+    4..=7 => :next_page
+    8..=9 => :spill(channel)
+    10 => :pin(rng.below(surface.faders), channel)
+    11..=12 => :unpin(rng.below(surface.faders))
     else => random_event(edit rng, model, surface, channels)
   }
 }
@@ -115,4 +137,8 @@ test "the desk gives exactly the plain model's answers" (seed: u64, trust_motors
 
 test "so it does when channels are linked again and again" (seed: u64, trust_motors: Bool) {
   check_sessions(seed, trust_motors, linking_event)
+}
+
+test "so it does when the channels and groups keep changing" (seed: u64, trust_motors: Bool) {
+  check_sessions(seed, trust_motors, changing_event)
 }

@@ -6,6 +6,11 @@ pub fn percent(label: Str, value: Int) -> Channel { Channel { label, low: 0, hig
 // Channel n is called "Ch n", and starts at n.
 pub fn numbered(count: Int) -> List<Channel> { List.filled_by(count, n => percent("Ch {n}", n)) }
 
+// Channel n is called "Ch n", and they start at 5, 10, 15 and so on.
+pub fn by_fives(count: Int) -> List<Channel> {
+  List.filled_by(count, n => percent("Ch {n}", 5 * (n + 1)))
+}
+
 // A desk that has already sent its first update.
 pub fn desk_with(fader_count: Int, channels: [Channel]) -> Desk {
   var desk = Desk.new(Surface { faders: fader_count, top: 100 }, channels)

@@ -56,6 +56,8 @@ pub fn Model.new(surface: Surface, channels: [Channel]) -> Model {
 
 pub fn Model.values(self) -> List<Int> { @levels.map(level => level.value()) }
 
+pub fn Model.members(self, channel: Int) -> List<Int> { @levels[channel].members }
+
 pub fn Model.are_linked(self, a: Int, b: Int) -> Bool { @levels[a].link == @levels[b].link }
 
 pub fn Model.open_group(self) -> Int? { @row().group }
@@ -101,6 +103,11 @@ pub fn Model.handle(edit self, event: Event) -> Update? {
     :close_spill => if @rows.size > 1 { _ = @rows.pop() }
     :link(channels) => @link(channels)
     :unlink(channel) => @link([channel])
+    :regroup(channel, members) => {
+      was = copy self
+      @levels[channel].members = members
+      @update_rows(was, was.rows[0].channels)
+    }
     :refresh => for edit slot in @slots { (slot.sent_target, slot.sent_label) = (none, none) }
   }
 
@@ -128,6 +135,7 @@ fn Model.accepts(self, event: Event) -> Bool {
     :spill(group) => @levels.get(group) is some(level) and level.members.size > 0
     :link(channels) => channels.all(channel => 0 <= channel < @levels.size)
       and can_all_be_in_range(channels.map(channel => @joining(channels, channel)))
+    :regroup(channel, members) => (members + [channel]).all(n => 0 <= n < @levels.size)
     :next_page | :previous_page | :close_spill | :refresh => true
   }
 }
@@ -289,6 +297,49 @@ fn Model.spill(edit self, group: Int) {
     while not @row().channels.has(group) { _ = @rows.pop() }
     @rows.push(Row { group, channels: @levels[group].members })
   }
+}
+
+// Gives each open row the channels that it now has to have, and closes the groups that have none.
+fn Model.update_rows(edit self, was: Model, all_channels: [Int]) {
+  var rows = List<Row>()
+  for row in was.rows {
+    channels: List<Int> = if row.group is some(n) { @levels[n].members } else { all_channels }
+    if row.group is not none and channels.is_empty() { continue }
+    if channels == row.channels {
+      rows.push(row)
+    } else {
+      now = @showing(Row { group: row.group, channels })
+      rows.push(Row { ..now.row(), passed: now.kept_place(was.showing(row)) })
+    }
+  }
+
+  @rows = rows
+}
+
+// This desk, as it would be with just this row open.
+fn Model.showing(self, row: Row) -> Model { Model { ..self, rows: [row] } }
+
+// How many channels of the open row have to be passed, for it to begin where it did.
+fn Model.kept_place(self, was: Model) -> Int {
+  if was.skipped() == 0 { return 0 }
+  (old_listings, listings) = (listings_of(was.row()), listings_of(@row()))
+  kept = was.places()[was.skipped()..].filter_map(place => listings.find(old_listings[place]))
+  var place = kept.first() else {
+    earlier = if @width() == 0 { @places().size } else { (@page_count() - 1) * @width() }
+    return (@places().first_items(earlier).last() else -1) + 1
+  }
+
+  // It goes back over the pinned channels, as far as the first that hadn't been passed.
+  unpassed = old_listings[was.row().passed..].filter_map(listing => listings.find(listing))
+  while place > (unpassed.first() else place) and not @places().has(place - 1) { place -= 1 }
+  place
+}
+
+// Each channel of a row, and how many times it has come before.
+fn listings_of(row: Row) -> List<(Int, Int)> {
+  List.filled_by(row.channels.size, n => {
+    (row.channels[n], row.channels[..n].count(channel => channel == row.channels[n]))
+  })
 }
 
 fn Model.plan(self) -> List<Int?> {
