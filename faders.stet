@@ -65,6 +65,9 @@ pub type Event =
   | unlink(channel: Int)
   // Gives a channel a new list of members. With none, it's a plain channel.
   | regroup(channel: Int, members: List<Int>)
+  // Adds a channel with the number that `next_channel` gives. In the pages it goes just before the
+  // channel that's named, or else last. Its value isn't reported back.
+  | add(channel: Channel, before: Int?)
   // Asks for every label and every free fader's position, as when the hardware is plugged in.
   | refresh
 
@@ -387,6 +390,7 @@ pub fn Desk.handle(edit self, event: Event) -> Update fails Problem {
       prove @has_moves_of(old self, event)
     }
     :regroup(channel, members) => @regroup(channel, members)
+    :add(channel, before) => @add(channel, before)
     :refresh => @refresh()
   }
 
@@ -397,6 +401,9 @@ pub fn Desk.value(self, channel: Int) -> Value? { (try @mix.strips.get(channel))
 
 // A channel's members, in the order that a spill shows them. A plain channel has an empty list.
 pub fn Desk.members(self, channel: Int) -> List<Int>? { (try @mix.strips.get(channel)).members }
+
+// The number that the next added channel will get. It's also how many values a scene needs.
+pub fn Desk.next_channel(self) -> Int { @mix.strips.size }
 
 pub fn Desk.are_linked(self, a: Int, b: Int) -> Bool {
   @value(a) is not none and @value(b) is not none and @mix.are_linked(a, b)
@@ -523,6 +530,12 @@ fn Desk.link(edit self, channels: [Int]) fails Problem {
 fn Desk.regroup(edit self, channel: Int, members: [Int]) fails Problem {
   @mix.regroup(channel, members)
   @layout.regroup(channel, members)
+}
+
+fn Desk.add(edit self, channel: Channel, before: Int?) fails Problem {
+  if before is some(named) { _ = @mix.checked_channel(named) }
+  @mix.add(channel)
+  @layout.add(before)
 }
 
 fn Desk.refresh(edit self) {

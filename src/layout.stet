@@ -105,6 +105,15 @@ fn Layout.go_back_to(edit self, depth: Size) {
   @outer.truncate(depth)
 }
 
+// Gives the next channel a place among all the channels: just before another, or else last.
+pub fn Layout.add(edit self, before: Int?) {
+  edit all = if @outer.is_empty() { @view } else { @outer[0] }
+  var row = copy all.row
+  row.insert(row.find_where(channel => channel == before) else row.size, @channel_count)
+  all.relist(row, @pins, @pins)
+  @channel_count += 1
+}
+
 // Gives a group's view its new members, if it's open.
 pub fn Layout.regroup(edit self, group: Int, members: [Int]) {
   proved require all_fit(members, @channel_count)

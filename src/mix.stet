@@ -5,7 +5,8 @@ import ./scale {
   Anchor, Position, Shift, Value, interpolate, is_never_steep, is_never_steep_from_near,
 }
 
-// The caller's description of a channel. A channel's number is its place in their list, from 0.
+// The caller's description of a channel. Channels are numbered from 0, in the order they were
+// given.
 pub data Channel {
   label: Text,
   low: Value,
@@ -32,6 +33,14 @@ pub type Strip {
   pub readonly base: Value,
   pub readonly shift: Shift = 0,
 } where low < high
+
+// A channel as the caller described it. It's for the mix to say whether its members exist.
+fn Strip.new(number: Int, channel: Channel, link: Int) -> Strip fails Problem {
+  Channel { label, low, high, value, members } = channel
+  if low >= high { fail :empty_range(number) }
+  if not low <= value <= high { fail :value_out_of_range(number, value) }
+  Strip { label, low, high, members, link, base: value }
+}
 
 pub fn Strip.value(self) -> Value {
   claim @low <= result <= @high
@@ -83,14 +92,12 @@ pub fn Mix.new(channels: [Channel]) -> Mix fails Problem {
   for number, channel in channels {
     invariant every strip in strips { all_fit(strip.members, channels.size) }
 
-    Channel { label, low, high, value, members } = channel
-    if low >= high { fail :empty_range(number) }
-    if not low <= value <= high { fail :value_out_of_range(number, value) }
-    for member in members {
+    strip = Strip.new(number, channel, link: number)
+    for member in strip.members {
       if not 0 <= member < channels.size { fail :no_such_channel(member) }
     }
 
-    strips.push(Strip { label, low, high, members, link: number, base: value })
+    strips.push(strip)
   }
 
   Mix { strips, next_link: channels.size }
@@ -238,6 +245,18 @@ pub fn Mix.regroup(edit self, channel: Int, members: [Int]) fails Problem {
   @strips[group].members = members
 }
 
+// Gives a channel the next number, by which it may list itself as a member.
+pub fn Mix.add(edit self, channel: Channel) fails Problem {
+  number = @strips.size
+  strip = Strip.new(number, channel, link: @next_link)
+  for member in strip.members {
+    if member != number { _ = @checked_channel(member) }
+  }
+
+  @strips.push(strip)
+  @next_link += 1
+}
+
 // Whether this shift has every channel in this one's link beyond a limit, as it may once the
 // channel that pushed them there has left.
 pub fn Mix.is_stranded(self, channel: Int, shift: Shift) -> Bool {
@@ -369,6 +388,13 @@ pub spec fn Mix.is_described_by(self, channels: [Channel]) -> Bool {
       and strip.value() == value
       and every m, other in @strips { m == n or other.link != strip.link }
   }
+}
+
+// Whether a description makes sense, and each member exists or is the channel that's being added.
+pub spec fn Mix.can_add(self, channel: Channel) -> Bool {
+  channel.low < channel.high
+    and channel.low <= channel.value <= channel.high
+    and all_fit(channel.members, @strips.size + 1)
 }
 
 // Whether each channel in this one's link would have its present value at this shift.

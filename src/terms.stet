@@ -153,6 +153,7 @@ spec fn Desk.accepts(self, event: Event) -> Bool {
     :spill(group) => @has_channel(group) and not @mix.strips[group].members.is_empty()
     :link(channels) => @mix.can_link(channels)
     :regroup(channel, members) => @has_channel(channel) and all_fit(members, @mix.strips.size)
+    :add(channel, before) => @mix.can_add(channel) and fits(before, @mix.strips.size)
     :next_page | :previous_page | :close_spill | :refresh => true
   }
 }

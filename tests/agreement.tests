@@ -73,6 +73,7 @@ fn check_queries(desk: Desk, model: Model) {
       == (slot.channel, slot.is_held, slot.pin)
   }
 
+  expect desk.next_channel() == values.size
   expect (desk.open_group(), desk.page(), desk.page_count())
     == (model.open_group(), model.page(), model.page_count())
 }
@@ -105,6 +106,12 @@ fn changing_event(edit rng: Rng, model: Model, surface: Surface, channels: [Chan
     8..=9 => :spill(channel)
     10 => :pin(rng.below(surface.faders), channel)
     11..=12 => :unpin(rng.below(surface.faders))
+    13 if channels.size < 14 => {
+      (high, value) = (random_number(edit rng, 1, 50), random_number(edit rng, 0, 20))
+      if rng.below(2) == 0 { members.push(channels.size + rng.below(8) / 7) }
+      before: Int? = if rng.below(3) == 0 { none } else { channel }
+      :add(Channel { label: "Guest", low: 0, high, value, members }, before)
+    }
     else => random_event(edit rng, model, surface, channels)
   }
 }
@@ -118,7 +125,7 @@ fn check_sessions(
   for _ in 0..5 {
     top = [1, 12, 100, 101, 255][rng.below(5)]
     surface = Surface { faders: 1 + rng.below(4), top, trust_motors }
-    channels = random_channels(edit rng)
+    var channels = random_channels(edit rng)
     var desk = Desk.new(surface, channels), model = Model.new(surface, channels)
     for step in 0..300 {
       check_queries(desk, model)
@@ -127,6 +134,7 @@ fn check_sessions(
 
       // The step and the event are here to be shown by a failure.
       expect (step, event, update) == (step, event, model.handle(event))
+      if update is not none and event is :add(channel, _) { channels.push(channel) }
     }
   }
 }

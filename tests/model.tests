@@ -108,11 +108,12 @@ pub fn Model.handle(edit self, event: Event) -> Update? {
       @levels[channel].members = members
       @update_rows(was, was.rows[0].channels)
     }
+    :add(channel, named) => @add(channel, named)
     :refresh => for edit slot in @slots { (slot.sent_target, slot.sent_label) = (none, none) }
   }
 
   var update = @show()
-  for channel, value in @values() {
+  for channel, value in @values().first_items(before.size) {
     is_supplied = event is :recall(_) or (event is :set(named, _) and named == channel)
     if value != before[channel] and not is_supplied {
       update.changes.push(Change { channel, value })
@@ -136,6 +137,10 @@ fn Model.accepts(self, event: Event) -> Bool {
     :link(channels) => channels.all(channel => 0 <= channel < @levels.size)
       and can_all_be_in_range(channels.map(channel => @joining(channels, channel)))
     :regroup(channel, members) => (members + [channel]).all(n => 0 <= n < @levels.size)
+    :add(channel, named) => channel.low < channel.high
+      and channel.low <= channel.value <= channel.high
+      and channel.members.all(n => 0 <= n <= @levels.size)
+      and (named is none or @rows[0].channels.any(n => n == named))
     :next_page | :previous_page | :close_spill | :refresh => true
   }
 }
@@ -258,7 +263,7 @@ fn can_all_be_in_range(levels: [Level]) -> Bool {
 }
 
 fn Model.link(edit self, channels: [Int]) {
-  link = 1 + (@levels.map(level => level.link).max() else 0)
+  link = @unused_link()
   joined = channels.map(n => Level { ..@joining(channels, n), link })
   for at, n in channels { @levels[n] = joined[at] }
 
@@ -267,6 +272,23 @@ fn Model.link(edit self, channels: [Int]) {
     start = @slots[fader].start else continue
     if channels.has(channel) or @slack(channel, start.wanted) != 0 { @slots[fader].start = none }
   }
+}
+
+fn Model.unused_link(self) -> Int { 1 + (@levels.map(level => level.link).max() else 0) }
+
+fn Model.add(edit self, channel: Channel, before: Int?) {
+  (was, number) = (copy self, @levels.size)
+  Channel { label, low, high, value, members } = channel
+  @levels.push(Level { label, low, high, members, wanted: value, link: @unused_link() })
+
+  var all_channels = List<Int>()
+  for n in was.rows[0].channels {
+    if n == before { all_channels.push(number) }
+    all_channels.push(n)
+  }
+
+  if before is none { all_channels.push(number) }
+  @update_rows(was, all_channels)
 }
 
 fn Model.row(self) -> Row { @rows.last() else panic("no row") }
