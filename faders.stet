@@ -43,8 +43,8 @@ pub type Event =
   | move(fader: Int, position: Int)
   // A value that was changed elsewhere. It isn't reported back, but linked channels follow it.
   | set(channel: Int, value: Int)
-  // A whole scene from elsewhere, with a value for each channel. Linked channels take the scene's
-  // differences.
+  // A whole scene from elsewhere, with a value for each number that has ever been given. Those for
+  // removed channels are ignored. Linked channels take the scene's differences.
   | recall(values: List<Int>)
   | rename(channel: Int, label: Text)
   // The page buttons do nothing at either end.
@@ -68,6 +68,9 @@ pub type Event =
   // Adds a channel with the number that `next_channel` gives. In the pages it goes just before the
   // channel that's named, or else last. Its value isn't reported back.
   | add(channel: Channel, before: Int?)
+  // Takes a channel away for good, and the others keep their numbers. A fader that's holding it
+  // keeps it until the release, but changes nothing.
+  | remove(channel: Int)
   // Asks for every label and every free fader's position, as when the hardware is plugged in.
   | refresh
 
@@ -391,16 +394,21 @@ pub fn Desk.handle(edit self, event: Event) -> Update fails Problem {
     }
     :regroup(channel, members) => @regroup(channel, members)
     :add(channel, before) => @add(channel, before)
+    :remove(channel) => @remove(channel)
     :refresh => @refresh()
   }
 
   @update_surface(changes)
 }
 
-pub fn Desk.value(self, channel: Int) -> Value? { (try @mix.strips.get(channel)).value() }
+pub fn Desk.value(self, channel: Int) -> Value? {
+  if @mix.has(channel) { @mix.strips[channel].value() } else { none }
+}
 
 // A channel's members, in the order that a spill shows them. A plain channel has an empty list.
-pub fn Desk.members(self, channel: Int) -> List<Int>? { (try @mix.strips.get(channel)).members }
+pub fn Desk.members(self, channel: Int) -> List<Int>? {
+  if @mix.has(channel) { @mix.strips[channel].members } else { none }
+}
 
 // The number that the next added channel will get. It's also how many values a scene needs.
 pub fn Desk.next_channel(self) -> Int { @mix.strips.size }
@@ -410,6 +418,7 @@ pub fn Desk.are_linked(self, a: Int, b: Int) -> Bool {
 }
 
 // The channel that a fader controls now. It's none for an empty fader, or one that doesn't exist.
+// A held fader may still have a channel that has been removed.
 pub fn Desk.channel_on(self, fader: Int) -> Int? { (try @faders.get(fader)).channel }
 
 pub fn Desk.is_held(self, fader: Int) -> Bool {
@@ -454,7 +463,7 @@ fn Desk.move(edit self, number: Int, position: Int) -> List<Change> fails Proble
 
   from = @faders[number].report(position, @top, @trust_motors) else return []
   channel = @faders[number].channel else return []
-  if position == from { return [] }
+  if position == from or not @mix.has(channel) { return [] }
   anchor = match @faders[number].grip {
     :free(_) => return []  // It was the motor that moved it.
     :caught | :resting if @is_being_moved(channel) => return []
@@ -536,6 +545,12 @@ fn Desk.add(edit self, channel: Channel, before: Int?) fails Problem {
   if before is some(named) { _ = @mix.checked_channel(named) }
   @mix.add(channel)
   @layout.add(before)
+}
+
+fn Desk.remove(edit self, channel: Int) fails Problem {
+  @link([channel])
+  @mix.remove(channel)
+  @layout.remove(channel)
 }
 
 fn Desk.refresh(edit self) {

@@ -114,6 +114,23 @@ pub fn Layout.add(edit self, before: Int?) {
   @channel_count += 1
 }
 
+// Takes a channel from every pin and every view, and closes it if it's an open group.
+pub fn Layout.remove(edit self, channel: Int) {
+  old_pins = copy @pins
+  for edit pin in @pins {
+    if pin == channel { pin = none }
+  }
+
+  for edit view in @outer { view.relist(view.row_without(channel), old_pins, @pins) }
+  @view.relist(@view.row_without(channel), old_pins, @pins)
+  @close_empty_groups()
+}
+
+// A group that's removed has no members.
+fn View.row_without(self, channel: Int) -> List<Int> {
+  if @group == channel { [] } else { @row.filter(other => other != channel) }
+}
+
 // Gives a group's view its new members, if it's open.
 pub fn Layout.regroup(edit self, group: Int, members: [Int]) {
   proved require all_fit(members, @channel_count)

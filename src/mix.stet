@@ -32,6 +32,9 @@ pub type Strip {
   // Its value at a shift of 0, where every channel in its link is within its range.
   pub readonly base: Value,
   pub readonly shift: Shift = 0,
+  // A removed channel keeps its strip, so that its number stays taken, and so that a fader that's
+  // holding it keeps its label.
+  pub readonly is_removed: Bool = false,
 } where low < high
 
 // A channel as the caller described it. It's for the mix to say whether its members exist.
@@ -103,8 +106,13 @@ pub fn Mix.new(channels: [Channel]) -> Mix fails Problem {
   Mix { strips, next_link: channels.size }
 }
 
+// Whether a channel exists: it has been given its number, and hasn't been removed.
+pub fn Mix.has(self, channel: Int) -> Bool {
+  @strips.get(channel) is some(strip) and not strip.is_removed
+}
+
 pub fn Mix.checked_channel(self, channel: Int) -> Int fails Problem {
-  if not 0 <= channel < @strips.size { fail :no_such_channel(channel) }
+  if not @has(channel) { fail :no_such_channel(channel) }
   channel
 }
 
@@ -202,7 +210,7 @@ pub fn Mix.set(edit self, channel: Int, value: Int) -> List<Change> fails Proble
   @shift_link(strip.link, value - strip.base).filter(change => change.channel != channel)
 }
 
-// Takes a value for every channel, and returns the links in which any changed. Those have their
+// Takes a value for every number, and returns the links in which any changed. Those have their
 // differences set by the new values, and the others still remember what lies beyond a limit.
 pub fn Mix.recall(edit self, values: [Int]) -> Set<Int> fails Problem {
   claim @strips.size == old @strips.size
@@ -220,6 +228,7 @@ pub fn Mix.recall(edit self, values: [Int]) -> Set<Int> fails Problem {
 
   var changed = Set<Int>()
   for channel, strip in @strips {
+    if strip.is_removed { continue }
     value = values[channel]
     if not strip.low <= value <= strip.high { fail :value_out_of_range(channel, value) }
     if value != strip.value() { changed.add(strip.link) }
@@ -255,6 +264,15 @@ pub fn Mix.add(edit self, channel: Channel) fails Problem {
 
   @strips.push(strip)
   @next_link += 1
+}
+
+// Takes away a channel that has already left its link.
+pub fn Mix.remove(edit self, channel: Int) {
+  proved require @has(channel)
+
+  for edit strip in @strips { strip.members.retain(member => member != channel) }
+  @strips[channel].members = []
+  @strips[channel].is_removed = true
 }
 
 // Whether this shift has every channel in this one's link beyond a limit, as it may once the

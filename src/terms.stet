@@ -147,7 +147,7 @@ spec fn Desk.accepts(self, event: Event) -> Bool {
     :move(fader, position) => 0 <= fader < @faders.size and 0 <= position <= @top
     :set(channel, value) => @allows(channel, value)
     :recall(values) => @allows_scene(values)
-    :rename(channel, _) | :unlink(channel) => @has_channel(channel)
+    :rename(channel, _) | :unlink(channel) | :remove(channel) => @has_channel(channel)
     :go_to_page(page) => 0 <= page < @page_count()
     :pin(fader, channel) => 0 <= fader < @faders.size and @has_channel(channel)
     :spill(group) => @has_channel(group) and not @mix.strips[group].members.is_empty()

@@ -64,8 +64,15 @@ fn random_event(edit rng: Rng, model: Model, surface: Surface, channels: [Channe
 fn check_queries(desk: Desk, model: Model) {
   values = model.values()
   for a, value in values {
-    expect desk.value(a) == value and desk.members(a) == model.members(a)
-    for b in 0..values.size { expect desk.are_linked(a, b) == model.are_linked(a, b) }
+    if model.has(a) {
+      expect desk.value(a) == value and desk.members(a) == model.members(a)
+    } else {
+      expect desk.value(a) is none and desk.members(a) is none
+    }
+
+    for b in 0..values.size {
+      expect desk.are_linked(a, b) == (model.has(a) and model.has(b) and model.are_linked(a, b))
+    }
   }
 
   for fader, slot in model.slots {
@@ -88,30 +95,41 @@ fn linking_event(edit rng: Rng, model: Model, surface: Surface, channels: [Chann
   }
 }
 
+// Any number may name a channel that has been removed, but most don't.
+fn random_channel(edit rng: Rng, model: Model, count: Int) -> Int {
+  present = List.filled_by(count, n => n).filter(n => model.has(n))
+  if rng.below(12) > 0 and rng.choice(present) is some(channel) { return channel }
+  random_number(edit rng, 0, count - 1)
+}
+
 // Groups are changed while they're open, and often only a little, so that there's a place to keep.
+// Channels are removed while they're held, linked and pinned.
 fn changing_event(edit rng: Rng, model: Model, surface: Surface, channels: [Channel]) -> Event {
-  channel = random_number(edit rng, 0, channels.size - 1)
+  channel = random_channel(edit rng, model, channels.size)
   group = if rng.below(2) == 0 { model.open_group() else channel } else { channel }
   var members = if 0 <= group < channels.size { model.members(group) } else { [] }
   if rng.below(8) == 0 { members.clear() }
   if rng.below(4) == 0 { rng.shuffle(edit members) }
   members.retain(_ => rng.below(5) > 0)
   for _ in 0..rng.below(4) {
-    members.insert(rng.below(members.size + 1), random_number(edit rng, 0, channels.size - 1))
+    members.insert(rng.below(members.size + 1), random_channel(edit rng, model, channels.size))
   }
 
-  match rng.below(20) {
+  match rng.below(32) {
     0..=3 => :regroup(group, members)
     4..=7 => :next_page
     8..=9 => :spill(channel)
     10 => :pin(rng.below(surface.faders), channel)
     11..=12 => :unpin(rng.below(surface.faders))
-    13 if channels.size < 14 => {
+    13..=14 | 19 if model.channel_count() < 10 => {
       (high, value) = (random_number(edit rng, 1, 50), random_number(edit rng, 0, 20))
       if rng.below(2) == 0 { members.push(channels.size + rng.below(8) / 7) }
       before: Int? = if rng.below(3) == 0 { none } else { channel }
       :add(Channel { label: "Guest", low: 0, high, value, members }, before)
     }
+    15 => :remove(channel)
+    16 => :remove(model.slots[rng.below(surface.faders)].channel else channel)
+    17..=18 => :link([channel, random_channel(edit rng, model, channels.size)])
     else => random_event(edit rng, model, surface, channels)
   }
 }

@@ -56,6 +56,11 @@ pub fn Model.new(surface: Surface, channels: [Channel]) -> Model {
 
 pub fn Model.values(self) -> List<Int> { @levels.map(level => level.value()) }
 
+// A channel exists for as long as it's in the outermost row.
+pub fn Model.has(self, channel: Int) -> Bool { @rows[0].channels.has(channel) }
+
+pub fn Model.channel_count(self) -> Int { @rows[0].channels.size }
+
 pub fn Model.members(self, channel: Int) -> List<Int> { @levels[channel].members }
 
 pub fn Model.are_linked(self, a: Int, b: Int) -> Bool { @levels[a].link == @levels[b].link }
@@ -109,6 +114,7 @@ pub fn Model.handle(edit self, event: Event) -> Update? {
       @update_rows(was, was.rows[0].channels)
     }
     :add(channel, named) => @add(channel, named)
+    :remove(channel) => @remove(channel)
     :refresh => for edit slot in @slots { (slot.sent_target, slot.sent_label) = (none, none) }
   }
 
@@ -129,24 +135,24 @@ fn Model.accepts(self, event: Event) -> Bool {
     :move(fader, position) => 0 <= fader < @slots.size and 0 <= position <= @surface.top
     :set(channel, value) => @allows(channel, value)
     :recall(values) => values.size == @levels.size
-      and every n, value in values { @allows(n, value) }
-    :rename(channel, _) | :unlink(channel) => 0 <= channel < @levels.size
+      and every n, value in values { @allows(n, value) or not @has(n) }
+    :rename(channel, _) | :unlink(channel) | :remove(channel) => @has(channel)
     :go_to_page(page) => 0 <= page < @page_count()
-    :pin(fader, channel) => 0 <= fader < @slots.size and 0 <= channel < @levels.size
-    :spill(group) => @levels.get(group) is some(level) and level.members.size > 0
-    :link(channels) => channels.all(channel => 0 <= channel < @levels.size)
+    :pin(fader, channel) => 0 <= fader < @slots.size and @has(channel)
+    :spill(group) => @has(group) and @members(group).size > 0
+    :link(channels) => channels.all(channel => @has(channel))
       and can_all_be_in_range(channels.map(channel => @joining(channels, channel)))
-    :regroup(channel, members) => (members + [channel]).all(n => 0 <= n < @levels.size)
+    :regroup(channel, members) => (members + [channel]).all(n => @has(n))
     :add(channel, named) => channel.low < channel.high
       and channel.low <= channel.value <= channel.high
-      and channel.members.all(n => 0 <= n <= @levels.size)
+      and channel.members.all(n => @has(n) or n == @levels.size)
       and (named is none or @rows[0].channels.any(n => n == named))
     :next_page | :previous_page | :close_spill | :refresh => true
   }
 }
 
 fn Model.allows(self, channel: Int, value: Int) -> Bool {
-  @levels.get(channel) is some(level) and level.low <= value <= level.high
+  @has(channel) and @levels[channel].low <= value <= @levels[channel].high
 }
 
 fn Model.move(edit self, fader: Int, position: Int) {
@@ -157,6 +163,7 @@ fn Model.move(edit self, fader: Int, position: Int) {
 
   @slots[fader].has_reported = true
   channel = slot.channel else return
+  if not @has(channel) { return }
   steps = (position - slot.expected).abs()
   if steps == 0 { return }
   if not slot.has_reported and not @surface.trust_motors and (steps - 1) * 100 >= top { return }
@@ -233,7 +240,7 @@ fn Model.restart_link(edit self, channel: Int) {
 
 fn Model.recall(edit self, values: [Int]) {
   for channel, was in @values() {
-    if was == values[channel] { continue }
+    if was == values[channel] or not @has(channel) { continue }
     @restart_link(channel)
     for n, value in values {
       if @are_linked(n, channel) { @levels[n].wanted = value }
@@ -289,6 +296,20 @@ fn Model.add(edit self, channel: Channel, before: Int?) {
 
   if before is none { all_channels.push(number) }
   @update_rows(was, all_channels)
+}
+
+fn Model.remove(edit self, channel: Int) {
+  was = copy self
+  @link([channel])
+  for n, edit level in @levels {
+    level.members = level.members.filter(member => member != channel and n != channel)
+  }
+
+  for edit slot in @slots {
+    if slot.pin == channel { slot.pin = none }
+  }
+
+  @update_rows(was, was.rows[0].channels.filter(n => n != channel))
 }
 
 fn Model.row(self) -> Row { @rows.last() else panic("no row") }
