@@ -33,6 +33,26 @@ fn run(fader_count: Size, channel_count: Size, count: Int) {
   for channel in everything {
     if desk.value(channel) != channel { fail WrongValue { channel } }
   }
+
+  // Both views are away from their start, so each has a place to keep. The two lists of members
+  // share nothing, which is the longest search for it.
+  for fader in 0..fader_count { _ = desk.handle(:unpin(fader)) }
+  _ = desk.handle(:go_to_page(10))
+  _ = desk.handle(:spill(0))
+  _ = desk.handle(:next_page)
+  half = channel_count / 2
+  changes = min(count, half)
+  time(edit desk, "regroup", changes, n => {
+    :regroup(0, if n % 2 == 0 { everything[..half] } else { everything[half..] })
+  })
+
+  guest = Channel { label: "Guest", low: 0, high: 1, value: 0 }
+  time(edit desk, "add", changes, _ => :add(guest, before: 1))
+  time(edit desk, "remove", changes, n => :remove(channel_count - 1 - n))
+  for channel in everything {
+    expected: Int? = if channel < channel_count - changes { channel } else { none }
+    if desk.value(channel) != expected { fail WrongValue { channel } }
+  }
 }
 
 fn main() {
