@@ -79,6 +79,9 @@ pub data Update { changes: List<Change> = [], motors: List<Motor> = [], labels: 
 
 pub type Desk { top: Position, trust_motors: Bool, mix: Mix, layout: Layout, faders: List<Fader> }
   claim @layout.channel_count == @mix.strips.size and @layout.pins.size == @faders.size
+  // The pages have every channel that exists, an open group has its members, and no view or pin has
+  // a channel that was removed.
+  claim @layout.is_of(@mix)
   claim every fader in @faders { fits(fader.channel, @mix.strips.size) }
   claim @top >= 1 and every fader in @faders { fader.expected <= @top }
   // A channel is where the hand that's moving it last put it, and a link has one such hand at most.
@@ -118,6 +121,11 @@ pub fn Desk.new(surface: Surface, channels: [Channel]) -> Desk fails Problem {
     }
   }
 
+  // The pages are in the order of the channels' numbers.
+  claim if succeeds {
+    every n, channel in result.layout.order() { channel == n }
+  }
+
   // It shows the first page.
   claim if succeeds {
     result.layout.start() == 0 and every number, fader in result.faders {
@@ -155,8 +163,9 @@ pub fn Desk.handle(edit self, event: Event) -> Update fails Problem {
 
   // Only a hand or a change made elsewhere alters a value. Pages, pins, spills and motors never do.
   claim if not (old self).may_change_values(event) {
-    (every channel: Int { @value(channel) == (old self).value(channel) })
-      and if succeeds { result.changes.is_empty() }
+    (every channel: Int {
+      @value(channel) == (old self).value(channel) or (old self).adds_or_removes(event, channel)
+    }) and if succeeds { result.changes.is_empty() }
   }
 
   // The changes are exactly the values that the caller didn't supply and that are now different.
@@ -172,21 +181,45 @@ pub fn Desk.handle(edit self, event: Event) -> Update fails Problem {
     every channel in 0..@mix.strips.size {
       @value(channel) == (old self).value(channel)
         or supplies(event, channel)
+        or (old self).adds_or_removes(event, channel)
         or result.changes.any(change => change.channel == channel)
     }
   }
 
   claim if succeeds and event is :set(channel, value) { @value(channel) == value }
   claim if succeeds and event is :recall(values) {
-    every channel, value in values { @value(channel) == value }
+    every channel, value in values { @value(channel) == value or not @has_channel(channel) }
   }
 
-  // The caller's description never changes, apart from a label that they rename.
+  // Only an add uses up a number, and its channel is as the caller described it.
+  claim @next_channel() == (old self).next_channel() + Int(succeeds and event is :add(_, _))
+  claim if succeeds and event is :add(channel, _) {
+    @mix.has_as_described((old self).next_channel(), channel)
+  }
+
+  // A channel exists until it's removed, and never again.
+  claim if succeeds {
+    every channel in 0..old @mix.strips.size {
+      @has_channel(channel) == ((old self).has_channel(channel) and event != :remove(channel))
+    }
+  }
+
+  // The caller's description never changes, apart from the labels and members that they change.
   claim @has_surface_of(old self)
-  claim @mix.strips.size == old @mix.strips.size
   claim every channel, was in old @mix.strips {
     now = @mix.strips[channel]
-    now.low == was.low and now.high == was.high and now.members == was.members
+    now.low == was.low and now.high == was.high
+  }
+
+  claim if succeeds {
+    every channel, was in old @mix.strips {
+      @mix.strips[channel].members == match event {
+        :regroup(named, members) if named == channel => members[..]
+        :remove(named) if named == channel => []
+        :remove(named) => was.members.filter(member => member != named)
+        else => was.members
+      }
+    }
   }
 
   claim if succeeds {
@@ -200,13 +233,13 @@ pub fn Desk.handle(edit self, event: Event) -> Update fails Problem {
   claim sets_differences(event) or @has_links_of(old self)
 
   // The channels that a link or an unlink names are then linked with each other and with no others.
-  // The rest stay linked as they were.
+  // One that's removed is linked with none. The rest stay linked as they were.
   claim if succeeds {
-    every a in 0..@mix.strips.size {
-      every b in 0..@mix.strips.size {
+    every a in 0..old @mix.strips.size {
+      every b in 0..old @mix.strips.size {
         @are_linked(a, b)
           == if relinks(event, a) or relinks(event, b) {
-            relinks(event, a) and relinks(event, b)
+            relinks(event, a) and relinks(event, b) and event is not :remove(_)
           } else {
             (old self).are_linked(a, b)
           }
@@ -233,8 +266,9 @@ pub fn Desk.handle(edit self, event: Event) -> Update fails Problem {
       if event is :link(channels) and channels.has(channel) {
         @mix.strips[channel].base + @mix.strips[channel].shift
           == (old self).joining_level(channels, channel)
-      } else if event == :unlink(channel) or (old self).is_recalled(event, channel) {
-        @mix.strips[channel].base == @value(channel) and @mix.strips[channel].shift == 0
+      } else if relinks(event, channel) or (old self).is_recalled(event, channel) {
+        @mix.strips[channel].base == @mix.strips[channel].value()
+          and @mix.strips[channel].shift == 0
       } else {
         @mix.strips[channel].base == was.base
       }
@@ -301,23 +335,26 @@ pub fn Desk.handle(edit self, event: Event) -> Update fails Problem {
     }
   }
 
-  // Only a pin or an unpin of that fader changes a pin.
+  // Only a pin or an unpin of that fader changes a pin, or the removal of its channel.
   claim if succeeds {
     every fader in 0..@faders.size {
       @pinned_to(fader) == match event {
         :pin(named, channel) if named == fader => channel
         :unpin(named) if named == fader => none
+        :remove(channel) if (old self).pinned_to(fader) == channel => none
         else => (old self).pinned_to(fader)
       }
     }
   }
 
-  // Only a spill or its closing changes which groups are open, and only a page button turns a page.
+  // While the channels and groups stay the same, only a spill or its closing changes which groups
+  // are open, and only a page button turns a page.
   claim if succeeds {
     match event {
       :spill(group) => @layout.is_spill_on(group, @mix.strips[group].members, old @layout)
       :close_spill => @layout.is_close_on(old @layout)
       :next_page | :previous_page | :go_to_page(_) => @layout.has_groups_of(old @layout)
+      :regroup(_, _) | :add(_, _) | :remove(_) => true
       else => @layout.has_views_of(old @layout)
     }
   }
@@ -335,6 +372,13 @@ pub fn Desk.handle(edit self, event: Event) -> Update fails Problem {
   claim if succeeds {
     every fader in 0..@faders.size {
       @is_held(fader) or @channel_on(fader) == @layout.channel_for(fader, @layout.start())
+    }
+  }
+
+  // So it never has one that was removed.
+  claim if succeeds {
+    every fader in 0..@faders.size {
+      if not @is_held(fader) and @channel_on(fader) is some(channel) { @has_channel(channel) }
     }
   }
 
@@ -445,6 +489,7 @@ fn Desk.move(edit self, number: Int, position: Int) -> List<Change> fails Proble
   claim succeeds == (0 <= position <= @top)
   claim if fails { identical(self, old self) }
   claim @has_holds_of(old self) and @has_links_of(old self)
+  claim @mix.has_descriptions_of(old @mix)
   claim if succeeds { @mix.differs_by(result, old @mix) }
   claim if succeeds and (old self).is_surprised(number, position) { result.is_empty() }
   claim if succeeds and (old self).is_held(number) { @follows_report(old self, number, position) }
@@ -487,7 +532,23 @@ fn Desk.set(edit self, channel: Int, value: Int) -> List<Change> fails Problem {
   claim succeeds == (old self).allows(channel, value)
   claim if fails { identical(self, old self) }
   claim if succeeds { @has_moves_of(old self, :set(channel, value)) }
-  claim @has_holds_of(old self)
+  claim @has_holds_of(old self) and @has_links_of(old self)
+  claim @mix.has_descriptions_of(old @mix)
+  claim if succeeds { @value(channel) == value }
+  claim if succeeds {
+    every change in result {
+      change.channel != channel
+        and @are_linked(channel, change.channel)
+        and @value(change.channel) == change.value
+        and (old self).value(change.channel) != change.value
+    }
+  }
+
+  claim if succeeds {
+    every n in 0..@mix.strips.size {
+      n == channel or @value(n) == (old self).value(n) or result.any(change => change.channel == n)
+    }
+  }
 
   if @value(channel) == value { return [] }
   changes = @mix.set(channel, value)
@@ -505,7 +566,7 @@ fn Desk.recall(edit self, values: [Int]) fails Problem {
   claim @has_holds_of(old self)
   claim if succeeds { @mix.is_scene_on(values, old @mix) }
   claim if succeeds {
-    every channel, value in values { @value(channel) == value }
+    every channel, value in values { @value(channel) == value or not @has_channel(channel) }
   }
 
   links = @mix.recall(values)
@@ -537,17 +598,36 @@ fn Desk.link(edit self, channels: [Int]) fails Problem {
 }
 
 fn Desk.regroup(edit self, channel: Int, members: [Int]) fails Problem {
+  claim succeeds == ((old self).has_channel(channel) and (old @mix).has_all(members))
+  claim if fails { identical(self, old self) }
+  claim if succeeds { @mix.is_regroup_on(channel, members, old @mix) }
+
   @mix.regroup(channel, members)
   @layout.regroup(channel, members)
 }
 
 fn Desk.add(edit self, channel: Channel, before: Int?) fails Problem {
+  claim succeeds == (old self).accepts(:add(channel, before))
+  claim if fails { identical(self, old self) }
+  claim if succeeds {
+    @mix.strips.size == old @mix.strips.size + 1
+      and @mix.has_as_described(old @mix.strips.size, channel)
+      and every n, was in old @mix.strips { identical(@mix.strips[n], was) }
+  }
+
   if before is some(named) { _ = @mix.checked_channel(named) }
   @mix.add(channel)
   @layout.add(before)
 }
 
 fn Desk.remove(edit self, channel: Int) fails Problem {
+  claim succeeds == (old self).has_channel(channel)
+  claim if fails { identical(self, old self) }
+  claim if succeeds { @has_moves_of(old self, :remove(channel)) }
+  claim @has_holds_of(old self)
+  claim if succeeds { @mix.is_removal_on(channel, old @mix) }
+  claim if succeeds { @layout.has_pins_of(old @layout, channel) }
+
   @link([channel])
   @mix.remove(channel)
   @layout.remove(channel)
@@ -583,6 +663,10 @@ fn Desk.update_surface(edit self, take changes: List<Change>) -> Update {
   // A fader that nobody holds takes the channel that the layout gives it.
   claim every number, fader in @faders {
     fader.is_held() or fader.channel == @layout.plan()[number]
+  }
+
+  claim every fader in @faders {
+    if not fader.is_held() and fader.channel is some(channel) { @has_channel(channel) }
   }
 
   // A motor is sent only to its channel's position, and always is if it was last sent elsewhere.

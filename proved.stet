@@ -60,7 +60,7 @@ fn play_on(edit desk: Desk, a: Int, b: Int, events: [Event]) {
 
     is_new_difference = match event {
       :link(channels) => channels.has(a) != channels.has(b)
-      :unlink(channel) => channel == a or channel == b
+      :unlink(channel) | :remove(channel) => channel == a or channel == b
       :recall(values) => changes_link(desk, values, a)
       else => false
     }
@@ -138,7 +138,7 @@ pub fn move_and_return(
       :set(channel, value) => desk.are_linked(channel, held) and desk.value(channel) != value
       :recall(values) => changes_link(desk, values, held)
       :link(channels) => channels.any(channel => desk.are_linked(channel, held))
-      :unlink(channel) => desk.are_linked(channel, held)
+      :unlink(channel) | :remove(channel) => desk.are_linked(channel, held)
       else => false
     }
 
@@ -164,7 +164,8 @@ pub fn slide(
   path: [Int],
   last: Int,
 ) {
-  proved require desk.channel_on(fader) == channel and desk.is_alone(channel)
+  proved require desk.channel_on(fader) == channel and desk.has_channel(channel)
+  proved require desk.is_alone(channel)
   proved require not desk.is_held(fader) and not desk.is_led(channel)
   proved require desk.expects(fader, start) and desk.is_right_position(fader, start)
   proved require desk.trusts_motors() or not desk.is_far_off(fader, first)
@@ -228,15 +229,19 @@ pub fn refresh_then_play(edit desk: Desk, edit slider: Slider, events: [Event]) 
 }
 
 // Follows one channel's value as the engine does, from its own changes and those that it's told of.
-pub fn follow_value(edit desk: Desk, channel: Int, edit value: Int, events: [Event]) {
+// It has none before the channel is added, or after it's removed.
+pub fn follow_value(edit desk: Desk, channel: Int, edit value: Int?, events: [Event]) {
   proved require desk.value(channel) == value
 
   claim desk.value(channel) == value
 
   for event in events {
+    number = desk.next_channel()
     update = desk.handle(event) catch _ { continue }
+    if event is :add(added, _) and number == channel { value = added.value }
+    if event == :remove(channel) { value = none }
     if event is :set(named, given) and named == channel { value = given }
-    if event is :recall(values) { value = values[channel] }
+    if event is :recall(values) and value is not none { value = values[channel] }
     if update.changes.last_where(change => change.channel == channel) is some(change) {
       value = change.value
     }

@@ -105,6 +105,7 @@ pub spec fn Fader.is_in_step(self, mix: Mix, top: Position) -> Bool {
   :moving(anchor) = @grip else return true
   @channel is some(channel)
     and mix.strips.get(channel) is some(strip)
+    and not strip.is_removed
     and @expected <= top
     and anchor.position <= top
     and top >= 1

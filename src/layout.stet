@@ -3,7 +3,7 @@
 // Pinned channels stay on their faders. The other channels are paged across the other faders.
 
 import ./listing { find_again }
-import ./mix { all_fit, fits }
+import ./mix { Mix, all_fit, fits }
 import ./problem { Problem }
 
 // A row of channels to page through: a group's members, or with no group, all the channels.
@@ -26,8 +26,13 @@ pub type Layout {
   claim every pin in @pins { fits(pin, @channel_count) }
   claim all_fit(@view.row, @channel_count)
   claim every view in @outer { all_fit(view.row, @channel_count) }
-  // The outermost view has every channel, in order.
-  claim (@outer.first() else @view).is_whole(@channel_count)
+  // The outermost view is no group's, and has no channel twice.
+  claim (@outer.first() else @view).is_whole()
+  // No view is open twice.
+  claim every view in @outer { view.group != @view.group }
+  claim every a, one in @outer {
+    every b, other in @outer { a == b or one.group != other.group }
+  }
 
 pub fn Layout.new(fader_count: Size, channel_count: Size) -> Layout {
   Layout {
@@ -42,6 +47,10 @@ pub fn Layout.plan(self) -> List<Int?> {
   claim result.size == @pins.size
   claim every fader, pin in @pins { pin is none or result[fader] == pin }
   claim every channel in result { fits(channel, @channel_count) }
+  claim every fader, planned in result {
+    planned == @pins[fader] or (planned is some(channel) and @view.row.has(channel))
+  }
+
   claim every fader, channel in result { channel == @channel_for(fader, @start()) }
 
   pages = @view.pages(@pins)
@@ -71,7 +80,7 @@ pub fn Layout.open_group(self) -> Int? { @view.group }
 // replaces any others. If it's already open, this goes back to it.
 pub fn Layout.spill(edit self, group: Int, members: [Int]) fails Problem {
   proved require all_fit(members, @channel_count)
-  proved require fits(group, @channel_count)
+  proved require @order().has(group)
 
   claim fails == members.is_empty()
   claim if fails { identical(self, old self) } else { @is_spill_on(group, members, old self) }
@@ -116,6 +125,13 @@ pub fn Layout.add(edit self, before: Int?) {
 
 // Takes a channel from every pin and every view, and closes it if it's an open group.
 pub fn Layout.remove(edit self, channel: Int) {
+  claim @channel_count == old @channel_count and @has_pins_of(old self, channel)
+  claim every view in @views() {
+    not view.is_empty_group() and any was in (old self).views() {
+      view.group == was.group and view.row == was.row_without(channel)
+    }
+  }
+
   old_pins = copy @pins
   for edit pin in @pins {
     if pin == channel { pin = none }
@@ -123,6 +139,11 @@ pub fn Layout.remove(edit self, channel: Int) {
 
   for edit view in @outer { view.relist(view.row_without(channel), old_pins, @pins) }
   @view.relist(@view.row_without(channel), old_pins, @pins)
+  prove every n, view in @views() {
+    was = (old self).views()[n]
+    view.group == was.group and view.row == was.row_without(channel)
+  }
+
   @close_empty_groups()
 }
 
@@ -135,16 +156,29 @@ fn View.row_without(self, channel: Int) -> List<Int> {
 pub fn Layout.regroup(edit self, group: Int, members: [Int]) {
   proved require all_fit(members, @channel_count)
 
+  claim every view in @views() {
+    not view.is_empty_group() and any was in (old self).views() {
+      view.group == was.group and view.row == if was.group == group { members } else { was.row }
+    }
+  }
+
   for edit view in @outer {
     if view.group == group { view.relist(members, @pins, @pins) }
   }
 
   if @view.group == group { @view.relist(members, @pins, @pins) }
+  prove every n, view in @views() {
+    was = (old self).views()[n]
+    view.group == was.group and view.row == if was.group == group { members } else { was.row }
+  }
+
   @close_empty_groups()
 }
 
 // The other groups stay open, even those that were opened inside these.
 fn Layout.close_empty_groups(edit self) {
+  claim @views() == (old self).views().filter(view => not view.is_empty_group())
+
   @outer.retain(view => not view.is_empty_group())
   if @view.is_empty_group() { @close_spill() }
 }
@@ -153,6 +187,8 @@ fn View.is_empty_group(self) -> Bool { @group is not none and @row.is_empty() }
 
 // Gives the view another row, and keeps the faders' place in it. The pins may be changing too.
 fn View.relist(edit self, take row: List<Int>, old_pins: [Int?], pins: [Int?]) {
+  claim @group == old @group and @row == old row
+
   if row == @row { return }
   was = replace(edit self, View { group: @group, row })
   old_pages = was.pages(old_pins)
@@ -370,8 +406,30 @@ pub spec fn Layout.is_before(self, before: Layout) -> Bool {
   @is_at_page((before.start() - 1) / before.width())
 }
 
-spec fn View.is_whole(self, channel_count: Int) -> Bool {
-  @group is none and @row.size == channel_count and every n, channel in @row { channel == n }
+spec fn View.is_whole(self) -> Bool {
+  @group is none and every channel in @row { @row.count_of(channel) == 1 }
+}
+
+// The open views, with the outermost first.
+spec fn Layout.views(self) -> [View] { @outer + [@view] }
+
+// All the channels, in the order of the pages.
+pub spec fn Layout.order(self) -> [Int] { @view_at(0).row }
+
+// Whether every pin is a channel that exists, and every open view has the channels that it should.
+pub spec fn Layout.is_of(self, mix: Mix) -> Bool {
+  (every pin in @pins {
+    if pin is some(channel) { mix.has(channel) }
+  }) and every view in @views() { view.is_of(mix) }
+}
+
+spec fn View.is_of(self, mix: Mix) -> Bool {
+  mix.has_all(@row)
+    and if @group is some(group) {
+      mix.has(group) and @row == mix.strips[group].members and not @row.is_empty()
+    } else {
+      every n, strip in mix.strips { strip.is_removed or @row.has(n) }
+    }
 }
 
 // The open view at this depth. The outermost is at 0.
@@ -407,6 +465,13 @@ pub spec fn Layout.is_close_on(self, before: Layout) -> Bool {
 // Whether the same groups are open, and only the innermost view may be at another page.
 pub spec fn Layout.has_groups_of(self, before: Layout) -> Bool {
   @outer == before.outer and @view.group == before.view.group and @view.row == before.view.row
+}
+
+// Whether the pins are as they were, apart from those of this channel.
+pub spec fn Layout.has_pins_of(self, before: Layout, removed: Int) -> Bool {
+  @pins.size == before.pins.size and every fader, pin in before.pins {
+    @pins[fader] == if pin == removed { none } else { pin }
+  }
 }
 
 pub spec fn Layout.has_views_of(self, before: Layout) -> Bool {

@@ -82,6 +82,12 @@ pub fn Strip.shift_at(self, anchor: Anchor, position: Position, top: Position) -
 
 pub type Mix { pub readonly strips: List<Strip>, next_link: Int }
   claim every strip in @strips { all_fit(strip.members, @strips.size) }
+  claim every strip in @strips {
+    every member in strip.members { not @strips[member].is_removed }
+  }
+  claim every n, a in @strips {
+    every m, b in @strips { n == m or not a.is_removed or a.link != b.link }
+  }
   claim every strip in @strips { strip.link < @next_link }
   claim every strip in @strips { strip.low <= strip.base <= strip.high }
   claim every a in @strips {
@@ -215,7 +221,8 @@ pub fn Mix.set(edit self, channel: Int, value: Int) -> List<Change> fails Proble
 pub fn Mix.recall(edit self, values: [Int]) -> Set<Int> fails Problem {
   claim @strips.size == old @strips.size
   claim if succeeds {
-    values.size == @strips.size and every n, strip in @strips { strip.value() == values[n] }
+    values.size == @strips.size
+      and every n, strip in @strips { strip.is_removed or strip.value() == values[n] }
   }
 
   claim if succeeds {
@@ -228,12 +235,26 @@ pub fn Mix.recall(edit self, values: [Int]) -> Set<Int> fails Problem {
 
   var changed = Set<Int>()
   for channel, strip in @strips {
+    invariant every n, was in @strips[..channel] {
+      was.is_removed
+        or (was.low <= values[n] <= was.high
+          and (was.value() == values[n] or changed.has(was.link)))
+    }
+
+    invariant every link in changed {
+      any n, was in @strips {
+        was.link == link and not was.is_removed and was.value() != values[n]
+      }
+    }
+
     if strip.is_removed { continue }
     value = values[channel]
     if not strip.low <= value <= strip.high { fail :value_out_of_range(channel, value) }
     if value != strip.value() { changed.add(strip.link) }
   }
 
+  prove every strip in @strips { not (strip.is_removed and changed.has(strip.link)) }
+  prove every n, strip in @strips { changed.has(strip.link) == @is_changed_by(values, n) }
   for channel, edit strip in @strips {
     if changed.has(strip.link) {
       strip.base = values[channel]
@@ -269,6 +290,22 @@ pub fn Mix.add(edit self, channel: Channel) fails Problem {
 // Takes away a channel that has already left its link.
 pub fn Mix.remove(edit self, channel: Int) {
   proved require @has(channel)
+  proved require every n, strip in @strips { n == channel or strip.link != @strips[channel].link }
+
+  claim @strips.size == old @strips.size
+  claim every n, was in old @strips {
+    now = @strips[n]
+    identical(now, Strip {
+      ..was,
+      members: now.members,
+      is_removed: was.is_removed or n == channel,
+    })
+      and if n == channel {
+        now.members.is_empty()
+      } else {
+        now.members == was.members.filter(member => member != channel)
+      }
+  }
 
   for edit strip in @strips { strip.members.retain(member => member != channel) }
   @strips[channel].members = []
@@ -395,24 +432,32 @@ pub spec fn all_fit(channels: [Int], count: Int) -> Bool {
   every channel in channels { 0 <= channel < count }
 }
 
-// Whether each channel is as the caller described it, and none is linked with another.
+pub spec fn Mix.has_all(self, channels: [Int]) -> Bool {
+  every channel in channels { @has(channel) }
+}
+
 pub spec fn Mix.is_described_by(self, channels: [Channel]) -> Bool {
-  @strips.size == channels.size and every n, strip in @strips {
-    Channel { label, low, high, value, members } = channels[n]
-    strip.label == label
-      and strip.members == members
-      and strip.low == low
-      and strip.high == high
-      and strip.value() == value
-      and every m, other in @strips { m == n or other.link != strip.link }
-  }
+  @strips.size == channels.size and every n, channel in channels { @has_as_described(n, channel) }
+}
+
+// Whether a channel is as the caller described it, and isn't linked with another.
+pub spec fn Mix.has_as_described(self, number: Int, channel: Channel) -> Bool {
+  Channel { label, low, high, value, members } = channel
+  @strips.get(number) is some(strip)
+    and not strip.is_removed
+    and strip.label == label
+    and strip.members == members
+    and strip.low == low
+    and strip.high == high
+    and strip.value() == value
+    and every n, other in @strips { n == number or other.link != strip.link }
 }
 
 // Whether a description makes sense, and each member exists or is the channel that's being added.
 pub spec fn Mix.can_add(self, channel: Channel) -> Bool {
   channel.low < channel.high
     and channel.low <= channel.value <= channel.high
-    and all_fit(channel.members, @strips.size + 1)
+    and every member in channel.members { @has(member) or member == @strips.size }
 }
 
 // Whether each channel in this one's link would have its present value at this shift.
@@ -465,7 +510,7 @@ pub spec fn Mix.joining_level(self, channels: [Int], channel: Int) -> Int {
 
 // Whether these channels exist, and no two would be further apart than their ranges allow.
 pub spec fn Mix.can_link(self, channels: [Int]) -> Bool {
-  all_fit(channels, @strips.size) and every a in channels {
+  @has_all(channels) and every a in channels {
     every b in channels {
       @joining_level(channels, a) - @joining_level(channels, b) <= @strips[a].high - @strips[b].low
     }
@@ -489,10 +534,50 @@ pub spec fn Mix.is_link_on(self, channels: [Int], before: Mix) -> Bool {
   }
 }
 
+// Whether there are the same channels, with the same labels and members.
+pub spec fn Mix.has_descriptions_of(self, before: Mix) -> Bool {
+  @strips.size == before.strips.size and every n, was in before.strips {
+    now = @strips[n]
+    now.is_removed == was.is_removed and now.label == was.label and now.members == was.members
+  }
+}
+
+// Whether a channel has these members, and nothing else has changed.
+pub spec fn Mix.is_regroup_on(self, channel: Int, members: [Int], before: Mix) -> Bool {
+  @strips.size == before.strips.size and every n, was in before.strips {
+    now = @strips[n]
+    identical(now, Strip { ..was, members: now.members })
+      and now.members == if n == channel { members } else { was.members }
+  }
+}
+
+// Whether a channel has been unlinked and removed, and the others have only lost it as a member.
+pub spec fn Mix.is_removal_on(self, channel: Int, before: Mix) -> Bool {
+  @strips.size == before.strips.size and every n, was in before.strips {
+    now = @strips[n]
+    if n == channel {
+      now.members.is_empty() and identical(now, Strip {
+        ..was,
+        members: now.members,
+        link: now.link,
+        base: was.value(),
+        shift: 0,
+        is_removed: true,
+      })
+    } else {
+      now.members == was.members.filter(member => member != channel)
+        and identical(now, Strip { ..was, members: now.members })
+    }
+  }
+}
+
 // Whether a scene changes the value of this channel, or of one that's linked with it.
 pub spec fn Mix.is_changed_by(self, values: [Int], channel: Int) -> Bool {
   @strips.get(channel) is some(strip) and any n, value in values {
-    @strips.get(n) is some(other) and other.link == strip.link and other.value() != value
+    @strips.get(n) is some(other)
+      and not other.is_removed
+      and other.link == strip.link
+      and other.value() != value
   }
 }
 

@@ -56,6 +56,7 @@ pub spec fn Desk.begins_move(self, fader: Int, position: Int) -> Bool {
   @faders.get(fader) is some(found)
     and found.grip is :caught | :resting
     and found.channel is some(channel)
+    and @has_channel(channel)
     and position != found.expected
     and not @is_surprised(fader, position)
     and not @is_led(channel)
@@ -120,7 +121,7 @@ pub spec fn Desk.restarts_move(self, event: Event, fader: Int) -> Bool {
   match event {
     :set(channel, value) => @are_linked(channel, held) and @value(channel) != value
     :recall(_) => @is_recalled(event, held)
-    :link(_) | :unlink(_) => relinks(event, held) or every n in 0..@mix.strips.size {
+    :link(_) | :unlink(_) | :remove(_) => relinks(event, held) or every n in 0..@mix.strips.size {
       relinks(event, n) or not @are_linked(n, held) or @is_beyond_limit(n, anchor.shift)
     }
     else => false
@@ -152,33 +153,43 @@ spec fn Desk.accepts(self, event: Event) -> Bool {
     :pin(fader, channel) => 0 <= fader < @faders.size and @has_channel(channel)
     :spill(group) => @has_channel(group) and not @mix.strips[group].members.is_empty()
     :link(channels) => @mix.can_link(channels)
-    :regroup(channel, members) => @has_channel(channel) and all_fit(members, @mix.strips.size)
-    :add(channel, before) => @mix.can_add(channel) and fits(before, @mix.strips.size)
+    :regroup(channel, members) => @has_channel(channel) and @mix.has_all(members)
+    :add(channel, before) => @mix.can_add(channel)
+      and if before is some(named) { @has_channel(named) }
     :next_page | :previous_page | :close_spill | :refresh => true
   }
 }
 
 pub spec fn Desk.has_fader(self, fader: Int) -> Bool { 0 <= fader < @faders.size }
 
-spec fn Desk.has_channel(self, channel: Int) -> Bool { 0 <= channel < @mix.strips.size }
+pub spec fn Desk.has_channel(self, channel: Int) -> Bool {
+  @mix.strips.get(channel) is some(strip) and not strip.is_removed
+}
 
 spec fn Desk.allows(self, channel: Int, value: Int) -> Bool {
-  @mix.strips.get(channel) is some(strip) and strip.low <= value <= strip.high
+  @has_channel(channel) and @mix.strips[channel].low <= value <= @mix.strips[channel].high
 }
 
 spec fn Desk.allows_scene(self, values: [Int]) -> Bool {
-  values.size == @mix.strips.size and every channel, value in values { @allows(channel, value) }
+  values.size == @mix.strips.size
+    and every channel, value in values { @allows(channel, value) or not @has_channel(channel) }
 }
 
 spec fn supplies(event: Event, channel: Int) -> Bool {
   event is :recall(_) or (event is :set(named, _) and named == channel)
 }
 
-spec fn sets_differences(event: Event) -> Bool { event is :link(_) | :unlink(_) | :recall(_) }
+spec fn Desk.adds_or_removes(self, event: Event, channel: Int) -> Bool {
+  (event is :add(_, _) and channel == @mix.strips.size) or event == :remove(channel)
+}
+
+spec fn sets_differences(event: Event) -> Bool {
+  event is :link(_) | :unlink(_) | :remove(_) | :recall(_)
+}
 
 pub spec fn relinks(event: Event, channel: Int) -> Bool {
   (event is :link(channels) and channels.has(channel))
-    or (event is :unlink(named) and named == channel)
+    or (event is :unlink(named) | :remove(named) and named == channel)
 }
 
 // Whether the event is a scene that changes a value in this channel's link.
@@ -187,7 +198,7 @@ pub spec fn Desk.is_recalled(self, event: Event, channel: Int) -> Bool {
 }
 
 spec fn Desk.has_links_of(self, other: Desk) -> Bool {
-  @mix.strips.size == other.mix.strips.size and every channel, was in other.mix.strips {
+  @mix.strips.size >= other.mix.strips.size and every channel, was in other.mix.strips {
     now = @mix.strips[channel]
     now.link == was.link and now.base == was.base and now.low == was.low and now.high == was.high
   }
@@ -201,7 +212,7 @@ spec fn Desk.has_holds_of(self, other: Desk) -> Bool {
 
 // Whether these channels exist, and any two that are linked differ by just what their values show.
 spec fn Desk.hides_nothing(self, channels: [Int]) -> Bool {
-  all_fit(channels, @mix.strips.size) and every a in channels {
+  @mix.has_all(channels) and every a in channels {
     every b in channels {
       if @are_linked(a, b) {
         @difference(a, b) == @mix.strips[a].value() - @mix.strips[b].value()
