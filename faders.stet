@@ -368,6 +368,26 @@ pub fn Desk.handle(edit self, event: Event) -> Update fails Problem {
     }
   }
 
+  // An added channel goes just before the one that's named, or else last. The rest keep their
+  // order.
+  claim if succeeds {
+    match event {
+      :add(_, before) => @layout.is_add_on((old self).next_channel(), before, old @layout)
+      :remove(gone) => @layout.order() == (old @layout).order().filter(channel => channel != gone)
+      else => @layout.order() == (old @layout).order()
+    }
+  }
+
+  // A group closes if it's removed or left with no members, and the others stay open, in order.
+  claim if succeeds and event is :regroup(_, _) | :add(_, _) | :remove(_) {
+    @layout.keeps_groups(old @layout, @mix)
+  }
+
+  // Giving a group the members that it already has changes nothing.
+  claim if event is :regroup(group, members) and (old self).members(group) == members {
+    succeeds and @mix.strips == old @mix.strips and @layout.has_views_of(old @layout)
+  }
+
   // A fader that nobody holds takes the channel that the layout gives it.
   claim if succeeds {
     every fader in 0..@faders.size {
@@ -601,6 +621,9 @@ fn Desk.regroup(edit self, channel: Int, members: [Int]) fails Problem {
   claim succeeds == ((old self).has_channel(channel) and (old @mix).has_all(members))
   claim if fails { identical(self, old self) }
   claim if succeeds { @mix.is_regroup_on(channel, members, old @mix) }
+  claim if succeeds { @layout.keeps_groups(old @layout, @mix) }
+  claim @layout.order() == (old @layout).order()
+  claim if (old self).members(channel) == members { @layout.has_views_of(old @layout) }
 
   @mix.regroup(channel, members)
   @layout.regroup(channel, members)
@@ -615,6 +638,9 @@ fn Desk.add(edit self, channel: Channel, before: Int?) fails Problem {
       and every n, was in old @mix.strips { identical(@mix.strips[n], was) }
   }
 
+  claim if succeeds { @layout.is_add_on(old @mix.strips.size, before, old @layout) }
+  claim if succeeds { @layout.keeps_groups(old @layout, @mix) }
+
   if before is some(named) { _ = @mix.checked_channel(named) }
   @mix.add(channel)
   @layout.add(before)
@@ -627,6 +653,10 @@ fn Desk.remove(edit self, channel: Int) fails Problem {
   claim @has_holds_of(old self)
   claim if succeeds { @mix.is_removal_on(channel, old @mix) }
   claim if succeeds { @layout.has_pins_of(old @layout, channel) }
+  claim if succeeds { @layout.keeps_groups(old @layout, @mix) }
+  claim if succeeds {
+    @layout.order() == (old @layout).order().filter(other => other != channel)
+  }
 
   @link([channel])
   @mix.remove(channel)

@@ -199,6 +199,38 @@ pub fn slide(
   proof in_place_move_reaches_ends(old desk, desk, fader, channel, start, last)
 }
 
+// Removes a channel, and lets anything happen. Returns the last update that the desk gave.
+pub fn remove_then_play(edit desk: Desk, channel: Int, events: [Event]) -> Update {
+  // It has no value, and no change is reported for it.
+  claim if succeeds { desk.value(channel) is none }
+  claim if succeeds {
+    every change in result.changes { change.channel != channel }
+  }
+
+  // No free fader shows it, and it isn't pinned.
+  claim if succeeds { is_off_faders(desk, channel) }
+
+  // Its number won't be given again.
+  claim if succeeds { desk.next_channel() > channel }
+
+  var update = desk.handle(:remove(channel))
+  for event in events {
+    invariant 0 <= channel < desk.next_channel() and not desk.has_channel(channel)
+    invariant every change in update.changes { change.channel != channel }
+    invariant is_off_faders(desk, channel)
+
+    update = desk.handle(event) catch _ { continue }
+  }
+
+  update
+}
+
+spec fn is_off_faders(desk: Desk, channel: Int) -> Bool {
+  every fader: Int {
+    desk.pinned_to(fader) != channel and (desk.is_held(fader) or desk.channel_on(fader) != channel)
+  }
+}
+
 // One fader of the hardware, which knows only what the updates have told it.
 pub data Slider { fader: Int, target: Int, label: Label }
 

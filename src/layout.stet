@@ -116,6 +116,11 @@ fn Layout.go_back_to(edit self, depth: Size) {
 
 // Gives the next channel a place among all the channels: just before another, or else last.
 pub fn Layout.add(edit self, before: Int?) {
+  claim @channel_count == old @channel_count + 1
+    and @is_add_on(old @channel_count, before, old self)
+  claim groups_of(@views()) == groups_of((old self).views())
+  claim @views()[1..] == (old self).views()[1..]
+
   edit all = if @outer.is_empty() { @view } else { @outer[0] }
   var row = copy all.row
   row.insert(row.find_where(channel => channel == before) else row.size, @channel_count)
@@ -126,6 +131,12 @@ pub fn Layout.add(edit self, before: Int?) {
 // Takes a channel from every pin and every view, and closes it if it's an open group.
 pub fn Layout.remove(edit self, channel: Int) {
   claim @channel_count == old @channel_count and @has_pins_of(old self, channel)
+  claim @order() == (old self).order().filter(other => other != channel)
+  claim @has_nesting_of(old self)
+  claim every was in (old self).views() {
+    @is_open(was.group) == (was.group is none or not was.row_without(channel).is_empty())
+  }
+
   claim every view in @views() {
     not view.is_empty_group() and any was in (old self).views() {
       view.group == was.group and view.row == was.row_without(channel)
@@ -144,6 +155,7 @@ pub fn Layout.remove(edit self, channel: Int) {
     view.group == was.group and view.row == was.row_without(channel)
   }
 
+  prove groups_of(@views()) == groups_of((old self).views())
   @close_empty_groups()
 }
 
@@ -155,6 +167,18 @@ fn View.row_without(self, channel: Int) -> List<Int> {
 // Gives a group's view its new members, if it's open.
 pub fn Layout.regroup(edit self, group: Int, members: [Int]) {
   proved require all_fit(members, @channel_count)
+
+  claim @order() == (old self).order()
+  claim @has_nesting_of(old self)
+  claim every was in (old self).views() {
+    @is_open(was.group)
+      == if was.group == group { not members.is_empty() } else { not was.is_empty_group() }
+  }
+
+  claim if (old self).views()
+      .all(was => not was.is_empty_group() and (was.group != group or was.row == members)) {
+    @has_views_of(old self)
+  }
 
   claim every view in @views() {
     not view.is_empty_group() and any was in (old self).views() {
@@ -172,15 +196,21 @@ pub fn Layout.regroup(edit self, group: Int, members: [Int]) {
     view.group == was.group and view.row == if was.group == group { members } else { was.row }
   }
 
+  prove groups_of(@views()) == groups_of((old self).views())
   @close_empty_groups()
 }
 
 // The other groups stay open, even those that were opened inside these.
 fn Layout.close_empty_groups(edit self) {
   claim @views() == (old self).views().filter(view => not view.is_empty_group())
+  claim @order() == (old self).order() and @has_nesting_of(old self)
+  claim every was in (old self).views() { @is_open(was.group) == not was.is_empty_group() }
+  claim if not (old self).views().any(was => was.is_empty_group()) { @has_views_of(old self) }
 
   @outer.retain(view => not view.is_empty_group())
   if @view.is_empty_group() { @close_spill() }
+  prove @views() == (old self).views().filter(view => not view.is_empty_group())
+  proof filter_groups((old self).views(), self)
 }
 
 fn View.is_empty_group(self) -> Bool { @group is not none and @row.is_empty() }
@@ -188,6 +218,7 @@ fn View.is_empty_group(self) -> Bool { @group is not none and @row.is_empty() }
 // Gives the view another row, and keeps the faders' place in it. The pins may be changing too.
 fn View.relist(edit self, take row: List<Int>, old_pins: [Int?], pins: [Int?]) {
   claim @group == old @group and @row == old row
+  claim if @row == old @row { self == old self }
 
   if row == @row { return }
   was = replace(edit self, View { group: @group, row })
@@ -472,6 +503,42 @@ pub spec fn Layout.has_pins_of(self, before: Layout, removed: Int) -> Bool {
   @pins.size == before.pins.size and every fader, pin in before.pins {
     @pins[fader] == if pin == removed { none } else { pin }
   }
+}
+
+// Whether a channel has been put just before the one that's named, or else last.
+pub spec fn Layout.is_add_on(self, added: Int, named: Int?, before: Layout) -> Bool {
+  was = before.order()
+  at = was.find_where(channel => channel == named) else was.size
+  @order() == was[..at] + [added] + was[at..]
+}
+
+// Whether the groups that were open still are, in the same order, apart from any with no members.
+pub spec fn Layout.keeps_groups(self, before: Layout, mix: Mix) -> Bool {
+  @has_nesting_of(before)
+    and every was in before.views() { @is_open(was.group) == can_be_open(was.group, mix) }
+}
+
+// Whether no group has been opened, and those that are still open are in the same order.
+spec fn Layout.has_nesting_of(self, before: Layout) -> Bool {
+  groups_of(@views()) == groups_of(before.views()).filter(group => @is_open(group))
+}
+
+spec fn Layout.is_open(self, group: Int?) -> Bool {
+  any view in @views() { view.group == group }
+}
+
+proof fn filter_groups(views: [View], layout: Layout) {
+  require every view in views { layout.is_open(view.group) == not view.is_empty_group() }
+
+  claim groups_of(views.filter(view => not view.is_empty_group()))
+    == groups_of(views).filter(group => layout.is_open(group))
+}
+
+spec fn groups_of(views: [View]) -> [Int?] { views.map(view => view.group) }
+
+spec fn can_be_open(group: Int?, mix: Mix) -> Bool {
+  number = group else return true
+  mix.strips.get(number) is some(strip) and not strip.is_removed and not strip.members.is_empty()
 }
 
 pub spec fn Layout.has_views_of(self, before: Layout) -> Bool {
