@@ -379,8 +379,9 @@ pub fn Desk.handle(edit self, event: Event) -> Update fails Problem {
   }
 
   // A group closes if it's removed or left with no members, and the others stay open, in order.
+  // The faders keep their place in each view.
   claim if succeeds and event is :regroup(_, _) | :add(_, _) | :remove(_) {
-    @layout.keeps_groups(old @layout, @mix)
+    @layout.keeps_groups(old @layout, @mix) and @layout.keeps_places(old @layout)
   }
 
   // Giving a group the members that it already has changes nothing.
@@ -621,7 +622,10 @@ fn Desk.regroup(edit self, channel: Int, members: [Int]) fails Problem {
   claim succeeds == ((old self).has_channel(channel) and (old @mix).has_all(members))
   claim if fails { identical(self, old self) }
   claim if succeeds { @mix.is_regroup_on(channel, members, old @mix) }
-  claim if succeeds { @layout.keeps_groups(old @layout, @mix) }
+  claim if succeeds {
+    @layout.keeps_groups(old @layout, @mix) and @layout.keeps_places(old @layout)
+  }
+
   claim @layout.order() == (old @layout).order()
   claim if (old self).members(channel) == members { @layout.has_views_of(old @layout) }
 
@@ -639,7 +643,9 @@ fn Desk.add(edit self, channel: Channel, before: Int?) fails Problem {
   }
 
   claim if succeeds { @layout.is_add_on(old @mix.strips.size, before, old @layout) }
-  claim if succeeds { @layout.keeps_groups(old @layout, @mix) }
+  claim if succeeds {
+    @layout.keeps_groups(old @layout, @mix) and @layout.keeps_places(old @layout)
+  }
 
   if before is some(named) { _ = @mix.checked_channel(named) }
   @mix.add(channel)
@@ -653,7 +659,10 @@ fn Desk.remove(edit self, channel: Int) fails Problem {
   claim @has_holds_of(old self)
   claim if succeeds { @mix.is_removal_on(channel, old @mix) }
   claim if succeeds { @layout.has_pins_of(old @layout, channel) }
-  claim if succeeds { @layout.keeps_groups(old @layout, @mix) }
+  claim if succeeds {
+    @layout.keeps_groups(old @layout, @mix) and @layout.keeps_places(old @layout)
+  }
+
   claim if succeeds {
     @layout.order() == (old @layout).order().filter(other => other != channel)
   }

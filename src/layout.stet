@@ -2,7 +2,7 @@
 //
 // Pinned channels stay on their faders. The other channels are paged across the other faders.
 
-import ./listing { find_again }
+import ./listing { find_again, has_any_left, is_first_left }
 import ./mix { Mix, all_fit, fits }
 import ./problem { Problem }
 
@@ -120,6 +120,7 @@ pub fn Layout.add(edit self, before: Int?) {
     and @is_add_on(old @channel_count, before, old self)
   claim groups_of(@views()) == groups_of((old self).views())
   claim @views()[1..] == (old self).views()[1..]
+  claim @keeps_places(old self)
 
   edit all = if @outer.is_empty() { @view } else { @outer[0] }
   var row = copy all.row
@@ -132,7 +133,7 @@ pub fn Layout.add(edit self, before: Int?) {
 pub fn Layout.remove(edit self, channel: Int) {
   claim @channel_count == old @channel_count and @has_pins_of(old self, channel)
   claim @order() == (old self).order().filter(other => other != channel)
-  claim @has_nesting_of(old self)
+  claim @has_nesting_of(old self) and @keeps_places(old self)
   claim every was in (old self).views() {
     @is_open(was.group) == (was.group is none or not was.row_without(channel).is_empty())
   }
@@ -155,6 +156,8 @@ pub fn Layout.remove(edit self, channel: Int) {
     view.group == was.group and view.row == was.row_without(channel)
   }
 
+  prove every n, view in @views() { view.keeps_place((old self).views()[n], old @pins, @pins) }
+  prove @keeps_places(old self)
   prove groups_of(@views()) == groups_of((old self).views())
   @close_empty_groups()
 }
@@ -169,7 +172,7 @@ pub fn Layout.regroup(edit self, group: Int, members: [Int]) {
   proved require all_fit(members, @channel_count)
 
   claim @order() == (old self).order()
-  claim @has_nesting_of(old self)
+  claim @has_nesting_of(old self) and @keeps_places(old self)
   claim every was in (old self).views() {
     @is_open(was.group)
       == if was.group == group { not members.is_empty() } else { not was.is_empty_group() }
@@ -196,6 +199,8 @@ pub fn Layout.regroup(edit self, group: Int, members: [Int]) {
     view.group == was.group and view.row == if was.group == group { members } else { was.row }
   }
 
+  prove every n, view in @views() { view.keeps_place((old self).views()[n], old @pins, @pins) }
+  prove @keeps_places(old self)
   prove groups_of(@views()) == groups_of((old self).views())
   @close_empty_groups()
 }
@@ -219,6 +224,7 @@ fn View.is_empty_group(self) -> Bool { @group is not none and @row.is_empty() }
 fn View.relist(edit self, take row: List<Int>, old_pins: [Int?], pins: [Int?]) {
   claim @group == old @group and @row == old row
   claim if @row == old @row { self == old self }
+  claim @keeps_place(old self, old_pins, pins)
 
   if row == @row { return }
   was = replace(edit self, View { group: @group, row })
@@ -228,6 +234,7 @@ fn View.relist(edit self, take row: List<Int>, old_pins: [Int?], pins: [Int?]) {
   pages = @pages(pins)
   old_paged = old_pages.places.map(place => was.row[place])
   paged = pages.places.map(place => @row[place])
+  prove old_paged == was.paged(old_pins) and paged == @paged(pins)
   start = find_again(old_paged, old_pages.start, paged) else {
     @first = pages.place_after(pages.last_start())
     return
@@ -237,6 +244,9 @@ fn View.relist(edit self, take row: List<Int>, old_pins: [Int?], pins: [Int?]) {
   // ones is kept too, or else unpinning one of them would shift the faders.
   place = find_again(was.row, was.first, @row) else @row.size
   @first = place.clamp(pages.place_after(start), pages.places[start])
+  prove @paged_before(pins, pages.places[start]) == start
+  prove @paged_before(pins, pages.place_after(start)) == start
+  prove @paged_before(pins, @first) == start
 }
 
 pub fn Layout.page(self) -> Int {
@@ -532,6 +542,33 @@ proof fn filter_groups(views: [View], layout: Layout) {
 
   claim groups_of(views.filter(view => not view.is_empty_group()))
     == groups_of(views).filter(group => layout.is_open(group))
+}
+
+// Whether each view that's still open has kept its place, be it showing or waiting under a spill.
+pub spec fn Layout.keeps_places(self, before: Layout) -> Bool {
+  every view in @views() {
+    every was in before.views() {
+      if view.group == was.group { view.keeps_place(was, before.pins, @pins) }
+    }
+  }
+}
+
+// A view that was at its start still is. Any other begins with the same unpinned channel, or else
+// the next that's still there, or else its last page.
+spec fn View.keeps_place(self, was: View, old_pins: [Int?], pins: [Int?]) -> Bool {
+  opaque
+  if @row == was.row { return @first == was.first }
+  (from, start, width) = (was.start(old_pins), @start(pins), width_of(pins))
+  if from == 0 or @paged(pins).size <= width { return start == 0 }
+  if has_any_left(was.paged(old_pins), from, @paged(pins)) {
+    return is_first_left(was.paged(old_pins), from, @paged(pins), start)
+  }
+
+  if width <= 0 {
+    start == @paged(pins).size
+  } else {
+    start == (@paged(pins).size.ceil_div(width) - 1) * width
+  }
 }
 
 spec fn groups_of(views: [View]) -> [Int?] { views.map(view => view.group) }
