@@ -12,7 +12,7 @@ must only panic explicitly
 part src/lemmas, src/terms
 
 import ./src/fader as physical { Fader, position_of }
-import ./src/layout { Layout }
+import ./src/layout { Layout, removal_keeps_views_right }
 import ./src/mix as mixing { Mix, all_fit, fits }
 import ./src/problem
 import ./src/scale
@@ -670,6 +670,7 @@ fn Desk.remove(edit self, channel: Int) fails Problem {
   @link([channel])
   @mix.remove(channel)
   @layout.remove(channel)
+  proof removal_keeps_views_right(old @layout, @layout, old @mix, @mix, channel)
 }
 
 fn Desk.refresh(edit self) {

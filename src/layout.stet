@@ -138,11 +138,7 @@ pub fn Layout.remove(edit self, channel: Int) {
     @is_open(was.group) == (was.group is none or not was.row_without(channel).is_empty())
   }
 
-  claim every view in @views() {
-    not view.is_empty_group() and any was in (old self).views() {
-      view.group == was.group and view.row == was.row_without(channel)
-    }
-  }
+  claim @has_rows_without(channel, old self)
 
   old_pins = copy @pins
   for edit pin in @pins {
@@ -156,8 +152,6 @@ pub fn Layout.remove(edit self, channel: Int) {
     view.group == was.group and view.row == was.row_without(channel)
   }
 
-  prove every n, view in @views() { view.keeps_place((old self).views()[n], old @pins, @pins) }
-  prove @keeps_places(old self)
   prove groups_of(@views()) == groups_of((old self).views())
   @close_empty_groups()
 }
@@ -199,8 +193,6 @@ pub fn Layout.regroup(edit self, group: Int, members: [Int]) {
     view.group == was.group and view.row == if was.group == group { members } else { was.row }
   }
 
-  prove every n, view in @views() { view.keeps_place((old self).views()[n], old @pins, @pins) }
-  prove @keeps_places(old self)
   prove groups_of(@views()) == groups_of((old self).views())
   @close_empty_groups()
 }
@@ -244,8 +236,6 @@ fn View.relist(edit self, take row: List<Int>, old_pins: [Int?], pins: [Int?]) {
   // ones is kept too, or else unpinning one of them would shift the faders.
   place = find_again(was.row, was.first, @row) else @row.size
   @first = place.clamp(pages.place_after(start), pages.places[start])
-  prove @paged_before(pins, pages.places[start]) == start
-  prove @paged_before(pins, pages.place_after(start)) == start
   prove @paged_before(pins, @first) == start
 }
 
@@ -383,6 +373,20 @@ pub proof fn only_page_hides_nothing(layout: Layout, channel: Int) {
   no_channel_is_out_of_reach(layout, channel)
 }
 
+// A removal takes the same channel from the views as from the groups' members.
+pub proof fn removal_keeps_views_right(
+  before: Layout,
+  now: Layout,
+  old_mix: Mix,
+  mix: Mix,
+  channel: Int,
+) {
+  require before.is_of(old_mix) and mix.is_removal_on(channel, old_mix)
+  require now.has_pins_of(before, channel) and now.has_rows_without(channel, before)
+
+  claim now.is_of(mix)
+}
+
 // The fader that isn't pinned, and has `rank` others like it to its left.
 spec fn unpinned_fader(pins: [Int?], rank: Int) -> Int {
   claim if 0 <= rank < pins.count(pin => pin is none) {
@@ -506,6 +510,15 @@ pub spec fn Layout.is_close_on(self, before: Layout) -> Bool {
 // Whether the same groups are open, and only the innermost view may be at another page.
 pub spec fn Layout.has_groups_of(self, before: Layout) -> Bool {
   @outer == before.outer and @view.group == before.view.group and @view.row == before.view.row
+}
+
+// Whether each open view has just lost this channel, and none is a group that's left empty.
+pub spec fn Layout.has_rows_without(self, channel: Int, before: Layout) -> Bool {
+  every view in @views() {
+    not view.is_empty_group() and any was in before.views() {
+      view.group == was.group and view.row == was.row_without(channel)
+    }
+  }
 }
 
 // Whether the pins are as they were, apart from those of this channel.

@@ -26,6 +26,7 @@ pub fn find_again(before: [Int], from: Int, after: [Int]) -> Size? {
         }
     }
 
+    // Any listing that was passed over came before `from`, or is gone.
     invariant every earlier in 0..place { earlier < from or not is_left(before, earlier, after) }
 
     edit left = unmatched.get(channel) else continue
@@ -48,8 +49,6 @@ fn find_listing(row: [Int], channel: Int, earlier: Int) -> Size? {
 
   var seen = 0
   for place, listed in row {
-    invariant seen == row[..place].count_of(channel) and (earlier < 0 or seen <= earlier)
-
     if listed != channel { continue }
     if seen == earlier { return place }
     seen += 1

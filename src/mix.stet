@@ -253,6 +253,7 @@ pub fn Mix.recall(edit self, values: [Int]) -> Set<Int> fails Problem {
     if value != strip.value() { changed.add(strip.link) }
   }
 
+  // A removed channel is alone in its link, so its unchecked value is never taken.
   prove every strip in @strips { not (strip.is_removed and changed.has(strip.link)) }
   prove every n, strip in @strips { changed.has(strip.link) == @is_changed_by(values, n) }
   for channel, edit strip in @strips {
