@@ -1,5 +1,5 @@
 # faders
-Maps a small bank of motorized faders onto many channels, with paging, pinning, group spill and linked moves. It never reassigns or drives a fader that someone is touching.
+Maps a small bank of motorized faders onto many channels, with paging, pinning, group spill and linked moves. Channels and groups can change during the show. It never reassigns or drives a fader that someone is touching.
 
 You pass in what happened, and get back value changes, motor targets and labels. The package uses no clock and no hardware, so it works with MIDI, OSC or a screen.
 
@@ -37,22 +37,38 @@ fn main() {
 demo/main.stet is a longer sound check. Build it with `stet build demo/main.stet -o tmp/demo`, and run `tmp/demo`.
 
 ## Events
-Faders, channels and pages are numbered from 0. `handle` fails with a `Problem` for a number that's out of range, a spill of a channel that has no members, or a link whose channels would be too far apart.
+Faders, channels and pages are numbered from 0. `handle` fails with a `Problem` for a number that's out of range, a channel that has been removed, a spill of a channel that has no members, a link whose channels would be too far apart, or an added channel that a new desk would refuse.
 
 | Event | What it means |
 |-|-|
 | `:touch(fader)`, `:release(fader)` | A finger arrived or left. On release, the fader catches up with the page and the value. |
 | `:move(fader, position)` | The hardware reported a position, from 0 to `top`. It changes a value only if the fader is held. |
 | `:set(channel, value)` | A value changed elsewhere. It isn't reported back, but linked channels follow it and are reported. |
-| `:recall(values)` | A scene from elsewhere, with a value for every channel. Linked channels take its differences. |
+| `:recall(values)` | A scene from elsewhere, with a value for every number ever given. Those for removed channels are ignored, whatever they are. Linked channels take its differences. |
 | `:rename(channel, label)` | A label changed elsewhere. |
 | `:next_page`, `:previous_page`, `:go_to_page(page)` | Pages through all the channels, or through the open group. |
 | `:pin(fader, channel)`, `:unpin(fader)` | Keeps a channel on a fader through pages and spills. The other channels are paged across the other faders. |
 | `:spill(group)`, `:close_spill` | Shows a group's members, and goes back. A group is a channel that has `members`. |
 | `:link(channels)`, `:unlink(channel)` | Has channels move together, with the differences that they have now. Each leaves the link that it was in. See Linking at a limit, below. |
+| `:regroup(channel, members)` | Gives any channel a new list of members. With an empty list, it's a plain channel. |
+| `:add(channel, before)` | Adds a `Channel`, unlinked and unpinned, with the number that `next_channel` gives. It may list that number as a member. In the pages it goes just before `before`, or last if that's `none`. Its value isn't reported back. |
+| `:remove(channel)` | Takes a channel away for good. The others keep their numbers. See Changing channels and groups, below. |
 | `:refresh` | Sends every label and every free fader's position again. |
 
-To light buttons and fill displays, ask `value`, `channel_on`, `is_held`, `pinned_to`, `are_linked`, `open_group`, `page` and `page_count`.
+To light buttons and fill displays, ask `value`, `members`, `channel_on`, `is_held`, `pinned_to`, `are_linked`, `open_group`, `page` and `page_count`.
+
+## Changing channels and groups
+**A removed channel** leaves the pages and every group, leaves its link as on an `:unlink`, and is unpinned. It's then like a channel that doesn't exist: events that name it are refused, and its `value` and `members` are `none`. Its number is never given again.
+
+**A held fader** keeps its channel, even one that has left the open group, and catches up on release. A move under way carries on, unless its channel is removed, or an `:unlink` of the removed channel would start it afresh. A fader that's holding a removed channel keeps its number and label until the release, but changes nothing and holds up no other hand. So `channel_on` may give a channel that has no `value`.
+
+**An open group** shows its new members at once, and closes if it's removed or left with none. Every other open group stays open, even one that was opened inside it, and closing that goes back to the nearest view that's still open. Giving a group the members that it already has changes nothing.
+
+**The faders keep their place** in each view, which is an open group's list or the list of all channels, whether it's showing or is waiting under a spill. When a view's list changes:
+- If it was showing its start, it still does.
+- Otherwise it begins with the same unpinned channel, or if that has left, the next unpinned one from the old list that's still there. If there's none, it shows its last page.
+- A member's repeated listings are matched in order: the second with the second, and so on.
+- A view that fits on the faders is shown whole.
 
 ## Linking at a limit
 A limit can hide a difference: a pair at 50 and 70 that's faded out shows 0 and 0. Channels that a `:link` names, and that were already linked with each other, keep their exact differences, including what's hidden. That holds for each old link that it draws on. **To take the differences that show, unlink first.**
@@ -81,46 +97,53 @@ A report can't say who moved the fader, so there are two limits.
 - **A flick may stop short of the end,** if its first report is too far off to count. On a fader of 1023 steps, a lamp at 25 of 255 has its fader at 100. Reports of 20 and 0 leave it at 15, and the motor lifts the fader again on release.
 - **Linked channels move by the same amount, whatever their ranges.** A few steps of a 16-bit channel take an 8-bit one through its whole range, so link only channels that share a unit.
 - **Setting a channel that's beyond a limit restores its link's differences at once.** If a pair at 10 and 90 has been pushed to 100 and 100, setting the second to 99 drops the first to 19.
-- **The faders may be between two pages** after a pin or an unpin. The next page may then repeat some channels, and `page` gives the earlier of the two. So it may be 0 while there are channels to go back to: don't disable the back button by it.
-- **An event takes time in proportion to the channels times the faders.** We measured about a microsecond for 100 channels on 8 faders, and 2 ms for 65,536 on 64.
+- **The faders may be between two pages** after a pin, an unpin or a change to a view's list. The next page may then repeat some channels, and `page` gives the earlier of the two. So it may be 0 while there are channels to go back to: don't disable the back button by it.
+- **An event takes time in proportion to the channels times the faders.** We measured about a microsecond for 100 channels on 8 faders, and 2 ms for 65,536 on 64. An `:add` or a `:remove` took up to 7 microseconds on the first desk, and 8 ms on the second. A `:remove` also reads every group's members.
+- **A removed channel still takes some memory,** and still counts toward the time of moves, links and scenes.
 
 ## What's proved
 These hold for any desk and any events. The claims are on `Desk.new` and `Desk.handle`, and those about several events in a row are in proved.stet.
 
 **Hands**
-- A fader is held from its touch to its release. Meanwhile it keeps its channel and gets no motor command.
-- The desk expects a fader at its last report or motor target. A move begins from there, with the first report that counts and is somewhere else, unless another hand has a move under way in that link. Then the report changes nothing.
-- A move starts afresh when its channel is linked or unlinked, when a `:set` or a scene changes a value in its link, or when a partner leaves and all the rest were beyond a limit as the move began. Nothing else but a release interrupts it.
+- A fader is held from its touch to its release. Meanwhile it keeps its channel and gets no motor command, whatever is added, removed or regrouped.
+- The desk expects a fader at its last report or motor target. A move begins from there, with the first report that counts and is somewhere else, unless another hand has a move under way in that link, or the channel has been removed. Then the report changes nothing.
+- A move starts afresh when its channel is linked, unlinked or removed, when a `:set` or a scene changes a value in its link, or when a partner leaves or is removed, and all the rest were beyond a limit as the move began. Nothing else but a release interrupts it.
 - A move never begins with every channel in its link pushed beyond a limit, where they would all ignore the hand.
-- Going back to where a move began gives its channel and those linked with it exactly the values that they had. The only exception is a move from an end, as above, which gives its channel that end's value. This stops at a release, a `:set` or a scene that changes the link, or a `:link` or `:unlink` that names one of its channels.
+- Going back to where a move began gives its channel and those linked with it exactly the values that they had. The only exception is a move from an end, as above, which gives its channel that end's value. This stops at a release, a `:set` or a scene that changes the link, or a `:link`, `:unlink` or `:remove` that names one of its channels.
 - No report changes a value by more than twice what its steps are worth on the held channel's scale, plus one for rounding. The steps are counted from where the desk expected the fader.
 - Unless motors are trusted, a hold's first report changes nothing if it's more than a hundredth of the travel off, whatever else happens between the touch and that report. So wherever a fader is caught, that report changes no value by more than a hundredth allows. Later reports are taken for the hand's, even if the motor made them.
-- A fader that's in place, on a channel that isn't linked and that no other hand is moving, takes it to the end of its range at each end of the travel, even the one where it started, once it has moved. This covers a touch and a run of that fader's reports, of which the first counts.
+- A fader that's in place, on a channel that exists, isn't linked and isn't being moved by another hand, takes it to the end of its range at each end of the travel, even the one where it started, once it has moved. This covers a touch and a run of that fader's reports, of which the first counts.
 
 **Values and links**
-- A new desk has the ranges, values, labels and groups that you described, with nothing linked, held or pinned. Ranges and groups never change, and only `:rename` changes a label.
-- Only a held fader's move, `:set` and `:recall` can change a value. So pages, pins, spills, linking and the moves of untouched faders never do.
+- A new desk has the ranges, values, labels and groups that you described, with nothing linked, held or pinned. Ranges never change, and only `:rename` changes a label.
+- Only a held fader's move, `:set` and `:recall` can change a value. So pages, pins, spills, linking and the moves of untouched faders never do, and nor does regrouping, or adding or removing another channel.
 - A move or a `:set` reaches only its channel and those linked with it.
-- Values stay in their ranges. `:set` and `:recall` give the values that they name, and an update's changes are exactly the other values that changed. So an engine that applies them always has the desk's values.
-- The channels that a `:link` or an `:unlink` names are then linked with each other and with no others. The rest stay linked as they were.
+- Values stay in their ranges. `:set`, `:recall` and `:add` give the values that they name, except to a removed channel, and an update's changes are exactly the other values that changed. So an engine that applies them, and forgets the channels that it removes, always has the desk's values.
+- The channels that a `:link` or an `:unlink` names are then linked with each other and with no others. One that's added or removed is linked with no other. The rest stay linked as they were.
 - Channels that stay linked with each other keep their exact differences through every event, including what a limit is hiding, except for a scene that changes a value in their link.
-- A `:link` gives its channels the differences that Linking at a limit describes, and a scene that changes a link gives it the scene's. Any two of its channels then have exactly that difference whenever both are clear of their limits. If one is back at its first value and clear of its limits, the other is back too. This lasts until a `:link` names just one of the two, an `:unlink` names either, or a scene changes a value in their link.
+- A `:link` gives its channels the differences that Linking at a limit describes, and a scene that changes a link gives it the scene's. Any two of its channels then have exactly that difference whenever both are clear of their limits. If one is back at its first value and clear of its limits, the other is back too. This lasts until a `:link` names just one of the two, an `:unlink` or a `:remove` names either, or a scene changes a value in their link.
+
+**Changing channels and groups**
+- An added channel is as you described it, and has the next number. Nothing else uses up a number. It goes just before the channel that you name, or last, and the other channels keep their order through every event.
+- A removed channel never comes back. It has no value, no change is reported for it, no free fader or pin has it, and its number isn't given again.
+- A channel's members change only as a `:regroup` says, or by losing one that's removed. The list of all channels has each one that exists exactly once, and an open group's list is always its present members.
+- These three events close just the groups that are removed or left with no members. The others stay open in the same order, and each view keeps its place as above. Giving a group the members that it has leaves every channel and view as it was.
 
 **The surface**
 - A free fader has its pin. The other faders have the open view's unpinned channels in order, from the start of the page, and a held one keeps its place in that order. `:go_to_page` goes to that page, and the buttons go to the next whole page or back to the one with the channel before. While some fader isn't pinned, each channel of the view is on some page, and if there's only one page, that's the one shown, from its start.
-- Only `:pin` and `:unpin` change a pin. A group opens inside the innermost open view that holds it, or is gone back to if it's open. Closing it goes back to the view that was left, at the same place in its row.
+- Only `:pin`, `:unpin` and the removal of its channel change a pin. A group opens inside the innermost open view that holds it, or is gone back to if it's open. Closing it goes back to the view that was left, at the place that it has kept in its row.
 - A motor is sent only to the nearest step to its channel's value, or to the bottom if it has no channel. From a `:refresh` on, hardware that obeys every update has the right label on each fader, and the right target on each free one. Whether a motor gets there is up to the hardware.
 
 **Refusals**
 - An event is refused just for the reasons above, or a scene of the wrong size, and then nothing changes. A link that hides nothing is refused only for a channel that doesn't exist. A description is refused just for an empty range, a value outside its range, or a member that doesn't exist.
-- No index or sum in the package can fail, apart from a 64-bit count of link events.
+- No index or sum in the package can fail, apart from the counts of links and channels, which no real desk could exhaust.
 
 ## What's only tested
 - Exactly how far a hand moves a value within the limits above, how that's rounded, how soon a link follows, and that a value never moves against the hand.
-- Where the page starts after a pin or an unpin, and so when pinning a channel where it is moves no other.
+- Where the page starts after a pin or an unpin, and so when pinning a channel where it is moves no other. That includes an unpin after a view's list has changed.
 - That nothing is sent twice or without need, the order of an update's lists, and which `Problem` a refusal gives.
 
-tests/agreement.tests compares each answer with that of a plain model, in long sessions on random desks. It sees that an event is refused, and the example tests say with which `Problem`. tests/sessions.tests plays generated sessions, with several hands at once, against a simulated surface whose motors take time and get caught part of the way. It hasn't been tried on real hardware.
+tests/agreement.tests compares each answer with that of a plain model, in long sessions on random desks, where channels are also added, removed and regrouped under several hands. It sees that an event is refused, and the example tests say with which `Problem`. tests/sessions.tests plays generated sessions, with several hands at once, against a simulated surface whose motors take time and get caught part of the way. Its channels and groups are fixed. The package hasn't been tried on real hardware.
 
 ## What's checked at run time
 That a `Surface` has at least one fader and one step, and that its `top` and a `Channel`'s numbers fit in 32 bits, is checked when you build them, and a bad one panics.
