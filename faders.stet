@@ -385,7 +385,9 @@ pub fn Desk.handle(edit self, event: Event) -> Update fails Problem {
   }
 
   // Giving a group the members that it already has changes nothing.
-  claim if event is :regroup(group, members) and (old self).members(group) == members {
+  claim if event is :regroup(group, members)
+      and (old self).has_channel(group)
+      and (old @mix.strips)[group].members == members {
     succeeds and @mix.strips == old @mix.strips and @layout.has_views_of(old @layout)
   }
 
