@@ -1,7 +1,13 @@
 # Notes
 
 ## Open questions about the spec
-None.
+1. **May a trim be refused when a limit is hiding a difference between two of its partners?** It is,
+   with `:too_far_apart`, if the link could then never all be in range, though the ticket gives no
+   such refusal. Fade out three channels at 50, 70 and 60, on a range of 0 to 100. The first can be
+   trimmed to 90 but not to 91, since the other two are still 10 apart. Unlinking it, setting it and
+   linking it again is refused there too. Taking the value would either wear down the partners'
+   difference, against rule 4, or leave a link with dead travel, against rule 11. If a cue has to
+   get through, rule 4 could give way to a trim as it does to a scene.
 
 ## What must always hold
 1. The fader under my finger keeps its channel, and its motor leaves me alone until I let go,
@@ -10,7 +16,7 @@ None.
 3. A motor's own movement never changes a value, on hardware that cuts its motor on touch.
 4. Linked channels get their exact differences back after I push them against a limit and return.
    Channels that stay linked with each other keep them, whatever I link them with, until a scene
-   changes them.
+   changes them. A trim changes only those between its own channel and the rest.
 5. A value never leaves its channel's range, and I'm told of every value that the desk changes.
 6. A fader that nobody holds shows the right channel, at the right position, under the right label.
 7. An event that's refused changes nothing, and uses up no channel number.
@@ -24,15 +30,17 @@ None.
     number is never given to another.
 13. Adding, removing and regrouping never change another channel's value, or the differences between
     channels that stay linked.
+14. A trim changes no value but that of the channel that it names.
+15. A trim never links or unlinks anything.
 
 ## Other rules
 - A change made elsewhere reaches a channel that someone is holding. The value changes, and the
-  motor waits for the release. It moves linked channels too, as a hand would.
+  motor waits for the release. A set moves linked channels too, as a hand would, and a trim doesn't.
 - A group's fader is a channel with a value of its own, and moving it doesn't change its members'
   values. Combining the two is the job of the sound or lighting engine.
-- A move begins afresh when its channel is linked or unlinked, or its link is changed from elsewhere.
-  An echo, a second touch, an add, a regroup, or a change to channels outside its link leaves it
-  alone. Removing a partner counts as unlinking that partner.
+- A move begins afresh when its channel is linked or unlinked, or its link is changed from elsewhere,
+  as by a trim of any channel in it. An echo, a second touch, an add, a regroup, or a change to
+  channels outside its link leaves it alone. Removing a partner counts as unlinking that partner.
 - Until a new desk has sent a fader anywhere, it expects that fader at its channel's value.
 - The limit on a move's steepness rounds an exact half to the even number, as the scale does. So if
   `top` is odd, a value just half a step below it is shown a step down, and isn't at the end.
@@ -41,7 +49,9 @@ None.
 - A linked channel that was pushed beyond a limit stays at that limit until it has been brought back
   as far, even by its own fader. The others in the link start moving at once.
 - Unlinking a channel while it's at a limit forgets how far beyond the limit it was. So does a scene
-  that changes any value in its link.
+  that changes any value in its link, and a trim that changes its own.
+- A trim leaves its channel's partners as far beyond a limit as they were. If the link could then
+  never all be in range, they are brought back together, just as far as that takes.
 - If a channel leaves a link and all the rest are beyond a limit, the nearest to its limit follows a
   fader at once, and they keep their differences. A move that began with all of those beyond a limit
   starts afresh.
