@@ -43,6 +43,10 @@ pub type Event =
   | move(fader: Int, position: Int)
   // A value that was changed elsewhere. It isn't reported back, but linked channels follow it.
   | set(channel: Int, value: Int)
+  // The same for that channel alone. It stays in its link, and moves with the others from its new
+  // value. It's refused if they could then never all be within their ranges, because of a
+  // difference that a limit is hiding between two of the others.
+  | trim(channel: Int, value: Int)
   // A whole scene from elsewhere, with a value for each number that has ever been given. Those for
   // removed channels are ignored. Linked channels take the scene's differences.
   | recall(values: List<Int>)
@@ -445,6 +449,7 @@ pub fn Desk.handle(edit self, event: Event) -> Update fails Problem {
     :release(fader) => @faders[@checked_fader(fader)].release()
     :move(fader, position) => changes = @move(@checked_fader(fader), position)
     :set(channel, value) => changes = @set(channel, value)
+    :trim(channel, value) => @trim(channel, value)
     :recall(values) => @recall(values)
     :rename(channel, label) => @mix.rename(channel, label)
     :next_page => @layout.next_page()
@@ -580,6 +585,14 @@ fn Desk.set(edit self, channel: Int, value: Int) -> List<Change> fails Problem {
   }
 
   changes
+}
+
+fn Desk.trim(edit self, channel: Int, value: Int) fails Problem {
+  if @value(channel) == value { return }
+  @mix.trim(channel, value)
+  for edit fader in @faders {
+    if fader.controls(channel, @mix) { fader.drop_anchor() }
+  }
 }
 
 fn Desk.recall(edit self, values: [Int]) fails Problem {

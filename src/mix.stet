@@ -216,6 +216,47 @@ pub fn Mix.set(edit self, channel: Int, value: Int) -> List<Change> fails Proble
   @shift_link(strip.link, value - strip.base).filter(change => change.channel != channel)
 }
 
+// Takes a value for one channel alone, which stays in its link. Its partners keep their values and
+// their differences from each other.
+pub fn Mix.trim(edit self, channel: Int, value: Int) fails Problem {
+  Strip { low, high, link, .. } = @strips[@checked_channel(channel)]
+  if not low <= value <= high { fail :value_out_of_range(channel, value) }
+  if value == @strips[channel].value() { return }
+
+  // The partners' new bases are where they would be once the furthest was back at its limit. If
+  // this channel hasn't the room to go that far with them, they're brought back the rest of the way
+  // now.
+  (furthest, overshoot) = @furthest_partner(channel)
+  shift = overshoot.clamp(value - high, value - low)
+  for n, strip in @strips {
+    if n != channel and strip.link == link and strip.overshoot().abs() < (overshoot - shift).abs() {
+      // That would change this partner's value.
+      if overshoot > 0 { fail :too_far_apart(furthest, channel) }
+      fail :too_far_apart(channel, furthest)
+    }
+  }
+
+  for n, edit strip in @strips {
+    if strip.link != link { continue }
+    strip.base = if n == channel { value - shift } else { strip.base + strip.shift - overshoot }
+    strip.shift = shift
+  }
+}
+
+// The other channel in this one's link that's furthest beyond a limit, and its overshoot. If
+// there's none beyond a limit, that's 0.
+fn Mix.furthest_partner(self, channel: Int) -> (Int, Shift) {
+  proved require fits(channel, @strips.size)
+
+  var furthest = channel, overshoot: Shift = 0
+  for n, strip in @strips {
+    if n == channel or strip.link != @strips[channel].link { continue }
+    if strip.overshoot().abs() > overshoot.abs() { (furthest, overshoot) = (n, strip.overshoot()) }
+  }
+
+  (furthest, overshoot)
+}
+
 // Takes a value for every number, and returns the links in which any changed. Those have their
 // differences set by the new values, and the others still remember what lies beyond a limit.
 pub fn Mix.recall(edit self, values: [Int]) -> Set<Int> fails Problem {
@@ -533,6 +574,29 @@ pub spec fn Mix.is_link_on(self, channels: [Int], before: Mix) -> Bool {
       identical(now, was)
     }
   }
+}
+
+// Whether a channel at this value could move with its partners for as far as a limit is hiding a
+// difference between any two of them, or has that value already.
+pub spec fn Mix.has_room_for(self, channel: Int, value: Int) -> Bool {
+  own = @strips.get(channel) else return false
+  own.value() == value or every n, a in @strips {
+    every m, b in @strips {
+      if @are_partners(channel, n)
+          and @are_partners(channel, m)
+          and a.overshoot().abs() > b.overshoot().abs() {
+        own.low <= value - (a.overshoot() - b.overshoot()) <= own.high
+      }
+    }
+  }
+}
+
+// Whether these are two different channels in one link.
+pub spec fn Mix.are_partners(self, a: Int, b: Int) -> Bool {
+  a != b
+    and @strips.get(a) is some(one)
+    and @strips.get(b) is some(other)
+    and one.link == other.link
 }
 
 // Whether there are the same channels, with the same labels and members.

@@ -147,6 +147,7 @@ spec fn Desk.accepts(self, event: Event) -> Bool {
     :touch(fader) | :release(fader) | :unpin(fader) => 0 <= fader < @faders.size
     :move(fader, position) => 0 <= fader < @faders.size and 0 <= position <= @top
     :set(channel, value) => @allows(channel, value)
+    :trim(channel, value) => @allows(channel, value) and @mix.has_room_for(channel, value)
     :recall(values) => @allows_scene(values)
     :rename(channel, _) | :unlink(channel) | :remove(channel) => @has_channel(channel)
     :go_to_page(page) => 0 <= page < @page_count()

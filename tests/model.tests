@@ -95,6 +95,10 @@ pub fn Model.handle(edit self, event: Event) -> Update? {
       @move_link(channel, value)
       @restart_link(channel)
     }
+    :trim(channel, value) => if value != before[channel] {
+      @levels = @trimmed(channel, value) else panic("not accepted")
+      @restart_link(channel)
+    }
     :recall(values) => @recall(values)
     :rename(channel, label) => @levels[channel].label = label
     :next_page => if @page() + 1 < @page_count() { @go_to(@page() + 1) }
@@ -120,7 +124,8 @@ pub fn Model.handle(edit self, event: Event) -> Update? {
 
   var update = @show()
   for channel, value in @values().first_items(before.size) {
-    is_supplied = event is :recall(_) or (event is :set(named, _) and named == channel)
+    is_supplied =
+      event is :recall(_) or (event is :set(named, _) | :trim(named, _) and named == channel)
     if value != before[channel] and not is_supplied {
       update.changes.push(Change { channel, value })
     }
@@ -134,6 +139,8 @@ fn Model.accepts(self, event: Event) -> Bool {
     :touch(fader) | :release(fader) | :unpin(fader) => 0 <= fader < @slots.size
     :move(fader, position) => 0 <= fader < @slots.size and 0 <= position <= @surface.top
     :set(channel, value) => @allows(channel, value)
+    :trim(channel, value) => @allows(channel, value)
+      and (value == @levels[channel].value() or @trimmed(channel, value) is not none)
     :recall(values) => values.size == @levels.size
       and every n, value in values { @allows(n, value) or not @has(n) }
     :rename(channel, _) | :unlink(channel) | :remove(channel) => @has(channel)
@@ -236,6 +243,25 @@ fn Model.restart_link(edit self, channel: Int) {
   for fader in 0..@slots.size {
     if @holds_link_of(@slots[fader], channel) { @slots[fader].start = none }
   }
+}
+
+// The channels after a trim. Its partners are brought back a step at a time, until the link could
+// all be in range. It's none if that would change one of their values.
+fn Model.trimmed(self, channel: Int, value: Int) -> List<Level>? {
+  partners =
+    List.filled_by(@levels.size, n => n).filter(n => n != channel and @are_linked(n, channel))
+  var levels = copy @levels
+  levels[channel].wanted = value
+  while not can_all_be_in_range(([channel] + partners).map(n => levels[n])) {
+    step = (levels[partners[0]].value() - levels[partners[0]].wanted).sign()
+    if step == 0 { return none }
+    for n in partners {
+      levels[n].wanted += step
+      if levels[n].value() != @levels[n].value() { return none }
+    }
+  }
+
+  levels
 }
 
 fn Model.recall(edit self, values: [Int]) {

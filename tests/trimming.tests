@@ -1,0 +1,141 @@
+// A trim changes one channel, and leaves it in its link.
+
+import faders { Desk, Event, Update }
+import ./helpers { change, desk_with, motor, percent, play, shown }
+
+// Four faders, and channels at these levels, of which some are linked.
+fn desk_at(levels: [Int], linked: [Int]) -> Desk {
+  var desk = desk_with(4, levels.map(level => percent("Ch", level)))
+  _ = desk.handle(:link(linked))
+  desk
+}
+
+fn values(desk: Desk) -> List<Int> {
+  List.filled_by(desk.next_channel(), n => n).filter_map(n => desk.value(n))
+}
+
+test "a trim moves only its own fader, and the pair then moves with its new balance" {
+  var desk = desk_at([50, 60], [0, 1])
+  expect desk.handle(:trim(1, 55)) == Update { motors: [motor(1, 55)] }
+  expect desk.are_linked(0, 1)
+  _ = play(edit desk, [:touch(0), :move(0, 51), :move(0, 70)])
+  expect values(desk) == [70, 75]
+}
+
+test "a set still moves the partners, from where a trim left them" {
+  var desk = desk_at([20, 40, 60], [0, 1, 2])
+  _ = desk.handle(:trim(0, 50))
+  expect values(desk) == [50, 40, 60]
+  expect desk.handle(:set(1, 30)).changes == [change(0, 40), change(2, 50)]
+}
+
+test "a cue's levels can be given one channel at a time" {
+  var desk = desk_at([50, 60], [0, 1])
+  expect desk.handle(:trim(0, 20)).changes == [] and desk.handle(:trim(1, 80)).changes == []
+  expect values(desk) == [20, 80]
+  _ = play(edit desk, [:touch(1), :move(1, 79), :move(1, 70)])
+  expect values(desk) == [10, 70]
+}
+
+test "a trim reaches a held channel, and its motor waits for the release" {
+  var desk = desk_at([50], [])
+  expect play(edit desk, [:touch(0), :trim(0, 80)]) == Update {} and desk.value(0) == 80
+  expect desk.handle(:release(0)) == Update { motors: [motor(0, 80)] }
+}
+
+test "a trim of a channel on another page sends nothing until it's shown" {
+  var desk = desk_at([50, 50, 50, 50, 50, 50], [0, 5])
+  expect desk.handle(:trim(5, 30)) == Update {} and desk.value(0) == 50
+  expect desk.handle(:next_page).motors == [motor(0, 50), motor(1, 30), motor(2, 0), motor(3, 0)]
+  expect shown(desk, 4) == "4 5 - -"
+}
+
+test "a trim is refused as a set is, and one to the present value sends nothing" {
+  var desk = desk_at([50, 60, 70], [0, 1])
+  _ = desk.handle(:remove(2))
+  expect desk.handle(:trim(1, 101)) fails :value_out_of_range(1, 101)
+  expect desk.handle(:trim(1, -1)) fails :value_out_of_range(1, -1)
+  for channel in [2, 3, -1] {
+    expect desk.handle(:trim(channel, 10)) fails :no_such_channel(channel)
+  }
+
+  expect desk.handle(:trim(1, 60)) == Update {} and values(desk) == [50, 60]
+}
+
+test "a move carries on from the new value, when its channel or a partner is trimmed" {
+  var desk = desk_at([50, 60], [0, 1])
+  _ = play(edit desk, [:touch(0), :move(0, 51), :move(0, 70), :trim(1, 40)])
+  expect desk.handle(:move(0, 71)).changes == [change(0, 71), change(1, 41)]
+  expect desk.handle(:trim(0, 20)) == Update {}
+  expect desk.handle(:move(0, 72)).changes == [change(0, 22), change(1, 43)]
+}
+
+test "a trim to the present value, or outside the link, leaves a move alone" {
+  var desk = desk_at([50, 60, 70], [0, 1])
+  _ = play(edit desk, [:touch(0), :move(0, 10), :move(0, 30)])
+  expect values(desk) == [61, 71, 70]
+  _ = play(edit desk, [each(Event.trim(0, 61), :trim(1, 71), :trim(2, 0)), :move(0, 10)])
+  expect desk.value(0) == 50 and desk.value(1) == 60
+}
+
+test "the partners of a trimmed channel keep the balance that a limit is hiding" {
+  var desk = desk_at([50, 70, 60], [0, 1, 2])
+  _ = desk.handle(:set(0, 100))
+  expect desk.handle(:trim(2, 95)) == Update { motors: [motor(2, 95)] }
+  _ = desk.handle(:set(0, 50))
+  expect values(desk) == [50, 70, 45]
+}
+
+test "a partner stays as far beyond its limit as it was" {
+  var desk = desk_at([50, 70], [0, 1])
+  _ = play(edit desk, [:set(0, 100), :trim(0, 90), :set(0, 40)])
+  expect values(desk) == [40, 70]
+}
+
+test "a channel that's beyond a limit moves from its new value, unless that's the same" {
+  var desk = desk_at([50, 70], [0, 1])
+  _ = play(edit desk, [:set(0, 100), :trim(1, 100), :set(0, 50)])
+  expect values(desk) == [50, 70]
+  _ = play(edit desk, [:set(0, 100), :trim(1, 99), :set(0, 50)])
+  expect values(desk) == [50, 49]
+}
+
+test "a faded pair takes any trim, and neither fader then has dead travel" {
+  var desk = desk_at([50, 70], [0, 1])
+  expect play(edit desk, [:set(1, 0), :trim(1, 100)]) == Update { motors: [motor(1, 100)] }
+  expect play(edit desk, [:touch(0), :move(0, 1)]).changes == [change(0, 1)]
+}
+
+test "partners that are all beyond a limit are brought back only as far as it takes" {
+  var desk = desk_at([90, 80, 0], [0, 1, 2])
+  _ = play(edit desk, [:set(2, 100), :trim(2, 30)])
+  expect values(desk) == [100, 100, 30]
+  _ = desk.handle(:set(2, 0))
+  expect values(desk) == [100, 90, 0]
+}
+
+test "a trim that would leave a link too far apart is refused, and changes nothing" {
+  var desk = desk_at([50, 70, 60], [0, 1, 2])
+  _ = desk.handle(:set(1, 0))
+  expect desk.handle(:trim(0, 91)) fails :too_far_apart(0, 2)
+  _ = desk.handle(:set(0, 100))
+  expect desk.handle(:trim(2, 19)) fails :too_far_apart(1, 2)
+  _ = desk.handle(:set(0, 50))
+  expect values(desk) == [50, 70, 60]
+}
+
+test "a trim that only just fits is accepted" {
+  var desk = desk_at([50, 70, 60], [0, 1, 2])
+  _ = play(edit desk, [:set(1, 0), :trim(0, 90), :set(1, 10)])
+  expect values(desk) == [100, 10, 0]
+}
+
+test "trims work at the ends of the widest range" {
+  (low, high) = (-(1 << 31), (1 << 31) - 1)
+  wide = faders.Channel { label: "Wide", low, high, value: low }
+  var desk = desk_with(2, [wide, faders.Channel { ..wide, value: high }])
+  _ = play(edit desk, [:link([0, 1]), :set(0, high), :trim(0, low), :set(0, high)])
+  expect values(desk) == [high, high]
+  _ = play(edit desk, [:trim(1, low), :set(1, high), :set(1, low)])
+  expect values(desk) == [high, low]
+}
