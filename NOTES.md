@@ -53,8 +53,8 @@
 - A trim leaves its channel's partners as far beyond a limit as they were. If the link could then
   never all be in range, they are brought back together, just as far as that takes.
 - If a channel leaves a link and all the rest are beyond a limit, the nearest to its limit follows a
-  fader at once, and they keep their differences. A move that began with all of those beyond a limit
-  starts afresh.
+  fader at once, and they keep their differences. A trim, too, takes the nearest to be just at its
+  limit. A move that began with all of those beyond a limit starts afresh.
 - A channel can be on two faders, if it's held on one or pinned to both. The free one follows.
 - A fader with no channel goes to the bottom, and has an empty label.
 - A release is always followed by a motor command, and so is a change of channel.

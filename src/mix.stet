@@ -223,38 +223,42 @@ pub fn Mix.trim(edit self, channel: Int, value: Int) fails Problem {
   if not low <= value <= high { fail :value_out_of_range(channel, value) }
   if value == @strips[channel].value() { return }
 
-  // The partners' new bases are where they would be once the furthest was back at its limit. If
-  // this channel hasn't the room to go that far with them, they're brought back the rest of the way
-  // now.
-  (furthest, overshoot) = @furthest_partner(channel)
-  shift = overshoot.clamp(value - high, value - low)
-  for n, strip in @strips {
-    if n != channel and strip.link == link and strip.overshoot().abs() < (overshoot - shift).abs() {
-      // That would change this partner's value.
-      if overshoot > 0 { fail :too_far_apart(furthest, channel) }
-      fail :too_far_apart(channel, furthest)
-    }
+  // How far beyond a limit its partners are, at the least and at the most.
+  partners = @partners(channel)
+  nearest = partners.min_by(n => @strips[n].overshoot().abs()) else channel
+  furthest = partners.max_by(n => @strips[n].overshoot().abs()) else channel
+  (least, most) = (@strips[nearest].overshoot(), @strips[furthest].overshoot())
+
+  // A link that's stranded counts as if its nearest channel were just at its limit.
+  own = @strips[channel].overshoot()
+  slack = if own.abs() < least.abs() { own } else { least }
+
+  // The new bases have the furthest partner just at its limit. If this channel hasn't the room to
+  // go that far with them, they're brought back the rest of the way now, which mustn't change a
+  // value.
+  shift = (most - slack).clamp(value - high, value - low)
+  if (most - shift).abs() > least.abs() {
+    if most > 0 { fail :too_far_apart(furthest, channel) }
+    fail :too_far_apart(channel, furthest)
   }
 
   for n, edit strip in @strips {
     if strip.link != link { continue }
-    strip.base = if n == channel { value - shift } else { strip.base + strip.shift - overshoot }
+    strip.base = if n == channel { value - shift } else { strip.base + strip.shift - most }
     strip.shift = shift
   }
 }
 
-// The other channel in this one's link that's furthest beyond a limit, and its overshoot. If
-// there's none beyond a limit, that's 0.
-fn Mix.furthest_partner(self, channel: Int) -> (Int, Shift) {
+// The other channels in this one's link.
+fn Mix.partners(self, channel: Int) -> List<Int> {
   proved require fits(channel, @strips.size)
 
-  var furthest = channel, overshoot: Shift = 0
+  var partners = List<Int>()
   for n, strip in @strips {
-    if n == channel or strip.link != @strips[channel].link { continue }
-    if strip.overshoot().abs() > overshoot.abs() { (furthest, overshoot) = (n, strip.overshoot()) }
+    if n != channel and strip.link == @strips[channel].link { partners.push(n) }
   }
 
-  (furthest, overshoot)
+  partners
 }
 
 // Takes a value for every number, and returns the links in which any changed. Those have their

@@ -96,6 +96,7 @@ pub fn Model.handle(edit self, event: Event) -> Update? {
       @restart_link(channel)
     }
     :trim(channel, value) => if value != before[channel] {
+      @bring_back(channel)
       @levels = @trimmed(channel, value) else panic("not accepted")
       @restart_link(channel)
     }
@@ -177,7 +178,7 @@ fn Model.move(edit self, fader: Int, position: Int) {
 
   if slot.start is none {
     if @slots.any(other => other.start is not none and @holds_link_of(other, channel)) { return }
-    @move_link(channel, @levels[channel].wanted - @slack(channel, @levels[channel].wanted))
+    @bring_back(channel)
 
     // A fader that's in place at an end begins from that end of the range, unless that's passed.
     level = @levels[channel]
@@ -230,6 +231,11 @@ fn Model.slack(self, channel: Int, wanted: Int) -> Int {
   })
 
   excesses.min_by(excess => excess.abs()) else panic("no channel")
+}
+
+// Has a link that's all beyond a limit come back until its nearest channel is just at it.
+fn Model.bring_back(edit self, channel: Int) {
+  @move_link(channel, @levels[channel].wanted - @slack(channel, @levels[channel].wanted))
 }
 
 fn Model.move_link(edit self, channel: Int, wanted: Int) {

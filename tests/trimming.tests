@@ -139,3 +139,13 @@ test "trims work at the ends of the widest range" {
   _ = play(edit desk, [:trim(1, low), :set(1, high), :set(1, low)])
   expect values(desk) == [high, low]
 }
+
+// The third channel pushes the pair 90 and 80 beyond their tops, which then count as 10 and 0.
+test "a trim doesn't bring to light how far a channel that has left pushed the link" {
+  var desk = desk_at([90, 80, 0], [0, 1, 2])
+  _ = play(edit desk, [:set(2, 100), each(Event.unlink(2), :remove(2))])
+
+  var other = copy desk
+  expect play(edit desk, [:trim(0, 95), :set(0, 50)]).changes == [change(1, 55)]
+  expect play(edit other, [:trim(1, 95), :set(1, 50)]).changes == [change(0, 65)]
+}
