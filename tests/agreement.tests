@@ -37,7 +37,7 @@ fn random_event(edit rng: Rng, model: Model, surface: Surface, channels: [Channe
     scene[channel] = random_number(edit rng, described.low, described.high)
   }
 
-  match rng.below(40) {
+  match rng.below(42) {
     0..=3 => :touch(fader)
     4..=5 => :release(fader)
     6..=12 => :move(fader, expected + rng.below(9) - 4)
@@ -57,6 +57,7 @@ fn random_event(edit rng: Rng, model: Model, surface: Surface, channels: [Channe
     35..=36 =>
       :link(List.filled_by(rng.below(4), _ => random_number(edit rng, 0, channels.size - 1)))
     37..=38 => :unlink(channel)
+    39..=40 => :trim(channel, scene.get(channel) else 0)
     else => :refresh
   }
 }
@@ -93,6 +94,13 @@ fn linking_event(edit rng: Rng, model: Model, surface: Surface, channels: [Chann
     1 => :set(channel, random_number(edit rng, channels[channel].low, channels[channel].high))
     else => random_event(edit rng, model, surface, channels)
   }
+}
+
+// Channels are trimmed in links that are pushed against their limits, and lose and gain partners.
+fn trimming_event(edit rng: Rng, model: Model, surface: Surface, channels: [Channel]) -> Event {
+  if rng.below(4) > 0 { return linking_event(edit rng, model, surface, channels) }
+  channel = rng.below(channels.size)
+  :trim(channel, random_number(edit rng, channels[channel].low, channels[channel].high))
 }
 
 // Any number may name a channel that has been removed, but most don't.
@@ -163,6 +171,10 @@ test "the desk gives exactly the plain model's answers" (seed: u64, trust_motors
 
 test "so it does when channels are linked again and again" (seed: u64, trust_motors: Bool) {
   check_sessions(seed, trust_motors, linking_event)
+}
+
+test "so it does when linked channels are trimmed again and again" (seed: u64, trust_motors: Bool) {
+  check_sessions(seed, trust_motors, trimming_event)
 }
 
 test "so it does when the channels and groups keep changing" (seed: u64, trust_motors: Bool) {

@@ -34,6 +34,7 @@ type Step =
   // A hand takes a fader where it really is, and moves it a little.
   | nudge(FaderNumber, Nudge)
   | set(ChannelNumber, Amount)
+  | trim(ChannelNumber, Amount)
   | recall(Amount, Amount)
   | rename(ChannelNumber, Bool)
   | next_page
@@ -59,6 +60,7 @@ fn Rig.events_of(edit self, step: Step) -> List<Event> {
     }
     :nudge(fader, steps) => [:touch(fader), :move(fader, @sliders[fader].position + steps)]
     :set(channel, value) => [:set(channel, value)]
+    :trim(channel, value) => [:trim(channel, value)]
     :recall(a, b) => [:recall([a, b, a - b, 1, 12, b])]
     :rename(channel, is_blank) => [:rename(channel, if is_blank { "" } else { "New" })]
     :next_page => [:next_page]
@@ -118,6 +120,7 @@ fn Rig.note(edit self, event: Event) {
       @sliders[fader].is_just_caught = false
     }
     :set(channel, value) => @outputs[channel].value = value
+    :trim(channel, value) => @trim(channel, value)
     :rename(channel, name) => @outputs[channel].name = name
     :link(linked) => @link(linked)
     :unlink(channel) => @link([channel])
@@ -143,6 +146,29 @@ fn Rig.link(edit self, linked: [Int]) {
     distance = distance_of(before, partners) else panic("a difference was lost")
     @outputs[n] = Output { ..before[n], link, origin: before[n].origin + distance }
   }
+}
+
+// Only this channel gets a new origin, so its partners have to keep their differences.
+fn Rig.trim(edit self, channel: Int, value: Int) {
+  if @outputs[channel].value == value { return }
+  linked = @linked_with(channel)
+  var distance = distance_of(@outputs, linked) else panic("a difference was lost")
+
+  // It has to be able to come into range along with each of them.
+  own = channels[channel]
+  for n in linked.filter(n => n != channel) {
+    origin = @outputs[n].origin
+    distance = distance.clamp(
+      channels[n].low - origin - (own.high - value),
+      channels[n].high - origin + (value - own.low),
+    )
+  }
+
+  @outputs[channel] = Output { ..@outputs[channel], value, origin: value - distance }
+}
+
+fn Rig.linked_with(self, channel: Int) -> List<Int> {
+  List.filled_by(channels.size, n => n).filter(n => @outputs[n].link == @outputs[channel].link)
 }
 
 // The one distance, if there is one, that takes each of these channels from its origin to its value
@@ -191,9 +217,7 @@ fn Rig.check_values(self, desk: Desk) {
   for n, output in @outputs {
     expect desk.value(n) == output.value
     expect channels[n].low <= output.value <= channels[n].high
-
-    linked = List.filled_by(channels.size, m => m).filter(m => @outputs[m].link == output.link)
-    expect distance_of(@outputs, linked) is not none
+    expect distance_of(@outputs, @linked_with(n)) is not none
   }
 }
 
@@ -409,6 +433,17 @@ test "the rules hold through any session that begins with linking again" (
   pushes: List<Step> = [:link(0, 1, 2), :link(3, 4, 5), :set(0, values[0]), :set(5, values[1])]
   again: List<Step> = [:link(named[0], named[1], named[2]), :set(named[0], values[2])]
   _ = run_session(pushes + again + steps, trust_motors)
+}
+
+// A link is pushed some way, perhaps beyond its limits, and then trimmed.
+test "the rules hold through any session that begins with a trim" (
+  steps: List<Step>,
+  values: [Amount; 2],
+  trimmed: ChannelNumber,
+  trust_motors: Bool,
+) {
+  start: List<Step> = [:link(0, 1, 2), :set(2, values[0]), :trim(trimmed % 3, values[1])]
+  _ = run_session(start + steps, trust_motors)
 }
 
 // The new page sends fader 0 from 6 to the bottom.

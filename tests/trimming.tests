@@ -149,3 +149,24 @@ test "a trim doesn't bring to light how far a channel that has left pushed the l
   expect play(edit desk, [:trim(0, 95), :set(0, 50)]).changes == [change(1, 55)]
   expect play(edit other, [:trim(1, 95), :set(1, 50)]).changes == [change(0, 65)]
 }
+
+type Percent = Int where 0 <= it <= 100
+type Step = touch | release | move(Percent) | change(Percent)
+
+// The channel starts beyond its limit, where a partner pushed it and left it.
+test "on a channel that isn't linked, a trim is the same as a set" (steps: List<Step>) {
+  var trimmed = desk_at([70, 50], [0, 1])
+  _ = play(edit trimmed, [:set(1, 100), :unlink(1)])
+  var set = copy trimmed
+  for step in steps {
+    event: Event = match step {
+      :touch => :touch(0)
+      :release => :release(0)
+      :move(position) => :move(0, position)
+      :change(value) => :set(0, value)
+    }
+
+    twin: Event = if event is :set(channel, value) { :trim(channel, value) } else { event }
+    expect trimmed.handle(twin) == set.handle(event) and values(trimmed) == values(set)
+  }
+}
