@@ -25,6 +25,10 @@ fn run(fader_count: Size, channel_count: Size, count: Int) {
   time(edit desk, "link all", count, _ => :link(everything))
   _ = desk.handle(:set(0, 65535))
   time(edit desk, "link all at a limit", count, _ => :link(everything))
+
+  // On the large desk, this leaves nearly half of the link beyond its limit.
+  _ = desk.handle(:set(0, 30_000))
+  time(edit desk, "trim", count, n => :trim(0, if n % 2 == 0 { 40_000 } else { 30_000 }))
   _ = desk.handle(:set(0, 0))
   _ = desk.handle(:touch(0))
   _ = desk.handle(:move(0, 0))
