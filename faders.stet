@@ -190,9 +190,24 @@ pub fn Desk.handle(edit self, event: Event) -> Update fails Problem {
     }
   }
 
-  claim if succeeds and event is :set(channel, value) { @value(channel) == value }
+  claim if succeeds and event is :set(channel, value) | :trim(channel, value) {
+    @value(channel) == value
+  }
+
   claim if succeeds and event is :recall(values) {
     every channel, value in values { @value(channel) == value or not @has_channel(channel) }
+  }
+
+  // A trim changes no other value, and reports nothing.
+  claim if event is :trim(named, _) {
+    (every channel: Int {
+      channel == named or @value(channel) == (old self).value(channel)
+    }) and if succeeds { result.changes.is_empty() }
+  }
+
+  // One to the value that the channel has changes nothing, even what a limit is hiding.
+  claim if event is :trim(channel, value) and (old self).value(channel) == value {
+    succeeds and identical(@mix, old @mix)
   }
 
   // Only an add uses up a number, and its channel is as the caller described it.
@@ -252,19 +267,22 @@ pub fn Desk.handle(edit self, event: Event) -> Update fails Problem {
   }
 
   // Channels that stay linked with each other keep their exact difference, whatever the event,
-  // unless it's a scene that changes their link.
+  // unless it's a scene that changes their link, or a trim that changes one of the two.
   claim every a in 0..@mix.strips.size {
     every b in 0..@mix.strips.size {
       if (old self).are_linked(a, b)
           and @are_linked(a, b)
-          and not (old self).is_recalled(event, a) {
+          and not (old self).is_recalled(event, a)
+          and not (old self).is_trimmed(event, a)
+          and not (old self).is_trimmed(event, b) {
         @difference(a, b) == (old self).difference(a, b)
       }
     }
   }
 
   // A link keeps what a limit is hiding. An unlink forgets it, and so does a scene that changes a
-  // value in the link. Every other channel keeps the value that its differences are measured from.
+  // value in the link. A trimmed channel's differences count from its new value. Every channel
+  // outside its link keeps the value that its differences are measured from.
   claim if succeeds {
     every channel, was in old @mix.strips {
       if event is :link(channels) and channels.has(channel) {
@@ -273,6 +291,9 @@ pub fn Desk.handle(edit self, event: Event) -> Update fails Problem {
       } else if relinks(event, channel) or (old self).is_recalled(event, channel) {
         @mix.strips[channel].base == @mix.strips[channel].value()
           and @mix.strips[channel].shift == 0
+      } else if (old self).is_link_trimmed(event, channel) {
+        not (old self).is_trimmed(event, channel)
+          or @mix.strips[channel].base + @mix.strips[channel].shift == @mix.strips[channel].value()
       } else {
         @mix.strips[channel].base == was.base
       }
@@ -442,6 +463,11 @@ pub fn Desk.handle(edit self, event: Event) -> Update fails Problem {
   claim succeeds == (old self).accepts(event)
   claim if fails { identical(self, old self) }
   claim if event is :link(channels) and (old self).hides_nothing(channels) { succeeds }
+  claim if event is :trim(channel, value)
+      and (old self).allows(channel, value)
+      and (old self).shows_partners_differences(channel) {
+    succeeds
+  }
 
   var changes = List<Change>()
   match event {
@@ -588,6 +614,16 @@ fn Desk.set(edit self, channel: Int, value: Int) -> List<Change> fails Problem {
 }
 
 fn Desk.trim(edit self, channel: Int, value: Int) fails Problem {
+  claim succeeds == (old self).accepts(:trim(channel, value))
+  claim if fails { identical(self, old self) }
+  claim if succeeds { @has_moves_of(old self, :trim(channel, value)) }
+  claim @has_holds_of(old self)
+  claim if (old self).value(channel) == value {
+    identical(@mix, old @mix)
+  } else if succeeds {
+    @mix.is_trim_on(channel, value, old @mix)
+  }
+
   if @value(channel) == value { return }
   @mix.trim(channel, value)
   for edit fader in @faders {

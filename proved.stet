@@ -47,8 +47,8 @@ spec fn comes_back(desk: Desk, a: Int, first_a: Int?, b: Int, first_b: Int?) -> 
 }
 
 // Lets anything happen short of giving `a` and `b` a new difference: hands, limits, pages, changes
-// made elsewhere, links that name them both, other links and their scenes, partners that leave, and
-// events that are refused.
+// made elsewhere, links that name them both, other links and their scenes, partners that leave or
+// are trimmed, and events that are refused.
 fn play_on(edit desk: Desk, a: Int, b: Int, events: [Event]) {
   proved require desk.are_linked(a, b)
 
@@ -61,6 +61,7 @@ fn play_on(edit desk: Desk, a: Int, b: Int, events: [Event]) {
     is_new_difference = match event {
       :link(channels) => channels.has(a) != channels.has(b)
       :unlink(channel) | :remove(channel) => channel == a or channel == b
+      :trim(channel, value) => (channel == a or channel == b) and desk.value(channel) != value
       :recall(values) => changes_link(desk, values, a)
       else => false
     }
@@ -135,7 +136,8 @@ pub fn move_and_return(
 
     ends_move = match event {
       :release(released) => released == fader
-      :set(channel, value) => desk.are_linked(channel, held) and desk.value(channel) != value
+      :set(channel, value) | :trim(channel, value) =>
+        desk.are_linked(channel, held) and desk.value(channel) != value
       :recall(values) => changes_link(desk, values, held)
       :link(channels) => channels.any(channel => desk.are_linked(channel, held))
       :unlink(channel) | :remove(channel) => desk.are_linked(channel, held)
@@ -271,7 +273,7 @@ pub fn follow_value(edit desk: Desk, channel: Int, edit value: Int?, events: [Ev
     update = desk.handle(event) catch _ { continue }
     if event is :add(added, _) and number == channel { value = added.value }
     if event == :remove(channel) { value = none }
-    if event is :set(named, given) and named == channel { value = given }
+    if event is :set(named, given) | :trim(named, given) and named == channel { value = given }
     if event is :recall(values) and value is not none { value = values[channel] }
     if update.changes.last_where(change => change.channel == channel) is some(change) {
       value = change.value

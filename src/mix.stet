@@ -219,6 +219,18 @@ pub fn Mix.set(edit self, channel: Int, value: Int) -> List<Change> fails Proble
 // Takes a value for one channel alone, which stays in its link. Its partners keep their values and
 // their differences from each other.
 pub fn Mix.trim(edit self, channel: Int, value: Int) fails Problem {
+  claim @strips.size == old @strips.size
+  claim succeeds
+    == ((old self).has(channel)
+      and (old @strips)[channel].low <= value <= (old @strips)[channel].high
+      and (old self).has_room_for(channel, value))
+
+  claim if fails or (old @strips)[channel].value() == value {
+    identical(self, old self)
+  } else {
+    @is_trim_on(channel, value, old self)
+  }
+
   Strip { low, high, link, .. } = @strips[@checked_channel(channel)]
   if not low <= value <= high { fail :value_out_of_range(channel, value) }
   if value == @strips[channel].value() { return }
@@ -252,6 +264,9 @@ pub fn Mix.trim(edit self, channel: Int, value: Int) fails Problem {
 // The other channels in this one's link.
 fn Mix.partners(self, channel: Int) -> List<Int> {
   proved require fits(channel, @strips.size)
+
+  claim every n in result { @are_partners(channel, n) }
+  claim every n in 0..@strips.size { result.has(n) or not @are_partners(channel, n) }
 
   var partners = List<Int>()
   for n, strip in @strips {
@@ -593,6 +608,30 @@ pub spec fn Mix.has_room_for(self, channel: Int, value: Int) -> Bool {
       }
     }
   }
+}
+
+// Whether a channel is at this value and hides nothing, its partners have kept their values and
+// their differences from each other, and nothing else has changed.
+pub spec fn Mix.is_trim_on(self, channel: Int, value: Int, before: Mix) -> Bool {
+  @strips.size == before.strips.size
+    and (every n, was in before.strips {
+      now = @strips[n]
+      identical(now, Strip { ..was, base: now.base, shift: now.shift })
+        and if n == channel {
+          now.base + now.shift == value and now.value() == value
+        } else if before.are_partners(channel, n) {
+          now.value() == was.value()
+        } else {
+          identical(now, was)
+        }
+    })
+    and every n, a in before.strips {
+      every m, b in before.strips {
+        if before.are_partners(channel, n) and before.are_partners(channel, m) {
+          @strips[n].base - @strips[m].base == a.base - b.base
+        }
+      }
+    }
 }
 
 // Whether these are two different channels in one link.

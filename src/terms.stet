@@ -5,7 +5,7 @@ part of faders
 spec fn Desk.may_change_values(self, event: Event) -> Bool {
   match event {
     :move(fader, _) => @is_held(fader)
-    :set(_, _) | :recall(_) => true
+    :set(_, _) | :trim(_, _) | :recall(_) => true
     else => false
   }
 }
@@ -119,7 +119,8 @@ pub spec fn Desk.restarts_move(self, event: Event, fader: Int) -> Bool {
   :moving(anchor) = found.grip else return false
   held = found.channel else return false
   match event {
-    :set(channel, value) => @are_linked(channel, held) and @value(channel) != value
+    :set(channel, value) | :trim(channel, value) =>
+      @are_linked(channel, held) and @value(channel) != value
     :recall(_) => @is_recalled(event, held)
     :link(_) | :unlink(_) | :remove(_) => relinks(event, held) or every n in 0..@mix.strips.size {
       relinks(event, n) or not @are_linked(n, held) or @is_beyond_limit(n, anchor.shift)
@@ -177,7 +178,7 @@ spec fn Desk.allows_scene(self, values: [Int]) -> Bool {
 }
 
 spec fn supplies(event: Event, channel: Int) -> Bool {
-  event is :recall(_) or (event is :set(named, _) and named == channel)
+  event is :recall(_) or (event is :set(named, _) | :trim(named, _) and named == channel)
 }
 
 spec fn Desk.adds_or_removes(self, event: Event, channel: Int) -> Bool {
@@ -185,7 +186,7 @@ spec fn Desk.adds_or_removes(self, event: Event, channel: Int) -> Bool {
 }
 
 spec fn sets_differences(event: Event) -> Bool {
-  event is :link(_) | :unlink(_) | :remove(_) | :recall(_)
+  event is :link(_) | :unlink(_) | :remove(_) | :recall(_) | :trim(_, _)
 }
 
 pub spec fn relinks(event: Event, channel: Int) -> Bool {
@@ -196,6 +197,16 @@ pub spec fn relinks(event: Event, channel: Int) -> Bool {
 // Whether the event is a scene that changes a value in this channel's link.
 pub spec fn Desk.is_recalled(self, event: Event, channel: Int) -> Bool {
   event is :recall(values) and @mix.is_changed_by(values, channel)
+}
+
+// Whether the event is a trim that changes this channel's value.
+pub spec fn Desk.is_trimmed(self, event: Event, channel: Int) -> Bool {
+  event is :trim(named, value) and named == channel and @value(channel) != value
+}
+
+// Whether the event is a trim that changes a value in this channel's link.
+pub spec fn Desk.is_link_trimmed(self, event: Event, channel: Int) -> Bool {
+  event is :trim(named, value) and @are_linked(named, channel) and @value(named) != value
 }
 
 spec fn Desk.has_links_of(self, other: Desk) -> Bool {
@@ -217,6 +228,17 @@ spec fn Desk.hides_nothing(self, channels: [Int]) -> Bool {
     every b in channels {
       if @are_linked(a, b) {
         @difference(a, b) == @mix.strips[a].value() - @mix.strips[b].value()
+      }
+    }
+  }
+}
+
+// Whether any two of this channel's partners differ by just what their values show.
+spec fn Desk.shows_partners_differences(self, channel: Int) -> Bool {
+  every a, one in @mix.strips {
+    every b, other in @mix.strips {
+      if @mix.are_partners(channel, a) and @mix.are_partners(channel, b) {
+        @difference(a, b) == one.value() - other.value()
       }
     }
   }
