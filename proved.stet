@@ -34,6 +34,21 @@ pub fn recall_then_play(edit desk: Desk, values: List<Int>, a: Int, b: Int, even
   play_on(edit desk, a, b, events)
 }
 
+// Trims `a` to a new value while its partner `b` is clear of its limits, and plays on.
+pub fn trim_then_play(edit desk: Desk, a: Int, value: Int, b: Int, events: [Event]) {
+  proved require a != b and desk.are_linked(a, b)
+  proved require desk.value(a) != value and desk.is_clear_of_limits(b)
+
+  claim if succeeds {
+    (old desk).value(b) is some(first_b)
+      and has_difference(desk, a, b, value - first_b)
+      and comes_back(desk, a, value, b, first_b)
+  }
+
+  _ = desk.handle(:trim(a, value))
+  play_on(edit desk, a, b, events)
+}
+
 // Whether two linked channels have exactly this difference, if both are clear of their limits.
 spec fn has_difference(desk: Desk, a: Int, b: Int, difference: Int) -> Bool {
   now_a = desk.value(a) else return false
