@@ -200,12 +200,12 @@ pub spec fn Desk.is_recalled(self, event: Event, channel: Int) -> Bool {
 }
 
 // Whether the event is a trim that changes this channel's value.
-pub spec fn Desk.is_trimmed(self, event: Event, channel: Int) -> Bool {
+spec fn Desk.is_trimmed(self, event: Event, channel: Int) -> Bool {
   event is :trim(named, value) and named == channel and @value(channel) != value
 }
 
 // Whether the event is a trim that changes a value in this channel's link.
-pub spec fn Desk.is_link_trimmed(self, event: Event, channel: Int) -> Bool {
+spec fn Desk.is_link_trimmed(self, event: Event, channel: Int) -> Bool {
   event is :trim(named, value) and @are_linked(named, channel) and @value(named) != value
 }
 
