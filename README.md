@@ -37,13 +37,14 @@ fn main() {
 demo/main.stet is a longer sound check. Build it with `stet build demo/main.stet -o tmp/demo`, and run `tmp/demo`.
 
 ## Events
-Faders, channels and pages are numbered from 0. `handle` fails with a `Problem` for a number that's out of range, a channel that has been removed, a spill of a channel that has no members, a link whose channels would be too far apart, or an added channel that a new desk would refuse.
+Faders, channels and pages are numbered from 0. `handle` fails with a `Problem` for a number that's out of range, a channel that has been removed, a spill of a channel that has no members, a value outside its channel's range, a link or a trim that would leave linked channels too far apart, or an added channel that a new desk would refuse.
 
 | Event | What it means |
 |-|-|
 | `:touch(fader)`, `:release(fader)` | A finger arrived or left. On release, the fader catches up with the page and the value. |
 | `:move(fader, position)` | The hardware reported a position, from 0 to `top`. It changes a value only if the fader is held. |
 | `:set(channel, value)` | A value changed elsewhere. It isn't reported back, but linked channels follow it and are reported. |
+| `:trim(channel, value)` | The same for that channel alone. Nothing is reported, and it stays in its link. See When to trim and when to set, below. |
 | `:recall(values)` | A scene from elsewhere, with a value for every number ever given. Those for removed channels are ignored, whatever they are. Linked channels take its differences. |
 | `:rename(channel, label)` | A label changed elsewhere. |
 | `:next_page`, `:previous_page`, `:go_to_page(page)` | Pages through all the channels, or through the open group. |
@@ -56,6 +57,20 @@ Faders, channels and pages are numbered from 0. `handle` fails with a `Problem` 
 | `:refresh` | Sends every label and every free fader's position again. |
 
 To light buttons and fill displays, ask `value`, `members`, `channel_on`, `is_held`, `pinned_to`, `are_linked`, `open_group`, `page` and `page_count`.
+
+## When to trim and when to set
+Both are for a value that was changed elsewhere, and on a channel that isn't linked they are the same. On a linked pair at 50 and 60:
+
+| You want to | Send | They are then |
+|-|-|-|
+| Move the whole link, and keep its balance | `:set(1, 55)` | 45 and 55, and the 45 is reported |
+| Change the balance, or pass on levels that the engine gives one channel at a time | `:trim(1, 55)` | 50 and 55, and they move together from there |
+
+A trim to the value that a channel has changes nothing. Any other starts a move in that link afresh, as a set does. If you have all of a cue's levels at once, use `:recall`, which gives links just the differences that the cue shows.
+
+**A trim keeps what a limit is hiding of the other channels.** Push a pair at 50 and 70 up to 100 and 100, and trim the first to 90: they are now 30 apart. If the link could then never all be in range, the others are brought back together as far as that takes, which changes no value.
+
+**So a trim can be refused at a limit,** with `:too_far_apart`, if a difference that's hidden between two of the others leaves no way to do that. Fade out three channels at 50, 70 and 60, and the first can be trimmed to 90, but not to 91. A `:recall` gets through, and so does a trim after an `:unlink`. It never happens in a pair, or while no channel in the link is beyond a limit.
 
 ## Changing channels and groups
 **A removed channel** leaves the pages and every group, leaves its link as on an `:unlink`, and is unpinned. It's then like a channel that doesn't exist: events that name it are refused, and its `value` and `members` are `none`. Its number is never given again.
@@ -90,7 +105,7 @@ A report can't say who moved the fader, so there are two limits.
 - **Values** are signed 32-bit whole numbers in your own unit, such as DMX levels or tenths of a decibel. They are spread evenly along the fader. For an audio taper, convert positions on their way in and out.
 - **The faders have to sense touch.** One that's moved without a touch looks like a motor, and is ignored. If the hardware is unplugged, release its held faders, and refresh when it's back.
 - **Set `trust_motors: true` in `Surface` only for sliders on a screen,** which are always where they were sent. The first report of a hold then counts however far off it is, and the limit on steepness still applies. With real motors leave it off, or catching a fader can make its value leap.
-- **Don't pass the engine's echoes of your own changes to `:set`.** An echo of the present value does nothing, but a late one looks like a new change.
+- **Don't pass the engine's echoes of your own changes to `:set` or `:trim`.** An echo of the present value does nothing, but a late one looks like a new change.
 
 ## Limits
 - **The hardware has to cut its motor on touch.** Every report after a hold's first is taken for the hand's, so a motor that runs on under a finger changes the value.
@@ -99,7 +114,7 @@ A report can't say who moved the fader, so there are two limits.
 - **Setting a channel that's beyond a limit restores its link's differences at once.** If a pair at 10 and 90 has been pushed to 100 and 100, setting the second to 99 drops the first to 19.
 - **The faders may be between two pages** after a pin, an unpin or a change to a view's list. The next page may then repeat some channels, and `page` gives the earlier of the two. So it may be 0 while there are channels to go back to: don't disable the back button by it.
 - **An event takes time in proportion to the channels times the faders.** We measured about a microsecond for 100 channels on 8 faders, and 2 ms for 65,536 on 64. An `:add` or a `:remove` took up to 7 microseconds on the first desk, and 8 ms on the second. A `:remove` also reads every group's members.
-- **A removed channel still takes some memory,** and still counts toward the time of moves, links and scenes.
+- **A removed channel still takes some memory,** and still counts toward the time of moves, links, trims and scenes.
 
 ## What's proved
 These hold for any desk and any events. The claims are on `Desk.new` and `Desk.handle`, and those about several events in a row are in proved.stet.
@@ -107,21 +122,22 @@ These hold for any desk and any events. The claims are on `Desk.new` and `Desk.h
 **Hands**
 - A fader is held from its touch to its release. Meanwhile it keeps its channel and gets no motor command, whatever is added, removed or regrouped.
 - The desk expects a fader at its last report or motor target. A move begins from there, with the first report that counts and is somewhere else, unless another hand has a move under way in that link, or the channel has been removed. Then the report changes nothing.
-- A move starts afresh when its channel is linked, unlinked or removed, when a `:set` or a scene changes a value in its link, or when a partner leaves or is removed, and all the rest were beyond a limit as the move began. Nothing else but a release interrupts it.
+- A move starts afresh when its channel is linked, unlinked or removed, when a `:set`, a `:trim` or a scene changes a value in its link, or when a partner leaves or is removed, and all the rest were beyond a limit as the move began. Nothing else but a release interrupts it.
 - A move never begins with every channel in its link pushed beyond a limit, where they would all ignore the hand.
-- Going back to where a move began gives its channel and those linked with it exactly the values that they had. The only exception is a move from an end, as above, which gives its channel that end's value. This stops at a release, a `:set` or a scene that changes the link, or a `:link`, `:unlink` or `:remove` that names one of its channels.
+- Going back to where a move began gives its channel and those linked with it exactly the values that they had. The only exception is a move from an end, as above, which gives its channel that end's value. This stops at a release, a `:set`, a `:trim` or a scene that changes the link, or a `:link`, `:unlink` or `:remove` that names one of its channels.
 - No report changes a value by more than twice what its steps are worth on the held channel's scale, plus one for rounding. The steps are counted from where the desk expected the fader.
 - Unless motors are trusted, a hold's first report changes nothing if it's more than a hundredth of the travel off, whatever else happens between the touch and that report. So wherever a fader is caught, that report changes no value by more than a hundredth allows. Later reports are taken for the hand's, even if the motor made them.
 - A fader that's in place, on a channel that exists, isn't linked and isn't being moved by another hand, takes it to the end of its range at each end of the travel, even the one where it started, once it has moved. This covers a touch and a run of that fader's reports, of which the first counts.
 
 **Values and links**
 - A new desk has the ranges, values, labels and groups that you described, with nothing linked, held or pinned. Ranges never change, and only `:rename` changes a label.
-- Only a held fader's move, `:set` and `:recall` can change a value. So pages, pins, spills, linking and the moves of untouched faders never do, and nor does regrouping, or adding or removing another channel.
+- Only a held fader's move, `:set`, `:trim` and `:recall` can change a value. So pages, pins, spills, linking and the moves of untouched faders never do, and nor does regrouping, or adding or removing another channel.
 - A move or a `:set` reaches only its channel and those linked with it.
-- Values stay in their ranges. `:set`, `:recall` and `:add` give the values that they name, except to a removed channel, and an update's changes are exactly the other values that changed. So an engine that applies them, and forgets the channels that it removes, always has the desk's values.
+- A `:trim` changes no value but its own channel's, reports no change, and never links or unlinks anything. One to the value that the channel has leaves every channel and move as it was.
+- Values stay in their ranges. `:set`, `:trim`, `:recall` and `:add` give the values that they name, except to a removed channel, and an update's changes are exactly the other values that changed. So an engine that applies them, and forgets the channels that it removes, always has the desk's values.
 - The channels that a `:link` or an `:unlink` names are then linked with each other and with no others. One that's added or removed is linked with no other. The rest stay linked as they were.
-- Channels that stay linked with each other keep their exact differences through every event, including what a limit is hiding, except for a scene that changes a value in their link.
-- A `:link` gives its channels the differences that Linking at a limit describes, and a scene that changes a link gives it the scene's. Any two of its channels then have exactly that difference whenever both are clear of their limits. If one is back at its first value and clear of its limits, the other is back too. This lasts until a `:link` names just one of the two, an `:unlink` or a `:remove` names either, or a scene changes a value in their link.
+- Channels that stay linked with each other keep their exact differences through every event, including what a limit is hiding, except for a scene that changes a value in their link, or a `:trim` that changes one of the two.
+- A `:link` gives its channels the differences that Linking at a limit describes, and a scene that changes a link gives it the scene's. A `:trim` that changes a channel gives it the difference that shows from each partner that's clear of its limits. Any two of its channels then have exactly that difference whenever both are clear of their limits. If one is back at its first value and clear of its limits, the other is back too. This lasts until a `:link` names just one of the two, an `:unlink` or a `:remove` names either, a `:trim` changes either, or a scene changes a value in their link.
 
 **Changing channels and groups**
 - An added channel is as you described it, and has the next number. Nothing else uses up a number. It goes just before the channel that you name, or last, and the other channels keep their order through every event.
@@ -135,15 +151,16 @@ These hold for any desk and any events. The claims are on `Desk.new` and `Desk.h
 - A motor is sent only to the nearest step to its channel's value, or to the bottom if it has no channel. From a `:refresh` on, hardware that obeys every update has the right label on each fader, and the right target on each free one. Whether a motor gets there is up to the hardware.
 
 **Refusals**
-- An event is refused just for the reasons above, or a scene of the wrong size, and then nothing changes. A link that hides nothing is refused only for a channel that doesn't exist. A description is refused just for an empty range, a value outside its range, or a member that doesn't exist.
+- An event is refused just for the reasons above, or a scene of the wrong size, and then nothing changes. A link that hides nothing is refused only for a channel that doesn't exist. A trim is refused only as a set would be, unless a limit is hiding a difference between two of its partners. A description is refused just for an empty range, a value outside its range, or a member that doesn't exist.
 - No index or sum in the package can fail, apart from the counts of links and channels, which no real desk could exhaust.
 
 ## What's only tested
 - Exactly how far a hand moves a value within the limits above, how that's rounded, how soon a link follows, and that a value never moves against the hand.
+- How far beyond a limit a trim leaves its partners if they all are, and that a hand can't tell a trim from a set on a channel that isn't linked.
 - Where the page starts after a pin or an unpin, and so when pinning a channel where it is moves no other. That includes an unpin after a view's list has changed.
 - That nothing is sent twice or without need, the order of an update's lists, and which `Problem` a refusal gives.
 
-tests/agreement.tests compares each answer with that of a plain model, in long sessions on random desks, where channels are also added, removed and regrouped under several hands. It sees that an event is refused, and the example tests say with which `Problem`. tests/sessions.tests plays generated sessions, with several hands at once, against a simulated surface whose motors take time and get caught part of the way. Its channels and groups are fixed. The package hasn't been tried on real hardware.
+tests/agreement.tests compares each answer with that of a plain model, in long sessions on random desks, where channels are also trimmed, added, removed and regrouped under several hands. It sees that an event is refused, and the example tests say with which `Problem`. tests/sessions.tests plays generated sessions, with several hands at once, against a simulated surface whose motors take time and get caught part of the way. Its channels and groups are fixed. The package hasn't been tried on real hardware.
 
 ## What's checked at run time
 That a `Surface` has at least one fader and one step, and that its `top` and a `Channel`'s numbers fit in 32 bits, is checked when you build them, and a bad one panics.
