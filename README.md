@@ -70,7 +70,7 @@ A trim to the value that a channel has changes nothing. Any other starts a move 
 
 **A trim keeps what a limit is hiding of the other channels.** Push a pair at 50 and 70 up to 100 and 100, and trim the first to 90: they are now 30 apart. If the link could then never all be in range, the others are brought back together as far as that takes, which changes no value.
 
-**So a trim can be refused at a limit,** with `:too_far_apart`, if a difference that's hidden between two of the others leaves no way to do that. Fade out three channels at 50, 70 and 60, and the first can be trimmed to 90, but not to 91. A `:recall` gets through, and so does a trim after an `:unlink`. It never happens in a pair, or while no channel in the link is beyond a limit.
+**So a trim can be refused at a limit,** with `:too_far_apart`, if a difference that's hidden between two of the others leaves no way to do that. Fade out three channels at 50, 70 and 60, and the first can be trimmed to 90, but not to 91. A `:recall` gets through, and so does the trim once its channel is unlinked. It never happens in a pair, or while no channel in the link is beyond a limit.
 
 ## Changing channels and groups
 **A removed channel** leaves the pages and every group, leaves its link as on an `:unlink`, and is unpinned. It's then like a channel that doesn't exist: events that name it are refused, and its `value` and `members` are `none`. Its number is never given again.
@@ -156,7 +156,7 @@ These hold for any desk and any events. The claims are on `Desk.new` and `Desk.h
 
 ## What's only tested
 - Exactly how far a hand moves a value within the limits above, how that's rounded, how soon a link follows, and that a value never moves against the hand.
-- How far beyond a limit a trim leaves its partners if they all are, and that a hand can't tell a trim from a set on a channel that isn't linked.
+- How far beyond a limit a trim leaves its partners if none is clear of its limits, and that a hand can't tell a trim from a set on a channel that isn't linked.
 - Where the page starts after a pin or an unpin, and so when pinning a channel where it is moves no other. That includes an unpin after a view's list has changed.
 - That nothing is sent twice or without need, the order of an update's lists, and which `Problem` a refusal gives.
 
