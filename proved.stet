@@ -208,7 +208,12 @@ pub fn slide(
       desk.is_moving_from(old desk, fader)
     }
 
+    // Naming the case that each report falls under spares the prover its longer search.
+    spec was_moving = desk.is_moving_from(old desk, fader)
+    prove was_moving or desk.begins_move(fader, position) == (position != start)
     _ = desk.handle(:move(fader, position))
+    prove if was_moving or position != start { desk.is_moving_from(old desk, fader) }
+    prove if not was_moving and position == start { desk.is_resting_as(old desk, fader, channel) }
   }
 
   _ = desk.handle(:move(fader, last))
