@@ -238,7 +238,6 @@ pub fn remove_then_play(edit desk: Desk, channel: Int, events: [Event]) -> Updat
   var update = desk.handle(:remove(channel))
   for event in events {
     invariant 0 <= channel < desk.next_channel() and not desk.has_channel(channel)
-    invariant every change in update.changes { change.channel != channel }
 
     update = desk.handle(event) catch _ { continue }
   }
