@@ -45,7 +45,7 @@ Faders, channels and pages are numbered from 0. `handle` fails with a `Problem` 
 | `:move(fader, position)` | The hardware reported a position, from 0 to `top`. It changes a value only if the fader is held. |
 | `:set(channel, value)` | A value changed elsewhere. It isn't reported back, but linked channels follow it and are reported. |
 | `:trim(channel, value)` | The same for that channel alone. Nothing is reported, and it stays in its link. See When to trim and when to set, below. |
-| `:recall(values)` | A scene from elsewhere, with a value for every number ever given. Those for removed channels are ignored, whatever they are. Linked channels take its differences. |
+| `:recall(values)` | A scene from elsewhere, with a value for every number ever given. Those for removed channels are ignored, whatever they are. A link takes the scene's differences if any of its values changes. |
 | `:rename(channel, label)` | A label changed elsewhere. |
 | `:next_page`, `:previous_page`, `:go_to_page(page)` | Pages through all the channels, or through the open group. |
 | `:pin(fader, channel)`, `:unpin(fader)` | Keeps a channel on a fader through pages and spills. The other channels are paged across the other faders. |
@@ -66,7 +66,7 @@ Both are for a value that was changed elsewhere, and on a channel that isn't lin
 | Move the whole link, and keep its balance | `:set(1, 55)` | 45 and 55, and the 45 is reported |
 | Change the balance, or pass on levels that the engine gives one channel at a time | `:trim(1, 55)` | 50 and 55, and they move together from there |
 
-A trim to the value that a channel has changes nothing. Any other starts a move in that link afresh, as a set does. If you have all of a cue's levels at once, use `:recall`, which gives links just the differences that the cue shows.
+A trim to the value that a channel has changes nothing. Any other starts a move in that link afresh, as a set does. If you have all of a cue's levels at once, use `:recall`. A link in which it changes a value gets just the differences that the cue shows, and any other keeps what a limit is hiding.
 
 **A trim keeps what a limit is hiding of the other channels.** Push a pair at 50 and 70 up to 100 and 100, and trim the first to 90: they are now 30 apart. If the link could then never all be in range, the others are brought back together as far as that takes, which changes no value.
 
@@ -119,15 +119,17 @@ A report can't say who moved the fader, so there are two limits.
 ## What's proved
 These hold for any desk and any events. The claims are on `Desk.new` and `Desk.handle`, and those about several events in a row are in proved.stet.
 
+A *move* is the travel of one hand on a held fader, counted from where it began. A fader is *in place* if it's where its motor would be sent. A channel is *clear of its limits* if its value is at neither end of its range.
+
 **Hands**
 - A fader is held from its touch to its release. Meanwhile it keeps its channel and gets no motor command, whatever is added, removed or regrouped.
-- The desk expects a fader at its last report or motor target. A move begins from there, with the first report that counts and is somewhere else, unless another hand has a move under way in that link, or the channel has been removed. Then the report changes nothing.
-- A move starts afresh when its channel is linked, unlinked or removed, when a `:set`, a `:trim` or a scene changes a value in its link, or when a partner leaves or is removed, and all the rest were beyond a limit as the move began. Nothing else but a release interrupts it.
-- A move never begins with every channel in its link pushed beyond a limit, where they would all ignore the hand.
+- The desk expects a fader at its last report or motor target. A move begins from there, with the first report that counts and is somewhere else. But a report changes nothing while another hand has a move under way in that link, or if the channel has been removed.
+- A move starts afresh when its channel is linked, unlinked or removed, or when a `:set`, a `:trim` or a scene changes a value in its link. It also does when a partner leaves or is removed, if all the channels that remain were beyond a limit as the move began. Nothing else but a release interrupts it.
+- A move never begins with every channel in its link pushed beyond a limit. **That doesn't mean that a value always follows the hand.** If a lamp is off and its fader is caught at 80 of 100, it stays off anywhere below 80, even on the way back up from the bottom.
 - Going back to where a move began gives its channel and those linked with it exactly the values that they had. The only exception is a move from an end, as above, which gives its channel that end's value. This stops at a release, a `:set`, a `:trim` or a scene that changes the link, or a `:link`, `:unlink` or `:remove` that names one of its channels.
 - No report changes a value by more than twice what its steps are worth on the held channel's scale, plus one for rounding. The steps are counted from where the desk expected the fader.
-- Unless motors are trusted, a hold's first report changes nothing if it's more than a hundredth of the travel off, whatever else happens between the touch and that report. So wherever a fader is caught, that report changes no value by more than a hundredth allows. Later reports are taken for the hand's, even if the motor made them.
-- A fader that's in place, on a channel that exists, isn't linked and isn't being moved by another hand, takes it to the end of its range at each end of the travel, even the one where it started, once it has moved. This covers a touch and a run of that fader's reports, of which the first counts.
+- Unless motors are trusted, a hold's first report changes nothing if it's more than a hundredth of the travel off, whatever else happens between the touch and that report. So wherever a fader is caught, that report does no more than a hand could in a hundredth of the travel. Later reports are taken for the hand's, even if the motor made them.
+- A fader that's in place takes its channel to both ends of its range, even the end where it started, once it has moved. The channel has to exist, with no link and no other hand moving it. This covers a touch and then only that fader's reports, of which the first counts.
 
 **Values and links**
 - A new desk has the ranges, values, labels and groups that you described, with nothing linked, held or pinned. Ranges never change, and only `:rename` changes a label.
@@ -137,25 +139,28 @@ These hold for any desk and any events. The claims are on `Desk.new` and `Desk.h
 - Values stay in their ranges. `:set`, `:trim`, `:recall` and `:add` give the values that they name, except to a removed channel, and an update's changes are exactly the other values that changed. So an engine that applies them, and forgets the channels that it removes, always has the desk's values.
 - The channels that a `:link` or an `:unlink` names are then linked with each other and with no others. One that's added or removed is linked with no other. The rest stay linked as they were.
 - Channels that stay linked with each other keep their exact differences through every event, including what a limit is hiding, except for a scene that changes a value in their link, or a `:trim` that changes one of the two.
-- A `:link` gives its channels the differences that Linking at a limit describes, and a scene that changes a link gives it the scene's. A `:trim` that changes a channel gives it the difference that shows from each partner that's clear of its limits. Any two of its channels then have exactly that difference whenever both are clear of their limits. If one is back at its first value and clear of its limits, the other is back too. This lasts until a `:link` names just one of the two, an `:unlink` or a `:remove` names either, a `:trim` changes either, or a scene changes a value in their link.
+- A `:link` gives its channels the differences that Linking at a limit describes. A scene that changes a value in a link gives it the scene's differences. A `:trim` that changes a channel gives it the difference that shows from each partner that's clear of its limits.
+- Two channels show exactly the difference that they were given whenever both are clear of their limits. If one is back at the value that it had then, and is clear of its limits, the other is back too. This lasts until a `:link` names just one of the two, an `:unlink` or a `:remove` names either, a `:trim` changes either, or a scene changes a value in their link.
 
 **Changing channels and groups**
 - An added channel is as you described it, and has the next number. Nothing else uses up a number. It goes just before the channel that you name, or last, and the other channels keep their order through every event.
 - A removed channel never comes back. It has no value, no change is reported for it, no free fader or pin has it, and its number isn't given again.
 - A channel's members change only as a `:regroup` says, or by losing one that's removed. The list of all channels has each one that exists exactly once, and an open group's list is always its present members.
-- These three events close just the groups that are removed or left with no members. The others stay open in the same order, and each view keeps its place as above. Giving a group the members that it has leaves every channel and view as it was.
+- An `:add`, a `:remove` or a `:regroup` closes just the groups that are removed or left with no members. The others stay open in the same order, and each view keeps its place among the unpinned channels, as above. Giving a group the members that it has leaves every channel and view as it was.
 
 **The surface**
-- A free fader has its pin. The other faders have the open view's unpinned channels in order, from the start of the page, and a held one keeps its place in that order. `:go_to_page` goes to that page, and the buttons go to the next whole page or back to the one with the channel before. While some fader isn't pinned, each channel of the view is on some page, and if there's only one page, that's the one shown, from its start.
-- Only `:pin`, `:unpin` and the removal of its channel change a pin. A group opens inside the innermost open view that holds it, or is gone back to if it's open. Closing it goes back to the view that was left, at the place that it has kept in its row.
-- A motor is sent only to the nearest step to its channel's value, or to the bottom if it has no channel. From a `:refresh` on, hardware that obeys every update has the right label on each fader, and the right target on each free one. Whether a motor gets there is up to the hardware.
+- A free fader has its pin. The other faders have the open view's unpinned channels in order, from the start of the page. A held fader isn't skipped, so the channel that belongs on it waits for the release.
+- `:go_to_page` goes to that page, `:next_page` to the next whole page, and `:previous_page` to the page with the channel just before those shown. While some fader isn't pinned, each channel of the view is on some page, and if there's only one page, that's the one shown, from its start.
+- Only `:pin`, `:unpin` and the removal of its channel change a pin.
+- A group opens inside the innermost open view that holds it, or is gone back to if it's open. Closing it goes back to the nearest open view outside it, which has kept its place.
+- A motor is sent only to the nearest step to its channel's value, or to the bottom if it has no channel. From a `:refresh` on, hardware that obeys every update has the right label on each fader, and the right target on each free one. Whether a motor gets there is up to the hardware, and a fader that's knocked without a touch isn't sent back.
 
 **Refusals**
 - An event is refused just for the reasons above, or a scene of the wrong size, and then nothing changes. A link that hides nothing is refused only for a channel that doesn't exist. A trim is refused only as a set would be, unless a limit is hiding a difference between two of its partners. A description is refused just for an empty range, a value outside its range, or a member that doesn't exist.
 - No index or sum in the package can fail, apart from the counts of links and channels, which no real desk could exhaust.
 
 ## What's only tested
-- Exactly how far a hand moves a value within the limits above, how that's rounded, how soon a link follows, and that a value never moves against the hand.
+- Exactly how far a hand moves a value within the limits above, how that's rounded, how soon a link follows a fader that's in place, and that a value never moves against the hand.
 - How far beyond a limit a trim leaves its partners if none is clear of its limits, and that a hand can't tell a trim from a set on a channel that isn't linked.
 - Where the page starts after a pin or an unpin, and so when pinning a channel where it is moves no other. That includes an unpin after a view's list has changed.
 - That nothing is sent twice or without need, the order of an update's lists, and which `Problem` a refusal gives.
