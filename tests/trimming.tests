@@ -124,10 +124,36 @@ test "a trim that would leave a link too far apart is refused, and changes nothi
   expect values(desk) == [50, 70, 60]
 }
 
+test "a cue can bring up three linked lamps that were faded out" {
+  var desk = desk_at([50, 70, 60], [0, 1, 2])
+  _ = desk.handle(:set(1, 0))
+  expect values(desk) == [0, 0, 0]
+  for lamp in 0..3 {
+    expect desk.handle(:trim(lamp, 100)) == Update { motors: [motor(lamp, 100)] }
+  }
+
+  _ = desk.handle(:set(0, 50))
+  expect values(desk) == [50, 50, 50]
+}
+
+test "a trim that leaves no room for what's hidden gives the link the differences that show" {
+  var faded = desk_at([50, 70, 60], [0, 1, 2])
+  _ = play(edit faded, [:set(1, 0), :trim(0, 91), :set(1, 20)])
+  expect values(faded) == [100, 20, 20]
+
+  var raised = desk_at([95, 50, 40], [0, 1, 2])
+  _ = play(edit raised, [:set(1, 60), :trim(2, 0)])
+  expect values(raised) == [100, 60, 0]
+  _ = raised.handle(:set(1, 50))
+  expect values(raised) == [90, 50, 0]
+}
+
 test "a trim that only just fits is accepted" {
   var desk = desk_at([50, 70, 60], [0, 1, 2])
   _ = play(edit desk, [:set(1, 0), :trim(0, 90), :set(1, 10)])
   expect values(desk) == [100, 10, 0]
+  _ = desk.handle(:set(1, 20))
+  expect values(desk) == [100, 20, 10]
 }
 
 test "trims work at the ends of the widest range" {
