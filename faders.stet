@@ -463,11 +463,6 @@ pub fn Desk.handle(edit self, event: Event) -> Update fails Problem {
   claim succeeds == (old self).accepts(event)
   claim if fails { identical(self, old self) }
   claim if event is :link(channels) and (old self).hides_nothing(channels) { succeeds }
-  claim if event is :trim(channel, value)
-      and (old self).allows(channel, value)
-      and (old self).shows_partners_differences(channel) {
-    succeeds
-  }
 
   var changes = List<Change>()
   match event {

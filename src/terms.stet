@@ -147,8 +147,7 @@ spec fn Desk.accepts(self, event: Event) -> Bool {
   match event {
     :touch(fader) | :release(fader) | :unpin(fader) => 0 <= fader < @faders.size
     :move(fader, position) => 0 <= fader < @faders.size and 0 <= position <= @top
-    :set(channel, value) => @allows(channel, value)
-    :trim(channel, value) => @allows(channel, value) and @mix.has_room_for(channel, value)
+    :set(channel, value) | :trim(channel, value) => @allows(channel, value)
     :recall(values) => @allows_scene(values)
     :rename(channel, _) | :unlink(channel) | :remove(channel) => @has_channel(channel)
     :go_to_page(page) => 0 <= page < @page_count()
@@ -228,17 +227,6 @@ spec fn Desk.hides_nothing(self, channels: [Int]) -> Bool {
     every b in channels {
       if @are_linked(a, b) {
         @difference(a, b) == @mix.strips[a].value() - @mix.strips[b].value()
-      }
-    }
-  }
-}
-
-// Whether any two of this channel's partners differ by just what their values show.
-spec fn Desk.shows_partners_differences(self, channel: Int) -> Bool {
-  every a, one in @mix.strips {
-    every b, other in @mix.strips {
-      if @mix.are_partners(channel, a) and @mix.are_partners(channel, b) {
-        @difference(a, b) == one.value() - other.value()
       }
     }
   }
