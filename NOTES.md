@@ -1,13 +1,7 @@
 # Notes
 
 ## Open questions about the spec
-1. **May a trim be refused when a limit is hiding a difference between two of its partners?** It is,
-   with `:too_far_apart`, if the link could then never all be in range, though the ticket gives no
-   such refusal. Fade out three channels at 50, 70 and 60, on a range of 0 to 100. The first can be
-   trimmed to 90 but not to 91, since the other two are still 10 apart. Unlinking it, setting it and
-   linking it again is refused there too. Taking the value would either wear down the partners'
-   difference, against rule 4, or leave a link with dead travel, against rule 11. If a cue has to
-   get through, rule 4 could give way to a trim as it does to a scene.
+None.
 
 ## What must always hold
 1. The fader under my finger keeps its channel, and its motor leaves me alone until I let go,
@@ -16,7 +10,8 @@
 3. A motor's own movement never changes a value, on hardware that cuts its motor on touch.
 4. Linked channels get their exact differences back after I push them against a limit and return.
    Channels that stay linked with each other keep them, whatever I link them with, until a scene
-   changes them. A trim changes only those between its own channel and the rest.
+   changes them. A trim changes only those between its own channel and the rest, unless it leaves no
+   room for what a limit is hiding.
 5. A value never leaves its channel's range, and I'm told of every value that the desk changes.
 6. A fader that nobody holds shows the right channel, at the right position, under the right label.
 7. An event that's refused changes nothing, and uses up no channel number.
@@ -32,6 +27,7 @@
     channels that stay linked.
 14. A trim changes no value but that of the channel that it names.
 15. A trim never links or unlinks anything.
+16. A trim is refused only when a set would be.
 
 ## Other rules
 - A change made elsewhere reaches a channel that someone is holding. The value changes, and the

@@ -37,7 +37,7 @@ fn main() {
 demo/main.stet is a longer sound check. Build it with `stet build demo/main.stet -o tmp/demo`, and run `tmp/demo`.
 
 ## Events
-Faders, channels and pages are numbered from 0. `handle` fails with a `Problem` for a number that's out of range, a channel that has been removed, a spill of a channel that has no members, a value outside its channel's range, a link or a trim that would leave linked channels too far apart, or an added channel that a new desk would refuse.
+Faders, channels and pages are numbered from 0. `handle` fails with a `Problem` for a number that's out of range, a channel that has been removed, a spill of a channel that has no members, a value outside its channel's range, a link that would leave its channels too far apart, or an added channel that a new desk would refuse.
 
 | Event | What it means |
 |-|-|
@@ -70,7 +70,7 @@ A trim to the value that a channel has changes nothing. Any other starts a move 
 
 **A trim keeps what a limit is hiding of the other channels.** Push a pair at 50 and 70 up to 100 and 100, and trim the first to 90: they are now 30 apart. If the link could then never all be in range, the others are brought back together as far as that takes, which changes no value.
 
-**So a trim can be refused at a limit,** with `:too_far_apart`, if a difference that's hidden between two of the others leaves no way to do that. Fade out three channels at 50, 70 and 60, and the first can be trimmed to 90, but not to 91. A `:recall` gets through, and so does the trim once its channel is unlinked. It never happens in a pair, or while no channel in the link is beyond a limit.
+**If that leaves no room, the link takes the differences that show,** as it does from a scene. So a trim is refused only when a set would be. Fade out three channels at 50, 70 and 60. Trim the first to 90, and the other two are still 10 apart, but trim it to 91, and they come back up level. That never happens in a pair, or while no channel in the link is beyond a limit.
 
 ## Changing channels and groups
 **A removed channel** leaves the pages and every group, leaves its link as on an `:unlink`, and is unpinned. It's then like a channel that doesn't exist: events that name it are refused, and its `value` and `members` are `none`. Its number is never given again.
@@ -138,9 +138,9 @@ A *move* is the travel of one hand on a held fader, counted from where it began.
 - A `:trim` changes no value but its own channel's, reports no change, and never links or unlinks anything. One to the value that the channel has leaves every channel and move as it was.
 - Values stay in their ranges. `:set`, `:trim`, `:recall` and `:add` give the values that they name, except to a removed channel, and an update's changes are exactly the other values that changed. So an engine that applies them, and forgets the channels that it removes, always has the desk's values.
 - The channels that a `:link` or an `:unlink` names are then linked with each other and with no others. One that's added or removed is linked with no other. The rest stay linked as they were.
-- Channels that stay linked with each other keep their exact differences through every event, including what a limit is hiding, except for a scene that changes a value in their link, or a `:trim` that changes one of the two.
-- A `:link` gives its channels the differences that Linking at a limit describes. A scene that changes a value in a link gives it the scene's differences. A `:trim` that changes a channel gives it the difference that shows from each partner that's clear of its limits.
-- Two channels show exactly the difference that they were given whenever both are clear of their limits. If one is back at the value that it had then, and is clear of its limits, the other is back too. This lasts until a `:link` names just one of the two, an `:unlink` or a `:remove` names either, a `:trim` changes either, or a scene changes a value in their link.
+- Channels that stay linked with each other keep their exact differences through every event, including what a limit is hiding, except for a scene that changes a value in their link, a `:trim` that changes one of the two, or a `:trim` in their link that leaves no room for what's hidden.
+- A `:link` gives its channels the differences that Linking at a limit describes. A scene that changes a value in a link gives it the scene's differences. A `:trim` that changes a channel gives it the difference that shows from each partner that's clear of its limits. One that leaves no room gives the whole link the differences that show.
+- Two channels show exactly the difference that they were given whenever both are clear of their limits. If one is back at the value that it had then, and is clear of its limits, the other is back too. This lasts until a `:link` names just one of the two, an `:unlink` or a `:remove` names either, a `:trim` changes either or leaves their link no room, or a scene changes a value in their link.
 
 **Changing channels and groups**
 - An added channel is as you described it, and has the next number. Nothing else uses up a number. It goes just before the channel that you name, or last, and the other channels keep their order through every event.
@@ -156,7 +156,7 @@ A *move* is the travel of one hand on a held fader, counted from where it began.
 - A motor is sent only to the nearest step to its channel's value, or to the bottom if it has no channel. From a `:refresh` on, hardware that obeys every update has the right label on each fader, and the right target on each free one. Whether a motor gets there is up to the hardware, and a fader that's knocked without a touch isn't sent back.
 
 **Refusals**
-- An event is refused just for the reasons above, or a scene of the wrong size, and then nothing changes. A link that hides nothing is refused only for a channel that doesn't exist. A trim is refused only as a set would be, unless a limit is hiding a difference between two of its partners. A description is refused just for an empty range, a value outside its range, or a member that doesn't exist.
+- An event is refused just for the reasons above, or a scene of the wrong size, and then nothing changes. A link that hides nothing is refused only for a channel that doesn't exist. A trim is refused just when a set would be. A description is refused just for an empty range, a value outside its range, or a member that doesn't exist.
 - No index or sum in the package can fail, apart from the counts of links and channels, which no real desk could exhaust.
 
 ## What's only tested

@@ -44,8 +44,8 @@ pub type Event =
   // A value that was changed elsewhere. It isn't reported back, but linked channels follow it.
   | set(channel: Int, value: Int)
   // The same for that channel alone. It stays in its link, and moves with the others from its new
-  // value. It's refused if they could then never all be within their ranges, because of a
-  // difference that a limit is hiding between two of the others.
+  // value. If what a limit is hiding leaves no room for that, the link takes the differences that
+  // show.
   | trim(channel: Int, value: Int)
   // A whole scene from elsewhere, with a value for each number that has ever been given. Those for
   // removed channels are ignored. Linked channels take the scene's differences.
@@ -267,12 +267,12 @@ pub fn Desk.handle(edit self, event: Event) -> Update fails Problem {
   }
 
   // Channels that stay linked with each other keep their exact difference, whatever the event,
-  // unless it's a scene that changes their link, or a trim that changes one of the two.
+  // unless it gives their link the differences that show, or is a trim that changes one of the two.
   claim every a in 0..@mix.strips.size {
     every b in 0..@mix.strips.size {
       if (old self).are_linked(a, b)
           and @are_linked(a, b)
-          and not (old self).is_recalled(event, a)
+          and not (old self).takes_shown_differences(event, a)
           and not (old self).is_trimmed(event, a)
           and not (old self).is_trimmed(event, b) {
         @difference(a, b) == (old self).difference(a, b)
@@ -281,14 +281,15 @@ pub fn Desk.handle(edit self, event: Event) -> Update fails Problem {
   }
 
   // A link keeps what a limit is hiding. An unlink forgets it, and so does a scene that changes a
-  // value in the link. A trimmed channel's differences count from its new value. Every channel
-  // outside its link keeps the value that its differences are measured from.
+  // value in the link, or a trim that has no room. A trimmed channel's differences count from its
+  // new value. Every channel outside its link keeps the value that its differences are measured
+  // from.
   claim if succeeds {
     every channel, was in old @mix.strips {
       if event is :link(channels) and channels.has(channel) {
         @mix.strips[channel].base + @mix.strips[channel].shift
           == (old self).joining_level(channels, channel)
-      } else if relinks(event, channel) or (old self).is_recalled(event, channel) {
+      } else if relinks(event, channel) or (old self).takes_shown_differences(event, channel) {
         @mix.strips[channel].base == @mix.strips[channel].value()
           and @mix.strips[channel].shift == 0
       } else if (old self).is_link_trimmed(event, channel) {

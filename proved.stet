@@ -6,13 +6,18 @@ import ./faders {
   return_restores_value,
 }
 
+// Whether every trim in a link had room for what a limit was hiding. One that hasn't gives the link
+// new differences.
+pub type HadRoom = ProofOnly<Bool>
+
 // Links some channels, of which `a` and `b` are any two, and plays on.
-pub fn link_then_play(edit desk: Desk, linked: [Int], a: Int, b: Int, events: [Event]) {
+pub fn link_then_play(edit desk: Desk, linked: [Int], a: Int, b: Int, events: [Event]) -> HadRoom {
   proved require linked.has(a) and linked.has(b)
 
   spec difference = (old desk).joining_level(linked, a) - (old desk).joining_level(linked, b)
 
-  claim if succeeds {
+  claim if succeeds { result or has_trim(events) }
+  claim if succeeds and result {
     has_difference(desk, a, b, difference)
       and comes_back(desk, a, (old desk).value(a), b, (old desk).value(b))
   }
@@ -22,10 +27,17 @@ pub fn link_then_play(edit desk: Desk, linked: [Int], a: Int, b: Int, events: [E
 }
 
 // Recalls a scene that changes the link of `a` and `b`, and plays on.
-pub fn recall_then_play(edit desk: Desk, values: List<Int>, a: Int, b: Int, events: [Event]) {
+pub fn recall_then_play(
+  edit desk: Desk,
+  values: List<Int>,
+  a: Int,
+  b: Int,
+  events: [Event],
+) -> HadRoom {
   proved require desk.are_linked(a, b) and changes_link(desk, values, a)
 
-  claim if succeeds {
+  claim if succeeds { result or has_trim(events) }
+  claim if succeeds and result {
     has_difference(desk, a, b, values[a] - values[b])
       and comes_back(desk, a, values[a], b, values[b])
   }
@@ -35,11 +47,12 @@ pub fn recall_then_play(edit desk: Desk, values: List<Int>, a: Int, b: Int, even
 }
 
 // Trims `a` to a new value while its partner `b` is clear of its limits, and plays on.
-pub fn trim_then_play(edit desk: Desk, a: Int, value: Int, b: Int, events: [Event]) {
+pub fn trim_then_play(edit desk: Desk, a: Int, value: Int, b: Int, events: [Event]) -> HadRoom {
   proved require a != b and desk.are_linked(a, b)
   proved require desk.value(a) != value and desk.is_clear_of_limits(b)
 
-  claim if succeeds {
+  claim if succeeds { result or has_trim(events) }
+  claim if succeeds and result {
     (old desk).value(b) is some(first_b)
       and has_difference(desk, a, b, value - first_b)
       and comes_back(desk, a, value, b, first_b)
@@ -48,6 +61,8 @@ pub fn trim_then_play(edit desk: Desk, a: Int, value: Int, b: Int, events: [Even
   _ = desk.handle(:trim(a, value))
   play_on(edit desk, a, b, events)
 }
+
+spec fn has_trim(events: [Event]) -> Bool { events.any(event => event is :trim(_, _)) }
 
 // Whether two linked channels have exactly this difference, if both are clear of their limits.
 spec fn has_difference(desk: Desk, a: Int, b: Int, difference: Int) -> Bool {
@@ -64,14 +79,18 @@ spec fn comes_back(desk: Desk, a: Int, first_a: Int?, b: Int, first_b: Int?) -> 
 // Lets anything happen short of giving `a` and `b` a new difference: hands, limits, pages, changes
 // made elsewhere, links that name them both, other links and their scenes, partners that leave or
 // are trimmed, and events that are refused.
-fn play_on(edit desk: Desk, a: Int, b: Int, events: [Event]) {
+fn play_on(edit desk: Desk, a: Int, b: Int, events: [Event]) -> HadRoom {
   proved require desk.are_linked(a, b)
 
-  claim desk.keeps_difference(old desk, a, b)
+  claim result or has_trim(events)
+  claim if result { desk.keeps_difference(old desk, a, b) }
 
+  spec var had_room = true
   for event in events {
+    invariant had_room or has_trim(events)
+
     // Linked channels share one shift, so they differ as their bases do.
-    invariant desk.keeps_difference(old desk, a, b)
+    invariant if had_room { desk.keeps_difference(old desk, a, b) }
 
     is_new_difference = match event {
       :link(channels) => channels.has(a) != channels.has(b)
@@ -82,8 +101,11 @@ fn play_on(edit desk: Desk, a: Int, b: Int, events: [Event]) {
     }
 
     if is_new_difference { continue }
+    spec had_room = had_room and not desk.is_trimmed_too_far(event, a)
     _ = desk.handle(event) catch _ { continue }
   }
+
+  proof_only(had_room)
 }
 
 // Whether a scene changes the value of this channel, or of one that's linked with it.

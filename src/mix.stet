@@ -216,14 +216,13 @@ pub fn Mix.set(edit self, channel: Int, value: Int) -> List<Change> fails Proble
   @shift_link(strip.link, value - strip.base).filter(change => change.channel != channel)
 }
 
-// Takes a value for one channel alone, which stays in its link. Its partners keep their values and
-// their differences from each other.
+// Takes a value for one channel alone, which stays in its link. Its partners keep their values and,
+// if there's room, the differences that a limit is hiding.
 pub fn Mix.trim(edit self, channel: Int, value: Int) fails Problem {
   claim @strips.size == old @strips.size
   claim succeeds
     == ((old self).has(channel)
-      and (old @strips)[channel].low <= value <= (old @strips)[channel].high
-      and (old self).has_room_for(channel, value))
+      and (old @strips)[channel].low <= value <= (old @strips)[channel].high)
 
   claim if fails or (old @strips)[channel].value() == value {
     identical(self, old self)
@@ -246,12 +245,18 @@ pub fn Mix.trim(edit self, channel: Int, value: Int) fails Problem {
   slack = if own.abs() < least.abs() { own } else { least }
 
   // The new bases have the furthest partner just at its limit. If this channel hasn't the room to
-  // go that far with them, they're brought back the rest of the way now, which mustn't change a
-  // value.
+  // go that far with them, they're brought back the rest of the way now.
   shift = (most - slack).clamp(value - high, value - low)
+
+  // If that would change a value, the link takes the differences that show instead.
   if (most - shift).abs() > least.abs() {
-    if most > 0 { fail :too_far_apart(furthest, channel) }
-    fail :too_far_apart(channel, furthest)
+    for n, edit strip in @strips {
+      if strip.link != link { continue }
+      strip.base = if n == channel { value } else { strip.value() }
+      strip.shift = 0
+    }
+
+    return
   }
 
   for n, edit strip in @strips {
@@ -610,8 +615,8 @@ pub spec fn Mix.has_room_for(self, channel: Int, value: Int) -> Bool {
   }
 }
 
-// Whether a channel is at this value and hides nothing, its partners have kept their values and
-// their differences from each other, and nothing else has changed.
+// Whether a channel is at this value and hides nothing, its partners have kept their values, and
+// nothing else has changed. They keep their differences if there's room, or else hide nothing.
 pub spec fn Mix.is_trim_on(self, channel: Int, value: Int, before: Mix) -> Bool {
   @strips.size == before.strips.size
     and (every n, was in before.strips {
@@ -625,11 +630,17 @@ pub spec fn Mix.is_trim_on(self, channel: Int, value: Int, before: Mix) -> Bool 
           identical(now, was)
         }
     })
-    and every n, a in before.strips {
-      every m, b in before.strips {
-        if before.are_partners(channel, n) and before.are_partners(channel, m) {
-          @strips[n].base - @strips[m].base == a.base - b.base
+    and if before.has_room_for(channel, value) {
+      every n, a in before.strips {
+        every m, b in before.strips {
+          if before.are_partners(channel, n) and before.are_partners(channel, m) {
+            @strips[n].base - @strips[m].base == a.base - b.base
+          }
         }
+      }
+    } else {
+      every n, now in @strips {
+        if n == channel or before.are_partners(channel, n) { now.shift == 0 }
       }
     }
 }

@@ -9,8 +9,8 @@ pub type Problem =
   | value_out_of_range(channel: Int, value: Int)
   | position_out_of_range(fader: Int, position: Int)
   | wrong_scene_size(expected: Int, given: Int)
-  // After the link or the trim that was asked for, `upper` would be over its range whenever `lower`
-  // wasn't under its own.
+  // After the link that was asked for, `upper` would be over its range whenever `lower` wasn't
+  // under its own.
   | too_far_apart(upper: Int, lower: Int)
 
 pub Problem is Shown {

@@ -198,6 +198,18 @@ pub spec fn Desk.is_recalled(self, event: Event, channel: Int) -> Bool {
   event is :recall(values) and @mix.is_changed_by(values, channel)
 }
 
+// Whether the event is a trim in this channel's link that leaves no room for what a limit is
+// hiding.
+pub spec fn Desk.is_trimmed_too_far(self, event: Event, channel: Int) -> Bool {
+  event is :trim(named, value)
+    and @are_linked(named, channel)
+    and not @mix.has_room_for(named, value)
+}
+
+spec fn Desk.takes_shown_differences(self, event: Event, channel: Int) -> Bool {
+  @is_recalled(event, channel) or @is_trimmed_too_far(event, channel)
+}
+
 // Whether the event is a trim that changes this channel's value.
 spec fn Desk.is_trimmed(self, event: Event, channel: Int) -> Bool {
   event is :trim(named, value) and named == channel and @value(channel) != value

@@ -97,8 +97,14 @@ pub fn Model.handle(edit self, event: Event) -> Update? {
     }
     :trim(channel, value) => if value != before[channel] {
       @bring_back(channel)
-      @levels = @trimmed(channel, value) else panic("not accepted")
-      @restart_link(channel)
+      if @trimmed(channel, value) is some(levels) {
+        @levels = levels
+        @restart_link(channel)
+      } else {
+        var scene = copy before
+        scene[channel] = value
+        @recall(scene)
+      }
     }
     :recall(values) => @recall(values)
     :rename(channel, label) => @levels[channel].label = label
@@ -139,9 +145,7 @@ fn Model.accepts(self, event: Event) -> Bool {
   match event {
     :touch(fader) | :release(fader) | :unpin(fader) => 0 <= fader < @slots.size
     :move(fader, position) => 0 <= fader < @slots.size and 0 <= position <= @surface.top
-    :set(channel, value) => @allows(channel, value)
-    :trim(channel, value) => @allows(channel, value)
-      and (value == @levels[channel].value() or @trimmed(channel, value) is not none)
+    :set(channel, value) | :trim(channel, value) => @allows(channel, value)
     :recall(values) => values.size == @levels.size
       and every n, value in values { @allows(n, value) or not @has(n) }
     :rename(channel, _) | :unlink(channel) | :remove(channel) => @has(channel)

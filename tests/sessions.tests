@@ -148,7 +148,8 @@ fn Rig.link(edit self, linked: [Int]) {
   }
 }
 
-// Only this channel gets a new origin, so its partners have to keep their differences.
+// Only this channel gets a new origin, so its partners have to keep their differences. If
+// their values then can't be accounted for, the link takes the differences that show.
 fn Rig.trim(edit self, channel: Int, value: Int) {
   if @outputs[channel].value == value { return }
   linked = @linked_with(channel)
@@ -165,6 +166,9 @@ fn Rig.trim(edit self, channel: Int, value: Int) {
   }
 
   @outputs[channel] = Output { ..@outputs[channel], value, origin: value - distance }
+  if distance_of(@outputs, linked) is none {
+    for n in linked { @outputs[n].origin = @outputs[n].value }
+  }
 }
 
 fn Rig.linked_with(self, channel: Int) -> List<Int> {

@@ -114,16 +114,6 @@ test "partners that are all beyond a limit are brought back only as far as it ta
   expect values(desk) == [100, 90, 0]
 }
 
-test "a trim that would leave a link too far apart is refused, and changes nothing" {
-  var desk = desk_at([50, 70, 60], [0, 1, 2])
-  _ = desk.handle(:set(1, 0))
-  expect desk.handle(:trim(0, 91)) fails :too_far_apart(0, 2)
-  _ = desk.handle(:set(0, 100))
-  expect desk.handle(:trim(2, 19)) fails :too_far_apart(1, 2)
-  _ = desk.handle(:set(0, 50))
-  expect values(desk) == [50, 70, 60]
-}
-
 test "a cue can bring up three linked lamps that were faded out" {
   var desk = desk_at([50, 70, 60], [0, 1, 2])
   _ = desk.handle(:set(1, 0))
@@ -148,7 +138,14 @@ test "a trim that leaves no room for what's hidden gives the link the difference
   expect values(raised) == [90, 50, 0]
 }
 
-test "a trim that only just fits is accepted" {
+test "so does one at the top" {
+  var desk = desk_at([50, 70, 60], [0, 1, 2])
+  (value, last) = each((20, [50, 70, 0]), (19, [50, 50, 0]))
+  _ = play(edit desk, [:set(0, 100), :trim(2, value), :set(0, 50)])
+  expect values(desk) == last
+}
+
+test "a trim that only just fits keeps what's hidden" {
   var desk = desk_at([50, 70, 60], [0, 1, 2])
   _ = play(edit desk, [:set(1, 0), :trim(0, 90), :set(1, 10)])
   expect values(desk) == [100, 10, 0]
