@@ -25,6 +25,16 @@ pub fn play(edit desk: Desk, events: [Event]) -> Update {
   update
 }
 
+// Reports each of these positions in turn, and returns the value that each gave the fader's
+// channel.
+pub fn slide(edit desk: Desk, fader: Int, positions: [Int]) -> List<Int> {
+  channel = desk.channel_on(fader) else panic("no channel")
+  positions.map(position => {
+    _ = desk.handle(:move(fader, position))
+    desk.value(channel) else panic("no channel")
+  })
+}
+
 // Takes a free fader that's in place on a channel that isn't linked, and slides it a step at a time
 // to each end, and back again if it started at the other. The value has to stay with it, to the
 // nearest step and value, and reach each end.
