@@ -260,7 +260,23 @@ fn Rig.check_reach(self, original: Desk) {
   }
 }
 
-// A fader that's in place changes some value as soon as it has gone a whole value's worth of steps,
+// However a hand's channel came to be at a limit, and wherever its fader is, moving away from that
+// limit changes a value once the other hands have let go.
+fn Rig.check_way_back(self, original: Desk) {
+  for fader, slider in @sliders {
+    n = original.channel_on(fader) else continue
+    if not slider.is_held or channels[n].low < @outputs[n].value < channels[n].high { continue }
+
+    var desk = copy original
+    for other in 0..fader_count {
+      if other != fader { _ = desk.handle(:release(other)) }
+    }
+
+    check_response(desk, fader, slider.expected, channels[n], @outputs[n].value)
+  }
+}
+
+// A fader changes some value as soon as it has gone a whole value's worth of steps from `start`,
 // unless its channel is already at that end.
 fn check_response(original: Desk, fader: Int, start: Int, channel: Channel, value: Int) {
   steps = top.ceil_div(channel.high - channel.low)
@@ -395,6 +411,7 @@ fn check_event(
   rig.check_values(desk)
   rig.check_sliders(desk, untouched)
   rig.check_reach(desk)
+  rig.check_way_back(desk)
   check_direction(before, rig, event)
   check_steepness(before, rig, event)
   if not trust_motors {
@@ -448,6 +465,20 @@ test "the rules hold through any session that begins with a trim" (
 ) {
   start: List<Step> = [:link(0, 1, 2), :set(2, values[0]), :trim(trimmed % 3, values[1])]
   _ = run_session(start + steps, trust_motors)
+}
+
+// The channel is changed under a hand, which leaves its fader out of place.
+test "the rules hold through any session that begins with a cue under a hand" (
+  steps: List<Step>,
+  positions: [Amount; 3],
+  value: Amount,
+  is_linked: Bool,
+  trust_motors: Bool,
+) {
+  link = if is_linked { Step.link(0, 1, 2) } else { Step.unlink(0) }
+  start: List<Step> = [link, :push(0, 6), :move(0, positions[0]), :set(0, value)]
+  moves: List<Step> = [:move(0, positions[1]), :move(0, positions[2])]
+  _ = run_session(start + moves + steps, trust_motors)
 }
 
 // The new page sends fader 0 from 6 to the bottom.
