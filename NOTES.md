@@ -28,6 +28,8 @@ None.
 14. A trim changes no value but that of the channel that it names.
 15. A trim never links or unlinks anything.
 16. A trim is refused only when a set would be.
+17. Going back to where a move last began gives the held channel exactly its old value, except for a
+    move from an end.
 
 ## Other rules
 - A change made elsewhere reaches a channel that someone is holding. The value changes, and the

@@ -97,7 +97,9 @@ A report can't say who moved the fader, so there are two limits.
 
 **The first report of a hold.** The desk expects a fader to be at its last report or its last motor target, whichever came later. If the first report after a touch is within a hundredth of the travel of there, rounded up to whole steps (11 of 1023), it's the hand's move from there. If it's further off, it changes no value, takes no lead from another hand, and only says where the fader is. Later reports in that hold are the hand's, however far they go. Touching a fader that's already held begins no new hold.
 
-**The steepest move.** A held fader that's out of place carries on from its value, and the travel that's left covers the range that's left. But the change since the move began is at most twice the held channel's range, times the steps from where it began, divided by the whole travel, rounded to the nearest value. Linked channels move by that same amount. So a fader that's far out of place may not reach the end of its range until it's released and its motor has put it right. Going back to where the move began gives exactly the value that it had, with one exception.
+**The steepest move.** A held fader that's out of place carries on from its value, and the travel that's left covers the range that's left. But the change since the move began is at most twice the held channel's range, times the steps from where it began, divided by the whole travel, rounded to the nearest value. Linked channels move by that same amount. So a fader that's far out of place may not reach the end of its range until it's released and its motor has put it right. Going back to where the move last began gives exactly the value that it had, except for a move from an end.
+
+**A move that runs out of range.** If a move began out of place, and a report below its start leaves the held channel at its low limit, the move begins again from there, and likewise at the top. The hand keeps its lead. So if a cue puts a lamp out while you hold its fader at the top, pull down as far as you like, and it comes up as soon as you push.
 
 **A move from an end.** On a fader of 127 steps, a lamp at 1 of 255 has its fader at the bottom. When a move begins at an end of the travel, and that's where the motor would be sent for the channel's value, it counts as beginning from that end of the range. So going back there puts the lamp out, and the limit on steepness is counted from 0. Linked channels move by the same amount. This doesn't apply to a channel that's beyond a limit, and a touch or a report of the same position changes nothing.
 
@@ -125,8 +127,9 @@ A *move* is the travel of one hand on a held fader, counted from where it began.
 - A fader is held from its touch to its release. Meanwhile it keeps its channel and gets no motor command, whatever is added, removed or regrouped.
 - The desk expects a fader at its last report or motor target. A move begins from there, with the first report that counts and is somewhere else. But a report changes nothing while another hand has a move under way in that link, or if the channel has been removed.
 - A move starts afresh when its channel is linked, unlinked or removed, or when a `:set`, a `:trim` or a scene changes a value in its link. It also does when a partner leaves or is removed, if all the channels that remain were beyond a limit as the move began. Nothing else but a release interrupts it.
-- A move never begins with every channel in its link pushed beyond a limit. **That doesn't mean that a value always follows the hand.** If a lamp is off and its fader is caught at 80 of 100, it stays off anywhere below 80, even on the way back up from the bottom.
-- Going back to where a move began gives its channel and those linked with it exactly the values that they had. The only exception is a move from an end, as above, which gives its channel that end's value. This stops at a release, a `:set`, a `:trim` or a scene that changes the link, or a `:link`, `:unlink` or `:remove` that names one of its channels.
+- A move never begins with every channel in its link pushed beyond a limit.
+- A move that began out of place begins again at any report that's below its start and leaves its channel at its low limit, or above it at the high one. No other move begins again.
+- Going back to where a move began gives its channel and those linked with it exactly the values that they had. The only exception is a move from an end, as above, which gives its channel that end's value. This stops when the move begins again, or at a release, a `:set`, a `:trim` or a scene that changes the link, or a `:link`, `:unlink` or `:remove` that names one of its channels.
 - No report changes a value by more than twice what its steps are worth on the held channel's scale, plus one for rounding. The steps are counted from where the desk expected the fader.
 - Unless motors are trusted, a hold's first report changes nothing if it's more than a hundredth of the travel off, whatever else happens between the touch and that report. So wherever a fader is caught, that report does no more than a hand could in a hundredth of the travel. Later reports are taken for the hand's, even if the motor made them.
 - A fader that's in place takes its channel to both ends of its range, even the end where it started, once it has moved. The channel has to exist, with no link and no other hand moving it. This covers a touch and then only that fader's reports, of which the first counts.
@@ -160,7 +163,7 @@ A *move* is the travel of one hand on a held fader, counted from where it began.
 - No index or sum in the package can fail, apart from the counts of links and channels, which no real desk could exhaust.
 
 ## What's only tested
-- Exactly how far a hand moves a value within the limits above, how that's rounded, how soon a link follows a fader that's in place, and that a value never moves against the hand.
+- Exactly how far a hand moves a value within the limits above, how that's rounded, how soon a channel or its link follows a fader that's moved away from a limit, and that a value never moves against the hand.
 - How far beyond a limit a trim leaves its partners if none is clear of its limits, and that a hand can't tell a trim from a set on a channel that isn't linked.
 - Where the page starts after a pin or an unpin, and so when pinning a channel where it is moves no other. That includes an unpin after a view's list has changed.
 - That nothing is sent twice or without need, the order of an update's lists, and which `Problem` a refusal gives.

@@ -326,7 +326,8 @@ pub fn Desk.handle(edit self, event: Event) -> Update fails Problem {
     result.changes.is_empty()
   }
 
-  // A held fader's report carries on its move, or begins one, or else changes nothing.
+  // A held fader's report carries on its move, or begins one, or else changes nothing. A move that
+  // began out of place begins again where it runs out of range.
   claim if succeeds and event is :move(fader, position) and (old self).is_held(fader) {
     @follows_report(old self, fader, position)
   }
@@ -566,8 +567,9 @@ fn Desk.move(edit self, number: Int, position: Int) -> List<Change> fails Proble
     :moving(anchor) => anchor
   }
 
-  @faders[number].grip = :moving(anchor)
-  @mix.follow(channel, anchor, position, @top)
+  changes = @mix.follow(channel, anchor, position, @top)
+  @faders[number].grip = :moving(@mix.strips[channel].anchor_after(anchor, position, @top))
+  changes
 }
 
 // Two hands may hold the same channel, or linked ones. The first to move leads until it lets go,

@@ -145,7 +145,7 @@ pub fn catch_fader(edit desk: Desk, fader: Int, meanwhile: [Event], position: In
 
 // Begins a move of `held` from the position `start`, lets anything happen short of a release or a
 // change to its link from elsewhere, and takes the fader back to `start`. `partner` is any channel
-// in that link, which may be `held` itself.
+// in that link, which may be `held` itself. Returns whether the move never had to begin again.
 pub fn move_and_return(
   edit desk: Desk,
   fader: Int,
@@ -154,21 +154,28 @@ pub fn move_and_return(
   start: Int,
   first: Int,
   events: [Event],
-) {
+) -> ProofOnly<Bool> {
   proved require desk.channel_on(fader) == held and desk.are_linked(held, partner)
   proved require desk.expects(fader, start) and desk.begins_move(fader, first)
 
+  claim if succeeds and (old desk).is_in_place(fader) { result }
+
   // It has exactly the value that it had, even if that's at a limit or the fader was out of place.
-  claim if succeeds and (old desk).gap_to_end(fader) == 0 {
+  claim if succeeds and result and (old desk).gap_to_end(fader) == 0 {
     desk.value(partner) == (old desk).value(partner)
   }
 
   // The only exception is a fader that began in place at an end, which gives that end's value.
-  claim if succeeds and (old desk).gap_to_end(fader) != 0 { desk.matches_end(held, start) }
+  claim if succeeds and result and (old desk).gap_to_end(fader) != 0 {
+    desk.matches_end(held, start)
+  }
 
+  spec was_in_place = desk.is_in_place(fader)
   _ = desk.handle(:move(fader, first))
+  spec var is_same_move = was_in_place or not desk.has_run_out(fader, start)
   for event in events {
-    invariant desk.is_moving_from(old desk, fader)
+    invariant is_same_move or not was_in_place
+    invariant if is_same_move { desk.is_moving_from(old desk, fader) }
     invariant desk.keeps_pair(old desk, held, partner) and desk.has_surface_of(old desk)
 
     ends_move = match event {
@@ -184,12 +191,17 @@ pub fn move_and_return(
     if ends_move { continue }
     prove not desk.is_recalled(event, held) and not desk.is_recalled(event, partner)
     prove every n: Int { not (relinks(event, n) and desk.are_linked(n, held)) }
-    prove not desk.restarts_move(event, fader)
+    prove if is_same_move { not desk.restarts_move(event, fader) }
     _ = desk.handle(event) catch _ { continue }
+    spec is_same_move = is_same_move and (was_in_place or not desk.has_run_out(fader, start))
   }
 
   _ = desk.handle(:move(fader, start))
-  proof return_restores_value(old desk, desk, fader, held, partner, start)
+  proof if is_same_move {
+    return_restores_value(old desk, desk, fader, held, partner, start)
+  }
+
+  proof_only(is_same_move)
 }
 
 // Takes a fader that's in place at `start`, on a channel that isn't linked and that no other hand
@@ -206,16 +218,14 @@ pub fn slide(
   proved require desk.channel_on(fader) == channel and desk.has_channel(channel)
   proved require desk.is_alone(channel)
   proved require not desk.is_held(fader) and not desk.is_led(channel)
-  proved require desk.expects(fader, start) and desk.is_right_position(fader, start)
+  proved require desk.expects(fader, start) and desk.is_in_place(fader)
   proved require desk.trusts_motors() or not desk.is_far_off(fader, first)
 
   // At an end of the travel that it didn't start from, the value is at that end of its range.
   claim if succeeds and last != start { desk.matches_end(channel, last) }
 
-  // So it is at the end that it started from, if its motor would be sent there and it has moved.
-  claim if succeeds
-      and (old desk).is_in_place(fader)
-      and (first != start or path.any(at => at != start)) {
+  // So it is at the end that it started from, if it has moved.
+  claim if succeeds and (first != start or path.any(at => at != start)) {
     desk.matches_end(channel, last)
   }
 

@@ -11,11 +11,11 @@ pub proof fn in_place_move_reaches_ends(
   last: Int,
 ) {
   require before.channel_on(fader) == channel and now.is_alone(channel)
-  require before.expects(fader, start) and before.is_right_position(fader, start)
+  require before.expects(fader, start) and before.is_in_place(fader)
   require now.is_moving_from(before, fader) and now.expects(fader, last)
   require now.keeps_pair(before, channel, channel) and now.has_surface_of(before)
 
-  claim if last != start or before.is_in_place(fader) { now.matches_end(channel, last) }
+  claim now.matches_end(channel, last)
 
   strip = now.mix.strips[channel]
   if now.faders[fader].grip is :moving(anchor) {

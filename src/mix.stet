@@ -65,12 +65,22 @@ pub fn Strip.position(self, top: Position) -> Position {
 // The anchor for a move that begins at `position`. A value that's shown at an end of the travel
 // counts as that end of the range, or else the hand could never get it there.
 pub fn Strip.anchor_at(self, position: Position, top: Position) -> Anchor {
-  if @overshoot() == 0 and position == @position(top) {
+  is_out_of_place = position != @position(top)
+  if @overshoot() == 0 and not is_out_of_place {
     if position == 0 { return Anchor { position, shift: @low - @base } }
     if position == top { return Anchor { position, shift: @high - @base } }
   }
 
-  Anchor { position, shift: @shift }
+  Anchor { position, shift: @shift, is_out_of_place }
+}
+
+// The anchor for the rest of a move that has brought this channel here. One that began out of place
+// begins again once it's at the limit that the hand is heading for, or the way back would be dead.
+pub fn Strip.anchor_after(self, anchor: Anchor, position: Position, top: Position) -> Anchor {
+  has_run_out = (position < anchor.position and @value() == @low)
+    or (position > anchor.position and @value() == @high)
+
+  if anchor.is_out_of_place and has_run_out { @anchor_at(position, top) } else { anchor }
 }
 
 // The shift that a hand gives this channel by moving its fader from the anchor to `position`.

@@ -20,8 +20,9 @@ pub fn interpolate(from: Shift, to: Shift, part: Int, whole: Int) -> Shift {
   from + ((to - from).mul_div(part, whole, :half_even) else never)
 }
 
-// Where a hand began to move a fader, and the shift that its move counts from.
-pub data Anchor { position: Position, shift: Shift }
+// Where a hand began to move a fader, and the shift that its move counts from. It was out of place
+// if its motor would have been sent somewhere else.
+pub data Anchor { position: Position, shift: Shift, is_out_of_place: Bool = false }
 
 // Returns the shift for a fader that a hand has moved from the anchor to `position`.
 //

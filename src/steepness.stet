@@ -18,7 +18,7 @@ pub proof fn is_never_steep(
   claim (anchor.shift_at(a, top, low, high) - anchor.shift_at(b, top, low, high)).abs() * top
     <= 2 * (high - low) * (a - b).abs() + top
 
-  Anchor { position, shift } = anchor
+  Anchor { position, shift, .. } = anchor
   if a > position and b > position {
     end = max(high, shift)
     travel = top - position
@@ -77,7 +77,7 @@ pub proof fn reaches_both_ends(anchor: Anchor, top: Position, low: Shift, high: 
   claim anchor.position == 0 or anchor.shift_at(0, top, low, high) == low
 
   // It's out by half a step at most, with a step or more to go, so twice the steepness is enough.
-  Anchor { position, shift } = anchor
+  Anchor { position, shift, .. } = anchor
   if position < top {
     prove (high - shift) * top <= 2 * (high - low) * (top - position)
   }

@@ -92,6 +92,7 @@ pub spec fn Desk.is_moving_from(self, before: Desk, fader: Int) -> Bool {
     and now.channel == channel
     and now.grip is :moving(anchor)
     and anchor.position == was.expected
+    and anchor.is_out_of_place == not before.is_in_place(fader)
     and before.mix.has_values_at(channel, anchor.shift + before.gap_to_end(fader))
 }
 
@@ -105,11 +106,41 @@ pub spec fn Desk.is_resting_as(self, before: Desk, fader: Int, channel: Int) -> 
     and not @is_led(channel)
 }
 
+// Whether the fader is below `start` with its channel at its low limit, or above it at the high.
+pub spec fn Desk.has_run_out(self, fader: Int, start: Int) -> Bool {
+  @faders.get(fader) is some(found)
+    and found.channel is some(channel)
+    and @mix.strips.get(channel) is some(strip)
+    and ((found.expected < start and strip.value() == strip.low)
+      or (found.expected > start and strip.value() == strip.high))
+}
+
+// Whether the fader has a move under way that begins where it and its link's values are now.
+spec fn Desk.is_moving_from_here(self, fader: Int) -> Bool {
+  @is_moving_from(self, fader) and @gap_to_end(fader) == 0
+}
+
 spec fn Desk.follows_report(self, before: Desk, fader: Int, position: Int) -> Bool {
   was = before.faders.get(fader) else return false
   now = @faders.get(fader) else return false
-  if was.grip is :moving(_) { return now.grip == was.grip }
-  if before.begins_move(fader, position) { return @is_moving_from(before, fader) }
+  if was.grip is :moving(anchor) {
+    if position != was.expected
+        and anchor.is_out_of_place
+        and @has_run_out(fader, anchor.position) {
+      return @is_moving_from_here(fader)
+    }
+
+    return now.grip == was.grip
+  }
+
+  if before.begins_move(fader, position) {
+    if not before.is_in_place(fader) and @has_run_out(fader, was.expected) {
+      return @is_moving_from_here(fader)
+    }
+
+    return @is_moving_from(before, fader)
+  }
+
   now.grip is :resting and identical(@mix, before.mix)
 }
 

@@ -2,7 +2,7 @@
 // range.
 
 import faders { Channel, Desk, Event, Surface, Update }
-import ./helpers { change, motor, play }
+import ./helpers { change, motor, play, slide }
 
 // Lamps from 0 to 255, each on a fader of 127 steps, so that 1 and 254 are shown at the very ends.
 fn lamps(values: [Int]) -> Desk {
@@ -49,10 +49,16 @@ test "a dim lamp stays as it is if its fader is only touched" {
 }
 
 test "a fader that's out of place at an end still comes back exactly" {
-  (end, value) = each((0, 2), (127, 253), (0, 254), (127, 1))
+  (end, value, turn) = each((0, 2, 60), (127, 253, 60), (0, 254, 60), (127, 1, 64))
   var desk = lamps([128])
-  _ = play(edit desk, [:touch(0), :move(0, end), :set(0, value), :move(0, 60), :move(0, end)])
+  _ = play(edit desk, [:touch(0), :move(0, end), :set(0, value), :move(0, turn), :move(0, end)])
   expect desk.value(0) == value
+}
+
+test "unless it has put its lamp out on the way, since its move then begins again" {
+  var desk = lamps([128])
+  _ = play(edit desk, [:touch(0), :move(0, 127), :set(0, 1)])
+  expect slide(edit desk, 0, [60, 61, 60, 127]) == [0, 4, 0, 255]
 }
 
 test "a channel that's beyond a limit still comes back exactly, with its partner" {

@@ -11,8 +11,9 @@ fn Level.value(self) -> Int { max(@low, min(@high, @wanted)) }
 // Whether it wouldn't be beyond a limit if it were moved this far.
 fn Level.is_in_range(self, distance: Int) -> Bool { @low <= @wanted + distance <= @high }
 
-// Where a move began, and what its channel wanted then.
-data Start { position: Int, wanted: Int }
+// Where a move began, what its channel wanted then, and whether its motor would have been sent
+// there.
+data Start { position: Int, wanted: Int, is_in_place: Bool }
 
 pub data Slot {
   channel: Int? = none,
@@ -182,17 +183,7 @@ fn Model.move(edit self, fader: Int, position: Int) {
 
   if slot.start is none {
     if @slots.any(other => other.start is not none and @holds_link_of(other, channel)) { return }
-    @bring_back(channel)
-
-    // A fader that's in place at an end begins from that end of the range, unless that's passed.
-    level = @levels[channel]
-    var wanted = level.wanted
-    if slot.expected == @position_of(channel) {
-      if slot.expected == 0 { wanted = min(wanted, level.low) }
-      if slot.expected == top { wanted = max(wanted, level.high) }
-    }
-
-    @slots[fader].start = Start { position: slot.expected, wanted }
+    @slots[fader].start = @begin(channel, slot.expected)
   }
 
   // The travel that's left covers the range that's left, at no more than twice the plain steepness.
@@ -210,6 +201,23 @@ fn Model.move(edit self, fader: Int, position: Int) {
   }
 
   @move_link(channel, start.wanted + change)
+
+  limit_ahead = if position < start.position { low } else { high }
+  if not start.is_in_place and distance > 0 and @levels[channel].value() == limit_ahead {
+    @slots[fader].start = @begin(channel, position)
+  }
+}
+
+fn Model.begin(edit self, channel: Int, position: Int) -> Start {
+  @bring_back(channel)
+
+  // A fader that's in place at an end begins from that end of the range, unless that's passed.
+  level = @levels[channel]
+  is_in_place = position == @position_of(channel)
+  var wanted = level.wanted
+  if is_in_place and position == 0 { wanted = min(wanted, level.low) }
+  if is_in_place and position == @surface.top { wanted = max(wanted, level.high) }
+  Start { position, wanted, is_in_place }
 }
 
 // Rounds a fraction to the nearest whole number, and an exact half to the even one.
