@@ -1,7 +1,7 @@
 // A hand's move starts afresh only when something happens to its own channel or link.
 
-import faders { Desk, Event }
-import ./helpers { change, desk_with, percent, play }
+import faders { Channel, Desk, Event, Surface }
+import ./helpers { change, desk_with, percent, play, slide }
 
 // Vocal is alone or linked with Echo, and Bass is linked with Keys. A move of Vocal began out of
 // place, at position 50 and value 10, and has reached position 70 and value 46.
@@ -52,4 +52,33 @@ test "a hand keeps its lead through an echo, a second touch, or a change to othe
   _ = desk.handle(each(Event.set(0, 51), :touch(0), :set(2, 9), :recall([51, 71, 9]), :unlink(2)))
   expect desk.handle(:move(1, 80)).changes == []
   expect desk.handle(:move(0, 52)).changes == [change(0, 52), change(1, 72)]
+}
+
+type Effect = trims | scenes | links
+
+test "a slow fade isn't lost while the engine keeps changing its partner, or resending their link" {
+  effect = each(Effect.all)
+  lamp = Channel { label: "Lamp", low: 0, high: 255, value: 255 }
+  var desk = Desk.new(Surface { faders: 4, top: 1023 }, [lamp, Channel { ..lamp, value: 50 }])
+  _ = play(edit desk, [:refresh, :link([0, 1]), :touch(0)])
+  for position in reverse 0..1023 {
+    (own, partner) = (slide(edit desk, 0, [position])[0], 51 - position % 2)
+    _ = desk.handle(match effect {
+      :trims => :trim(1, partner)
+      :scenes => :recall([own, partner])
+      :links => :link([0, 1])
+    })
+
+    if position == 512 { expect desk.value(0) == 128 }
+  }
+
+  expect desk.value(0) == 0
+}
+
+test "a move goes on through a trim of its partner, which follows from its new value" {
+  var desk = desk_with(4, [percent("Left", 50), percent("Right", 60)])
+  _ = play(edit desk, [:link([0, 1]), :touch(0), :set(0, 20), :move(0, 51), :move(0, 75)])
+  expect desk.value(0) == 60 and desk.value(1) == 70
+  _ = play(edit desk, [:trim(1, 45), :move(0, 50)])
+  expect desk.value(0) == 20 and desk.value(1) == 5
 }
