@@ -663,7 +663,7 @@ fn Desk.link(edit self, channels: [Int]) fails Problem {
   for edit fader in @faders {
     channel = fader.channel else continue
     :moving(anchor) = fader.grip else continue
-    if channels.has(channel) or @mix.is_stranded(channel, anchor.shift) { fader.drop_anchor() }
+    if channels.has(channel) or @mix.is_stranded(channel, anchor.level) { fader.drop_anchor() }
   }
 }
 

@@ -100,7 +100,7 @@ pub fn position_of(channel: Int?, mix: Mix, top: Position) -> Position {
   if channel is some(number) { mix.strips[number].position(top) } else { 0 }
 }
 
-// Whether the move that's under way, if there is one, accounts for its channel's present shift.
+// Whether the move that's under way, if there is one, accounts for its channel's present level.
 pub spec fn Fader.is_in_step(self, mix: Mix, top: Position) -> Bool {
   :moving(anchor) = @grip else return true
   @channel is some(channel)
@@ -109,7 +109,7 @@ pub spec fn Fader.is_in_step(self, mix: Mix, top: Position) -> Bool {
     and @expected <= top
     and anchor.position <= top
     and top >= 1
-    and strip.shift == strip.shift_at(anchor, @expected, top)
+    and strip.level() == strip.level_at(anchor, @expected, top)
 }
 
 // Whether the move that's under way, if there is one, began with a channel in its link that wasn't
@@ -117,7 +117,7 @@ pub spec fn Fader.is_in_step(self, mix: Mix, top: Position) -> Bool {
 pub spec fn Fader.has_follower(self, mix: Mix) -> Bool {
   :moving(anchor) = @grip else return true
   @channel is some(channel) and mix.strips.get(channel) is some(own) and any strip in mix.strips {
-    strip.link == own.link and strip.low <= strip.base + anchor.shift <= strip.high
+    strip.link == own.link and strip.low <= strip.base + anchor.level - own.base <= strip.high
   }
 }
 

@@ -20,8 +20,8 @@ pub proof fn in_place_move_reaches_ends(
   strip = now.mix.strips[channel]
   if now.faders[fader].grip is :moving(anchor) {
     // It's alone, so it's the channel that was ready to follow.
-    prove strip.low <= strip.base + anchor.shift <= strip.high
-    scale.reaches_both_ends(anchor, now.top, strip.low - strip.base, strip.high - strip.base)
+    prove strip.low <= anchor.level <= strip.high
+    scale.reaches_both_ends(anchor, now.top, strip.low, strip.high)
   }
 }
 
@@ -45,5 +45,5 @@ pub proof fn return_restores_value(
   }
 
   // A channel is where its hand last put it, and that's now the anchor.
-  prove now.faders[fader].grip is :moving(anchor) and now.mix.strips[held].shift == anchor.shift
+  prove now.faders[fader].grip is :moving(anchor) and now.mix.strips[held].level() == anchor.level
 }

@@ -2,7 +2,7 @@
 
 import ./problem { Problem }
 import ./scale {
-  Anchor, Position, Shift, Value, interpolate, is_never_steep, is_never_steep_from_near,
+  Anchor, Level, Position, Shift, Value, interpolate, is_never_steep, is_never_steep_from_near,
 }
 
 // The caller's description of a channel. Channels are numbered from 0, in the order they were
@@ -45,14 +45,16 @@ fn Strip.new(number: Int, channel: Channel, link: Int) -> Strip fails Problem {
   Strip { label, low, high, members, link, base: value }
 }
 
+pub fn Strip.level(self) -> Level { @base + @shift }
+
 pub fn Strip.value(self) -> Value {
   claim @low <= result <= @high
 
-  (@base + @shift).clamp(@low, @high)
+  @level().clamp(@low, @high)
 }
 
 // How far it has been pushed beyond a limit, which is negative below its range.
-fn Strip.overshoot(self) -> Int { @base + @shift - @value() }
+fn Strip.overshoot(self) -> Int { @level() - @value() }
 
 // Where a fader has to be to show this channel's value.
 pub fn Strip.position(self, top: Position) -> Position {
@@ -67,11 +69,11 @@ pub fn Strip.position(self, top: Position) -> Position {
 pub fn Strip.anchor_at(self, position: Position, top: Position) -> Anchor {
   is_out_of_place = position != @position(top)
   if @overshoot() == 0 and not is_out_of_place {
-    if position == 0 { return Anchor { position, shift: @low - @base } }
-    if position == top { return Anchor { position, shift: @high - @base } }
+    if position == 0 { return Anchor { position, level: @low } }
+    if position == top { return Anchor { position, level: @high } }
   }
 
-  Anchor { position, shift: @shift, is_out_of_place }
+  Anchor { position, level: @level(), is_out_of_place }
 }
 
 // The anchor for the rest of a move that has brought this channel here. One that began out of place
@@ -83,11 +85,11 @@ pub fn Strip.anchor_after(self, anchor: Anchor, position: Position, top: Positio
   if anchor.is_out_of_place and has_run_out { @anchor_at(position, top) } else { anchor }
 }
 
-// The shift that a hand gives this channel by moving its fader from the anchor to `position`.
-pub fn Strip.shift_at(self, anchor: Anchor, position: Position, top: Position) -> Shift {
+// The level that a hand gives this channel by moving its fader from the anchor to `position`.
+pub fn Strip.level_at(self, anchor: Anchor, position: Position, top: Position) -> Level {
   proved require position <= top and anchor.position <= top and top >= 1
 
-  anchor.shift_at(position, top, @low - @base, @high - @base)
+  anchor.level_at(position, top, @low, @high)
 }
 
 pub type Mix { pub readonly strips: List<Strip>, next_link: Int }
@@ -388,12 +390,12 @@ pub fn Mix.remove(edit self, channel: Int) {
   @strips[channel].is_removed = true
 }
 
-// Whether this shift has every channel in this one's link beyond a limit, as it may once the
-// channel that pushed them there has left.
-pub fn Mix.is_stranded(self, channel: Int, shift: Shift) -> Bool {
+// Whether this level for a channel has all of its link beyond a limit, as it may once the channel
+// that pushed them there has left.
+pub fn Mix.is_stranded(self, channel: Int, level: Level) -> Bool {
   proved require fits(channel, @strips.size)
 
-  link = @strips[channel].link
+  (link, shift) = (@strips[channel].link, level - @strips[channel].base)
   @strips.all(strip => strip.link != link or not strip.low <= strip.base + shift <= strip.high)
 }
 
@@ -402,8 +404,8 @@ pub fn Mix.is_stranded(self, channel: Int, shift: Shift) -> Bool {
 pub fn Mix.begin_move(edit self, channel: Int, position: Position, top: Position) -> Anchor {
   proved require fits(channel, @strips.size)
 
-  claim result.position == position and not @is_stranded(channel, result.shift)
-  claim (old self).has_values_at(channel, @strips[channel].shift)
+  claim result.position == position and not @is_stranded(channel, result.level)
+  claim (old self).has_values_at(channel, @strips[channel].level())
   claim result == @strips[channel].anchor_at(position, top)
 
   own = @strips[channel]
@@ -434,13 +436,14 @@ pub fn Mix.follow(
 ) -> List<Change> {
   proved require fits(channel, @strips.size)
   proved require position <= top and anchor.position <= top and top >= 1
+  proved require not @is_stranded(channel, anchor.level)
 
   claim @strips.size == old @strips.size
 
   // If the move had got as far as `from`, the change is no more than the steps since then allow.
   claim every from: Position {
     if from <= top
-        and (old @strips)[channel].shift == (old @strips)[channel].shift_at(anchor, from, top) {
+        and (old @strips)[channel].level() == (old @strips)[channel].level_at(anchor, from, top) {
       @is_within(old self, channel, (position - from).abs(), top)
     }
   }
@@ -454,30 +457,23 @@ pub fn Mix.follow(
   strip = @strips[channel]
   prove every from: Position {
     if from <= top {
-      (strip.shift_at(anchor, position, top) - strip.shift_at(anchor, from, top)).abs() * top
+      (strip.level_at(anchor, position, top) - strip.level_at(anchor, from, top)).abs() * top
         <= 2 * (strip.high - strip.low) * (position - from).abs() + top
     }
   } by {
     if from <= top {
-      is_never_steep(anchor, position, from, top, strip.low - strip.base, strip.high - strip.base)
+      is_never_steep(anchor, position, from, top, strip.low, strip.high)
     }
   }
 
   prove if anchor == strip.anchor_at(anchor.position, top) and position != anchor.position {
-    (strip.shift_at(anchor, position, top) - strip.shift).abs() * top
+    (strip.level_at(anchor, position, top) - strip.level()).abs() * top
       <= 2 * (strip.high - strip.low) * (position - anchor.position).abs() + top
   } by {
-    is_never_steep_from_near(
-      anchor,
-      strip.shift,
-      position,
-      top,
-      strip.low - strip.base,
-      strip.high - strip.base,
-    )
+    is_never_steep_from_near(anchor, strip.level(), position, top, strip.low, strip.high)
   }
 
-  @shift_link(strip.link, strip.shift_at(anchor, position, top))
+  @shift_link(strip.link, strip.level_at(anchor, position, top) - strip.base)
 }
 
 fn Mix.shift_link(edit self, link: Int, shift: Shift) -> List<Change> {
@@ -536,9 +532,11 @@ pub spec fn Mix.can_add(self, channel: Channel) -> Bool {
     and every member in channel.members { @has(member) or member == @strips.size }
 }
 
-// Whether each channel in this one's link would have its present value at this shift.
-pub spec fn Mix.has_values_at(self, channel: Int, shift: Int) -> Bool {
-  @strips.get(channel) is some(own) and every strip in @strips {
+// Whether each channel in this one's link would have its present value if this one had this level.
+pub spec fn Mix.has_values_at(self, channel: Int, level: Int) -> Bool {
+  own = @strips.get(channel) else return false
+  shift = level - own.base
+  every strip in @strips {
     strip.link != own.link or strip.value() == max(strip.low, min(strip.base + shift, strip.high))
   }
 }

@@ -16,7 +16,7 @@ test "a value is set only within its channel's range" {
 
 test "a hand's move is reported only if it changes the value" {
   var mix = Mix.new([dimmer(0)])
-  anchor = Anchor { position: 0, shift: 0 }
+  anchor = Anchor { position: 0, level: 0 }
   expect mix.follow(0, anchor, 1, 1023) == []
   expect mix.follow(0, anchor, 4, 1023) == [Change { channel: 0, value: 1 }]
 }

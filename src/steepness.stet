@@ -10,79 +10,79 @@ pub proof fn is_never_steep(
   a: Position,
   b: Position,
   top: Position,
-  low: Shift,
-  high: Shift,
+  low: Level,
+  high: Level,
 ) {
   require a <= top and b <= top and anchor.position <= top and top >= 1 and low <= high
 
-  claim (anchor.shift_at(a, top, low, high) - anchor.shift_at(b, top, low, high)).abs() * top
+  claim (anchor.level_at(a, top, low, high) - anchor.level_at(b, top, low, high)).abs() * top
     <= 2 * (high - low) * (a - b).abs() + top
 
-  Anchor { position, shift, .. } = anchor
+  Anchor { position, level, .. } = anchor
   if a > position and b > position {
-    end = max(high, shift)
+    end = max(high, level)
     travel = top - position
     lesser_of_two_lines(
-      Line { rise: end - shift, run: travel },
+      Line { rise: end - level, run: travel },
       Line { rise: 2 * (high - low), run: top },
       a - position,
       b - position,
-      interpolate(shift, end, a - position, travel) - shift,
-      interpolate(shift, end, b - position, travel) - shift,
+      interpolate(level, end, a - position, travel) - level,
+      interpolate(level, end, b - position, travel) - level,
       largest_change(high - low, a - position, top),
       largest_change(high - low, b - position, top),
     )
   } else if a < position and b < position {
-    end = min(low, shift)
+    end = min(low, level)
     lesser_of_two_lines(
-      Line { rise: shift - end, run: position },
+      Line { rise: level - end, run: position },
       Line { rise: 2 * (high - low), run: top },
       position - a,
       position - b,
-      shift - interpolate(end, shift, a, position),
-      shift - interpolate(end, shift, b, position),
+      level - interpolate(end, level, a, position),
+      level - interpolate(end, level, b, position),
       largest_change(high - low, position - a, top),
       largest_change(high - low, position - b, top),
     )
   }
 }
 
-// The limit also holds from a shift that's within half a step of the anchor's, on the side that the
+// The limit also holds from a level that's within half a step of the anchor's, on the side that the
 // hand moves to.
 pub proof fn is_never_steep_from_near(
   anchor: Anchor,
-  near: Shift,
+  near: Level,
   position: Position,
   top: Position,
-  low: Shift,
-  high: Shift,
+  low: Level,
+  high: Level,
 ) {
   require position <= top and anchor.position <= top and top >= 1 and low <= high
-  require 2 * (near - anchor.shift).abs() * top <= high - low
-  require (position > anchor.position and near >= anchor.shift)
-    or (position < anchor.position and near <= anchor.shift)
+  require 2 * (near - anchor.level).abs() * top <= high - low
+  require (position > anchor.position and near >= anchor.level)
+    or (position < anchor.position and near <= anchor.level)
 
-  claim (anchor.shift_at(position, top, low, high) - near).abs() * top
+  claim (anchor.level_at(position, top, low, high) - near).abs() * top
     <= 2 * (high - low) * (position - anchor.position).abs() + top
 
   prove high - low <= (high - low) * (position - anchor.position).abs()
 }
 
 // A move that begins at the nearest step to its value reaches each end that it isn't already at.
-pub proof fn reaches_both_ends(anchor: Anchor, top: Position, low: Shift, high: Shift) {
-  require anchor.position <= top and top >= 1 and low <= anchor.shift <= high
-  require 2 * (anchor.position * (high - low) - (anchor.shift - low) * top).abs() <= high - low
+pub proof fn reaches_both_ends(anchor: Anchor, top: Position, low: Level, high: Level) {
+  require anchor.position <= top and top >= 1 and low <= anchor.level <= high
+  require 2 * (anchor.position * (high - low) - (anchor.level - low) * top).abs() <= high - low
 
-  claim anchor.position == top or anchor.shift_at(top, top, low, high) == high
-  claim anchor.position == 0 or anchor.shift_at(0, top, low, high) == low
+  claim anchor.position == top or anchor.level_at(top, top, low, high) == high
+  claim anchor.position == 0 or anchor.level_at(0, top, low, high) == low
 
   // It's out by half a step at most, with a step or more to go, so twice the steepness is enough.
-  Anchor { position, shift, .. } = anchor
+  Anchor { position, level, .. } = anchor
   if position < top {
-    prove (high - shift) * top <= 2 * (high - low) * (top - position)
+    prove (high - level) * top <= 2 * (high - low) * (top - position)
   }
 
-  if position > 0 { prove (shift - low) * top <= 2 * (high - low) * position }
+  if position > 0 { prove (level - low) * top <= 2 * (high - low) * position }
 }
 
 // A rising line through the origin.

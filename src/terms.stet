@@ -93,7 +93,7 @@ pub spec fn Desk.is_moving_from(self, before: Desk, fader: Int) -> Bool {
     and now.grip is :moving(anchor)
     and anchor.position == was.expected
     and anchor.is_out_of_place == not before.is_in_place(fader)
-    and before.mix.has_values_at(channel, anchor.shift + before.gap_to_end(fader))
+    and before.mix.has_values_at(channel, anchor.level + before.gap_to_end(fader))
 }
 
 // Whether the fader has reported since its touch but not moved, and no hand has moved its channel.
@@ -154,7 +154,9 @@ pub spec fn Desk.restarts_move(self, event: Event, fader: Int) -> Bool {
       @are_linked(channel, held) and @value(channel) != value
     :recall(_) => @is_recalled(event, held)
     :link(_) | :unlink(_) | :remove(_) => relinks(event, held) or every n in 0..@mix.strips.size {
-      relinks(event, n) or not @are_linked(n, held) or @is_beyond_limit(n, anchor.shift)
+      relinks(event, n)
+        or not @are_linked(n, held)
+        or @is_beyond_limit(n, anchor.level - @mix.strips[held].base)
     }
     else => false
   }
