@@ -36,14 +36,13 @@ None.
   motor waits for the release. A set moves linked channels too, as a hand would, and a trim doesn't.
 - A group's fader is a channel with a value of its own, and moving it doesn't change its members'
   values. Combining the two is the job of the sound or lighting engine.
-- A move begins afresh when its channel is linked or unlinked, or its link is changed from elsewhere,
-  as by a trim of any channel in it. An echo, a second touch, an add, a regroup, or a change to
-  channels outside its link leaves it alone. Removing a partner counts as unlinking that partner.
+- A set that changes a value in a link starts its move afresh, even if the held channel is beyond a
+  limit and keeps its value. Removing a partner counts as unlinking that partner.
 - Until a new desk has sent a fader anywhere, it expects that fader at its channel's value.
 - The limit on a move's steepness rounds an exact half to the even number, as the scale does. So if
   `top` is odd, a value just half a step below it is shown a step down, and isn't at the end.
 - If several hands hold one channel or linked ones, the first to move leads until it lets go, or
-  until the link is changed from elsewhere. The others change nothing meanwhile.
+  until its move starts afresh. The others change nothing meanwhile.
 - A linked channel that was pushed beyond a limit stays at that limit until it has been brought back
   as far, even by its own fader. The others in the link start moving at once.
 - Unlinking a channel while it's at a limit forgets how far beyond the limit it was. So does a scene

@@ -66,7 +66,7 @@ Both are for a value that was changed elsewhere, and on a channel that isn't lin
 | Move the whole link, and keep its balance | `:set(1, 55)` | 45 and 55, and the 45 is reported |
 | Change the balance, or pass on levels that the engine gives one channel at a time | `:trim(1, 55)` | 50 and 55, and they move together from there |
 
-A trim to the value that a channel has changes nothing. Any other starts a move in that link afresh, as a set does. If you have all of a cue's levels at once, use `:recall`. A link in which it changes a value gets just the differences that the cue shows, and any other keeps what a limit is hiding.
+A trim to the value that a channel has changes nothing. If you have all of a cue's levels at once, use `:recall`. A link in which it changes a value gets just the differences that the cue shows, and any other keeps what a limit is hiding.
 
 **A trim keeps what a limit is hiding of the other channels.** Push a pair at 50 and 70 up to 100 and 100, and trim the first to 90: they are now 30 apart. If the link could then never all be in range, the others are brought back together as far as that takes, which changes no value.
 
@@ -103,6 +103,8 @@ A report can't say who moved the fader, so there are two limits.
 
 **A move from an end.** On a fader of 127 steps, a lamp at 1 of 255 has its fader at the bottom. When a move begins at an end of the travel, and that's where the motor would be sent for the channel's value, it counts as beginning from that end of the range. So going back there puts the lamp out, and the limit on steepness is counted from 0. Linked channels move by the same amount. This doesn't apply to a channel that's beyond a limit, and a touch or a report of the same position changes nothing.
 
+**Changes from elsewhere.** A move carries on through a trim or a scene that leaves the held channel's value alone, and through a link or an unlink that names it and leaves it the same partners. The hand keeps its lead, its channel gets the same values as without the event, and partners follow from their new values. The move starts afresh only if the event changes how far the held channel is beyond a limit, or if it would then have begun with its whole link beyond one.
+
 ## Connecting it
 - **Values** are signed 32-bit whole numbers in your own unit, such as DMX levels or tenths of a decibel. They are spread evenly along the fader. For an audio taper, convert positions on their way in and out.
 - **The faders have to sense touch.** One that's moved without a touch looks like a motor, and is ignored. If the hardware is unplugged, release its held faders, and refresh when it's back.
@@ -126,7 +128,7 @@ A *move* is the travel of one hand on a held fader, counted from where it began.
 **Hands**
 - A fader is held from its touch to its release. Meanwhile it keeps its channel and gets no motor command, whatever is added, removed or regrouped.
 - The desk expects a fader at its last report or motor target. A move begins from there, with the first report that counts and is somewhere else. But a report changes nothing while another hand has a move under way in that link, or if the channel has been removed.
-- A move starts afresh when its channel is linked, unlinked or removed, or when a `:set`, a `:trim` or a scene changes a value in its link. It also does when a partner leaves or is removed, if all the channels that remain were beyond a limit as the move began. Nothing else but a release interrupts it.
+- A move starts afresh when its channel is removed, when a `:link` or an `:unlink` names it and gives it other partners, or when a `:set` changes a value in its link. It also does when a trim, a scene or a change of links alters its channel's value or how far that is beyond a limit, or leaves a link that would all have been beyond a limit as the move began. Nothing else but a release interrupts it.
 - A move never begins with every channel in its link pushed beyond a limit.
 - A move that began out of place begins again at any report that's below its start and leaves its channel at its low limit, or above it at the high one. No other move begins again.
 - Going back to where a move began gives its channel and those linked with it exactly the values that they had. The only exception is a move from an end, as above, which gives its channel that end's value. This stops when the move begins again, or at a release, a `:set`, a `:trim` or a scene that changes the link, or a `:link`, `:unlink` or `:remove` that names one of its channels.

@@ -338,7 +338,7 @@ pub fn Desk.handle(edit self, event: Event) -> Update fails Problem {
     every fader, was in old @faders {
       if was.is_held() and not is_report_or_release(event, fader) {
         @faders[fader].grip
-          == if (old self).restarts_move(event, fader) { :resting } else { was.grip }
+          == if @has_ended_move(old self, event, fader) { :resting } else { was.grip }
       }
     }
   }
@@ -625,7 +625,7 @@ fn Desk.trim(edit self, channel: Int, value: Int) fails Problem {
   if @value(channel) == value { return }
   @mix.trim(channel, value)
   for edit fader in @faders {
-    if fader.controls(channel, @mix) { fader.drop_anchor() }
+    if fader.controls(channel, @mix) { fader.review_move(@mix, @top) }
   }
 }
 
@@ -642,7 +642,7 @@ fn Desk.recall(edit self, values: [Int]) fails Problem {
   links = @mix.recall(values)
   for edit fader in @faders {
     if fader.channel is some(channel) and links.has(@mix.strips[channel].link) {
-      fader.drop_anchor()
+      fader.review_move(@mix, @top)
     }
   }
 }
@@ -659,11 +659,16 @@ fn Desk.link(edit self, channels: [Int]) fails Problem {
     now.value() == was.value() and now.low == was.low and now.high == was.high
   }
 
+  has_same_partners = @mix.is_whole_link(channels)
   @mix.link(channels)
   for edit fader in @faders {
     channel = fader.channel else continue
-    :moving(anchor) = fader.grip else continue
-    if channels.has(channel) or @mix.is_stranded(channel, anchor.level) { fader.drop_anchor() }
+    if fader.grip is not :moving(_) { continue }
+    if has_same_partners or not channels.has(channel) {
+      fader.review_move(@mix, @top)
+    } else {
+      fader.drop_anchor()
+    }
   }
 }
 
@@ -717,6 +722,10 @@ fn Desk.remove(edit self, channel: Int) fails Problem {
   }
 
   @link([channel])
+  for edit fader in @faders {
+    if fader.channel == channel { fader.drop_anchor() }
+  }
+
   @mix.remove(channel)
   @layout.remove(channel)
   proof removal_keeps_views_right(old @layout, @layout, old @mix, @mix, channel)

@@ -191,8 +191,9 @@ pub fn move_and_return(
     if ends_move { continue }
     prove not desk.is_recalled(event, held) and not desk.is_recalled(event, partner)
     prove every n: Int { not (relinks(event, n) and desk.are_linked(n, held)) }
-    prove if is_same_move { not desk.restarts_move(event, fader) }
+    spec before = desk
     _ = desk.handle(event) catch _ { continue }
+    prove if is_same_move { not desk.has_ended_move(before, event, fader) }
     spec is_same_move = is_same_move and (was_in_place or not desk.has_run_out(fader, start))
   }
 

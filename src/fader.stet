@@ -58,6 +58,22 @@ pub fn Fader.drop_anchor(edit self) {
   if @grip is :moving(_) { @grip = :resting }
 }
 
+// Has a move start afresh after a change to its link, unless it can carry on as it was. It can if
+// its channel is just where the hand put it, and it wouldn't have begun with the whole link beyond
+// a limit.
+pub fn Fader.review_move(edit self, mix: Mix, top: Position) {
+  proved require fits(@channel, mix.strips.size) and @expected <= top and top >= 1
+  proved require if @grip is :moving(anchor) { anchor.position <= top }
+
+  :moving(anchor) = @grip else return
+  channel = @channel else return
+  strip = mix.strips[channel]
+  if strip.level() != strip.level_at(anchor, @expected, top)
+      or mix.is_stranded(channel, anchor.level) {
+    @drop_anchor()
+  }
+}
+
 // Has the label and, unless the fader is held, the motor command sent again.
 pub fn Fader.forget_what_was_sent(edit self) {
   @label = none

@@ -140,6 +140,18 @@ pub fn Mix.are_linked(self, a: Int, b: Int) -> Bool {
   @strips[a].link == @strips[b].link
 }
 
+// Whether these are all the channels of one link, and no others.
+pub fn Mix.is_whole_link(self, channels: [Int]) -> Bool {
+  first = @strips.get(channels.first() else return false) else return false
+  var is_named = List.filled(@strips.size, false)
+  for channel in channels {
+    if not @has(channel) { return false }
+    is_named[channel] = true
+  }
+
+  every n, strip in @strips { is_named[n] == (strip.link == first.link) }
+}
+
 // Links these channels, which changes no value. Each leaves the link that it was in, and keeps its
 // differences from the channels that come with it.
 pub fn Mix.link(edit self, channels: [Int]) fails Problem {

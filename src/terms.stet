@@ -144,19 +144,27 @@ spec fn Desk.follows_report(self, before: Desk, fader: Int, position: Int) -> Bo
   now.grip is :resting and identical(@mix, before.mix)
 }
 
-// Whether the fader has a move under way, which this event makes it start afresh.
-pub spec fn Desk.restarts_move(self, event: Event, fader: Int) -> Bool {
-  found = @faders.get(fader) else return false
+// Whether the fader had a move under way, which this event has made it start afresh.
+pub spec fn Desk.has_ended_move(self, before: Desk, event: Event, fader: Int) -> Bool {
+  found = before.faders.get(fader) else return false
   :moving(anchor) = found.grip else return false
   held = found.channel else return false
+  was = before.mix.strips.get(held) else return false
+  now = @mix.strips.get(held) else return false
+
+  // The level is the value, and how far it is beyond a limit.
+  is_upset = now.level() != was.level() or @mix.is_stranded(held, anchor.level)
   match event {
-    :set(channel, value) | :trim(channel, value) =>
-      @are_linked(channel, held) and @value(channel) != value
-    :recall(_) => @is_recalled(event, held)
-    :link(_) | :unlink(_) | :remove(_) => relinks(event, held) or every n in 0..@mix.strips.size {
+    :set(channel, value) => before.are_linked(channel, held) and before.value(channel) != value
+    :trim(_, _) => before.is_link_trimmed(event, held) and is_upset
+    :recall(_) => before.is_recalled(event, held) and is_upset
+    :remove(channel) if channel == held => true
+    :link(_) | :unlink(_) if relinks(event, held) => is_upset
+      or any n in 0..before.mix.strips.size { relinks(event, n) != before.are_linked(n, held) }
+    :link(_) | :unlink(_) | :remove(_) => every n in 0..before.mix.strips.size {
       relinks(event, n)
-        or not @are_linked(n, held)
-        or @is_beyond_limit(n, anchor.level - @mix.strips[held].base)
+        or not before.are_linked(n, held)
+        or before.is_beyond_limit(n, anchor.level - was.base)
     }
     else => false
   }
@@ -171,7 +179,7 @@ spec fn Desk.has_moves_of(self, before: Desk, event: Event) -> Bool {
   @faders.size == before.faders.size and every fader, was in before.faders {
     identical(
       @faders[fader],
-      if before.restarts_move(event, fader) { Fader { ..was, grip: :resting } } else { was },
+      if @has_ended_move(before, event, fader) { Fader { ..was, grip: :resting } } else { was },
     )
   }
 }

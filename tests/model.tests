@@ -96,17 +96,7 @@ pub fn Model.handle(edit self, event: Event) -> Update? {
       @move_link(channel, value)
       @restart_link(channel)
     }
-    :trim(channel, value) => if value != before[channel] {
-      @bring_back(channel)
-      if @trimmed(channel, value) is some(levels) {
-        @levels = levels
-        @restart_link(channel)
-      } else {
-        var scene = copy before
-        scene[channel] = value
-        @recall(scene)
-      }
-    }
+    :trim(channel, value) => if value != before[channel] { @trim(channel, value) }
     :recall(values) => @recall(values)
     :rename(channel, label) => @levels[channel].label = label
     :next_page => if @page() + 1 < @page_count() { @go_to(@page() + 1) }
@@ -263,6 +253,32 @@ fn Model.restart_link(edit self, channel: Int) {
   }
 }
 
+// Starts afresh each move whose channel has another value, or is another distance beyond a limit,
+// and each that would now have begun with its whole link beyond one.
+fn Model.restart_moves(edit self, was: Model) {
+  for fader in 0..@slots.size {
+    channel = @slots[fader].channel else continue
+    start = @slots[fader].start else continue
+    if @levels[channel].wanted != was.levels[channel].wanted or @slack(channel, start.wanted) != 0 {
+      @slots[fader].start = none
+    }
+  }
+}
+
+fn Model.trim(edit self, channel: Int, value: Int) {
+  was = copy self
+  @bring_back(channel)
+  if @trimmed(channel, value) is some(levels) {
+    @levels = levels
+  } else {
+    var scene = @values()
+    scene[channel] = value
+    @recall(scene)
+  }
+
+  @restart_moves(was)
+}
+
 // The channels after a trim. Its partners are brought back a step at a time, until the link could
 // all be in range. It's none if that would change one of their values.
 fn Model.trimmed(self, channel: Int, value: Int) -> List<Level>? {
@@ -283,13 +299,15 @@ fn Model.trimmed(self, channel: Int, value: Int) -> List<Level>? {
 }
 
 fn Model.recall(edit self, values: [Int]) {
-  for channel, was in @values() {
-    if was == values[channel] or not @has(channel) { continue }
-    @restart_link(channel)
+  was = copy self
+  for channel, old_value in was.values() {
+    if old_value == values[channel] or not @has(channel) { continue }
     for n, value in values {
       if @are_linked(n, channel) { @levels[n].wanted = value }
     }
   }
+
+  @restart_moves(was)
 }
 
 // A channel as it joins a link. It and the old partners that are named too are brought back a step
@@ -314,15 +332,17 @@ fn can_all_be_in_range(levels: [Level]) -> Bool {
 }
 
 fn Model.link(edit self, channels: [Int]) {
-  link = @unused_link()
+  (was, link) = (copy self, @unused_link())
   joined = channels.map(n => Level { ..@joining(channels, n), link })
   for at, n in channels { @levels[n] = joined[at] }
 
-  for fader in 0..@slots.size {
-    channel = @slots[fader].channel else continue
-    start = @slots[fader].start else continue
-    if channels.has(channel) or @slack(channel, start.wanted) != 0 { @slots[fader].start = none }
+  for channel in channels {
+    if any n in 0..@levels.size { @are_linked(n, channel) != was.are_linked(n, channel) } {
+      @restart_link(channel)
+    }
   }
+
+  @restart_moves(was)
 }
 
 fn Model.unused_link(self) -> Int { 1 + (@levels.map(level => level.link).max() else 0) }
@@ -345,6 +365,7 @@ fn Model.add(edit self, channel: Channel, before: Int?) {
 fn Model.remove(edit self, channel: Int) {
   was = copy self
   @link([channel])
+  @restart_link(channel)
   for n, edit level in @levels {
     level.members = level.members.filter(member => member != channel and n != channel)
   }

@@ -1,4 +1,4 @@
-// A hand's move starts afresh only when something happens to its own channel or link.
+// When a hand's move carries on through a change from elsewhere, and when it starts afresh.
 
 import faders { Channel, Desk, Event, Surface }
 import ./helpers { change, desk_with, percent, play, slide }
@@ -40,10 +40,46 @@ test "a move goes on when its partner is echoed or leaves" {
   expect value_on_return(edit desk) == 10
 }
 
-test "a move starts afresh when its channel is linked or unlinked, or its partner is changed" {
+test "a move goes on when only its partner's value is changed, or it's left the same partners" {
+  var linked = mid_move(true), alone = mid_move(false)
+  _ = linked.handle(
+    each(Event.link([0, 1]), :link([1, 0, 1]), :recall([46, 0, 30, 40]), :trim(1, 0))
+  )
+  _ = alone.handle(each(Event.link([0]), :unlink(0)))
+  expect value_on_return(edit linked) == 10 and value_on_return(edit alone) == 10
+}
+
+test "a move starts afresh when its channel is given other partners" {
   var desk = mid_move(true)
-  _ = desk.handle(each(Event.link([0, 1]), :link([2, 0]), :unlink(0), :recall([46, 0, 30, 40])))
+  _ = desk.handle(each(Event.link([2, 0]), :link([0, 1, 2]), :link([0, 0]), :unlink(0)))
   expect value_on_return(edit desk) == 33
+}
+
+// Right is 40 beyond its top when its move begins, and each step down is worth 1.4.
+fn beyond_top() -> Desk {
+  var desk = desk_with(2, [percent("Left", 50), percent("Right", 90)])
+  _ = play(edit desk, [:link([0, 1]), :set(0, 100), :touch(1), :move(1, 99), :move(1, 90)])
+  expect desk.value(0) == 86 and desk.value(1) == 100
+  desk
+}
+
+test "a move starts afresh if its channel is then another distance beyond a limit" {
+  (event, value) = each((Event.trim(0, 80), 70), (:recall([80, 100]), 56), (:trim(0, 20), 67))
+  var desk = beyond_top()
+  _ = desk.handle(event)
+  expect slide(edit desk, 1, [50]) == [value]
+}
+
+test "so it does if it would then have begun with its whole link beyond one" {
+  (left, values) = each((30, [98, 100]), (31, [82, 100]))
+  var desk = beyond_top()
+  _ = play(edit desk, [:move(1, 50), :trim(0, left)])
+  expect slide(edit desk, 1, [70, 100]) == values
+}
+
+test "a move ends when its channel is removed, though it had no partners to lose" {
+  var desk = mid_move(false)
+  expect play(edit desk, [:remove(0), :move(0, 50)]).changes == []
 }
 
 test "a hand keeps its lead through an echo, a second touch, or a change to other channels" {
@@ -52,6 +88,14 @@ test "a hand keeps its lead through an echo, a second touch, or a change to othe
   _ = desk.handle(each(Event.set(0, 51), :touch(0), :set(2, 9), :recall([51, 71, 9]), :unlink(2)))
   expect desk.handle(:move(1, 80)).changes == []
   expect desk.handle(:move(0, 52)).changes == [change(0, 52), change(1, 72)]
+}
+
+test "so it does through a trim or a scene that changes only its partner, or the same link again" {
+  var desk = desk_with(2, [percent("Left", 50), percent("Right", 70)])
+  _ = play(edit desk, [:link([0, 1]), :touch(0), :touch(1), :move(1, 70), :move(0, 51)])
+  (event, right) = each((Event.trim(1, 30), 31), (:recall([51, 30]), 31), (:link([1, 0]), 72))
+  expect play(edit desk, [event, :move(1, 80)]).changes == []
+  expect desk.handle(:move(0, 52)).changes == [change(0, 52), change(1, right)]
 }
 
 type Effect = trims | scenes | links
