@@ -288,6 +288,22 @@ fn check_response(original: Desk, fader: Int, start: Int, channel: Channel, valu
   }
 }
 
+// A report changes just what it would if every other hand that's at an end of its travel had let
+// go.
+fn Rig.check_nobody_blocks(self, original: Desk, event: Event) {
+  :move(fader, position) = event else return
+  if not 0 <= position <= top { return }
+
+  var desk = copy original, without = copy original
+  for other, slider in @sliders {
+    if other != fader and slider.expected is 0 | sessions.top {
+      _ = without.handle(:release(other))
+    }
+  }
+
+  expect desk.handle(event).changes == without.handle(event).changes
+}
+
 // A value never moves against the hand.
 fn check_direction(before: Rig, after: Rig, event: Event) {
   :move(fader, position) = event else return
@@ -397,6 +413,7 @@ fn check_event(
   event: Event,
   trust_motors: Bool,
 ) {
+  rig.check_nobody_blocks(desk, event)
   before = copy rig
   was_shown = shown(desk, fader_count)
   update = desk.handle(event) catch _ {
