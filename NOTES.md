@@ -20,7 +20,7 @@ None.
 10. A fader that's in place, on a channel that isn't linked, takes it smoothly to both ends of its
     range, even the end where it started, if its first report counts.
 11. When I move a channel's fader away from a limit, that channel or one linked with it follows at
-    once, unless another hand is moving them or the channel has been removed.
+    once, unless another hand leads them or the channel has been removed.
 12. A removed channel never comes back: no change is reported for it, no free fader shows it, and its
     number is never given to another.
 13. Adding, removing and regrouping never change another channel's value, or the differences between
@@ -41,8 +41,7 @@ None.
 - Until a new desk has sent a fader anywhere, it expects that fader at its channel's value.
 - The limit on a move's steepness rounds an exact half to the even number, as the scale does. So if
   `top` is odd, a value just half a step below it is shown a step down, and isn't at the end.
-- If several hands hold one channel or linked ones, the first to move leads until it lets go, or
-  until its move starts afresh. The others change nothing meanwhile.
+- A hand loses its lead when it lets go, or when its move starts afresh.
 - A linked channel that was pushed beyond a limit stays at that limit until it has been brought back
   as far, even by its own fader. The others in the link start moving at once.
 - Unlinking a channel while it's at a limit forgets how far beyond the limit it was. So does a scene

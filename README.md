@@ -103,6 +103,8 @@ A report can't say who moved the fader, so there are two limits.
 
 **A move from an end.** On a fader of 127 steps, a lamp at 1 of 255 has its fader at the bottom. When a move begins at an end of the travel, and that's where the motor would be sent for the channel's value, it counts as beginning from that end of the range. So going back there puts the lamp out, and the limit on steepness is counted from 0. Linked channels move by the same amount. This doesn't apply to a channel that's beyond a limit, and a touch or a report of the same position changes nothing.
 
+**Several hands.** If they hold one channel or linked ones, the first to move leads, and the others change nothing. But a hand whose fader is at an end of its travel holds up no other. Another hand's next report that counts, and is somewhere new, takes the lead and begins a move from where its fader was, which ends the first hand's move.
+
 **Changes from elsewhere.** A move carries on through a trim or a scene that leaves the held channel's value alone, and through a link or an unlink that names it and leaves it the same partners. The hand keeps its lead, its channel gets the same values as without the event, and partners follow from their new values. The move starts afresh only if the event changes how far the held channel is beyond a limit, or if it would then have begun with its whole link beyond one.
 
 ## Connecting it
@@ -114,6 +116,8 @@ A report can't say who moved the fader, so there are two limits.
 ## Limits
 - **The hardware has to cut its motor on touch.** Every report after a hold's first is taken for the hand's, so a motor that runs on under a finger changes the value.
 - **A flick may stop short of the end,** if its first report is too far off to count. On a fader of 1023 steps, a lamp at 25 of 255 has its fader at 100. Reports of 20 and 0 leave it at 15, and the motor lifts the fader again on release.
+- **A trembling finger can take the lead.** One step is enough, if no other hand is moving that link or the leader is at an end. The others then change nothing until it lets go or reaches an end.
+- **A hand that reaches the end before the leader may leave its lamp on.** Fade out a pair at 50 and 70 with the first leading. If the second fader gets to the bottom first, they end at 0 and 20. If it's nearly there, the limit on steepness may stop it short too.
 - **Linked channels move by the same amount, whatever their ranges.** A few steps of a 16-bit channel take an 8-bit one through its whole range, so link only channels that share a unit.
 - **Setting a channel that's beyond a limit restores its link's differences at once.** If a pair at 10 and 90 has been pushed to 100 and 100, setting the second to 99 drops the first to 19.
 - **The faders may be between two pages** after a pin, an unpin or a change to a view's list. The next page may then repeat some channels, and `page` gives the earlier of the two. So it may be 0 while there are channels to go back to: don't disable the back button by it.
@@ -127,11 +131,11 @@ A *move* is the travel of one hand on a held fader, counted from where it began.
 
 **Hands**
 - A fader is held from its touch to its release. Meanwhile it keeps its channel and gets no motor command, whatever is added, removed or regrouped.
-- The desk expects a fader at its last report or motor target. A move begins from there, with the first report that counts and is somewhere else. But a report changes nothing while another hand has a move under way in that link, or if the channel has been removed.
-- A move starts afresh when its channel is removed, when a `:link` or an `:unlink` names it and gives it other partners, or when a `:set` changes a value in its link. It also does when a trim, a scene or a change of links alters its channel's value or how far that is beyond a limit, or leaves a link that would all have been beyond a limit as the move began. Nothing else but a release interrupts it.
+- The desk expects a fader at its last report or motor target. A move begins from there, with the first report that counts and is somewhere else. But a report changes nothing while another hand has a move under way in that link and isn't at an end of its travel, or if the channel has been removed. If that hand is at an end, its move ends as the new one begins.
+- A move starts afresh when its channel is removed, when a `:link` or an `:unlink` names it and gives it other partners, or when a `:set` changes a value in its link. It also does when a trim, a scene or a change of links alters its channel's value or how far that is beyond a limit, or leaves a link that would all have been beyond a limit as the move began. Nothing else interrupts it, apart from a release or losing the lead.
 - A move never begins with every channel in its link pushed beyond a limit.
 - A move that began out of place begins again at any report that's below its start and leaves its channel at its low limit, or above it at the high one. No other move begins again.
-- Going back to where a move began gives its channel and those linked with it exactly the values that they had. The only exception is a move from an end, as above, which gives its channel that end's value. This stops when the move begins again, or at a release, a `:set`, a `:trim` or a scene that changes the link, or a `:link`, `:unlink` or `:remove` that names one of its channels.
+- Going back to where a move began gives its channel and those linked with it exactly the values that they had. The only exception is a move from an end, as above, which gives its channel that end's value. This stops when the move begins again or loses the lead, or at a release, a `:set`, a `:trim` or a scene that changes the link, or a `:link`, `:unlink` or `:remove` that names one of its channels.
 - No report changes a value by more than twice what its steps are worth on the held channel's scale, plus one for rounding. The steps are counted from where the desk expected the fader.
 - Unless motors are trusted, a hold's first report changes nothing if it's more than a hundredth of the travel off, whatever else happens between the touch and that report. So wherever a fader is caught, that report does no more than a hand could in a hundredth of the travel. Later reports are taken for the hand's, even if the motor made them.
 - A fader that's in place takes its channel to both ends of its range, even the end where it started, once it has moved. The channel has to exist, with no link and no other hand moving it. This covers a touch and then only that fader's reports, of which the first counts.

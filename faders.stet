@@ -333,7 +333,7 @@ pub fn Desk.handle(edit self, event: Event) -> Update fails Problem {
   }
 
   // Nothing but its own reports and its release affects a hold, except that a move starts afresh
-  // when something happens to its link.
+  // when something happens to its link, or when it's at an end and another hand takes the lead.
   claim if succeeds {
     every fader, was in old @faders {
       if was.is_held() and not is_report_or_release(event, fader) {
@@ -544,7 +544,20 @@ fn Desk.move(edit self, number: Int, position: Int) -> List<Change> fails Proble
   claim if succeeds { @mix.differs_by(result, old @mix) }
   claim if succeeds and (old self).is_surprised(number, position) { result.is_empty() }
   claim if succeeds and (old self).is_held(number) { @follows_report(old self, number, position) }
-  claim every n, was in old @faders { n == number or identical(@faders[n], was) }
+  claim if succeeds {
+    every n, was in old @faders {
+      n == number
+        or identical(
+          @faders[n],
+          if (old self).takes_lead(:move(number, position), n) {
+            Fader { ..was, grip: :resting }
+          } else {
+            was
+          },
+        )
+    }
+  }
+
   claim if succeeds {
     every change in result {
       @is_held(number) and @channel_on(number) is some(held) and @are_linked(held, change.channel)
@@ -563,7 +576,13 @@ fn Desk.move(edit self, number: Int, position: Int) -> List<Change> fails Proble
   anchor = match @faders[number].grip {
     :free(_) => return []  // It was the motor that moved it.
     :caught | :resting if @is_being_moved(channel) => return []
-    :caught | :resting => @mix.begin_move(channel, from, @top)
+    :caught | :resting => {
+      for edit fader in @faders {
+        if fader.controls(channel, @mix) { fader.drop_anchor() }
+      }
+
+      @mix.begin_move(channel, from, @top)
+    }
     :moving(anchor) => anchor
   }
 
@@ -572,12 +591,15 @@ fn Desk.move(edit self, number: Int, position: Int) -> List<Change> fails Proble
   changes
 }
 
-// Two hands may hold the same channel, or linked ones. The first to move leads until it lets go,
-// since following both would double each move or make the values flicker between them.
+// Two hands may hold the same channel, or linked ones. The first to move leads, since following
+// both would double each move or make the values flicker between them. But one at an end of its
+// travel can take the link no further, so it holds up no other.
 fn Desk.is_being_moved(self, channel: Int) -> Bool {
   proved require fits(channel, @mix.strips.size)
 
-  @faders.any(fader => fader.grip is :moving(_) and fader.controls(channel, @mix))
+  @faders.any(fader => {
+    fader.grip is :moving(_) and 0 < fader.expected < @top and fader.controls(channel, @mix)
+  })
 }
 
 fn Desk.set(edit self, channel: Int, value: Int) -> List<Change> fails Problem {

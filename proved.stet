@@ -145,7 +145,8 @@ pub fn catch_fader(edit desk: Desk, fader: Int, meanwhile: [Event], position: In
 
 // Begins a move of `held` from the position `start`, lets anything happen short of a release or a
 // change to its link from elsewhere, and takes the fader back to `start`. `partner` is any channel
-// in that link, which may be `held` itself. Returns whether the move never had to begin again.
+// in that link, which may be `held` itself. Returns whether the move neither began again nor lost
+// the lead.
 pub fn move_and_return(
   edit desk: Desk,
   fader: Int,
@@ -158,7 +159,7 @@ pub fn move_and_return(
   proved require desk.channel_on(fader) == held and desk.are_linked(held, partner)
   proved require desk.expects(fader, start) and desk.begins_move(fader, first)
 
-  claim if succeeds and (old desk).is_in_place(fader) { result }
+  claim if succeeds and (old desk).is_in_place(fader) { result or has_other_hand(events, fader) }
 
   // It has exactly the value that it had, even if that's at a limit or the fader was out of place.
   claim if succeeds and result and (old desk).gap_to_end(fader) == 0 {
@@ -174,7 +175,7 @@ pub fn move_and_return(
   _ = desk.handle(:move(fader, first))
   spec var is_same_move = was_in_place or not desk.has_run_out(fader, start)
   for event in events {
-    invariant is_same_move or not was_in_place
+    invariant is_same_move or not was_in_place or has_other_hand(events, fader)
     invariant if is_same_move { desk.is_moving_from(old desk, fader) }
     invariant desk.keeps_pair(old desk, held, partner) and desk.has_surface_of(old desk)
 
@@ -193,6 +194,7 @@ pub fn move_and_return(
     prove every n: Int { not (relinks(event, n) and desk.are_linked(n, held)) }
     spec before = desk
     _ = desk.handle(event) catch _ { continue }
+    spec is_same_move = is_same_move and not before.takes_lead(event, fader)
     prove if is_same_move { not desk.has_ended_move(before, event, fader) }
     spec is_same_move = is_same_move and (was_in_place or not desk.has_run_out(fader, start))
   }
@@ -203,6 +205,10 @@ pub fn move_and_return(
   }
 
   proof_only(is_same_move)
+}
+
+spec fn has_other_hand(events: [Event], fader: Int) -> Bool {
+  events.any(event => event is :move(other, _) and other != fader)
 }
 
 // Takes a fader that's in place at `start`, on a channel that isn't linked and that no other hand

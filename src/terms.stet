@@ -62,11 +62,28 @@ pub spec fn Desk.begins_move(self, fader: Int, position: Int) -> Bool {
     and not @is_led(channel)
 }
 
-// Whether some hand has a move under way on this channel, or on one that's linked with it.
+// Whether some hand that isn't at an end of its travel has a move under way on this channel, or on
+// one that's linked with it.
 pub spec fn Desk.is_led(self, channel: Int) -> Bool {
   any fader in @faders {
-    fader.grip is :moving(_) and fader.channel is some(held) and @are_linked(held, channel)
+    fader.grip is :moving(_)
+      and fader.expected != 0
+      and fader.expected != @top
+      and fader.channel is some(held)
+      and @are_linked(held, channel)
   }
+}
+
+// Whether the event is another hand's report, which begins a move in the link that this fader is
+// moving.
+pub spec fn Desk.takes_lead(self, event: Event, fader: Int) -> Bool {
+  event is :move(other, position)
+    and @begins_move(other, position)
+    and @faders.get(fader) is some(found)
+    and found.grip is :moving(_)
+    and found.channel is some(held)
+    and @channel_on(other) is some(channel)
+    and @are_linked(held, channel)
 }
 
 pub spec fn Desk.is_alone(self, channel: Int) -> Bool {
@@ -155,6 +172,7 @@ pub spec fn Desk.has_ended_move(self, before: Desk, event: Event, fader: Int) ->
   // The level is the value, and how far it is beyond a limit.
   is_upset = now.level() != was.level() or @mix.is_stranded(held, anchor.level)
   match event {
+    :move(_, _) => before.takes_lead(event, fader)
     :set(channel, value) => before.are_linked(channel, held) and before.value(channel) != value
     :trim(_, _) => before.is_link_trimmed(event, held) and is_upset
     :recall(_) => before.is_recalled(event, held) and is_upset

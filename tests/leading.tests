@@ -36,3 +36,22 @@ test "they bring it to full too, though the brighter lamp's fader moved first" {
   _ = play(edit desk, [:move(1, 71), :move(0, 51), :move(0, 80), :move(1, 100)])
   expect slide(edit desk, 0, [90, 100]) == [90, 100]
 }
+
+test "a hand at an end keeps its move through reports that don't count, or aren't anywhere new" {
+  var desk = held_pair()
+  _ = play(edit desk, [:move(0, 90), :move(0, 100), :move(1, each(70, 30))])
+  expect values(desk) == [70, 90] and slide(edit desk, 0, [90]) == [50]
+}
+
+test "a trembling finger can take the lead from a hand at an end, until it lets go" {
+  var desk = held_pair()
+  _ = play(edit desk, [:move(0, 49), :move(0, 0), :move(1, 69)])
+  expect slide(edit desk, 0, [30]) == [0] and values(desk) == [0, 20]
+  expect play(edit desk, [:release(1), :move(0, 37)]).changes.size == 2 and values(desk) == [10, 30]
+}
+
+test "a hand that reaches the end before the leader may leave its lamp on" {
+  var desk = held_pair()
+  _ = play(edit desk, [:move(0, 49), :move(1, 69), :move(1, 0), :move(0, 0), :move(1, 0)])
+  expect values(desk) == [0, 20]
+}

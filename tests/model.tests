@@ -172,7 +172,9 @@ fn Model.move(edit self, fader: Int, position: Int) {
   if not slot.has_reported and not @surface.trust_motors and (steps - 1) * 100 >= top { return }
 
   if slot.start is none {
-    if @slots.any(other => other.start is not none and @holds_link_of(other, channel)) { return }
+    leader = @slots.first_where(other => other.start is not none and @holds_link_of(other, channel))
+    if leader is some(other) and other.expected != 0 and other.expected != top { return }
+    @restart_link(channel)
     @slots[fader].start = @begin(channel, slot.expected)
   }
 
