@@ -1,6 +1,6 @@
 import faders { Desk, Event, Update }
 import random
-import ./helpers { change, desk_with, motor, numbered, play, shown }
+import ./helpers { change, desk_with, motor, numbered, percent, play, shown }
 
 test "a pinned channel stays, and the others are paged around it" {
   var desk = desk_with(3, numbered(6))
@@ -148,4 +148,24 @@ test "channels that all fit once a second pin of one is gone are all shown" {
   var desk = desk_with(4, numbered(4))
   _ = play(edit desk, [:pin(0, 0), :pin(1, 0), :next_page, :unpin(1)])
   expect (shown(desk, 4), desk.page(), desk.page_count()) == ("0 1 2 3", 0, 1)
+}
+
+test "the last page's only channel is there on the unpin, after an add at the start" {
+  var desk = desk_with(4, numbered(5))
+  _ = play(edit desk, [:next_page, :pin(0, 4), :add(percent("Guest", 50), before: 0)])
+  expect shown(desk, 4) == "4 1 2 3"
+  _ = desk.handle(:unpin(0))
+  expect shown(desk, 4) == "4 - - -"
+}
+
+test "so is a channel that the faders had gone back to, after a removal" {
+  var desk = desk_with(4, numbered(9))
+  _ = play(edit desk, [:go_to_page(2), :pin(3, 8), :pin(0, 5), :remove(0), :unpin(0)])
+  expect shown(desk, 4) == "5 6 7 8"
+}
+
+test "so is a single fader's channel, after an add at the end" {
+  var desk = desk_with(1, numbered(3))
+  _ = play(edit desk, [:go_to_page(2), :pin(0, 2), :add(percent("Guest", 50), none), :unpin(0)])
+  expect shown(desk, 1) == "2"
 }
