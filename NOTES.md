@@ -66,8 +66,16 @@ None.
 - A member that's listed twice in a group is shown twice.
 - A group opens inside the innermost open group that holds it, and replaces any others. Spilling a
   group that's already open goes back to it. Closing a spill goes back to the page that was left.
-- A view whose list changes keeps its place among the pinned channels too, as far as it can. So a
-  channel that was pinned where it was is still there when it's unpinned after a change elsewhere.
+- A view whose list changes keeps its place among the pinned channels too, as far as it can.
+- A channel that was pinned where it was is there on the unpin, after any change earlier in the list
+  than its page, or later than the channel itself. That goes for the view that it was pinned in,
+  even under a spill. The place can't be kept if:
+  - the view was showing its start when its list changed, or it now fits on the faders
+  - too few channels are left before it to fill the free faders on its left
+  - the channel is still pinned to another fader
+  - its page has been turned, or its group closed.
+- That place isn't sought after a change between the start of its page and the channel, or one that
+  adds or drops a later listing of the channel. The view then just keeps its place as usual.
 - A view that's waiting under a spill is taken to begin where it would if it were gone back to now.
 - While every fader is pinned, a view still keeps its place, and its last page is the end of its list.
 - To an open group that doesn't list it, removing a pinned channel is just an unpin.

@@ -85,6 +85,8 @@ A trim to the value that a channel has changes nothing. If you have all of a cue
 - A member's repeated listings are matched in order: the second with the second, and so on.
 - A view that fits on the faders is shown whole.
 
+**A channel that was pinned where it was** is there on the unpin, after any change earlier in the list than that page, or an add at the end, unless the view was showing its start or now fits on the faders. That holds even if the pin emptied its page, so that the faders went back to the channels before. NOTES.md lists the other cases in which the place can't be kept, such as a turn of the page.
+
 ## Linking at a limit
 A limit can hide a difference: a pair at 50 and 70 that's faded out shows 0 and 0. Channels that a `:link` names, and that were already linked with each other, keep their exact differences, including what's hidden. That holds for each old link that it draws on. **To take the differences that show, unlink first.**
 
@@ -160,7 +162,7 @@ A *move* is the travel of one hand on a held fader, counted from where it began.
 **The surface**
 - A free fader has its pin. The other faders have the open view's unpinned channels in order, from the start of the page. A held fader isn't skipped, so the channel that belongs on it waits for the release.
 - `:go_to_page` goes to that page, `:next_page` to the next whole page, and `:previous_page` to the page with the channel just before those shown. While some fader isn't pinned, each channel of the view is on some page, and if there's only one page, that's the one shown, from its start.
-- Only `:pin`, `:unpin` and the removal of its channel change a pin.
+- Only `:pin`, `:unpin` and the removal of its channel change a pin. A pin or an unpin opens and closes no group.
 - A group opens inside the innermost open view that holds it, or is gone back to if it's open. Closing it goes back to the nearest open view outside it, which has kept its place.
 - A motor is sent only to the nearest step to its channel's value, or to the bottom if it has no channel. From a `:refresh` on, hardware that obeys every update has the right label on each fader, and the right target on each free one. Whether a motor gets there is up to the hardware, and a fader that's knocked without a touch isn't sent back.
 
@@ -171,7 +173,7 @@ A *move* is the travel of one hand on a held fader, counted from where it began.
 ## What's only tested
 - Exactly how far a hand moves a value within the limits above, how that's rounded, how soon a channel or its link follows a fader that's moved away from a limit, and that a value never moves against the hand.
 - How far beyond a limit a trim leaves its partners if none is clear of its limits, and that a hand can't tell a trim from a set on a channel that isn't linked.
-- Where the page starts after a pin or an unpin, and so when pinning a channel where it is moves no other. That includes an unpin after a view's list has changed.
+- Where the page starts after a pin or an unpin, and so when pinning a channel where it is moves no other. That includes a channel's being there on the unpin after a view's list has changed, which tests/unpinning.tests tries on random layouts.
 - That nothing is sent twice or without need, the order of an update's lists, and which `Problem` a refusal gives.
 
 tests/agreement.tests compares each answer with that of a plain model, in long sessions on random desks, where channels are also trimmed, added, removed and regrouped under several hands. It sees that an event is refused, and the example tests say with which `Problem`. tests/sessions.tests plays generated sessions, with several hands at once, against a simulated surface whose motors take time and get caught part of the way. Its channels and groups are fixed. The package hasn't been tried on real hardware.

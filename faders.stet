@@ -375,12 +375,15 @@ pub fn Desk.handle(edit self, event: Event) -> Update fails Problem {
   }
 
   // While the channels and groups stay the same, only a spill or its closing changes which groups
-  // are open, and only a page button turns a page.
+  // are open, and only a page button turns a page, or an unpin that goes back to its channel's
+  // place.
   claim if succeeds {
     match event {
       :spill(group) => @layout.is_spill_on(group, @mix.strips[group].members, old @layout)
       :close_spill => @layout.is_close_on(old @layout)
       :next_page | :previous_page | :go_to_page(_) => @layout.has_groups_of(old @layout)
+      :pin(_, _) => @layout.has_rows_of(old @layout) and @layout.has_places_of(old @layout)
+      :unpin(fader) => @layout.has_rows_of(old @layout) and @layout.is_unpin_on(fader, old @layout)
       :regroup(_, _) | :add(_, _) | :remove(_) => true
       else => @layout.has_views_of(old @layout)
     }
@@ -478,8 +481,8 @@ pub fn Desk.handle(edit self, event: Event) -> Update fails Problem {
     :next_page => @layout.next_page()
     :previous_page => @layout.previous_page()
     :go_to_page(page) => @layout.go_to_page(page)
-    :pin(fader, channel) => @layout.set_pin(@checked_fader(fader), @mix.checked_channel(channel))
-    :unpin(fader) => @layout.set_pin(@checked_fader(fader), none)
+    :pin(fader, channel) => @layout.pin(@checked_fader(fader), @mix.checked_channel(channel))
+    :unpin(fader) => @layout.unpin(@checked_fader(fader))
     :spill(group) => @layout.spill(group, @mix.strips[@mix.checked_channel(group)].members)
     :close_spill => @layout.close_spill()
     :link(channels) => @link(channels)

@@ -13,6 +13,20 @@ data View {
   // How far along the row the faders are. It counts pinned channels too, so that pinning one
   // doesn't shift the others.
   first: Size = 0,
+  // The pins that were made where their channels were, since the page was last turned.
+  homes: List<Home> = [],
+}
+
+// Where a channel was when it was pinned there. A change to the row keeps the place of the unpinned
+// channels that show, which may not be the place that an unpin has to go back to.
+data Home {
+  fader: Int,
+  channel: Int,
+  // What the row had between the start of that page and the channel.
+  before: List<Int>,
+  // How many more times the row listed the channel. No change earlier in the row alters that.
+  later: Int,
+  has_row_changed: Bool = false,
 }
 
 pub type Layout {
@@ -67,11 +81,69 @@ pub fn Layout.plan(self) -> List<Int?> {
   plan
 }
 
-// Pins a channel to a fader, or with none, frees the fader.
-pub fn Layout.set_pin(edit self, fader: Int, channel: Int?) {
+pub fn Layout.pin(edit self, fader: Int, channel: Int) {
   proved require 0 <= fader < @pins.size and fits(channel, @channel_count)
 
+  claim @has_rows_of(old self) and @has_places_of(old self)
+
+  if @pins[fader] == channel { return }
+  for edit view in @outer { _ = view.take_home(fader) }
+  _ = @view.take_home(fader)
+  if @view.home_for(@pins, fader, channel) is some(home) { @view.homes.push(home) }
   @pins[fader] = channel
+}
+
+pub fn Layout.unpin(edit self, fader: Int) {
+  proved require 0 <= fader < @pins.size
+
+  claim @has_rows_of(old self) and @is_unpin_on(fader, old self)
+
+  if @pins[fader] is none { return }
+  @pins[fader] = none
+  for edit view in @outer { view.go_home(@pins, fader) }
+  @view.go_home(@pins, fader)
+}
+
+// It's none unless the view has this channel on this fader, which isn't pinned yet.
+fn View.home_for(self, pins: [Int?], fader: Int, channel: Int) -> Home? {
+  proved require 0 <= fader < pins.size
+
+  if pins[fader] is not none { return none }
+  pages = @pages(pins)
+  place = try pages.places.get(pages.start + rank_of(pins, fader))
+  if @row[place] != channel { return none }
+
+  before = copy @row[pages.places[pages.start]..place]
+  Home { fader, channel, before, later: @row[place + 1..].count(other => other == channel) }
+}
+
+fn View.take_home(edit self, fader: Int) -> Home? {
+  @homes.remove(try @homes.find_where(home => home.fader == fader))
+}
+
+// Keeps the channel on a fader that has just been unpinned, if it was pinned where it was and the
+// row has changed since, though not between the start of that page and the channel.
+fn View.go_home(edit self, pins: [Int?], fader: Int) {
+  proved require 0 <= fader < pins.size
+
+  home = @take_home(fader) else return
+  if not home.has_row_changed { return }
+
+  pages = @pages(pins)
+  if pages.places.size <= pages.width { return }
+  listings = pages.places.filter(place => @row[place] == home.channel)
+  place = listings.get(listings.size - 1 - home.later) else return
+  if @row[..place].last_items(home.before.size) != home.before { return }
+
+  start = pages.places.count(other => other < place) - rank_of(pins, fader)
+  if start >= 0 and start != pages.start { @first = pages.place_after(start) }
+}
+
+// How many of the faders to the left of this one aren't pinned.
+fn rank_of(pins: [Int?], fader: Int) -> Size {
+  proved require 0 <= fader < pins.size
+
+  pins[..fader].count(pin => pin is none)
 }
 
 pub fn Layout.open_group(self) -> Int? { @view.group }
@@ -222,6 +294,7 @@ fn View.relist(edit self, take row: List<Int>, old_pins: [Int?], pins: [Int?]) {
   was = replace(edit self, View { group: @group, row })
   old_pages = was.pages(old_pins)
   if old_pages.start == 0 { return }
+  @homes = was.homes.map(home => Home { ..home, has_row_changed: true })
 
   pages = @pages(pins)
   old_paged = old_pages.places.map(place => was.row[place])
@@ -256,7 +329,7 @@ pub fn Layout.go_to_page(edit self, page: Int) fails Problem {
 
   pages = @view.pages(@pins)
   if not 0 <= page < pages.count() { fail :no_such_page(page) }
-  @view.first = pages.first_place(page)
+  @view.turn_to(pages.first_place(page))
 }
 
 pub fn Layout.next_page(edit self) {
@@ -264,7 +337,7 @@ pub fn Layout.next_page(edit self) {
 
   pages = @view.pages(@pins)
   page = pages.current() + 1
-  if page < pages.count() { @view.first = pages.first_place(page) }
+  if page < pages.count() { @view.turn_to(pages.first_place(page)) }
 }
 
 // After a pin, the faders may be between two pages. Going back then shows the earlier of the two,
@@ -274,7 +347,13 @@ pub fn Layout.previous_page(edit self) {
 
   pages = @view.pages(@pins)
   if pages.start == 0 or pages.width == 0 { return }
-  @view.first = pages.first_place((pages.start - 1) / pages.width)
+  @view.turn_to(pages.first_place((pages.start - 1) / pages.width))
+}
+
+// An unpin never goes back to a page that was left with the page buttons.
+fn View.turn_to(edit self, first: Size) {
+  @first = first
+  @homes.clear()
 }
 
 // How a view falls into pages around some pins.
@@ -510,6 +589,26 @@ pub spec fn Layout.is_close_on(self, before: Layout) -> Bool {
 // Whether the same groups are open, and only the innermost view may be at another page.
 pub spec fn Layout.has_groups_of(self, before: Layout) -> Bool {
   @outer == before.outer and @view.group == before.view.group and @view.row == before.view.row
+}
+
+// Whether the same groups are open, with the same rows.
+pub spec fn Layout.has_rows_of(self, before: Layout) -> Bool {
+  @outer.size == before.outer.size and every n in 0..=@outer.size {
+    @view_at(n).group == before.view_at(n).group and @view_at(n).row == before.view_at(n).row
+  }
+}
+
+// Whether each open view is as far along its row as it was.
+pub spec fn Layout.has_places_of(self, before: Layout) -> Bool {
+  every n in 0..=@outer.size { @view_at(n).first == before.view_at(n).first }
+}
+
+// The same, except for a view whose row has changed since this fader was pinned where it was.
+pub spec fn Layout.is_unpin_on(self, fader: Int, before: Layout) -> Bool {
+  every n in 0..=@outer.size {
+    @view_at(n).first == before.view_at(n).first
+      or before.view_at(n).homes.any(home => home.fader == fader and home.has_row_changed)
+  }
 }
 
 // Whether each open view has just lost this channel, and none is a group that's left empty.

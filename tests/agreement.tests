@@ -142,6 +142,19 @@ fn changing_event(edit rng: Rng, model: Model, surface: Surface, channels: [Chan
   }
 }
 
+// Channels are pinned where they are, often on the last page, and unpinned after the list has
+// changed.
+fn pinning_event(edit rng: Rng, model: Model, surface: Surface, channels: [Channel]) -> Event {
+  fader = rng.below(surface.faders)
+  match rng.below(10) {
+    0 => :go_to_page(model.page_count() - 1)
+    1..=2 => :pin(fader, model.slots[fader].channel else 0)
+    3..=4 => :unpin(fader)
+    5 => :release(fader)
+    else => changing_event(edit rng, model, surface, channels)
+  }
+}
+
 fn check_sessions(
   seed: u64,
   trust_motors: Bool,
@@ -179,4 +192,8 @@ test "so it does when linked channels are trimmed again and again" (seed: u64, t
 
 test "so it does when the channels and groups keep changing" (seed: u64, trust_motors: Bool) {
   check_sessions(seed, trust_motors, changing_event)
+}
+
+test "so it does when channels are pinned and unpinned meanwhile" (seed: u64, trust_motors: Bool) {
+  check_sessions(seed, trust_motors, pinning_event)
 }

@@ -27,7 +27,11 @@ pub data Slot {
 }
 
 // The faders have been paged past the first `passed` channels of the row, whether pinned or not.
-data Row { group: Int?, channels: List<Int>, passed: Int = 0 }
+data Row { group: Int?, channels: List<Int>, passed: Int = 0, stays: List<Stay> = [] }
+
+// A channel that was pinned where it was, with its page as far as that channel, and the rest of the
+// row.
+data Stay { fader: Int, page: List<Int>, rest: List<Int>, is_after_change: Bool = false }
 
 pub type Model {
   surface: Surface,
@@ -104,8 +108,8 @@ pub fn Model.handle(edit self, event: Event) -> Update? {
       @go_to(if @skipped() % @width() == 0 { @page() - 1 } else { @page() })
     }
     :go_to_page(page) => @go_to(page)
-    :pin(fader, channel) => @slots[fader].pin = channel
-    :unpin(fader) => @slots[fader].pin = none
+    :pin(fader, channel) => if @slots[fader].pin != channel { @pin(fader, channel) }
+    :unpin(fader) => if @slots[fader].pin is not none { @unpin(fader) }
     :spill(group) => @spill(group)
     :close_spill => if @rows.size > 1 { _ = @rows.pop() }
     :link(channels) => @link(channels)
@@ -398,6 +402,52 @@ fn Model.skipped(self) -> Int {
 fn Model.go_to(edit self, page: Int) {
   earlier = copy @places().first_items(page * @width())
   @rows[@rows.size - 1].passed = (earlier.last() else -1) + 1
+  @rows[@rows.size - 1].stays = []
+}
+
+// Where the channel that's paged onto this fader is in the open row.
+fn Model.place_on(self, fader: Int) -> Int? {
+  if @slots[fader].pin is not none { return none }
+  @places().get(@skipped() + @slots[..fader].count(slot => slot.pin is none))
+}
+
+fn Model.pin(edit self, fader: Int, channel: Int) {
+  for edit row in @rows { row.stays.retain(stay => stay.fader != fader) }
+  channels = @row().channels
+  if @place_on(fader) is some(place) and channels[place] == channel {
+    stay = Stay {
+      fader,
+      page: channels[@places()[@skipped()]..=place],
+      rest: channels[place + 1..],
+    }
+
+    @rows[@rows.size - 1].stays.push(stay)
+  }
+
+  @slots[fader].pin = channel
+}
+
+fn Model.unpin(edit self, fader: Int) {
+  @slots[fader].pin = none
+  for depth, row in copy @rows {
+    stay = row.stays.first_where(stay => stay.fader == fader) else continue
+    @rows[depth].stays.retain(other => other.fader != fader)
+    if not stay.is_after_change { continue }
+
+    // It stays as it is if that will do, and otherwise tries each place in turn.
+    tries = [row.passed] + List.filled_by(row.channels.size, n => n)
+    @rows[depth].passed =
+      tries.first_where(passed => @showing(Row { ..row, passed }).has_back(stay)) else row.passed
+  }
+}
+
+// Whether a fader has the listing that was pinned on it, after the channels that it came after.
+fn Model.has_back(self, stay: Stay) -> Bool {
+  place = @place_on(stay.fader) else return false
+  channels = @row().channels
+  channels[..=place].last_items(stay.page.size) == stay.page
+    and channels[place + 1..].count(n => n == channels[place])
+      == stay.rest.count(n => n == channels[place])
 }
 
 fn Model.spill(edit self, group: Int) {
@@ -419,7 +469,9 @@ fn Model.update_rows(edit self, was: Model, all_channels: [Int]) {
       rows.push(row)
     } else {
       now = @showing(Row { group: row.group, channels })
-      rows.push(Row { ..now.row(), passed: now.kept_place(was.showing(row)) })
+      var stays = row.stays.map(stay => Stay { ..stay, is_after_change: true })
+      if was.showing(row).skipped() == 0 { stays.clear() }
+      rows.push(Row { ..now.row(), passed: now.kept_place(was.showing(row)), stays })
     }
   }
 
