@@ -11,7 +11,7 @@ must only panic explicitly
 
 part src/lemmas, src/terms
 
-import ./src/fader as physical { Fader, position_of }
+import ./src/fader as physical { Fader, end_moves, position_of }
 import ./src/layout { Layout, removal_keeps_views_right }
 import ./src/mix as mixing { Mix, all_fit, fits }
 import ./src/problem
@@ -332,13 +332,21 @@ pub fn Desk.handle(edit self, event: Event) -> Update fails Problem {
     @follows_report(old self, fader, position)
   }
 
+  // Going back to where a move last began gives its channel the level that the move counts from.
+  claim if succeeds
+      and event is :move(fader, position)
+      and (old @faders)[fader].grip is :moving(anchor)
+      and position == anchor.position {
+    @channel_on(fader) is some(held) and @mix.strips[held].level() == anchor.level
+  }
+
   // Nothing but its own reports and its release affects a hold, except that a move starts afresh
   // when something happens to its link, or when it's at an end and another hand takes the lead.
   claim if succeeds {
     every fader, was in old @faders {
       if was.is_held() and not is_report_or_release(event, fader) {
         @faders[fader].grip
-          == if @has_ended_move(old self, event, fader) { :resting } else { was.grip }
+          == if (old self).restarts_move(event, fader, @mix) { :resting } else { was.grip }
       }
     }
   }
@@ -548,6 +556,20 @@ fn Desk.move(edit self, number: Int, position: Int) -> List<Change> fails Proble
   claim if succeeds and (old self).is_surprised(number, position) { result.is_empty() }
   claim if succeeds and (old self).is_held(number) { @follows_report(old self, number, position) }
   claim if succeeds {
+    identical(@faders[number], Fader {
+      ..(old @faders)[number],
+      expected: position,
+      grip: @faders[number].grip,
+    }) and (@is_held(number) or @faders[number].grip == (old @faders)[number].grip)
+  }
+
+  claim if succeeds
+      and (old @faders)[number].grip is :moving(anchor)
+      and position == anchor.position {
+    @channel_on(number) is some(held) and @mix.strips[held].level() == anchor.level
+  }
+
+  claim if succeeds {
     every n, was in old @faders {
       n == number
         or identical(
@@ -580,17 +602,50 @@ fn Desk.move(edit self, number: Int, position: Int) -> List<Change> fails Proble
     :free(_) => return []  // It was the motor that moved it.
     :caught | :resting if @is_being_moved(channel) => return []
     :caught | :resting => {
-      for edit fader in @faders {
-        if fader.controls(channel, @mix) { fader.drop_anchor() }
-      }
-
+      end_moves(edit @faders, channel, @mix)
       @mix.begin_move(channel, from, @top)
     }
     :moving(anchor) => anchor
   }
 
+  spec begun = @mix
+  prove begun.is_shift_of(old @mix, channel)
+  prove every n, was in old @mix.strips { begun.strips[n].value() == was.value() }
   changes = @mix.follow(channel, anchor, position, @top)
+  prove @mix.is_shift_of(old @mix, channel)
+  prove @mix.differs_by(changes, old @mix)
+  prove @mix.is_within(begun, channel, (position - from).abs(), @top)
+  prove @mix.is_within(old @mix, channel, (position - from).abs(), @top)
+  prove every change in changes {
+    @mix.has(change.channel) and @mix.are_linked(channel, change.channel)
+  }
+
+  prove if (old @faders)[number].grip is not :moving(_) {
+    anchor.position == from
+      and anchor.is_out_of_place == not (old self).is_in_place(number)
+      and (old self).begins_move(number, position)
+  }
+
+  prove if (old @faders)[number].grip is not :moving(_) {
+    anchor.level + (old self).gap_to_end(number) == begun.strips[channel].level()
+  }
+
+  prove if (old @faders)[number].grip is not :moving(_) {
+    (old @mix).has_values_at(channel, anchor.level + (old self).gap_to_end(number))
+  }
+
+  prove @mix.has_values_at(channel, @mix.strips[channel].level())
   @faders[number].grip = :moving(@mix.strips[channel].anchor_after(anchor, position, @top))
+  prove @faders[number].is_in_step(@mix, @top)
+  prove @faders[number].has_follower(@mix)
+  prove every n, fader in @faders {
+    if n != number and fader.grip is :moving(_) {
+      identical(fader, (old @faders)[n])
+        and fader.channel is some(own)
+        and identical(@mix.strips[own], (old @mix.strips)[own])
+    }
+  }
+
   changes
 }
 
@@ -629,10 +684,7 @@ fn Desk.set(edit self, channel: Int, value: Int) -> List<Change> fails Problem {
 
   if @value(channel) == value { return [] }
   changes = @mix.set(channel, value)
-  for edit fader in @faders {
-    if fader.controls(channel, @mix) { fader.drop_anchor() }
-  }
-
+  end_moves(edit @faders, channel, @mix)
   changes
 }
 
@@ -686,7 +738,30 @@ fn Desk.link(edit self, channels: [Int]) fails Problem {
 
   has_same_partners = @mix.is_whole_link(channels)
   @mix.link(channels)
-  for edit fader in @faders {
+  prove every n in 0..@faders.size {
+    (old self).is_link_reviewed(channels, has_same_partners, n, @mix)
+  } by {
+    link_is_reviewed(old self, channels, has_same_partners, n, @mix)
+  }
+
+  for number, edit fader in @faders {
+    invariant @faders.size == old @faders.size
+    invariant every n, was in old @faders {
+      identical(
+        @faders[n],
+        if n < number
+            and was.grip is :moving(_)
+            and was.channel is some(held)
+            and ((channels.has(held) and not has_same_partners)
+              or not was.is_in_step(@mix, @top)
+              or not was.has_follower(@mix)) {
+          Fader { ..was, grip: :resting }
+        } else {
+          was
+        },
+      )
+    }
+
     channel = fader.channel else continue
     if fader.grip is not :moving(_) { continue }
     if has_same_partners or not channels.has(channel) {

@@ -195,7 +195,7 @@ pub fn move_and_return(
     spec before = desk
     _ = desk.handle(event) catch _ { continue }
     spec is_same_move = is_same_move and not before.takes_lead(event, fader)
-    prove if is_same_move { not desk.has_ended_move(before, event, fader) }
+    prove if is_same_move { not desk.has_restarted_move(before, event, fader) }
     spec is_same_move = is_same_move and (was_in_place or not desk.has_run_out(fader, start))
   }
 

@@ -63,7 +63,18 @@ pub fn Fader.drop_anchor(edit self) {
 // a limit.
 pub fn Fader.review_move(edit self, mix: Mix, top: Position) {
   proved require fits(@channel, mix.strips.size) and @expected <= top and top >= 1
-  proved require if @grip is :moving(anchor) { anchor.position <= top }
+  proved require if @grip is :moving(anchor) {
+    anchor.position <= top and @channel is some(channel) and mix.has(channel)
+  }
+
+  claim identical(
+    self,
+    if (old self).is_in_step(mix, top) and (old self).has_follower(mix) {
+      old self
+    } else {
+      Fader { ..old self, grip: :resting }
+    },
+  )
 
   :moving(anchor) = @grip else return
   channel = @channel else return
@@ -107,6 +118,21 @@ pub fn Fader.relabel(edit self, number: Int, mix: Mix) -> Label? {
   if @label is some(sent) and sent.channel == @channel and sent.text == text { return none }
   @label = Label { fader: number, channel: @channel, text }
   @label
+}
+
+// Ends the move that's under way on this channel or in its link, if there is one.
+pub fn end_moves(edit faders: [Fader], channel: Int, mix: Mix) {
+  proved require fits(channel, mix.strips.size)
+  proved require every fader in faders { fits(fader.channel, mix.strips.size) }
+
+  claim every n, was in old faders {
+    is_ended = was.grip is :moving(_) and was.controls(channel, mix)
+    identical(faders[n], if is_ended { Fader { ..was, grip: :resting } } else { was })
+  }
+
+  for edit fader in faders {
+    if fader.controls(channel, mix) { fader.drop_anchor() }
+  }
 }
 
 // A fader with no channel is parked at the bottom.

@@ -25,7 +25,7 @@ data Home {
   // What the row had between the start of that page and the channel.
   before: List<Int>,
   // How many more times the row listed the channel. No change earlier in the row alters that.
-  later: Int,
+  later: Size,
   has_row_changed: Bool = false,
 }
 
@@ -84,6 +84,7 @@ pub fn Layout.plan(self) -> List<Int?> {
 pub fn Layout.pin(edit self, fader: Int, channel: Int) {
   proved require 0 <= fader < @pins.size and fits(channel, @channel_count)
 
+  claim @has_pins_with(old self, fader, channel)
   claim @has_rows_of(old self) and @has_places_of(old self)
 
   if @pins[fader] == channel { return }
@@ -96,6 +97,7 @@ pub fn Layout.pin(edit self, fader: Int, channel: Int) {
 pub fn Layout.unpin(edit self, fader: Int) {
   proved require 0 <= fader < @pins.size
 
+  claim @has_pins_with(old self, fader, none)
   claim @has_rows_of(old self) and @is_unpin_on(fader, old self)
 
   if @pins[fader] is none { return }
@@ -593,9 +595,12 @@ pub spec fn Layout.has_groups_of(self, before: Layout) -> Bool {
 
 // Whether the same groups are open, with the same rows.
 pub spec fn Layout.has_rows_of(self, before: Layout) -> Bool {
-  @outer.size == before.outer.size and every n in 0..=@outer.size {
-    @view_at(n).group == before.view_at(n).group and @view_at(n).row == before.view_at(n).row
-  }
+  @outer.size == before.outer.size
+    and @view.group == before.view.group
+    and @view.row == before.view.row
+    and every n, view in @outer {
+      view.group == before.outer[n].group and view.row == before.outer[n].row
+    }
 }
 
 // Whether each open view is as far along its row as it was.
@@ -625,6 +630,15 @@ pub spec fn Layout.has_pins_of(self, before: Layout, removed: Int) -> Bool {
   @pins.size == before.pins.size and every fader, pin in before.pins {
     @pins[fader] == if pin == removed { none } else { pin }
   }
+}
+
+// Whether a fader has this pin, and the others have theirs as before.
+spec fn Layout.has_pins_with(self, before: Layout, fader: Int, pin: Int?) -> Bool {
+  @channel_count == before.channel_count
+    and @pins.size == before.pins.size
+    and every n, was in before.pins {
+      @pins[n] == if n == fader { pin } else { was }
+    }
 }
 
 // Whether a channel has been put just before the one that's named, or else last.

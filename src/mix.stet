@@ -79,6 +79,8 @@ pub fn Strip.anchor_at(self, position: Position, top: Position) -> Anchor {
 // The anchor for the rest of a move that has brought this channel here. One that began out of place
 // begins again once it's at the limit that the hand is heading for, or the way back would be dead.
 pub fn Strip.anchor_after(self, anchor: Anchor, position: Position, top: Position) -> Anchor {
+  claim result == anchor or (result.position == position and result.level == @level())
+
   has_run_out = (position < anchor.position and @value() == @low)
     or (position > anchor.position and @value() == @high)
 
@@ -142,9 +144,16 @@ pub fn Mix.are_linked(self, a: Int, b: Int) -> Bool {
 
 // Whether these are all the channels of one link, and no others.
 pub fn Mix.is_whole_link(self, channels: [Int]) -> Bool {
+  claim if @has_all(channels) and channels.first() is some(first) {
+    result == every n, strip in @strips { channels.has(n) == (strip.link == @strips[first].link) }
+  }
+
   first = @strips.get(channels.first() else return false) else return false
   var is_named = List.filled(@strips.size, false)
-  for channel in channels {
+  for at, channel in channels {
+    invariant is_named.size == @strips.size
+    invariant every n in 0..@strips.size { is_named[n] == channels[..at].has(n) }
+
     if not @has(channel) { return false }
     is_named[channel] = true
   }
@@ -419,6 +428,7 @@ pub fn Mix.begin_move(edit self, channel: Int, position: Position, top: Position
   claim result.position == position and not @is_stranded(channel, result.level)
   claim (old self).has_values_at(channel, @strips[channel].level())
   claim result == @strips[channel].anchor_at(position, top)
+  claim @is_shift_of(old self, channel)
 
   own = @strips[channel]
   var lowest: Shift = own.low - own.base, highest: Shift = own.high - own.base
@@ -450,7 +460,8 @@ pub fn Mix.follow(
   proved require position <= top and anchor.position <= top and top >= 1
   proved require not @is_stranded(channel, anchor.level)
 
-  claim @strips.size == old @strips.size
+  claim @is_shift_of(old self, channel) and @differs_by(result, old self)
+  claim @strips[channel].level() == @strips[channel].level_at(anchor, position, top)
 
   // If the move had got as far as `from`, the change is no more than the steps since then allow.
   claim every from: Position {
@@ -671,6 +682,19 @@ pub spec fn Mix.are_partners(self, a: Int, b: Int) -> Bool {
     and @strips.get(a) is some(one)
     and @strips.get(b) is some(other)
     and one.link == other.link
+}
+
+// Whether nothing has changed but the shift of this channel's link.
+pub spec fn Mix.is_shift_of(self, before: Mix, channel: Int) -> Bool {
+  own = @strips.get(channel) else return false
+  @next_link == before.next_link
+    and @strips.size == before.strips.size
+    and every n, was in before.strips {
+      identical(
+        @strips[n],
+        if was.link == own.link { Strip { ..was, shift: own.shift } } else { was },
+      )
+    }
 }
 
 // Whether there are the same channels, with the same labels and members.

@@ -161,31 +161,34 @@ spec fn Desk.follows_report(self, before: Desk, fader: Int, position: Int) -> Bo
   now.grip is :resting and identical(@mix, before.mix)
 }
 
-// Whether the fader had a move under way, which this event has made it start afresh.
-pub spec fn Desk.has_ended_move(self, before: Desk, event: Event, fader: Int) -> Bool {
-  found = before.faders.get(fader) else return false
+// Whether the fader has a move under way that this event makes it start afresh, given the channels
+// as they are after it.
+spec fn Desk.restarts_move(self, event: Event, fader: Int, after: Mix) -> Bool {
+  found = @faders.get(fader) else return false
   :moving(anchor) = found.grip else return false
   held = found.channel else return false
-  was = before.mix.strips.get(held) else return false
-  now = @mix.strips.get(held) else return false
+  was = @mix.strips.get(held) else return false
+  now = after.strips.get(held) else return false
 
   // The level is the value, and how far it is beyond a limit.
-  is_upset = now.level() != was.level() or @mix.is_stranded(held, anchor.level)
+  is_upset = now.level() != was.level() or after.is_stranded(held, anchor.level)
   match event {
-    :move(_, _) => before.takes_lead(event, fader)
-    :set(channel, value) => before.are_linked(channel, held) and before.value(channel) != value
-    :trim(_, _) => before.is_link_trimmed(event, held) and is_upset
-    :recall(_) => before.is_recalled(event, held) and is_upset
+    :move(_, _) => @takes_lead(event, fader)
+    :set(channel, value) => @are_linked(channel, held) and @value(channel) != value
+    :trim(_, _) => @is_link_trimmed(event, held) and is_upset
+    :recall(_) => @is_recalled(event, held) and is_upset
     :remove(channel) if channel == held => true
     :link(_) | :unlink(_) if relinks(event, held) => is_upset
-      or any n in 0..before.mix.strips.size { relinks(event, n) != before.are_linked(n, held) }
-    :link(_) | :unlink(_) | :remove(_) => every n in 0..before.mix.strips.size {
-      relinks(event, n)
-        or not before.are_linked(n, held)
-        or before.is_beyond_limit(n, anchor.level - was.base)
+      or any n in 0..@mix.strips.size { relinks(event, n) != @are_linked(n, held) }
+    :link(_) | :unlink(_) | :remove(_) => every n in 0..@mix.strips.size {
+      relinks(event, n) or not @are_linked(n, held) or @is_beyond_limit(n, anchor.level - was.base)
     }
     else => false
   }
+}
+
+pub spec fn Desk.has_restarted_move(self, before: Desk, event: Event, fader: Int) -> Bool {
+  before.restarts_move(event, fader, @mix)
 }
 
 spec fn Desk.is_beyond_limit(self, channel: Int, shift: Int) -> Bool {
@@ -197,7 +200,7 @@ spec fn Desk.has_moves_of(self, before: Desk, event: Event) -> Bool {
   @faders.size == before.faders.size and every fader, was in before.faders {
     identical(
       @faders[fader],
-      if @has_ended_move(before, event, fader) { Fader { ..was, grip: :resting } } else { was },
+      if before.restarts_move(event, fader, @mix) { Fader { ..was, grip: :resting } } else { was },
     )
   }
 }
