@@ -608,36 +608,23 @@ fn Desk.move(edit self, number: Int, position: Int) -> List<Change> fails Proble
     :moving(anchor) => anchor
   }
 
+  // Beginning a move changes no value, so the changes count from before it.
   spec begun = @mix
   prove begun.is_shift_of(old @mix, channel)
   prove every n, was in old @mix.strips { begun.strips[n].value() == was.value() }
-  changes = @mix.follow(channel, anchor, position, @top)
-  prove @mix.is_shift_of(old @mix, channel)
-  prove @mix.differs_by(changes, old @mix)
-  prove @mix.is_within(begun, channel, (position - from).abs(), @top)
-  prove @mix.is_within(old @mix, channel, (position - from).abs(), @top)
-  prove every change in changes {
-    @mix.has(change.channel) and @mix.are_linked(channel, change.channel)
-  }
-
   prove if (old @faders)[number].grip is not :moving(_) {
-    anchor.position == from
+    (old self).begins_move(number, position)
+      and anchor.position == from
       and anchor.is_out_of_place == not (old self).is_in_place(number)
-      and (old self).begins_move(number, position)
+      and anchor.level + (old self).gap_to_end(number) == begun.strips[channel].level()
   }
 
-  prove if (old @faders)[number].grip is not :moving(_) {
-    anchor.level + (old self).gap_to_end(number) == begun.strips[channel].level()
-  }
-
-  prove if (old @faders)[number].grip is not :moving(_) {
-    (old @mix).has_values_at(channel, anchor.level + (old self).gap_to_end(number))
-  }
-
-  prove @mix.has_values_at(channel, @mix.strips[channel].level())
+  changes = @mix.follow(channel, anchor, position, @top)
+  prove @mix.is_shift_of(old @mix, channel) and @mix.differs_by(changes, old @mix)
   @faders[number].grip = :moving(@mix.strips[channel].anchor_after(anchor, position, @top))
-  prove @faders[number].is_in_step(@mix, @top)
-  prove @faders[number].has_follower(@mix)
+
+  // This move is sound, and any other is in another link, which hasn't changed.
+  prove @faders[number].is_in_step(@mix, @top) and @faders[number].has_follower(@mix)
   prove every n, fader in @faders {
     if n != number and fader.grip is :moving(_) {
       identical(fader, (old @faders)[n])
@@ -745,21 +732,9 @@ fn Desk.link(edit self, channels: [Int]) fails Problem {
   }
 
   for number, edit fader in @faders {
-    invariant @faders.size == old @faders.size
     invariant every n, was in old @faders {
-      identical(
-        @faders[n],
-        if n < number
-            and was.grip is :moving(_)
-            and was.channel is some(held)
-            and ((channels.has(held) and not has_same_partners)
-              or not was.is_in_step(@mix, @top)
-              or not was.has_follower(@mix)) {
-          Fader { ..was, grip: :resting }
-        } else {
-          was
-        },
-      )
+      is_restarted = n < number and (old self).restarts_move(:link(channels), n, @mix)
+      identical(@faders[n], if is_restarted { Fader { ..was, grip: :resting } } else { was })
     }
 
     channel = fader.channel else continue

@@ -87,8 +87,6 @@ fn play_on(edit desk: Desk, a: Int, b: Int, events: [Event]) -> HadRoom {
 
   spec var had_room = true
   for event in events {
-    invariant had_room or has_trim(events)
-
     // Linked channels share one shift, so they differ as their bases do.
     invariant if had_room { desk.keeps_difference(old desk, a, b) }
 
@@ -175,7 +173,6 @@ pub fn move_and_return(
   _ = desk.handle(:move(fader, first))
   spec var is_same_move = was_in_place or not desk.has_run_out(fader, start)
   for event in events {
-    invariant is_same_move or not was_in_place or has_other_hand(events, fader)
     invariant if is_same_move { desk.is_moving_from(old desk, fader) }
     invariant desk.keeps_pair(old desk, held, partner) and desk.has_surface_of(old desk)
 

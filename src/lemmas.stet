@@ -33,19 +33,11 @@ proof fn link_is_reviewed(
   claim before.is_link_reviewed(channels, has_same_partners, number, after)
 
   if before.faders.get(number) is some(fader)
-      and fader.grip is :moving(anchor)
-      and fader.channel is some(held) {
-    prove fader.is_in_step(before.mix, before.top)
-    prove fader.is_in_step(after, before.top)
-      == (after.strips[held].level() == before.mix.strips[held].level())
-    prove fader.has_follower(after) == not after.is_stranded(held, anchor.level)
-    if channels.has(held) {
-      prove has_same_partners
-        == every n in 0..before.mix.strips.size { channels.has(n) == before.are_linked(n, held) }
-    } else {
-      prove every n in 0..before.mix.strips.size {
-        after.are_linked(n, held) == (before.are_linked(n, held) and not channels.has(n))
-      }
+      and fader.grip is :moving(_)
+      and fader.channel is some(held)
+      and not channels.has(held) {
+    prove every n in 0..before.mix.strips.size {
+      after.are_linked(n, held) == (before.are_linked(n, held) and not channels.has(n))
     }
   }
 }

@@ -151,7 +151,6 @@ pub fn Mix.is_whole_link(self, channels: [Int]) -> Bool {
   first = @strips.get(channels.first() else return false) else return false
   var is_named = List.filled(@strips.size, false)
   for at, channel in channels {
-    invariant is_named.size == @strips.size
     invariant every n in 0..@strips.size { is_named[n] == channels[..at].has(n) }
 
     if not @has(channel) { return false }
@@ -462,6 +461,9 @@ pub fn Mix.follow(
 
   claim @is_shift_of(old self, channel) and @differs_by(result, old self)
   claim @strips[channel].level() == @strips[channel].level_at(anchor, position, top)
+  claim @has_values_at(channel, @strips[channel].level())
+  claim not @is_stranded(channel, anchor.level)
+    and not @is_stranded(channel, @strips[channel].level())
 
   // If the move had got as far as `from`, the change is no more than the steps since then allow.
   claim every from: Position {
