@@ -3,6 +3,7 @@
 import faders { Channel, Desk, Event, Surface }
 
 data WrongValue { channel: Int }
+data LostPlace { channel: Int }
 
 fn time(edit desk: Desk, name: Str, count: Int, event: fn(Int) -> Event) {
   began = Clock.monotonic()
@@ -34,6 +35,9 @@ fn run(fader_count: Size, channel_count: Size, count: Int) {
   _ = desk.handle(:move(0, 0))
   time(edit desk, "move all", count, n => :move(0, if n % 2 == 0 { 1023 } else { 0 }))
 
+  // The move is still under way, and each of these has to see whether it can carry on.
+  time(edit desk, "trim in a move", count, n => :trim(1, if n % 2 == 0 { 2 } else { 1 }))
+  time(edit desk, "link all in a move", count, _ => :link(everything))
   for channel in everything {
     if desk.value(channel) != channel { fail WrongValue { channel } }
   }
@@ -56,6 +60,18 @@ fn run(fader_count: Size, channel_count: Size, count: Int) {
   for channel in everything {
     expected: Int? = if channel < channel_count - changes { channel } else { none }
     if desk.value(channel) != expected { fail WrongValue { channel } }
+  }
+
+  // The last page is pinned where it is, and has to be there after a change at the start.
+  _ = desk.handle(:release(0))
+  _ = desk.handle(:close_spill)
+  _ = desk.handle(:go_to_page(desk.page_count() - 1))
+  page = List.filled_by(fader_count, fader => desk.channel_on(fader)).filter_map(shown => shown)
+  time(edit desk, "pin in place", page.size, fader => :pin(fader, page[fader]))
+  time(edit desk, "add under pins", changes, _ => :add(guest, before: 1))
+  time(edit desk, "unpin", page.size, fader => :unpin(fader))
+  for fader, channel in page {
+    if desk.channel_on(fader) != channel { fail LostPlace { channel } }
   }
 }
 
