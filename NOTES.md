@@ -41,13 +41,15 @@ None.
 - Until a new desk has sent a fader anywhere, it expects that fader at its channel's value.
 - The limit on a move's steepness rounds an exact half to the even number, as the scale does. So if
   `top` is odd, a value just half a step below it is shown a step down, and isn't at the end.
-- A hand loses its lead when it lets go, or when its move starts afresh.
+- A hand loses its lead when it lets go, when its move starts afresh, or when it's at an end and
+  another hand takes over.
 - A linked channel that was pushed beyond a limit stays at that limit until it has been brought back
   as far, even by its own fader. The others in the link start moving at once.
 - Unlinking a channel while it's at a limit forgets how far beyond the limit it was. So does a scene
   that changes any value in its link, and a trim that changes its own.
 - A trim leaves its channel's partners as far beyond a limit as they were. If the link could then
-  never all be in range, they are brought back together, just as far as that takes.
+  never all be in range, they are brought back together, just as far as that takes. If that would
+  change a value, the link forgets what's hidden instead.
 - If a channel leaves a link and all the rest are beyond a limit, the nearest to its limit follows a
   fader at once, and they keep their differences. A trim, too, takes the nearest to be just at its
   limit. A move that began with all of those beyond a limit starts afresh.
@@ -68,14 +70,15 @@ None.
   group that's already open goes back to it. Closing a spill goes back to the page that was left.
 - A view whose list changes keeps its place among the pinned channels too, as far as it can.
 - A channel that was pinned where it was is there on the unpin, after any change earlier in the list
-  than its page, or later than the channel itself. That goes for the view that it was pinned in,
-  even under a spill. The place can't be kept if:
+  than its page, or later than the channel itself. The faders go back among the earlier channels if
+  that's what it takes. This goes for the view that it was pinned in, even under a spill. The place
+  can't be kept, and the unpin is like any other, if:
   - the view was showing its start when its list changed, or it now fits on the faders
   - too few channels are left before it to fill the free faders on its left
-  - the channel is still pinned to another fader
-  - its page has been turned, or its group closed.
-- That place isn't sought after a change between the start of its page and the channel, or one that
-  adds or drops a later listing of the channel. The view then just keeps its place as usual.
+  - the list has changed between the start of that page and the channel, or has gained or lost a
+    later listing of the channel
+  - the channel has left the list, or is still pinned to another fader
+  - the page has been turned, the group closed, or another channel pinned to that fader.
 - A view that's waiting under a spill is taken to begin where it would if it were gone back to now.
 - While every fader is pinned, a view still keeps its place, and its last page is the end of its list.
 - To an open group that doesn't list it, removing a pinned channel is just an unpin.

@@ -137,7 +137,8 @@ A *move* is the travel of one hand on a held fader, counted from where it began.
 - A move starts afresh when its channel is removed, when a `:link` or an `:unlink` names it and gives it other partners, or when a `:set` changes a value in its link. It also does when a trim, a scene or a change of links alters its channel's value or how far that is beyond a limit, or leaves a link that would all have been beyond a limit as the move began. Nothing else interrupts it, apart from a release or losing the lead.
 - A move never begins with every channel in its link pushed beyond a limit.
 - A move that began out of place begins again at any report that's below its start and leaves its channel at its low limit, or above it at the high one. No other move begins again.
-- Going back to where a move began gives its channel and those linked with it exactly the values that they had. The only exception is a move from an end, as above, which gives its channel that end's value. This stops when the move begins again or loses the lead, or at a release, a `:set`, a `:trim` or a scene that changes the link, or a `:link`, `:unlink` or `:remove` that names one of its channels.
+- Going back to where a move last began gives its channel exactly the value that it had, whatever the move has carried on through. The only exception is a move from an end, as above, which gives its channel that end's value.
+- Going back to where a move first began gives the linked channels their old values too, with the same exception. This stops when the move begins again or loses the lead, or at a release, a `:set`, a `:trim` or a scene that changes the link, or a `:link`, `:unlink` or `:remove` that names one of its channels.
 - No report changes a value by more than twice what its steps are worth on the held channel's scale, plus one for rounding. The steps are counted from where the desk expected the fader.
 - Unless motors are trusted, a hold's first report changes nothing if it's more than a hundredth of the travel off, whatever else happens between the touch and that report. So wherever a fader is caught, that report does no more than a hand could in a hundredth of the travel. Later reports are taken for the hand's, even if the motor made them.
 - A fader that's in place takes its channel to both ends of its range, even the end where it started, once it has moved. The channel has to exist, with no link and no other hand moving it. This covers a touch and then only that fader's reports, of which the first counts.
@@ -172,11 +173,11 @@ A *move* is the travel of one hand on a held fader, counted from where it began.
 
 ## What's only tested
 - Exactly how far a hand moves a value within the limits above, how that's rounded, how soon a channel or its link follows a fader that's moved away from a limit, and that a value never moves against the hand.
-- How far beyond a limit a trim leaves its partners if none is clear of its limits, and that a hand can't tell a trim from a set on a channel that isn't linked.
+- How far beyond a limit a trim leaves its partners if none is clear of its limits, and so whether a move on one of them carries on. Also that a hand can't tell a trim from a set on a channel that isn't linked.
 - Where the page starts after a pin or an unpin, and so when pinning a channel where it is moves no other. That includes a channel's being there on the unpin after a view's list has changed, which tests/unpinning.tests tries on random layouts.
 - That nothing is sent twice or without need, the order of an update's lists, and which `Problem` a refusal gives.
 
-tests/agreement.tests compares each answer with that of a plain model, in long sessions on random desks, where channels are also trimmed, added, removed and regrouped under several hands. It sees that an event is refused, and the example tests say with which `Problem`. tests/sessions.tests plays generated sessions, with several hands at once, against a simulated surface whose motors take time and get caught part of the way. Its channels and groups are fixed. The package hasn't been tried on real hardware.
+tests/agreement.tests compares each answer with that of a plain model, in long sessions on random desks, where channels are also trimmed, added, removed and regrouped under several hands. It sees that an event is refused, and the example tests say with which `Problem`. tests/sessions.tests plays generated sessions, with several hands at once, against a simulated surface whose motors take time and get caught part of the way. Its channels and groups are fixed. tests/carrying_on.tests sets a move among trims, scenes and links beside the same move without them. The package hasn't been tried on real hardware.
 
 ## What's checked at run time
 That a `Surface` has at least one fader and one step, and that its `top` and a `Channel`'s numbers fit in 32 bits, is checked when you build them, and a bad one panics.
