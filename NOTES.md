@@ -7,7 +7,9 @@ None.
 1. The fader under my finger keeps its channel, and its motor leaves me alone until I let go,
    whatever I add, remove or regroup.
 2. Paging, pinning, linking and opening a group never change a value.
-3. A motor's own movement never changes a value, on hardware that cuts its motor on touch.
+3. A motor's own movement never changes a value, on hardware that cuts its motor on touch, with one
+   exception. Its last report counts as the hand's if it comes just after a touch, and is within a
+   hundredth of the travel of where the fader is expected, or at any distance if motors are trusted.
 4. Linked channels get their exact differences back after I push them against a limit and return.
    Channels that stay linked with each other keep them, whatever I link them with, until a scene
    changes them. A trim changes only those between its own channel and the rest, unless it leaves no

@@ -117,10 +117,11 @@ A report can't say who moved the fader, so there are two limits.
 
 ## Limits
 - **The hardware has to cut its motor on touch.** Every report after a hold's first is taken for the hand's, so a motor that runs on under a finger changes the value.
+- **A motor's last report can count as the hand's,** even on such hardware, if it comes just after a touch and is within a hundredth of the travel of where the fader is expected. Page a fader of 1023 steps to a lamp at 0 of 255, and touch it just before it lands. A report of 10 lights the lamp at 2, while one of 12 leaves it out.
 - **A flick may stop short of the end,** if its first report is too far off to count. On a fader of 1023 steps, a lamp at 25 of 255 has its fader at 100. Reports of 20 and 0 leave it at 15, and the motor lifts the fader again on release.
 - **A trembling finger can take the lead.** One step is enough, if no other hand is moving that link or the leader is at an end. The others then change nothing until it lets go or reaches an end.
 - **A hand that reaches the end before the leader may leave its lamp on.** Fade out a pair at 50 and 70 with the first leading. If the second fader gets to the bottom first, they end at 0 and 20. If it's nearly there, the limit on steepness may stop it short too.
-- **Linked channels move by the same amount, whatever their ranges.** A few steps of a 16-bit channel take an 8-bit one through its whole range, so link only channels that share a unit.
+- **Linked channels move by the same amount, whatever their ranges.** A few steps of a 16-bit channel take an 8-bit one through its whole range, so link only channels that share a unit and have similar ranges. If the ranges are very different, the narrow channel's fader may move only its partner. Link a level of -900 to 100 with a gain of -120 to 120, both at 0, and fade the level out. The whole travel of the gain's fader then leaves the gain at -120, and raises the level to -420.
 - **Setting a channel that's beyond a limit restores its link's differences at once.** If a pair at 10 and 90 has been pushed to 100 and 100, setting the second to 99 drops the first to 19.
 - **The faders may be between two pages** after a pin, an unpin or a change to a view's list. The next page may then repeat some channels, and `page` gives the earlier of the two. So it may be 0 while there are channels to go back to: don't disable the back button by it.
 - **An event takes time in proportion to the channels times the faders.** We measured about a microsecond for 100 channels on 8 faders, and 2 ms for 65,536 on 64. An `:add` or a `:remove` took up to 7 microseconds on the first desk, and 8 ms on the second. A `:remove` also reads every group's members.
