@@ -3,18 +3,16 @@
 
 import faders { Channel, Desk, Event, Surface }
 import random { Rng }
-import ./helpers { play }
+import ./helpers { play, values }
 
 // Channels 0 to 3 may be in the link, whose hand is on 0. Channel 4 never is.
 const channel_count = 5
-
-fn value_of(desk: Desk, channel: Int) -> Int { desk.value(channel) else panic("no channel") }
 
 fn random_aside(edit rng: Rng, desk: Desk, linked: [Int], high: Int) -> Event {
   match rng.below(5) {
     0..=1 => :trim(1 + rng.below(channel_count - 1), rng.below(high + 1))
     2 => :recall(List.filled_by(channel_count, n => {
-      if n == 0 or rng.below(2) == 0 { value_of(desk, n) } else { rng.below(high + 1) }
+      if n == 0 or rng.below(2) == 0 { values(desk)[n] } else { rng.below(high + 1) }
     }))
     3 if linked.size == 1 => :unlink(0)
     else => {

@@ -1,19 +1,11 @@
 // A move that begins in place at an end of the travel counts as beginning from that end of the
-// range.
+// range. On a fader of 127 steps, lamps at 1 and 254 are shown at the very ends.
 
 import faders { Channel, Desk, Event, Surface, Update }
-import ./helpers { change, motor, play, slide }
-
-// Lamps from 0 to 255, each on a fader of 127 steps, so that 1 and 254 are shown at the very ends.
-fn lamps(values: [Int]) -> Desk {
-  channels = values.map(value => Channel { label: "Lamp", low: 0, high: 255, value })
-  var desk = Desk.new(Surface { faders: values.size, top: 127 }, channels)
-  _ = desk.handle(:refresh)
-  desk
-}
+import ./helpers { change, desk_with, lamp, motor, play, slide }
 
 test "a dim lamp goes out when its fader is pushed up and pulled back" {
-  var desk = lamps([1])
+  var desk = desk_with(1, [lamp(1)], top: 127)
   expect desk.handle(:touch(0)) == Update {}
   expect desk.handle(:move(0, 0)) == Update {}
   for (position, value) in [(1, 2), (127, 255), (0, 0)] {
@@ -22,27 +14,27 @@ test "a dim lamp goes out when its fader is pushed up and pulled back" {
 }
 
 test "a lamp that's nearly full gets there when its fader is pulled down and pushed back" {
-  var desk = lamps([254])
+  var desk = desk_with(1, [lamp(254)], top: 127)
   expect play(edit desk, [:touch(0), :move(0, 126)]).changes == [change(0, 253)]
   expect desk.handle(:move(0, 127)).changes == [change(0, 255)]
 }
 
 test "linked lamps keep their difference as the dim one goes out" {
-  var desk = lamps([1, 41])
+  var desk = desk_with(2, [lamp(1), lamp(41)], top: 127)
   expect play(edit desk, [:link([0, 1]), :touch(0), :move(0, 1)]).changes
     == [change(0, 2), change(1, 42)]
   expect desk.handle(:move(0, 0)).changes == [change(0, 0), change(1, 40)]
 }
 
 test "a lamp that's dimmed under a finger at the bottom goes out too" {
-  var desk = lamps([0])
+  var desk = desk_with(1, [lamp(0)], top: 127)
   _ = play(edit desk, [:touch(0), :move(0, 1), :move(0, 0)])
   _ = play(edit desk, [each(Event.set(0, 1), :recall([1])), :move(0, 1)])
   expect desk.handle(:move(0, 0)).changes == [change(0, 0)]
 }
 
 test "a dim lamp stays as it is if its fader is only touched" {
-  var desk = lamps([1])
+  var desk = desk_with(1, [lamp(1)], top: 127)
   expect play(edit desk, [:touch(0), :move(0, 0), :move(0, 0), :release(0)])
     == Update { motors: [motor(0, 0)] }
   expect desk.value(0) == 1
@@ -50,19 +42,19 @@ test "a dim lamp stays as it is if its fader is only touched" {
 
 test "a fader that's out of place at an end still comes back exactly" {
   (end, value, turn) = each((0, 2, 60), (127, 253, 60), (0, 254, 60), (127, 1, 64))
-  var desk = lamps([128])
+  var desk = desk_with(1, [lamp(128)], top: 127)
   _ = play(edit desk, [:touch(0), :move(0, end), :set(0, value), :move(0, turn), :move(0, end)])
   expect desk.value(0) == value
 }
 
 test "unless it has put its lamp out on the way, since its move then begins again" {
-  var desk = lamps([128])
+  var desk = desk_with(1, [lamp(128)], top: 127)
   _ = play(edit desk, [:touch(0), :move(0, 127), :set(0, 1)])
   expect slide(edit desk, 0, [60, 61, 60, 127]) == [0, 4, 0, 255]
 }
 
 test "a channel that's beyond a limit still comes back exactly, with its partner" {
-  var desk = lamps([10, 50])
+  var desk = desk_with(2, [lamp(10), lamp(50)], top: 127)
   _ = play(edit desk, [:link([0, 1]), :set(1, 39), :touch(0), :move(0, 1), :move(0, 0)])
   expect desk.value(0) == 0 and desk.value(1) == 39
 }

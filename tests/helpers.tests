@@ -3,6 +3,9 @@ import faders { Change, Channel, Desk, Event, Motor, Surface, Update }
 // A channel whose values are the same numbers as the test desks' positions.
 pub fn percent(label: Str, value: Int) -> Channel { Channel { label, low: 0, high: 100, value } }
 
+// A channel from 0 to 255.
+pub fn lamp(value: Int) -> Channel { Channel { label: "Lamp", low: 0, high: 255, value } }
+
 // Channel n is called "Ch n", and starts at n.
 pub fn numbered(count: Int) -> List<Channel> { List.filled_by(count, n => percent("Ch {n}", n)) }
 
@@ -12,10 +15,22 @@ pub fn by_fives(count: Int) -> List<Channel> {
 }
 
 // A desk that has already sent its first update.
-pub fn desk_with(fader_count: Int, channels: [Channel]) -> Desk {
-  var desk = Desk.new(Surface { faders: fader_count, top: 100 }, channels)
+pub fn desk_with(fader_count: Int, channels: [Channel], top: Int = 100) -> Desk {
+  var desk = Desk.new(Surface { faders: fader_count, top }, channels)
   _ = desk.handle(:refresh)
   desk
+}
+
+// Four faders, and channels at these values, of which some may be linked.
+pub fn desk_at(first_values: [Int], linked: [Int] = []) -> Desk {
+  var desk = desk_with(4, first_values.map(value => percent("Ch", value)))
+  _ = desk.handle(:link(linked))
+  desk
+}
+
+// The value of each channel that exists, in the order of their numbers.
+pub fn values(desk: Desk) -> List<Int> {
+  List.filled_by(desk.next_channel(), n => n).filter_map(n => desk.value(n))
 }
 
 // Handles several events, and returns the last one's update.

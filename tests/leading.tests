@@ -1,7 +1,7 @@
 // Which of two hands on a link moves it.
 
 import faders { Desk }
-import ./helpers { desk_with, percent, play, slide }
+import ./helpers { desk_with, percent, play, slide, values }
 
 // A linked pair at 50 and 70, with a hand on each.
 fn held_pair() -> Desk {
@@ -9,8 +9,6 @@ fn held_pair() -> Desk {
   _ = play(edit desk, [:link([0, 1]), :touch(0), :touch(1)])
   desk
 }
-
-fn values(desk: Desk) -> List<Int> { [0, 1].filter_map(channel => desk.value(channel)) }
 
 test "two fingers fade out a linked pair, though the dimmer lamp's fader moved first" {
   var desk = held_pair()

@@ -1,27 +1,20 @@
 // A level never leaps when the hand has barely moved.
 
 import faders { Channel, Desk, Surface, Update }
-import ./helpers { change, check_slides, desk_with, motor, percent, play }
-
-// A desk with one 10-bit fader, which has already sent its first update.
-fn fine_desk(channels: [Channel]) -> Desk {
-  var desk = Desk.new(Surface { faders: 1, top: 1023 }, channels)
-  _ = desk.handle(:refresh)
-  desk
-}
+import ./helpers { change, check_slides, desk_with, lamp, motor, percent, play }
 
 // A level in tenths of a decibel.
 fn input(value: Int) -> Channel { Channel { label: "Input", low: -900, high: 100, value } }
 
 test "a channel that's off stays off when its fader is caught on the way down" {
-  var desk = fine_desk([input(0), input(-900)])
+  var desk = desk_with(1, [input(0), input(-900)], top: 1023)
   expect play(edit desk, [:next_page, :touch(0), :move(0, 700)]) == Update {}
   expect desk.handle(:move(0, 710)).changes == [change(1, -880)]
   expect desk.handle(:release(0)).motors == [motor(0, 20)]
 }
 
 test "a report that trailed a release doesn't make the next hold leap" {
-  var desk = fine_desk([input(-700), input(-100)])
+  var desk = desk_with(1, [input(-700), input(-100)], top: 1023)
   expect play(edit desk, [:touch(0), :move(0, 200)]).changes == [change(0, -705)]
   expect play(edit desk, [:next_page, :release(0)]).motors == [motor(0, 818)]
   expect play(edit desk, [:move(0, 199), :touch(0), :move(0, 817)]) == Update {}
@@ -29,14 +22,14 @@ test "a report that trailed a release doesn't make the next hold leap" {
 }
 
 test "a first report counts only within a hundredth of the travel, rounded up" {
-  var desk = fine_desk([Channel { label: "Lamp", low: 0, high: 1023, value: 500 }])
+  var desk = desk_with(1, [Channel { label: "Lamp", low: 0, high: 1023, value: 500 }], top: 1023)
   (position, value) = each((511, 511), (512, 500), (489, 489), (488, 500))
   _ = play(edit desk, [:touch(0), :move(0, position)])
   expect desk.value(0) == value
 }
 
 test "later reports count however far they go, even after a repeated touch" {
-  var desk = fine_desk([Channel { label: "Lamp", low: 0, high: 1023, value: 500 }])
+  var desk = desk_with(1, [Channel { label: "Lamp", low: 0, high: 1023, value: 500 }], top: 1023)
   expect play(edit desk, [:touch(0), :move(0, 512)]) == Update {}
   expect play(edit desk, [:touch(0), :move(0, 1023)]).changes == [change(0, 1023)]
 }
@@ -56,7 +49,7 @@ test "a first report that's far off takes no lead from another hand" {
 }
 
 test "a lamp that a cue put out stays dark when a finger trembles at the top" {
-  var desk = fine_desk([Channel { label: "Lamp", low: 0, high: 255, value: 255 }])
+  var desk = desk_with(1, [lamp(255)], top: 1023)
   expect play(edit desk, [:touch(0), :move(0, 1022), :set(0, 0), :move(0, 1023)]) == Update {}
   expect desk.value(0) == 0
   expect desk.handle(:release(0)).motors == [motor(0, 0)]
@@ -95,8 +88,8 @@ test "trusting the motors doesn't make a move any steeper" {
 
 type Travel = Int where 1 <= it <= 1023
 
-test "a fader that's in place reaches both ends of any range" (top: Travel, values: [i32; 3]) {
-  [low, value, high] = values.map(n => Int(n)).sorted() else panic("not three")
+test "a fader that's in place reaches both ends of any range" (top: Travel, numbers: [i32; 3]) {
+  [low, value, high] = numbers.map(n => Int(n)).sorted() else panic("not three")
   if low == high { return }
   var desk = Desk.new(Surface { faders: 1, top }, [Channel { label: "Any", low, high, value }])
   start = desk.handle(:refresh).motors[0].position

@@ -1,5 +1,5 @@
 import faders { Channel, Desk, Event, Update }
-import ./helpers { change, desk_with, motor, percent, play }
+import ./helpers { change, desk_with, lamp, motor, percent, play, values }
 
 // Three linked channels on two faders, and one that isn't linked.
 fn drums() -> Desk {
@@ -7,10 +7,6 @@ fn drums() -> Desk {
   var desk = desk_with(2, channels)
   _ = desk.handle(:link([0, 1, 2]))
   desk
-}
-
-fn values(desk: Desk) -> List<Int> {
-  List.filled_by(4, n => desk.value(n) else panic("no channel"))
 }
 
 test "linked channels move together, whether or not they're on a fader" {
@@ -151,9 +147,8 @@ test "so does a pair that's left there in the middle of a move" {
 }
 
 test "one stroke brings up a pair that a much wider channel left far below its range" {
-  lamp = Channel { label: "Lamp", low: 0, high: 255, value: 200 }
   wide = Channel { label: "Wide", low: 0, high: 65535, value: 65535 }
-  var desk = desk_with(1, [lamp, Channel { ..lamp, value: 180 }, wide])
+  var desk = desk_with(1, [lamp(200), lamp(180), wide])
   _ = play(edit desk, [:link([0, 1, 2]), :set(2, 0), :unlink(2), :touch(0), :move(0, 0)])
   expect desk.handle(:move(0, 100)).changes == [change(0, 255), change(1, 235)]
 }

@@ -1,7 +1,7 @@
 // When a hand's move carries on through a change from elsewhere, and when it starts afresh.
 
-import faders { Channel, Desk, Event, Surface }
-import ./helpers { change, desk_with, percent, play, slide }
+import faders { Desk, Event }
+import ./helpers { change, desk_with, lamp, percent, play, slide }
 
 // Vocal is alone or linked with Echo, and Bass is linked with Keys. A move of Vocal began out of
 // place, at position 50 and value 10, and has reached position 70 and value 46.
@@ -71,10 +71,10 @@ test "a move starts afresh if its channel is then another distance beyond a limi
 }
 
 test "so it does if it would then have begun with its whole link beyond one" {
-  (left, values) = each((30, [98, 100]), (31, [82, 100]))
+  (left, expected) = each((30, [98, 100]), (31, [82, 100]))
   var desk = beyond_top()
   _ = play(edit desk, [:move(1, 50), :trim(0, left)])
-  expect slide(edit desk, 1, [70, 100]) == values
+  expect slide(edit desk, 1, [70, 100]) == expected
 }
 
 test "a move ends when its channel is removed, though it had no partners to lose" {
@@ -102,9 +102,8 @@ type Effect = trims | scenes | links
 
 test "a slow fade isn't lost while the engine keeps changing its partner, or resending their link" {
   effect = each(Effect.all)
-  lamp = Channel { label: "Lamp", low: 0, high: 255, value: 255 }
-  var desk = Desk.new(Surface { faders: 4, top: 1023 }, [lamp, Channel { ..lamp, value: 50 }])
-  _ = play(edit desk, [:refresh, :link([0, 1]), :touch(0)])
+  var desk = desk_with(4, [lamp(255), lamp(50)], top: 1023)
+  _ = play(edit desk, [:link([0, 1]), :touch(0)])
   for position in reverse 0..1023 {
     (own, partner) = (slide(edit desk, 0, [position])[0], 51 - position % 2)
     _ = desk.handle(match effect {

@@ -1,18 +1,7 @@
 // A trim changes one channel, and leaves it in its link.
 
-import faders { Desk, Event, Update }
-import ./helpers { change, desk_with, motor, percent, play, shown }
-
-// Four faders, and channels at these levels, of which some are linked.
-fn desk_at(levels: [Int], linked: [Int]) -> Desk {
-  var desk = desk_with(4, levels.map(level => percent("Ch", level)))
-  _ = desk.handle(:link(linked))
-  desk
-}
-
-fn values(desk: Desk) -> List<Int> {
-  List.filled_by(desk.next_channel(), n => n).filter_map(n => desk.value(n))
-}
+import faders { Event, Update }
+import ./helpers { change, desk_at, desk_with, motor, play, shown, values }
 
 test "a trim moves only its own fader, and the pair then moves with its new balance" {
   var desk = desk_at([50, 60], [0, 1])
