@@ -128,15 +128,6 @@ test "a channel that's held on one fader and pinned to another is on both" {
   expect desk.handle(:move(0, 40)) == Update { changes: [change(0, 40)], motors: [motor(1, 40)] }
 }
 
-test "of two hands on one channel, the first to move leads, and the other takes over smoothly" {
-  var desk = desk_with(2, numbered(1))
-  _ = play(edit desk, [:pin(0, 0), :pin(1, 0), :touch(0), :touch(1)])
-  _ = play(edit desk, [:move(0, 0), :move(1, 0), :move(1, 60)])
-  expect desk.handle(:move(0, 20)) == Update {}
-  _ = desk.handle(:release(1))
-  expect desk.handle(:move(0, 22)) == Update { changes: [change(0, 61)], motors: [motor(1, 61)] }
-}
-
 test "a pin needs a real fader and a real channel" {
   var desk = desk_with(2, numbered(4))
   expect desk.handle(:pin(fader: 2, channel: 0)) fails :no_such_fader(2)

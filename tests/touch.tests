@@ -104,3 +104,42 @@ test "a fader that's touched before the first update is expected at its channel'
   _ = play(edit desk, [:touch(0), :move(0, position)])
   expect desk.value(0) == value
 }
+
+// A level in tenths of a decibel.
+fn input(value: Int) -> Channel { Channel { label: "Input", low: -900, high: 100, value } }
+
+test "a channel that's off stays off when its fader is caught on the way down" {
+  var desk = desk_with(1, [input(0), input(-900)], top: 1023)
+  expect play(edit desk, [:next_page, :touch(0), :move(0, 700)]) == Update {}
+  expect desk.handle(:move(0, 710)).changes == [change(1, -880)]
+  expect desk.handle(:release(0)).motors == [motor(0, 20)]
+}
+
+test "a report that trailed a release doesn't make the next hold leap" {
+  var desk = desk_with(1, [input(-700), input(-100)], top: 1023)
+  expect play(edit desk, [:touch(0), :move(0, 200)]).changes == [change(0, -705)]
+  expect play(edit desk, [:next_page, :release(0)]).motors == [motor(0, 818)]
+  expect play(edit desk, [:move(0, 199), :touch(0), :move(0, 817)]) == Update {}
+  expect desk.handle(:move(0, 807)).changes == [change(1, -110)]
+}
+
+test "a first report counts only within a hundredth of the travel, rounded up" {
+  var desk = desk_with(1, [Channel { label: "Lamp", low: 0, high: 1023, value: 500 }], top: 1023)
+  (position, value) = each((511, 511), (512, 500), (489, 489), (488, 500))
+  _ = play(edit desk, [:touch(0), :move(0, position)])
+  expect desk.value(0) == value
+}
+
+test "later reports count however far they go, even after a repeated touch" {
+  var desk = desk_with(1, [Channel { label: "Lamp", low: 0, high: 1023, value: 500 }], top: 1023)
+  expect play(edit desk, [:touch(0), :move(0, 512)]) == Update {}
+  expect play(edit desk, [:touch(0), :move(0, 1023)]).changes == [change(0, 1023)]
+}
+
+test "only a report from the fader uses up its first report" {
+  var desk = desk_with(1, [percent("Vocal", 50)])
+  _ = play(edit desk, [:touch(0), :set(0, 40), :recall([30]), :unlink(0), :refresh])
+  expect desk.handle(:move(0, 101)) fails :position_out_of_range(0, 101)
+  expect desk.handle(:move(0, 52)) == Update {}
+  expect play(edit desk, [:set(0, 52), :move(0, 80)]).changes == [change(0, 80)]
+}

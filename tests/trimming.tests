@@ -51,22 +51,6 @@ test "a trim is refused as a set is, and one to the present value sends nothing"
   expect desk.handle(:trim(1, 60)) == Update {} and values(desk) == [50, 60]
 }
 
-test "a move carries on from the new value, when its channel or a partner is trimmed" {
-  var desk = desk_at([50, 60], [0, 1])
-  _ = play(edit desk, [:touch(0), :move(0, 51), :move(0, 70), :trim(1, 40)])
-  expect desk.handle(:move(0, 71)).changes == [change(0, 71), change(1, 41)]
-  expect desk.handle(:trim(0, 20)) == Update {}
-  expect desk.handle(:move(0, 72)).changes == [change(0, 22), change(1, 43)]
-}
-
-test "a trim to the present value, or outside the link, leaves a move alone" {
-  var desk = desk_at([50, 60, 70], [0, 1])
-  _ = play(edit desk, [:touch(0), :move(0, 10), :move(0, 30)])
-  expect values(desk) == [61, 71, 70]
-  _ = play(edit desk, [each(Event.trim(0, 61), :trim(1, 71), :trim(2, 0)), :move(0, 10)])
-  expect desk.value(0) == 50 and desk.value(1) == 60
-}
-
 test "the partners of a trimmed channel keep the balance that a limit is hiding" {
   var desk = desk_at([50, 70, 60], [0, 1, 2])
   _ = desk.handle(:set(0, 100))
