@@ -42,16 +42,6 @@ test "a move carries on through an add that takes its fader's place" {
   expect desk.handle(:release(0)).motors == [motor(0, 50)]
 }
 
-test "unpinning moves the same faders, whether or not a channel was added elsewhere" {
-  var desk = desk_with(each(1, 4), by_fives(10))
-  _ = play(edit desk, [:go_to_page(1), :pin(0, each(0..10))])
-  var unchanged = copy desk
-  expect desk.handle(:add(percent("Guest", 50), before: 0)) == Update {}
-
-  // A view that's at its start shows the new channel instead.
-  if unchanged.pinned_to(0) != 0 { expect desk.handle(:unpin(0)) == unchanged.handle(:unpin(0)) }
-}
-
 test "an add that's refused uses up no number" {
   var desk = desk_with(4, by_fives(2))
   guest = percent("Guest", 0)

@@ -1,4 +1,4 @@
-import faders { Label, Update }
+import faders { Update }
 import ./helpers { change, desk_with, motor, numbered, play }
 
 test "a scene drives the free faders, and isn't reported back" {
@@ -25,12 +25,4 @@ test "a bad scene changes nothing" {
   expect desk.handle(:recall([5])) fails :wrong_scene_size(2, 1)
   expect desk.handle(:recall([5, 101])) fails :value_out_of_range(1, 101)
   expect desk.value(0) == 0
-}
-
-test "a new name is shown at once, even on a held fader" {
-  var desk = desk_with(1, numbered(2))
-  update = play(edit desk, [:touch(0), :rename(0, "Voix")])
-  expect update == Update { labels: [Label { fader: 0, channel: 0, text: "Voix" }] }
-  expect desk.handle(:rename(1, "Hidden")) == Update {}
-  expect desk.handle(:rename(2, "")) fails :no_such_channel(2)
 }

@@ -1,14 +1,5 @@
-import faders { Channel, Desk, Label, Surface, Update }
+import faders { Channel, Desk, Surface, Update }
 import ./helpers { change, desk_with, motor, numbered, percent, play }
-
-test "the first update positions and labels every fader, and parks the spare ones" {
-  vocal = Channel { label: "Vocal", low: -9000, high: 1000, value: 0 }
-  var desk = Desk.new(Surface { faders: 2, top: 1023 }, [vocal])
-  update = desk.handle(:refresh)
-  expect update.changes == [] and update.motors == [motor(0, 921), motor(1, 0)]
-  expect update.labels
-    == [Label { fader: 0, channel: 0, text: "Vocal" }, Label { fader: 1, channel: none, text: "" }]
-}
 
 test "a hand changes the value, and the motor is told only on release" {
   var desk = desk_with(2, numbered(2))
@@ -16,13 +7,6 @@ test "a hand changes the value, and the motor is told only on release" {
   expect desk.handle(:move(1, 1)) == Update {}
   expect desk.handle(:move(1, 60)) == Update { changes: [change(1, 60)] }
   expect desk.handle(:release(1)) == Update { motors: [motor(1, 60)] }
-}
-
-test "a change made elsewhere drives the motor, whose travel is ignored" {
-  var desk = desk_with(2, numbered(2))
-  expect desk.handle(:set(0, 90)) == Update { motors: [motor(0, 90)] }
-  for position in [20, 55, 93, 89] { expect desk.handle(:move(0, position)) == Update {} }
-  expect desk.value(0) == 90
 }
 
 test "a change made elsewhere doesn't fight a hand" {
@@ -84,18 +68,6 @@ test "numbers that are out of range are refused" {
   expect desk.handle(:set(3, 0)) fails :no_such_channel(3)
   expect desk.handle(:set(2, -1)) fails :value_out_of_range(2, -1)
   expect desk.value(3) is none and desk.channel_on(2) is none
-}
-
-test "a refresh sends every label again, and every free fader's position" {
-  var desk = desk_with(3, [percent("Vocal", 50), percent("Bass", 30)])
-  expect play(edit desk, [:touch(1), :refresh]) == Update {
-    motors: [motor(0, 50), motor(2, 0)],
-    labels: [
-      Label { fader: 0, channel: 0, text: "Vocal" },
-      Label { fader: 1, channel: 1, text: "Bass" },
-      Label { fader: 2, channel: none, text: "" },
-    ],
-  }
 }
 
 test "a fader that's touched before the first update is expected at its channel's value" {

@@ -1,9 +1,110 @@
-// A channel that's pinned where it is has to be there on the unpin, whatever changes earlier in the
-// list. This draws layouts with any history, in the list of all channels or in a group.
+// Where the faders are after an unpin.
 
-import faders { Desk, Event }
+import faders { Desk, Event, Update }
 import random { Rng }
-import ./helpers { desk_with, numbered, percent, shown }
+import ./helpers { by_fives, desk_with, numbered, percent, play, shown }
+
+test "unpinning the first channel puts it back on the first page" {
+  var desk = desk_with(2, numbered(4))
+  _ = play(edit desk, [:pin(fader: 1, channel: 0), :next_page, :previous_page, :unpin(1)])
+  expect shown(desk, 2) == "0 1"
+}
+
+test "channels that all fit once a second pin of one is gone are all shown" {
+  var desk = desk_with(4, numbered(4))
+  _ = play(edit desk, [:pin(0, 0), :pin(1, 0), :next_page, :unpin(1)])
+  expect (shown(desk, 4), desk.page(), desk.page_count()) == ("0 1 2 3", 0, 1)
+}
+
+test "unpinning moves the same faders, whether or not a channel was added elsewhere" {
+  var desk = desk_with(each(1, 4), by_fives(10))
+  _ = play(edit desk, [:go_to_page(1), :pin(0, each(0..10))])
+  var unchanged = copy desk
+  expect desk.handle(:add(percent("Guest", 50), before: 0)) == Update {}
+
+  // A view that's at its start shows the new channel instead.
+  if unchanged.pinned_to(0) != 0 { expect desk.handle(:unpin(0)) == unchanged.handle(:unpin(0)) }
+}
+
+test "the last page's only channel is there on the unpin, after an add at the start" {
+  var desk = desk_with(4, numbered(5))
+  _ = play(edit desk, [:next_page, :pin(0, 4), :add(percent("Guest", 50), before: 0)])
+  expect shown(desk, 4) == "4 1 2 3"
+  _ = desk.handle(:unpin(0))
+  expect shown(desk, 4) == "4 - - -"
+}
+
+test "so is a channel that the faders had gone back to, after a removal" {
+  var desk = desk_with(4, numbered(9))
+  _ = play(edit desk, [:go_to_page(2), :pin(3, 8), :pin(0, 5), :remove(0), :unpin(0)])
+  expect shown(desk, 4) == "5 6 7 8"
+}
+
+test "so is a single fader's channel, after an add at the end" {
+  var desk = desk_with(1, numbered(3))
+  _ = play(edit desk, [:go_to_page(2), :pin(0, 2), :add(percent("Guest", 50), none), :unpin(0)])
+  expect shown(desk, 1) == "2"
+}
+
+// Nine channels, of which the last was alone on its page, and has been pinned there.
+fn last_pinned() -> Desk {
+  var desk = desk_with(4, numbered(9))
+  _ = play(edit desk, [:go_to_page(2), :pin(0, 8)])
+  expect shown(desk, 4) == "8 5 6 7"
+  desk
+}
+
+test "until the unpin, the faders keep their place among the channels that they went back to" {
+  (event, pinned, unpinned) = each(
+    (Event.add(percent("Guest", 50), before: 6), "8 5 9 6", "8 - - -"),
+    (:remove(6), "8 5 7 -", "8 - - -"),
+    (:add(percent("Guest", 50), none), "8 5 6 7", "8 9 - -"),
+  )
+
+  var desk = last_pinned()
+  _ = play(edit desk, [event, :pin(0, 8)])
+  expect shown(desk, 4) == pinned
+  expect play(edit desk, [:pin(1, 5), :unpin(1)]) == Update {} and shown(desk, 4) == pinned
+  _ = desk.handle(:unpin(0))
+  expect shown(desk, 4) == unpinned
+}
+
+test "the place is kept by a view that's waiting under a spill" {
+  var desk = last_pinned()
+  _ = play(edit desk, [:regroup(1, [2, 3]), :spill(1), :remove(0), :unpin(0), :close_spill])
+  expect shown(desk, 4) == "8 - - -"
+}
+
+test "it's kept when a removal frees a fader to its left" {
+  var desk = desk_with(4, numbered(10))
+  _ = play(edit desk, [:pin(0, 0), :next_page, :pin(2, 5), :remove(0)])
+  expect shown(desk, 4) == "4 6 5 7"
+  _ = desk.handle(:unpin(2))
+  expect shown(desk, 4) == "3 4 5 6"
+}
+
+test "it's kept when a group lists the channel again, earlier on" {
+  var desk = desk_with(4, numbered(6))
+  _ = play(edit desk, [:regroup(5, [0, 1, 2, 3, 4]), :spill(5), :next_page, :pin(0, 4)])
+  _ = play(edit desk, [:regroup(5, [4, 0, 1, 2, 3, 4]), :unpin(0)])
+  expect shown(desk, 4) == "4 - - -"
+}
+
+test "an unpin doesn't go back to a page that I have left" {
+  var desk = last_pinned()
+  _ = play(edit desk, [:remove(0), :previous_page, :unpin(0)])
+  expect shown(desk, 4) == "4 5 6 7"
+}
+
+test "a view that comes to fit on the faders is shown whole on the unpin" {
+  var desk = desk_with(4, numbered(5))
+  _ = play(edit desk, [:next_page, :pin(0, 4), :remove(0), :unpin(0)])
+  expect shown(desk, 4) == "1 2 3 4"
+}
+
+// A channel that's pinned where it is has to be there on the unpin, whatever changes earlier in the
+// list. The rest of this file draws layouts with any history, in the list of all channels or in a
+// group.
 
 // A desk, and the list of its open view.
 data Show { desk: Desk, fader_count: Int, list: List<Int> }
