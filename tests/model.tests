@@ -3,13 +3,13 @@
 
 import faders { Change, Channel, Event, Label, Motor, Surface, Update }
 
-// `wanted` is where the channel would be if it had no limits.
-data Level { label: Text, low: Int, high: Int, members: List<Int>, wanted: Int, link: Int }
+// A channel as it is now. `wanted` is where it would be if it had no limits.
+data Track { label: Text, low: Int, high: Int, members: List<Int>, wanted: Int, link: Int }
 
-fn Level.value(self) -> Int { max(@low, min(@high, @wanted)) }
+fn Track.value(self) -> Int { max(@low, min(@high, @wanted)) }
 
 // Whether it wouldn't be beyond a limit if it were moved this far.
-fn Level.is_in_range(self, distance: Int) -> Bool { @low <= @wanted + distance <= @high }
+fn Track.is_in_range(self, distance: Int) -> Bool { @low <= @wanted + distance <= @high }
 
 // Where a move began, what its channel wanted then, and whether its motor would have been sent
 // there.
@@ -35,7 +35,7 @@ data Stay { fader: Int, page: List<Int>, rest: List<Int>, is_after_change: Bool 
 
 pub type Model {
   surface: Surface,
-  levels: List<Level>,
+  tracks: List<Track>,
   pub readonly slots: List<Slot>,
   // The open rows, with the innermost last.
   rows: List<Row>,
@@ -44,9 +44,9 @@ pub type Model {
 pub fn Model.new(surface: Surface, channels: [Channel]) -> Model {
   var model = Model {
     surface,
-    levels: List.filled_by(channels.size, n => {
+    tracks: List.filled_by(channels.size, n => {
       Channel { label, low, high, value, members } = channels[n]
-      Level { label, low, high, members, wanted: value, link: n }
+      Track { label, low, high, members, wanted: value, link: n }
     }),
     slots: List.filled(surface.faders, Slot {}),
     rows: [Row { group: none, channels: List.filled_by(channels.size, n => n) }],
@@ -59,16 +59,16 @@ pub fn Model.new(surface: Surface, channels: [Channel]) -> Model {
   model
 }
 
-pub fn Model.values(self) -> List<Int> { @levels.map(level => level.value()) }
+pub fn Model.values(self) -> List<Int> { @tracks.map(track => track.value()) }
 
 // A channel exists for as long as it's in the outermost row.
 pub fn Model.has(self, channel: Int) -> Bool { @rows[0].channels.has(channel) }
 
 pub fn Model.channel_count(self) -> Int { @rows[0].channels.size }
 
-pub fn Model.members(self, channel: Int) -> List<Int> { @levels[channel].members }
+pub fn Model.members(self, channel: Int) -> List<Int> { @tracks[channel].members }
 
-pub fn Model.are_linked(self, a: Int, b: Int) -> Bool { @levels[a].link == @levels[b].link }
+pub fn Model.are_linked(self, a: Int, b: Int) -> Bool { @tracks[a].link == @tracks[b].link }
 
 pub fn Model.open_group(self) -> Int? { @row().group }
 
@@ -102,7 +102,7 @@ pub fn Model.handle(edit self, event: Event) -> Update? {
     }
     :trim(channel, value) => if value != before[channel] { @trim(channel, value) }
     :recall(values) => @recall(values)
-    :rename(channel, label) => @levels[channel].label = label
+    :rename(channel, label) => @tracks[channel].label = label
     :next_page => if @page() + 1 < @page_count() { @go_to(@page() + 1) }
     :previous_page => if @width() > 0 and @skipped() > 0 {
       @go_to(if @skipped() % @width() == 0 { @page() - 1 } else { @page() })
@@ -116,7 +116,7 @@ pub fn Model.handle(edit self, event: Event) -> Update? {
     :unlink(channel) => @link([channel])
     :regroup(channel, members) => {
       was = copy self
-      @levels[channel].members = members
+      @tracks[channel].members = members
       @update_rows(was, was.rows[0].channels)
     }
     :add(channel, named) => @add(channel, named)
@@ -141,7 +141,7 @@ fn Model.accepts(self, event: Event) -> Bool {
     :touch(fader) | :release(fader) | :unpin(fader) => 0 <= fader < @slots.size
     :move(fader, position) => 0 <= fader < @slots.size and 0 <= position <= @surface.top
     :set(channel, value) | :trim(channel, value) => @allows(channel, value)
-    :recall(values) => values.size == @levels.size
+    :recall(values) => values.size == @tracks.size
       and every n, value in values { @allows(n, value) or not @has(n) }
     :rename(channel, _) | :unlink(channel) | :remove(channel) => @has(channel)
     :go_to_page(page) => 0 <= page < @page_count()
@@ -152,14 +152,14 @@ fn Model.accepts(self, event: Event) -> Bool {
     :regroup(channel, members) => (members + [channel]).all(n => @has(n))
     :add(channel, named) => channel.low < channel.high
       and channel.low <= channel.value <= channel.high
-      and channel.members.all(n => @has(n) or n == @levels.size)
+      and channel.members.all(n => @has(n) or n == @tracks.size)
       and (named is none or @rows[0].channels.any(n => n == named))
     :next_page | :previous_page | :close_spill | :refresh => true
   }
 }
 
 fn Model.allows(self, channel: Int, value: Int) -> Bool {
-  @has(channel) and @levels[channel].low <= value <= @levels[channel].high
+  @has(channel) and @tracks[channel].low <= value <= @tracks[channel].high
 }
 
 fn Model.move(edit self, fader: Int, position: Int) {
@@ -184,7 +184,7 @@ fn Model.move(edit self, fader: Int, position: Int) {
 
   // The travel that's left covers the range that's left, at no more than twice the plain steepness.
   start = @slots[fader].start else panic("no move")
-  Level { low, high, .. } = @levels[channel]
+  Track { low, high, .. } = @tracks[channel]
   distance = (position - start.position).abs()
   limit = nearest(2 * (high - low) * distance, top)
   var change = 0
@@ -199,7 +199,7 @@ fn Model.move(edit self, fader: Int, position: Int) {
   @move_link(channel, start.wanted + change)
 
   limit_ahead = if position < start.position { low } else { high }
-  if not start.is_in_place and distance > 0 and @levels[channel].value() == limit_ahead {
+  if not start.is_in_place and distance > 0 and @tracks[channel].value() == limit_ahead {
     @slots[fader].start = @begin(channel, position)
   }
 }
@@ -208,11 +208,11 @@ fn Model.begin(edit self, channel: Int, position: Int) -> Start {
   @bring_back(channel)
 
   // A fader that's in place at an end begins from that end of the range, unless that's passed.
-  level = @levels[channel]
+  track = @tracks[channel]
   is_in_place = position == @position_of(channel)
-  var wanted = level.wanted
-  if is_in_place and position == 0 { wanted = min(wanted, level.low) }
-  if is_in_place and position == @surface.top { wanted = max(wanted, level.high) }
+  var wanted = track.wanted
+  if is_in_place and position == 0 { wanted = min(wanted, track.low) }
+  if is_in_place and position == @surface.top { wanted = max(wanted, track.high) }
   Start { position, wanted, is_in_place }
 }
 
@@ -232,9 +232,9 @@ fn Model.holds_link_of(self, slot: Slot, channel: Int) -> Bool {
 
 // How far beyond its limit the nearest channel in the link would be, if this one wanted this much.
 fn Model.slack(self, channel: Int, wanted: Int) -> Int {
-  own = @levels[channel]
-  excesses = @levels.filter(level => level.link == own.link).map(level => {
-    moved = Level { ..level, wanted: level.wanted + wanted - own.wanted }
+  own = @tracks[channel]
+  excesses = @tracks.filter(track => track.link == own.link).map(track => {
+    moved = Track { ..track, wanted: track.wanted + wanted - own.wanted }
     moved.wanted - moved.value()
   })
 
@@ -243,13 +243,13 @@ fn Model.slack(self, channel: Int, wanted: Int) -> Int {
 
 // Has a link that's all beyond a limit come back until its nearest channel is just at it.
 fn Model.bring_back(edit self, channel: Int) {
-  @move_link(channel, @levels[channel].wanted - @slack(channel, @levels[channel].wanted))
+  @move_link(channel, @tracks[channel].wanted - @slack(channel, @tracks[channel].wanted))
 }
 
 fn Model.move_link(edit self, channel: Int, wanted: Int) {
-  (link, distance) = (@levels[channel].link, wanted - @levels[channel].wanted)
-  for edit level in @levels {
-    if level.link == link { level.wanted += distance }
+  (link, distance) = (@tracks[channel].link, wanted - @tracks[channel].wanted)
+  for edit track in @tracks {
+    if track.link == link { track.wanted += distance }
   }
 }
 
@@ -265,7 +265,7 @@ fn Model.restart_moves(edit self, was: Model) {
   for fader in 0..@slots.size {
     channel = @slots[fader].channel else continue
     start = @slots[fader].start else continue
-    if @levels[channel].wanted != was.levels[channel].wanted or @slack(channel, start.wanted) != 0 {
+    if @tracks[channel].wanted != was.tracks[channel].wanted or @slack(channel, start.wanted) != 0 {
       @slots[fader].start = none
     }
   }
@@ -274,8 +274,8 @@ fn Model.restart_moves(edit self, was: Model) {
 fn Model.trim(edit self, channel: Int, value: Int) {
   was = copy self
   @bring_back(channel)
-  if @trimmed(channel, value) is some(levels) {
-    @levels = levels
+  if @trimmed(channel, value) is some(tracks) {
+    @tracks = tracks
   } else {
     var scene = @values()
     scene[channel] = value
@@ -287,21 +287,21 @@ fn Model.trim(edit self, channel: Int, value: Int) {
 
 // The channels after a trim. Its partners are brought back a step at a time, until the link could
 // all be in range. It's none if that would change one of their values.
-fn Model.trimmed(self, channel: Int, value: Int) -> List<Level>? {
+fn Model.trimmed(self, channel: Int, value: Int) -> List<Track>? {
   partners =
-    List.filled_by(@levels.size, n => n).filter(n => n != channel and @are_linked(n, channel))
-  var levels = copy @levels
-  levels[channel].wanted = value
-  while not can_all_be_in_range(([channel] + partners).map(n => levels[n])) {
-    step = (levels[partners[0]].value() - levels[partners[0]].wanted).sign()
+    List.filled_by(@tracks.size, n => n).filter(n => n != channel and @are_linked(n, channel))
+  var tracks = copy @tracks
+  tracks[channel].wanted = value
+  while not can_all_be_in_range(([channel] + partners).map(n => tracks[n])) {
+    step = (tracks[partners[0]].value() - tracks[partners[0]].wanted).sign()
     if step == 0 { return none }
     for n in partners {
-      levels[n].wanted += step
-      if levels[n].value() != @levels[n].value() { return none }
+      tracks[n].wanted += step
+      if tracks[n].value() != @tracks[n].value() { return none }
     }
   }
 
-  levels
+  tracks
 }
 
 fn Model.recall(edit self, values: [Int]) {
@@ -309,7 +309,7 @@ fn Model.recall(edit self, values: [Int]) {
   for channel, old_value in was.values() {
     if old_value == values[channel] or not @has(channel) { continue }
     for n, value in values {
-      if @are_linked(n, channel) { @levels[n].wanted = value }
+      if @are_linked(n, channel) { @tracks[n].wanted = value }
     }
   }
 
@@ -318,32 +318,32 @@ fn Model.recall(edit self, values: [Int]) {
 
 // A channel as it joins a link. It and the old partners that are named too are brought back a step
 // at a time, until one of them isn't beyond a limit.
-fn Model.joining(self, channels: [Int], channel: Int) -> Level {
-  own = @levels[channel]
-  partners = channels.filter(n => @are_linked(n, channel)).map(n => @levels[n])
+fn Model.joining(self, channels: [Int], channel: Int) -> Track {
+  own = @tracks[channel]
+  partners = channels.filter(n => @are_linked(n, channel)).map(n => @tracks[n])
   var distance = 0
   while not partners.any(partner => partner.is_in_range(distance)) {
     distance += (own.value() - own.wanted).sign()
   }
 
-  Level { ..own, wanted: own.wanted + distance }
+  Track { ..own, wanted: own.wanted + distance }
 }
 
 // Tries each value of the first channel.
-fn can_all_be_in_range(levels: [Level]) -> Bool {
-  first = levels.first() else return true
+fn can_all_be_in_range(tracks: [Track]) -> Bool {
+  first = tracks.first() else return true
   any value in first.low..=first.high {
-    levels.all(level => level.is_in_range(value - first.wanted))
+    tracks.all(track => track.is_in_range(value - first.wanted))
   }
 }
 
 fn Model.link(edit self, channels: [Int]) {
   (was, link) = (copy self, @unused_link())
-  joined = channels.map(n => Level { ..@joining(channels, n), link })
-  for at, n in channels { @levels[n] = joined[at] }
+  joined = channels.map(n => Track { ..@joining(channels, n), link })
+  for at, n in channels { @tracks[n] = joined[at] }
 
   for channel in channels {
-    if any n in 0..@levels.size { @are_linked(n, channel) != was.are_linked(n, channel) } {
+    if any n in 0..@tracks.size { @are_linked(n, channel) != was.are_linked(n, channel) } {
       @restart_link(channel)
     }
   }
@@ -351,12 +351,12 @@ fn Model.link(edit self, channels: [Int]) {
   @restart_moves(was)
 }
 
-fn Model.unused_link(self) -> Int { 1 + (@levels.map(level => level.link).max() else 0) }
+fn Model.unused_link(self) -> Int { 1 + (@tracks.map(track => track.link).max() else 0) }
 
 fn Model.add(edit self, channel: Channel, before: Int?) {
-  (was, number) = (copy self, @levels.size)
+  (was, number) = (copy self, @tracks.size)
   Channel { label, low, high, value, members } = channel
-  @levels.push(Level { label, low, high, members, wanted: value, link: @unused_link() })
+  @tracks.push(Track { label, low, high, members, wanted: value, link: @unused_link() })
 
   var all_channels = List<Int>()
   for n in was.rows[0].channels {
@@ -372,8 +372,8 @@ fn Model.remove(edit self, channel: Int) {
   was = copy self
   @link([channel])
   @restart_link(channel)
-  for n, edit level in @levels {
-    level.members = level.members.filter(member => member != channel and n != channel)
+  for n, edit track in @tracks {
+    track.members = track.members.filter(member => member != channel and n != channel)
   }
 
   for edit slot in @slots {
@@ -455,7 +455,7 @@ fn Model.spill(edit self, group: Int) {
     while @row().group != group { _ = @rows.pop() }
   } else {
     while not @row().channels.has(group) { _ = @rows.pop() }
-    @rows.push(Row { group, channels: @levels[group].members })
+    @rows.push(Row { group, channels: @tracks[group].members })
   }
 }
 
@@ -463,7 +463,7 @@ fn Model.spill(edit self, group: Int) {
 fn Model.update_rows(edit self, was: Model, all_channels: [Int]) {
   var rows = List<Row>()
   for row in was.rows {
-    channels: List<Int> = if row.group is some(n) { @levels[n].members } else { all_channels }
+    channels: List<Int> = if row.group is some(n) { @tracks[n].members } else { all_channels }
     if row.group is not none and channels.is_empty() { continue }
     if channels == row.channels {
       rows.push(row)
@@ -515,8 +515,8 @@ fn Model.plan(self) -> List<Int?> {
 }
 
 fn Model.position_of(self, channel: Int?) -> Int {
-  level = @levels[channel else return 0]
-  nearest((level.value() - level.low) * @surface.top, level.high - level.low)
+  track = @tracks[channel else return 0]
+  nearest((track.value() - track.low) * @surface.top, track.high - track.low)
 }
 
 // Brings the faders up to date, and returns the motor commands and labels that it takes.
@@ -530,7 +530,7 @@ fn Model.show(edit self) -> Update {
       update.motors.push(Motor { fader, position: target })
     }
 
-    text: Str = if slot.channel is some(channel) { @levels[channel].label } else { "" }
+    text: Str = if slot.channel is some(channel) { @tracks[channel].label } else { "" }
     label = Label { fader, channel: slot.channel, text }
     if slot.sent_label != label { update.labels.push(label) }
     @slots[fader] = Slot { ..slot, sent_label: label }
