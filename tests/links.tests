@@ -97,6 +97,25 @@ test "channels with different ranges keep their difference" {
   expect desk.value(1) == 3
 }
 
+test "if their ranges are very different, the narrow one's fader may move only its partner" {
+  level = Channel { label: "Level", low: -900, high: 100, value: 0 }
+  gain = Channel { label: "Gain", low: -120, high: 120, value: 0 }
+  var desk = desk_with(4, [level, gain])
+  _ = play(edit desk, [:link([0, 1]), :set(0, -900)])
+  expect values(desk) == [-900, -120]
+  _ = play(edit desk, [:touch(1), :move(1, 1)])
+  expect values(desk) == [-895, -120]
+  _ = desk.handle(:move(1, 100))
+  expect values(desk) == [-420, -120]
+  expect desk.handle(:release(1)).motors == [motor(1, 0)]
+}
+
+test "setting a channel that's beyond a limit restores its link's differences at once" {
+  var desk = desk_at([10, 90], [0, 1])
+  _ = play(edit desk, [:set(0, 100), :set(1, 99)])
+  expect values(desk) == [19, 99]
+}
+
 test "a link with an unknown channel links nothing" {
   var desk = drums()
   expect desk.handle(:link([0, 3, 4])) fails :no_such_channel(4)

@@ -1,5 +1,5 @@
 import faders { Channel, Desk, Surface, Update }
-import ./helpers { change, desk_with, motor, numbered, percent, play }
+import ./helpers { change, desk_with, lamp, motor, numbered, percent, play, slide, values }
 
 test "a hand changes the value, and the motor is told only on release" {
   var desk = desk_with(2, numbered(2))
@@ -100,6 +100,20 @@ test "a first report counts only within a hundredth of the travel, rounded up" {
   (position, value) = each((511, 511), (512, 500), (489, 489), (488, 500))
   _ = play(edit desk, [:touch(0), :move(0, position)])
   expect desk.value(0) == value
+}
+
+test "a motor's last report is taken for the hand's if it's that near, just after a touch" {
+  (position, value) = each((10, 2), (12, 0))
+  var desk = desk_with(1, [lamp(255), lamp(0)], top: 1023)
+  _ = play(edit desk, [:next_page, :touch(0), :move(0, position)])
+  expect values(desk) == [255, value]
+}
+
+test "a flick whose first report doesn't count stops short of the end" {
+  var desk = desk_with(1, [lamp(25)], top: 1023)
+  _ = desk.handle(:touch(0))
+  expect slide(edit desk, 0, [20, 0]) == [25, 15]
+  expect desk.handle(:release(0)).motors == [motor(0, 60)]
 }
 
 test "later reports count however far they go, even after a repeated touch" {

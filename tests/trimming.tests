@@ -73,6 +73,12 @@ test "a channel that's beyond a limit moves from its new value, unless that's th
   expect values(desk) == [50, 49]
 }
 
+test "a trim that's undone at a limit doesn't bring back the balance" {
+  var desk = desk_at([50, 70], [0, 1])
+  _ = play(edit desk, [:set(0, 100), :trim(1, 99), :trim(1, 100), :set(0, 50)])
+  expect values(desk) == [50, 50]
+}
+
 test "a faded pair takes any trim, and neither fader then has dead travel" {
   var desk = desk_at([50, 70], [0, 1])
   expect play(edit desk, [:set(1, 0), :trim(1, 100)]) == Update { motors: [motor(1, 100)] }

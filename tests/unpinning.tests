@@ -75,6 +75,22 @@ test "the place is kept by a view that's waiting under a spill" {
   expect shown(desk, 4) == "8 - - -"
 }
 
+test "a waiting view forgets the place when another channel is pinned to that fader" {
+  var desk = last_pinned()
+  _ = play(edit desk, [:regroup(1, [2, 3]), :spill(1), :remove(0)])
+  _ = play(edit desk, [:pin(0, 4), :unpin(0), :close_spill])
+  expect shown(desk, 4) == "5 6 7 8"
+}
+
+test "the place is kept through an add before its page, but not one inside it" {
+  (before, pinned, unpinned) = each((2, "4 5 6 7", "4 5 6 7"), (5, "4 12 6 5", "4 12 5 6"))
+  var desk = desk_with(4, numbered(12))
+  _ = play(edit desk, [:next_page, :pin(2, 6), :add(percent("Guest", 50), before)])
+  expect shown(desk, 4) == pinned
+  _ = desk.handle(:unpin(2))
+  expect shown(desk, 4) == unpinned
+}
+
 test "it's kept when a removal frees a fader to its left" {
   var desk = desk_with(4, numbered(10))
   _ = play(edit desk, [:pin(0, 0), :next_page, :pin(2, 5), :remove(0)])
@@ -100,6 +116,13 @@ test "a view that comes to fit on the faders is shown whole on the unpin" {
   var desk = desk_with(4, numbered(5))
   _ = play(edit desk, [:next_page, :pin(0, 4), :remove(0), :unpin(0)])
   expect shown(desk, 4) == "1 2 3 4"
+}
+
+test "while every fader is pinned, a view's last page is the end of its list" {
+  var desk = desk_with(1, numbered(4))
+  _ = play(edit desk, [:go_to_page(3), :pin(0, 0), :remove(3)])
+  _ = play(edit desk, [:add(percent("Guest", 50), none), :unpin(0)])
+  expect shown(desk, 1) == "4"
 }
 
 // A channel that's pinned where it is has to be there on the unpin, whatever changes earlier in the
