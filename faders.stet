@@ -598,53 +598,23 @@ fn Desk.move(edit self, number: Int, position: Int) -> List<Change> fails Proble
   from = @faders[number].report(position, @top, @trust_motors) else return []
   channel = @faders[number].channel else return []
   if position == from or not @mix.has(channel) { return [] }
-  anchor = match @faders[number].grip {
-    :free(_) => return []  // It was the motor that moved it.
-    :caught | :resting if @is_being_moved(channel) => return []
-    :caught | :resting => {
-      end_moves(edit @faders, channel, @mix)
-      @mix.begin_move(channel, from, @top)
-    }
-    :moving(anchor) => anchor
+  match @faders[number].grip {
+    :free(_) => []  // It was the motor that moved it.
+    :moving(anchor) => @faders[number].follow_hand(channel, anchor, edit @mix, @top)
+    :caught | :resting if @faders.any(other => other.blocks_other_hands(channel, @mix, @top)) => []
+    :caught | :resting => @begin_move(number, channel, from)
   }
-
-  // Beginning a move changes no value, so the changes count from before it.
-  spec begun = @mix
-  prove begun.is_shift_of(old @mix, channel)
-  prove every n, was in old @mix.strips { begun.strips[n].value() == was.value() }
-  prove if (old @faders)[number].grip is not :moving(_) {
-    (old self).begins_move(number, position)
-      and anchor.position == from
-      and anchor.is_out_of_place == not (old self).is_in_place(number)
-      and anchor.level + (old self).gap_to_end(number) == begun.strips[channel].level()
-  }
-
-  changes = @mix.follow(channel, anchor, position, @top)
-  prove @mix.is_shift_of(old @mix, channel) and @mix.differs_by(changes, old @mix)
-  @faders[number].grip = :moving(@mix.strips[channel].anchor_after(anchor, position, @top))
-
-  // This move is sound, and any other is in another link, which hasn't changed.
-  prove @faders[number].is_in_step(@mix, @top) and @faders[number].has_follower(@mix)
-  prove every n, fader in @faders {
-    if n != number and fader.grip is :moving(_) {
-      identical(fader, (old @faders)[n])
-        and fader.channel is some(own)
-        and identical(@mix.strips[own], (old @mix.strips)[own])
-    }
-  }
-
-  changes
 }
 
-// Two hands may hold the same channel, or linked ones. The first to move leads, since following
-// both would double each move or make the values flicker between them. But one at an end of its
-// travel can take the link no further, so it holds up no other.
-fn Desk.is_being_moved(self, channel: Int) -> Bool {
-  proved require fits(channel, @mix.strips.size)
+// Gives a hand the lead, and follows it from `from` to where its fader has just reported.
+fn Desk.begin_move(edit self, number: Int, channel: Int, from: Position) -> List<Change> {
+  proved require 0 <= number < @faders.size and @faders[number].grip is :caught | :resting
+  proved require @faders[number].channel == channel and @mix.has(channel)
+  proved require from <= @top and from != @faders[number].expected
 
-  @faders.any(fader => {
-    fader.grip is :moving(_) and 0 < fader.expected < @top and fader.controls(channel, @mix)
-  })
+  end_moves(edit @faders, :other_hand(channel), @mix, @top)
+  anchor = @mix.begin_move(channel, from, @top)
+  @faders[number].follow_hand(channel, anchor, edit @mix, @top)
 }
 
 fn Desk.set(edit self, channel: Int, value: Int) -> List<Change> fails Problem {
@@ -671,7 +641,7 @@ fn Desk.set(edit self, channel: Int, value: Int) -> List<Change> fails Problem {
 
   if @value(channel) == value { return [] }
   changes = @mix.set(channel, value)
-  end_moves(edit @faders, channel, @mix)
+  end_moves(edit @faders, :set(channel), @mix, @top)
   changes
 }
 
@@ -688,9 +658,7 @@ fn Desk.trim(edit self, channel: Int, value: Int) fails Problem {
 
   if @value(channel) == value { return }
   @mix.trim(channel, value)
-  for edit fader in @faders {
-    if fader.controls(channel, @mix) { fader.review_move(@mix, @top) }
-  }
+  end_moves(edit @faders, :trim(channel), @mix, @top)
 }
 
 fn Desk.recall(edit self, values: [Int]) fails Problem {
@@ -704,11 +672,7 @@ fn Desk.recall(edit self, values: [Int]) fails Problem {
   }
 
   links = @mix.recall(values)
-  for edit fader in @faders {
-    if fader.channel is some(channel) and links.has(@mix.strips[channel].link) {
-      fader.review_move(@mix, @top)
-    }
-  }
+  end_moves(edit @faders, :scene(links), @mix, @top)
 }
 
 fn Desk.link(edit self, channels: [Int]) fails Problem {
@@ -731,20 +695,7 @@ fn Desk.link(edit self, channels: [Int]) fails Problem {
     link_is_reviewed(old self, channels, has_same_partners, n, @mix)
   }
 
-  for number, edit fader in @faders {
-    invariant every n, was in old @faders {
-      is_restarted = n < number and (old self).restarts_move(:link(channels), n, @mix)
-      identical(@faders[n], if is_restarted { Fader { ..was, grip: :resting } } else { was })
-    }
-
-    channel = fader.channel else continue
-    if fader.grip is not :moving(_) { continue }
-    if has_same_partners or not channels.has(channel) {
-      fader.review_move(@mix, @top)
-    } else {
-      fader.drop_anchor()
-    }
-  }
+  end_moves(edit @faders, :link(channels, has_same_partners), @mix, @top)
 }
 
 fn Desk.regroup(edit self, channel: Int, members: [Int]) fails Problem {
@@ -797,10 +748,7 @@ fn Desk.remove(edit self, channel: Int) fails Problem {
   }
 
   @link([channel])
-  for edit fader in @faders {
-    if fader.channel == channel { fader.drop_anchor() }
-  }
-
+  end_moves(edit @faders, :removal(channel), @mix, @top)
   @mix.remove(channel)
   @layout.remove(channel)
   proof removal_keeps_views_right(old @layout, @layout, old @mix, @mix, channel)
