@@ -327,7 +327,7 @@ pub fn Desk.handle(edit self, event: Event) -> Update fails Problem {
   }
 
   // A held fader's report carries on its move, or begins one, or else changes nothing. A move that
-  // began out of place begins again where it runs out of range.
+  // began out of place is re-anchored where it runs out of range.
   claim if succeeds and event is :move(fader, position) and (old self).is_held(fader) {
     @follows_report(old self, fader, position)
   }
@@ -340,13 +340,13 @@ pub fn Desk.handle(edit self, event: Event) -> Update fails Problem {
     @channel_on(fader) is some(held) and @mix.strips[held].level() == anchor.level
   }
 
-  // Nothing but its own reports and its release affects a hold, except that a move starts afresh
+  // Nothing but its own reports and its release affects a hold, except that a move ends
   // when something happens to its link, or when it's at an end and another hand takes the lead.
   claim if succeeds {
     every fader, was in old @faders {
       if was.is_held() and not is_report_or_release(event, fader) {
         @faders[fader].grip
-          == if (old self).restarts_move(event, fader, @mix) { :resting } else { was.grip }
+          == if (old self).ends_move(event, fader, @mix) { :resting } else { was.grip }
       }
     }
   }

@@ -143,8 +143,8 @@ pub fn catch_fader(edit desk: Desk, fader: Int, meanwhile: [Event], position: In
 
 // Begins a move of `held` from the position `start`, lets anything happen short of a release or a
 // change to its link from elsewhere, and takes the fader back to `start`. `partner` is any channel
-// in that link, which may be `held` itself. Returns whether the move neither began again nor lost
-// the lead.
+// in that link, which may be `held` itself. Returns whether the move kept both its anchor and its
+// lead.
 pub fn move_and_return(
   edit desk: Desk,
   fader: Int,

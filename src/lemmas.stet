@@ -3,7 +3,7 @@
 
 part of faders
 
-// Whether a link restarts a fader's move just when it's given other partners, or fails its review.
+// Whether a link ends a fader's move just when it's given other partners, or can't carry on.
 spec fn Desk.is_link_reviewed(
   self,
   channels: [Int],
@@ -13,7 +13,7 @@ spec fn Desk.is_link_reviewed(
 ) -> Bool {
   fader = @faders.get(number) else return true
   held = fader.channel else return true
-  @restarts_move(:link(channels), number, after)
+  @ends_move(:link(channels), number, after)
     == (fader.grip is :moving(_)
       and ((channels.has(held) and not has_same_partners)
         or not fader.is_in_step(after, @top)

@@ -77,7 +77,8 @@ pub fn Strip.anchor_at(self, position: Position, top: Position) -> Anchor {
 }
 
 // The anchor for the rest of a move that has brought this channel here. One that began out of place
-// begins again once it's at the limit that the hand is heading for, or the way back would be dead.
+// is re-anchored once it's at the limit that the hand is heading for, or the way back would be
+// dead.
 pub fn Strip.anchor_after(self, anchor: Anchor, position: Position, top: Position) -> Anchor {
   claim result == anchor or (result.position == position and result.level == @level())
 

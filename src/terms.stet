@@ -161,9 +161,9 @@ spec fn Desk.follows_report(self, before: Desk, fader: Int, position: Int) -> Bo
   now.grip is :resting and identical(@mix, before.mix)
 }
 
-// Whether the fader has a move under way that this event makes it start afresh, given the channels
-// as they are after it.
-spec fn Desk.restarts_move(self, event: Event, fader: Int, after: Mix) -> Bool {
+// Whether the fader has a move under way that this event ends, given the channels as they are after
+// it.
+spec fn Desk.ends_move(self, event: Event, fader: Int, after: Mix) -> Bool {
   found = @faders.get(fader) else return false
   :moving(anchor) = found.grip else return false
   held = found.channel else return false
@@ -187,20 +187,21 @@ spec fn Desk.restarts_move(self, event: Event, fader: Int, after: Mix) -> Bool {
   }
 }
 
+// Whether the event ended the fader's move. It keeps its old name, which a caller's claims may use.
 pub spec fn Desk.has_restarted_move(self, before: Desk, event: Event, fader: Int) -> Bool {
-  before.restarts_move(event, fader, @mix)
+  before.ends_move(event, fader, @mix)
 }
 
 spec fn Desk.is_beyond_limit(self, channel: Int, shift: Int) -> Bool {
   @mix.strips.get(channel) is some(strip) and not strip.low <= strip.base + shift <= strip.high
 }
 
-// Whether the faders are as they were, apart from the moves that the event starts afresh.
+// Whether the faders are as they were, apart from the moves that the event ends.
 spec fn Desk.has_moves_of(self, before: Desk, event: Event) -> Bool {
   @faders.size == before.faders.size and every fader, was in before.faders {
     identical(
       @faders[fader],
-      if before.restarts_move(event, fader, @mix) { Fader { ..was, grip: :resting } } else { was },
+      if before.ends_move(event, fader, @mix) { Fader { ..was, grip: :resting } } else { was },
     )
   }
 }

@@ -98,7 +98,7 @@ pub fn Model.handle(edit self, event: Event) -> Update? {
     :move(fader, position) => @move(fader, position)
     :set(channel, value) => if value != before[channel] {
       @move_link(channel, value)
-      @restart_link(channel)
+      @end_moves_in_link(channel)
     }
     :trim(channel, value) => if value != before[channel] { @trim(channel, value) }
     :recall(values) => @recall(values)
@@ -178,7 +178,7 @@ fn Model.move(edit self, fader: Int, position: Int) {
   if slot.start is none {
     leader = @slots.first_where(other => other.start is not none and @holds_link_of(other, channel))
     if leader is some(other) and other.expected != 0 and other.expected != top { return }
-    @restart_link(channel)
+    @end_moves_in_link(channel)
     @slots[fader].start = @begin(channel, slot.expected)
   }
 
@@ -253,15 +253,15 @@ fn Model.move_link(edit self, channel: Int, wanted: Int) {
   }
 }
 
-fn Model.restart_link(edit self, channel: Int) {
+fn Model.end_moves_in_link(edit self, channel: Int) {
   for fader in 0..@slots.size {
     if @holds_link_of(@slots[fader], channel) { @slots[fader].start = none }
   }
 }
 
-// Starts afresh each move whose channel has another value, or is another distance beyond a limit,
+// Ends each move whose channel has another value, or is another distance beyond a limit,
 // and each that would now have begun with its whole link beyond one.
-fn Model.restart_moves(edit self, was: Model) {
+fn Model.end_upset_moves(edit self, was: Model) {
   for fader in 0..@slots.size {
     channel = @slots[fader].channel else continue
     start = @slots[fader].start else continue
@@ -282,7 +282,7 @@ fn Model.trim(edit self, channel: Int, value: Int) {
     @recall(scene)
   }
 
-  @restart_moves(was)
+  @end_upset_moves(was)
 }
 
 // The channels after a trim. Its partners are brought back a step at a time, until the link could
@@ -313,7 +313,7 @@ fn Model.recall(edit self, values: [Int]) {
     }
   }
 
-  @restart_moves(was)
+  @end_upset_moves(was)
 }
 
 // A channel as it joins a link. It and the old partners that are named too are brought back a step
@@ -344,11 +344,11 @@ fn Model.link(edit self, channels: [Int]) {
 
   for channel in channels {
     if any n in 0..@tracks.size { @are_linked(n, channel) != was.are_linked(n, channel) } {
-      @restart_link(channel)
+      @end_moves_in_link(channel)
     }
   }
 
-  @restart_moves(was)
+  @end_upset_moves(was)
 }
 
 fn Model.unused_link(self) -> Int { 1 + (@tracks.map(track => track.link).max() else 0) }
@@ -371,7 +371,7 @@ fn Model.add(edit self, channel: Channel, before: Int?) {
 fn Model.remove(edit self, channel: Int) {
   was = copy self
   @link([channel])
-  @restart_link(channel)
+  @end_moves_in_link(channel)
   for n, edit track in @tracks {
     track.members = track.members.filter(member => member != channel and n != channel)
   }

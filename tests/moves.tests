@@ -133,7 +133,7 @@ test "a fader that's out of place at an end still comes back exactly" {
   expect desk.value(0) == value
 }
 
-test "unless it has put its lamp out on the way, since its move then begins again" {
+test "unless it has put its lamp out on the way, since its move is then re-anchored" {
   var desk = desk_with(1, [lamp(128)], top: 127)
   _ = play(edit desk, [:touch(0), :move(0, 127), :set(0, 1)])
   expect slide(edit desk, 0, [60, 61, 60, 127]) == [0, 4, 0, 255]
@@ -175,7 +175,7 @@ test "a fader that's caught on its way down raises its lamp from wherever it tur
   expect slide(edit desk, 0, [79, 40, 46, 70, 40, 0, 30]) == [0, 0, 10, 50, 0, 0, 30]
 }
 
-test "a move that began in place doesn't begin again, though its channel is at a limit early" {
+test "a move that began in place isn't re-anchored, though its channel is at a limit early" {
   var desk = desk_with(4, [Channel { label: "Gobo", low: 0, high: 2, value: 1 }])
   _ = desk.handle(:touch(0))
   expect slide(edit desk, 0, [49, 20, 30, 80, 70, 50]) == [1, 0, 1, 2, 1, 1]
@@ -249,7 +249,7 @@ test "of two hands on one channel, the first to move leads, and the other takes 
   expect desk.handle(:move(0, 22)) == Update { changes: [change(0, 61)], motors: [motor(1, 61)] }
 }
 
-test "a hand keeps its lead as its move begins again" {
+test "a hand keeps its lead as its move is re-anchored" {
   var desk = desk_with(4, [percent("Left", 100), percent("Right", 100)])
   _ = play(edit desk, [:link([0, 1]), :touch(0), :touch(1), :set(0, 0), :move(0, 99), :move(0, 40)])
   expect slide(edit desk, 1, [99, 50, 90]) == [0, 0, 0]
@@ -320,7 +320,7 @@ test "a move goes on when only its partner's value is changed, or it's left the 
   expect value_on_return(edit linked) == 10 and value_on_return(edit alone) == 10
 }
 
-test "a move starts afresh when its channel is given other partners" {
+test "a move ends when its channel is given other partners" {
   var desk = mid_move(true)
   _ = desk.handle(each(Event.link([2, 0]), :link([0, 1, 2]), :link([0, 0]), :unlink(0)))
   expect value_on_return(edit desk) == 33
@@ -334,7 +334,7 @@ fn beyond_top() -> Desk {
   desk
 }
 
-test "a move starts afresh if its channel is then another distance beyond a limit" {
+test "a move ends if its channel is then another distance beyond a limit" {
   (event, value) = each((Event.trim(0, 80), 70), (:recall([80, 100]), 56), (:trim(0, 20), 67))
   var desk = beyond_top()
   _ = desk.handle(event)
