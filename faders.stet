@@ -287,14 +287,13 @@ pub fn Desk.handle(edit self, event: Event) -> Update fails Problem {
   claim if succeeds {
     every channel, was in old @mix.strips {
       if event is :link(channels) and channels.has(channel) {
-        @mix.strips[channel].base + @mix.strips[channel].shift
-          == (old self).joining_level(channels, channel)
+        @mix.strips[channel].level() == (old self).joining_level(channels, channel)
       } else if relinks(event, channel) or (old self).takes_shown_differences(event, channel) {
         @mix.strips[channel].base == @mix.strips[channel].value()
           and @mix.strips[channel].shift == 0
       } else if (old self).is_link_trimmed(event, channel) {
         not (old self).is_trimmed(event, channel)
-          or @mix.strips[channel].base + @mix.strips[channel].shift == @mix.strips[channel].value()
+          or @mix.strips[channel].level() == @mix.strips[channel].value()
       } else {
         @mix.strips[channel].base == was.base
       }

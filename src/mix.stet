@@ -45,6 +45,7 @@ fn Strip.new(number: Int, channel: Channel, link: Int) -> Strip fails Problem {
   Strip { label, low, high, members, link, base: value }
 }
 
+// The value that it would have if it had no limits.
 pub fn Strip.level(self) -> Level { @base + @shift }
 
 pub fn Strip.value(self) -> Value {
@@ -55,6 +56,20 @@ pub fn Strip.value(self) -> Value {
 
 // How far it has been pushed beyond a limit, which is negative below its range.
 fn Strip.overshoot(self) -> Int { @level() - @value() }
+
+// The *slack* of some linked channels is the overshoot of the one that's nearest its range, so it's
+// 0 unless they are all beyond a limit. Bringing them back by that much puts the nearest just at
+// its limit, and changes no value. This returns the slack of this channel and others that have
+// `slack`.
+fn Strip.slack_with(self, slack: Int) -> Int {
+  if @overshoot().abs() < slack.abs() { @overshoot() } else { slack }
+}
+
+// Gives it a level, in a link that has this shift.
+fn Strip.rebase(edit self, level: Int, shift: Shift) {
+  @base = level - shift
+  @shift = shift
+}
 
 // Where a fader has to be to show this channel's value.
 pub fn Strip.position(self, top: Position) -> Position {
@@ -176,15 +191,15 @@ pub fn Mix.link(edit self, channels: [Int]) fails Problem {
   // The bases are the levels less a shift, which has to bring them all within their ranges.
   upper = joiners.max_by(joiner => joiner.level - joiner.high) else return
   lower = joiners.min_by(joiner => joiner.level - joiner.low) else return
-  (least, most) = (upper.level - upper.high, lower.level - lower.low)
-  if least > most { fail :too_far_apart(upper.channel, lower.channel) }
-  shift = 0.clamp(least, most)
+  (lowest_shift, highest_shift) = (upper.level - upper.high, lower.level - lower.low)
+  if lowest_shift > highest_shift { fail :too_far_apart(upper.channel, lower.channel) }
+  shift = 0.clamp(lowest_shift, highest_shift)
 
   for at, joiner in joiners {
     invariant every n, was in old @strips {
       now = @strips[n]
       if channels[..at].has(n) {
-        now.base + shift == (old self).joining_level(channels, n)
+        now.level() == (old self).joining_level(channels, n)
           and identical(now, Strip { ..was, base: now.base, shift, link: @next_link })
       } else {
         identical(now, was)
@@ -192,20 +207,18 @@ pub fn Mix.link(edit self, channels: [Int]) fails Problem {
     }
 
     edit strip = @strips[joiner.channel]
-    strip.base = joiner.level - shift
-    strip.shift = shift
+    strip.rebase(joiner.level, shift)
     strip.link = @next_link
   }
 
   @next_link += 1
 }
 
-// A channel that's about to be linked. Its level is the value that it would have without limits.
+// A channel that's about to be linked, and the level that it joins at.
 data Joiner { channel: Int, low: Value, high: Value, level: Int }
   where low - (1 << 32) < level < high + (1 << 32)
 
-// If the channels that come from one link are all beyond a limit, they are brought back until the
-// nearest is just at it.
+// The channels that come from one link are brought back by their slack.
 fn Mix.joiners(self, channels: [Int]) -> List<Joiner> {
   proved require all_fit(channels, @strips.size)
 
@@ -217,7 +230,6 @@ fn Mix.joiners(self, channels: [Int]) -> List<Joiner> {
       and joiner.level == @joining_level(channels, joiner.channel)
   }
 
-  // For each link, the overshoot of the nearest.
   var slacks = Map<Int, Int>()
   for at, channel in channels {
     invariant every n in channels[..at] {
@@ -230,12 +242,12 @@ fn Mix.joiners(self, channels: [Int]) -> List<Joiner> {
 
     strip = @strips[channel]
     edit slack = slacks.get_or_insert(strip.link, strip.overshoot())
-    if strip.overshoot().abs() < slack.abs() { slack = strip.overshoot() }
+    slack = strip.slack_with(slack)
   }
 
   channels.map(channel => {
-    Strip { low, high, link, base, shift, .. } = @strips[channel]
-    Joiner { channel, low, high, level: base + shift - slacks[link] }
+    strip = @strips[channel]
+    Joiner { channel, low: strip.low, high: strip.high, level: strip.level() - slacks[strip.link] }
   })
 }
 
@@ -267,51 +279,40 @@ pub fn Mix.trim(edit self, channel: Int, value: Int) fails Problem {
   if not low <= value <= high { fail :value_out_of_range(channel, value) }
   if value == @strips[channel].value() { return }
 
-  // How far beyond a limit its partners are, at the least and at the most.
-  partners = @partners(channel)
-  nearest = partners.min_by(n => @strips[n].overshoot().abs()) else channel
-  furthest = partners.max_by(n => @strips[n].overshoot().abs()) else channel
-  (least, most) = (@strips[nearest].overshoot(), @strips[furthest].overshoot())
-
-  // A link that's stranded counts as if its nearest channel were just at its limit.
-  own = @strips[channel].overshoot()
-  slack = if own.abs() < least.abs() { own } else { least }
-
-  // The new bases have the furthest partner just at its limit. If this channel hasn't the room to
-  // go that far with them, they're brought back the rest of the way now.
-  shift = (most - slack).clamp(value - high, value - low)
+  // The whole link is first brought back by its slack. The new bases have the furthest partner just
+  // at its limit. If this channel hasn't the room to go that far with them, they're brought back
+  // the rest of the way now.
+  Overshoots { nearest, furthest } = @partner_overshoots(channel)
+  slack = @strips[channel].slack_with(nearest)
+  shift = (furthest - slack).clamp(value - high, value - low)
+  way_back = furthest - shift
 
   // If that would change a value, the link takes the differences that show instead.
-  if (most - shift).abs() > least.abs() {
-    for n, edit strip in @strips {
-      if strip.link != link { continue }
-      strip.base = if n == channel { value } else { strip.value() }
-      strip.shift = 0
-    }
-
-    return
-  }
-
+  has_room = way_back.abs() <= nearest.abs()
   for n, edit strip in @strips {
     if strip.link != link { continue }
-    strip.base = if n == channel { value - shift } else { strip.base + strip.shift - most }
-    strip.shift = shift
+    kept_level = if has_room { strip.level() - way_back } else { strip.value() }
+    strip.rebase(if n == channel { value } else { kept_level }, if has_room { shift } else { 0 })
   }
 }
 
-// The other channels in this one's link.
-fn Mix.partners(self, channel: Int) -> List<Int> {
+// How far some linked channels are beyond a limit. That of the nearest is their slack.
+data Overshoots { nearest: Int, furthest: Int }
+
+// Those of the other channels in this one's link, or its own if it's alone.
+fn Mix.partner_overshoots(self, channel: Int) -> Overshoots {
   proved require fits(channel, @strips.size)
 
-  claim every n in result { @are_partners(channel, n) }
-  claim every n in 0..@strips.size { result.has(n) or not @are_partners(channel, n) }
-
-  var partners = List<Int>()
+  own = @strips[channel]
+  var nearest: Int? = none, furthest = 0
   for n, strip in @strips {
-    if n != channel and strip.link == @strips[channel].link { partners.push(n) }
+    if n == channel or strip.link != own.link { continue }
+    nearest = strip.slack_with(nearest else strip.overshoot())
+    if strip.overshoot().abs() > furthest.abs() { furthest = strip.overshoot() }
   }
 
-  partners
+  slack = nearest else return Overshoots { nearest: own.overshoot(), furthest: own.overshoot() }
+  Overshoots { nearest: slack, furthest }
 }
 
 // Takes a value for every number, and returns the links in which any changed. Those have their
@@ -355,10 +356,7 @@ pub fn Mix.recall(edit self, values: [Int]) -> Set<Int> fails Problem {
   prove every strip in @strips { not (strip.is_removed and changed.has(strip.link)) }
   prove every n, strip in @strips { changed.has(strip.link) == @is_changed_by(values, n) }
   for channel, edit strip in @strips {
-    if changed.has(strip.link) {
-      strip.base = values[channel]
-      strip.shift = 0
-    }
+    if changed.has(strip.link) { strip.rebase(values[channel], 0) }
   }
 
   changed
@@ -420,8 +418,8 @@ pub fn Mix.is_stranded(self, channel: Int, level: Level) -> Bool {
   @strips.all(strip => strip.link != link or not strip.low <= strip.base + shift <= strip.high)
 }
 
-// Begins a hand's move at `position`. A link that's stranded is first brought back until one of its
-// channels is just at its limit, which changes no value and no difference.
+// Begins a hand's move at `position`. The link is first brought back by its slack, so that some
+// channel follows at once.
 pub fn Mix.begin_move(edit self, channel: Int, position: Position, top: Position) -> Anchor {
   proved require fits(channel, @strips.size)
 
@@ -431,20 +429,8 @@ pub fn Mix.begin_move(edit self, channel: Int, position: Position, top: Position
   claim @is_shift_of(old self, channel)
 
   own = @strips[channel]
-  var lowest: Shift = own.low - own.base, highest: Shift = own.high - own.base
-  for strip in @strips {
-    // Each channel is in range at a shift of 0. So any shift from `lowest` to `highest` suits one
-    // of the two channels that set them.
-    invariant lowest <= 0 <= highest
-    invariant @strips.any(other => other.link == own.link and other.low - other.base == lowest)
-    invariant @strips.any(other => other.link == own.link and other.high - other.base == highest)
-
-    if strip.link != own.link { continue }
-    lowest = min(lowest, strip.low - strip.base)
-    highest = max(highest, strip.high - strip.base)
-  }
-
-  _ = @shift_link(own.link, own.shift.clamp(lowest, highest))
+  slack = own.slack_with(@partner_overshoots(channel).nearest)
+  if slack != 0 { _ = @shift_link(own.link, own.shift - slack) }
   @strips[channel].anchor_at(position, top)
 }
 
@@ -513,9 +499,9 @@ fn Mix.shift_link(edit self, link: Int, shift: Shift) -> List<Change> {
   var changes = List<Change>()
   for channel, edit strip in @strips {
     if strip.link != link { continue }
-    before = strip.value()
+    old_value = strip.value()
     strip.shift = shift
-    if strip.value() != before { changes.push(Change { channel, value: strip.value() }) }
+    if strip.value() != old_value { changes.push(Change { channel, value: strip.value() }) }
   }
 
   changes
@@ -567,7 +553,7 @@ pub spec fn Mix.has_values_at(self, channel: Int, level: Int) -> Bool {
   }
 }
 
-// The overshoot of the nearest to its range among this channel and its partners in the list.
+// The slack of this channel and its partners in the list.
 spec fn Mix.slack(self, channels: [Int], own: Strip) -> Int {
   claim result.abs() <= own.overshoot().abs()
   claim every n in channels {
@@ -590,7 +576,7 @@ spec fn Mix.slack(self, channels: [Int], own: Strip) -> Int {
   }
 }
 
-// The value that a channel would have without limits, once it has been linked with these.
+// The level that a channel has once it has been linked with these.
 pub spec fn Mix.joining_level(self, channels: [Int], channel: Int) -> Int {
   // It gives the channel the value that it has now.
   claim if @strips.get(channel) is some(strip) {
@@ -605,7 +591,7 @@ pub spec fn Mix.joining_level(self, channels: [Int], channel: Int) -> Int {
   }
 
   own = @strips.get(channel) else return 0
-  own.base + own.shift - @slack(channels, own)
+  own.level() - @slack(channels, own)
 }
 
 // Whether these channels exist, and no two would be further apart than their ranges allow.
@@ -622,7 +608,7 @@ pub spec fn Mix.is_link_on(self, channels: [Int], before: Mix) -> Bool {
   @strips.size == before.strips.size and every n, was in before.strips {
     now = @strips[n]
     if channels.has(n) {
-      now.base + now.shift == before.joining_level(channels, n) and identical(now, Strip {
+      now.level() == before.joining_level(channels, n) and identical(now, Strip {
         ..was,
         base: now.base,
         shift: now.shift,
@@ -657,7 +643,7 @@ pub spec fn Mix.is_trim_on(self, channel: Int, value: Int, before: Mix) -> Bool 
       now = @strips[n]
       identical(now, Strip { ..was, base: now.base, shift: now.shift })
         and if n == channel {
-          now.base + now.shift == value and now.value() == value
+          now.level() == value and now.value() == value
         } else if before.are_partners(channel, n) {
           now.value() == was.value()
         } else {
