@@ -67,8 +67,8 @@ pub fn Layout.pin(edit self, fader: Int, channel: Int) {
   claim @has_rows_of(old self) and @has_places_of(old self)
 
   if @pins[fader] == channel { return }
-  for edit view in @outer { _ = view.take_home(fader) }
-  _ = @view.take_home(fader)
+  for edit view in @outer { view.forget_home(fader) }
+  @view.forget_home(fader)
   if @view.home_for(@pins, fader, channel) is some(home) { @view.homes.push(home) }
   @pins[fader] = channel
 }

@@ -9,14 +9,14 @@ data View {
   // How far along the row the faders are. It counts pinned channels too, so that pinning one
   // doesn't shift the others.
   first: Size = 0,
-  // The pins that were made where their channels were, since the page was last turned.
+  // The pins that were made where their channels were, with one at most for each fader.
   homes: List<Home> = [],
 }
 
 // An unpin never goes back to a page that was left with the page buttons.
 fn View.turn_to(edit self, first: Size) {
   @first = first
-  @homes.clear()
+  @forget_all_homes()
 }
 
 // A group that's removed has no members.
@@ -33,13 +33,20 @@ fn View.relist(edit self, take row: List<Int>, old_pins: [Int?], pins: [Int?]) {
   claim @keeps_place(old self, old_pins, pins)
 
   if row == @row { return }
-  was = replace(edit self, View { group: @group, row })
-  old_pages = was.pages(old_pins)
-  if old_pages.start == 0 { return }
-  @homes = was.homes.map(home => Home { ..home, has_row_changed: true })
+  spec was = self
+  old_pages = @pages(old_pins)
+  old_row = replace(edit @row, row)
 
+  // A view that's showing its start stays there, even on an unpin.
+  if old_pages.start == 0 {
+    @first = 0
+    @forget_all_homes()
+    return
+  }
+
+  @note_row_change()
   pages = @pages(pins)
-  old_paged = old_pages.places.map(place => was.row[place])
+  old_paged = old_pages.places.map(place => old_row[place])
   paged = pages.places.map(place => @row[place])
   prove old_paged == was.paged(old_pins) and paged == @paged(pins)
   start = find_again(old_paged, old_pages.start, paged) else {
@@ -49,7 +56,7 @@ fn View.relist(edit self, take row: List<Int>, old_pins: [Int?], pins: [Int?]) {
 
   // Any place since the unpinned channel before it shows the same. But the place among the pinned
   // ones is kept too, or else unpinning one of them would shift the faders.
-  place = find_again(was.row, was.first, @row) else @row.size
+  place = find_again(old_row, @first, @row) else @row.size
   @first = place.clamp(pages.place_after(start), pages.places[start])
   prove @paged_before(pins, @first) == start
 }
