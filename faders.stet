@@ -388,19 +388,20 @@ pub fn Desk.handle(edit self, event: Event) -> Update fails Problem {
     match event {
       :spill(group) => @layout.is_spill_on(group, @mix.strips[group].members, old @layout)
       :close_spill => @layout.is_close_on(old @layout)
-      :next_page | :previous_page | :go_to_page(_) => @layout.has_groups_of(old @layout)
-      :pin(_, _) => @layout.has_rows_of(old @layout) and @layout.has_places_of(old @layout)
-      :unpin(fader) => @layout.has_rows_of(old @layout) and @layout.is_unpin_on(fader, old @layout)
+      :next_page | :previous_page | :go_to_page(_) => @layout.has_only_turned_page(old @layout)
+      :pin(_, _) => @layout.has_same_rows_open(old @layout) and @layout.is_as_far_along(old @layout)
+      :unpin(fader) =>
+        @layout.has_same_rows_open(old @layout) and @layout.is_unpin_on(fader, old @layout)
       :regroup(_, _) | :add(_, _) | :remove(_) => true
-      else => @layout.has_views_of(old @layout)
+      else => @layout.has_identical_views(old @layout)
     }
   }
 
   claim if succeeds {
     match event {
       :go_to_page(page) => @layout.is_at_page(page)
-      :next_page => @layout.is_after(old @layout)
-      :previous_page => @layout.is_before(old @layout)
+      :next_page => @layout.is_next_page_on(old @layout)
+      :previous_page => @layout.is_previous_page_on(old @layout)
       else => true
     }
   }
@@ -425,7 +426,7 @@ pub fn Desk.handle(edit self, event: Event) -> Update fails Problem {
   claim if event is :regroup(group, members)
       and (old self).has_channel(group)
       and (old @mix.strips)[group].members == members {
-    succeeds and @mix.strips == old @mix.strips and @layout.has_views_of(old @layout)
+    succeeds and @mix.strips == old @mix.strips and @layout.has_identical_views(old @layout)
   }
 
   // A fader that nobody holds takes the channel that the layout gives it.
@@ -706,7 +707,7 @@ fn Desk.regroup(edit self, channel: Int, members: [Int]) fails Problem {
   }
 
   claim @layout.order() == (old @layout).order()
-  claim if (old self).members(channel) == members { @layout.has_views_of(old @layout) }
+  claim if (old self).members(channel) == members { @layout.has_identical_views(old @layout) }
 
   @mix.regroup(channel, members)
   @layout.regroup(channel, members)
@@ -737,7 +738,7 @@ fn Desk.remove(edit self, channel: Int) fails Problem {
   claim if succeeds { @has_moves_of(old self, :remove(channel)) }
   claim @has_holds_of(old self)
   claim if succeeds { @mix.is_removal_on(channel, old @mix) }
-  claim if succeeds { @layout.has_pins_of(old @layout, channel) }
+  claim if succeeds { @layout.has_unpinned_channel(channel, old @layout) }
   claim if succeeds {
     @layout.keeps_groups(old @layout, @mix) and @layout.keeps_places(old @layout)
   }

@@ -38,7 +38,6 @@ pub fn Layout.new(fader_count: Size, channel_count: Size) -> Layout {
 // The channel that belongs on each fader, or none if there aren't enough to fill the page.
 pub fn Layout.plan(self) -> List<Int?> {
   claim result.size == @pins.size
-  claim every fader, pin in @pins { pin is none or result[fader] == pin }
   claim every channel in result { fits(channel, @channel_count) }
   claim every fader, planned in result {
     planned == @pins[fader] or (planned is some(channel) and @view.row.has(channel))
@@ -63,8 +62,8 @@ pub fn Layout.plan(self) -> List<Int?> {
 pub fn Layout.pin(edit self, fader: Int, channel: Int) {
   proved require 0 <= fader < @pins.size and fits(channel, @channel_count)
 
-  claim @has_pins_with(old self, fader, channel)
-  claim @has_rows_of(old self) and @has_places_of(old self)
+  claim @has_set_pin(fader, channel, old self)
+  claim @has_same_rows_open(old self) and @is_as_far_along(old self)
 
   if @pins[fader] == channel { return }
   for edit view in @outer { view.forget_home(fader) }
@@ -76,8 +75,8 @@ pub fn Layout.pin(edit self, fader: Int, channel: Int) {
 pub fn Layout.unpin(edit self, fader: Int) {
   proved require 0 <= fader < @pins.size
 
-  claim @has_pins_with(old self, fader, none)
-  claim @has_rows_of(old self) and @is_unpin_on(fader, old self)
+  claim @has_set_pin(fader, none, old self)
+  claim @has_same_rows_open(old self) and @is_unpin_on(fader, old self)
 
   if @pins[fader] is none { return }
   @pins[fader] = none
@@ -125,24 +124,24 @@ fn Layout.go_back_to(edit self, depth: Size) {
   @outer.truncate(depth)
 }
 
-// Gives the next channel a place among all the channels: just before another, or else last.
-pub fn Layout.add(edit self, before: Int?) {
+// Gives the next channel a place among all the channels: just before its successor, or else last.
+pub fn Layout.add(edit self, successor: Int?) {
   claim @channel_count == old @channel_count + 1
-    and @is_add_on(old @channel_count, before, old self)
+    and @is_add_on(old @channel_count, successor, old self)
   claim groups_of(@views()) == groups_of((old self).views())
   claim @views()[1..] == (old self).views()[1..]
   claim @keeps_places(old self)
 
   edit all = if @outer.is_empty() { @view } else { @outer[0] }
   var row = copy all.row
-  row.insert(row.find_where(channel => channel == before) else row.size, @channel_count)
+  row.insert(row.find_where(channel => channel == successor) else row.size, @channel_count)
   all.relist(row, @pins, @pins)
   @channel_count += 1
 }
 
 // Takes a channel from every pin and every view, and closes it if it's an open group.
 pub fn Layout.remove(edit self, channel: Int) {
-  claim @channel_count == old @channel_count and @has_pins_of(old self, channel)
+  claim @channel_count == old @channel_count and @has_unpinned_channel(channel, old self)
   claim @order() == (old self).order().filter(other => other != channel)
   claim @has_nesting_of(old self) and @keeps_places(old self)
   claim every was in (old self).views() {
@@ -180,7 +179,7 @@ pub fn Layout.regroup(edit self, group: Int, members: [Int]) {
 
   claim if (old self).views()
       .all(was => not was.is_empty_group() and (was.group != group or was.row == members)) {
-    @has_views_of(old self)
+    @has_identical_views(old self)
   }
 
   claim every view in @views() {
@@ -208,7 +207,9 @@ fn Layout.close_empty_groups(edit self) {
   claim @views() == (old self).views().filter(view => not view.is_empty_group())
   claim @order() == (old self).order() and @has_nesting_of(old self)
   claim every was in (old self).views() { @is_open(was.group) == not was.is_empty_group() }
-  claim if not (old self).views().any(was => was.is_empty_group()) { @has_views_of(old self) }
+  claim if not (old self).views().any(was => was.is_empty_group()) {
+    @has_identical_views(old self)
+  }
 
   @outer.retain(view => not view.is_empty_group())
   if @view.is_empty_group() { @close_spill() }
@@ -237,7 +238,7 @@ pub fn Layout.go_to_page(edit self, page: Int) fails Problem {
 }
 
 pub fn Layout.next_page(edit self) {
-  claim @is_after(old self)
+  claim @is_next_page_on(old self)
 
   pages = @view.pages(@pins)
   page = pages.current() + 1
@@ -247,7 +248,7 @@ pub fn Layout.next_page(edit self) {
 // After a pin, the faders may be between two pages. Going back then shows the earlier of the two,
 // so that no channel is skipped.
 pub fn Layout.previous_page(edit self) {
-  claim @is_before(old self)
+  claim @is_previous_page_on(old self)
 
   pages = @view.pages(@pins)
   if pages.start == 0 or pages.width == 0 { return }

@@ -37,7 +37,7 @@ pub proof fn removal_keeps_views_right(
   channel: Int,
 ) {
   require before.is_of(old_mix) and mix.is_removal_on(channel, old_mix)
-  require now.has_pins_of(before, channel) and now.has_rows_without(channel, before)
+  require now.has_unpinned_channel(channel, before) and now.has_rows_without(channel, before)
 
   claim now.is_of(mix)
 }

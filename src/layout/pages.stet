@@ -2,10 +2,13 @@
 
 part of layout
 
+// An index into a row. A list's size is at most 2^56, so the place after this is still a `Size`.
+type Place = Int where 0 <= it < 1 << 56
+
 // How a view falls into pages around some pins.
 data Pages {
   // Where the channels that aren't pinned are in the row.
-  places: List<Size>,
+  places: List<Place>,
   // The number of faders that aren't pinned.
   width: Size,
   // How many of the places come before those on the faders.
@@ -21,7 +24,7 @@ fn View.pages(self, pins: [Int?]) -> Pages {
     @row[place] == @paged(pins)[n] and @paged_before(pins, place + 1) == n + 1
   }
 
-  var places = List<Size>()
+  var places = List<Place>()
   for place, channel in @row {
     invariant places.count(at => at < @first) == @paged_before(pins, min(place, @first))
 
@@ -54,7 +57,6 @@ fn Pages.count(self) -> Int {
 // A page begins just after the last channel of the page before it.
 fn Pages.first_place(self, page: Int) -> Size {
   proved require 0 <= page < @count()
-  proved require every place in @places { place < 1 << 56 }
 
   @place_after(page * @width)
 }
@@ -62,7 +64,6 @@ fn Pages.first_place(self, page: Int) -> Size {
 // The place in the row that's just after this many of the channels that aren't pinned.
 fn Pages.place_after(self, passed: Int) -> Size {
   proved require 0 <= passed <= @places.size
-  proved require every place in @places { place < 1 << 56 }
 
   if passed == 0 { 0 } else { @places[passed - 1] + 1 }
 }

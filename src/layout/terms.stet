@@ -1,4 +1,5 @@
-// The terms that the claims about a layout are written in. They are never compiled.
+// The terms that the claims about a layout are written in. They are never compiled. In each,
+// `before` is the layout as it was.
 
 part of layout
 
@@ -37,19 +38,19 @@ pub spec fn Layout.is_at_page(self, page: Int) -> Bool {
 }
 
 // Whether the faders have gone on to the next whole page, if there was one.
-pub spec fn Layout.is_after(self, before: Layout) -> Bool {
-  if before.width() <= 0 { return @has_views_of(before) }
+pub spec fn Layout.is_next_page_on(self, before: Layout) -> Bool {
+  if before.width() <= 0 { return @has_identical_views(before) }
   page = before.start() / before.width() + 1
   if page * before.width() < before.paged().size {
     @is_at_page(page)
   } else {
-    @has_views_of(before)
+    @has_identical_views(before)
   }
 }
 
 // Whether they have gone back to the page of the last channel before them, if there was one.
-pub spec fn Layout.is_before(self, before: Layout) -> Bool {
-  if before.width() <= 0 or before.start() == 0 { return @has_views_of(before) }
+pub spec fn Layout.is_previous_page_on(self, before: Layout) -> Bool {
+  if before.width() <= 0 or before.start() == 0 { return @has_identical_views(before) }
   @is_at_page((before.start() - 1) / before.width())
 }
 
@@ -83,7 +84,7 @@ spec fn View.is_of(self, mix: Mix) -> Bool {
 spec fn Layout.view_at(self, depth: Int) -> View { @outer.get(depth) else @view }
 
 // Whether the views down to this depth are as they were, each at the page where it was left.
-spec fn Layout.keeps_views(self, before: Layout, depth: Int) -> Bool {
+spec fn Layout.keeps_views_down_to(self, depth: Int, before: Layout) -> Bool {
   0 <= depth <= min(@outer.size, before.outer.size)
     and every n in 0..=depth { @view_at(n) == before.view_at(n) }
 }
@@ -93,29 +94,29 @@ spec fn Layout.keeps_views(self, before: Layout, depth: Int) -> Bool {
 pub spec fn Layout.is_spill_on(self, group: Int, members: [Int], before: Layout) -> Bool {
   depth = @outer.size
   if any n in 0..=before.outer.size { before.view_at(n).group == group } {
-    return @view.group == group and @keeps_views(before, depth)
+    return @view.group == group and @keeps_views_down_to(depth, before)
   }
 
   @view.group == group
     and @view.row == members
     and @view.first == 0
-    and @keeps_views(before, depth - 1)
+    and @keeps_views_down_to(depth - 1, before)
     and before.view_at(depth - 1).row.has(group)
     and every n in depth..=before.outer.size { not before.view_at(n).row.has(group) }
 }
 
 // Whether the innermost open group, if there was one, has been closed.
 pub spec fn Layout.is_close_on(self, before: Layout) -> Bool {
-  @outer.size == max(before.outer.size - 1, 0) and @keeps_views(before, @outer.size)
+  @outer.size == max(before.outer.size - 1, 0) and @keeps_views_down_to(@outer.size, before)
 }
 
 // Whether the same groups are open, and only the innermost view may be at another page.
-pub spec fn Layout.has_groups_of(self, before: Layout) -> Bool {
+pub spec fn Layout.has_only_turned_page(self, before: Layout) -> Bool {
   @outer == before.outer and @view.group == before.view.group and @view.row == before.view.row
 }
 
 // Whether the same groups are open, with the same rows.
-pub spec fn Layout.has_rows_of(self, before: Layout) -> Bool {
+pub spec fn Layout.has_same_rows_open(self, before: Layout) -> Bool {
   @outer.size == before.outer.size
     and @view.group == before.view.group
     and @view.row == before.view.row
@@ -125,7 +126,7 @@ pub spec fn Layout.has_rows_of(self, before: Layout) -> Bool {
 }
 
 // Whether each open view is as far along its row as it was.
-pub spec fn Layout.has_places_of(self, before: Layout) -> Bool {
+pub spec fn Layout.is_as_far_along(self, before: Layout) -> Bool {
   every n in 0..=@outer.size { @view_at(n).first == before.view_at(n).first }
 }
 
@@ -147,14 +148,14 @@ pub spec fn Layout.has_rows_without(self, channel: Int, before: Layout) -> Bool 
 }
 
 // Whether the pins are as they were, apart from those of this channel.
-pub spec fn Layout.has_pins_of(self, before: Layout, removed: Int) -> Bool {
+pub spec fn Layout.has_unpinned_channel(self, channel: Int, before: Layout) -> Bool {
   @pins.size == before.pins.size and every fader, pin in before.pins {
-    @pins[fader] == if pin == removed { none } else { pin }
+    @pins[fader] == if pin == channel { none } else { pin }
   }
 }
 
 // Whether a fader has this pin, and the others have theirs as before.
-spec fn Layout.has_pins_with(self, before: Layout, fader: Int, pin: Int?) -> Bool {
+spec fn Layout.has_set_pin(self, fader: Int, pin: Int?, before: Layout) -> Bool {
   @channel_count == before.channel_count
     and @pins.size == before.pins.size
     and every n, was in before.pins {
@@ -162,10 +163,10 @@ spec fn Layout.has_pins_with(self, before: Layout, fader: Int, pin: Int?) -> Boo
     }
 }
 
-// Whether a channel has been put just before the one that's named, or else last.
-pub spec fn Layout.is_add_on(self, added: Int, named: Int?, before: Layout) -> Bool {
+// Whether a channel has been put just before its successor, or else last.
+pub spec fn Layout.is_add_on(self, added: Int, successor: Int?, before: Layout) -> Bool {
   was = before.order()
-  at = was.find_where(channel => channel == named) else was.size
+  at = was.find_where(channel => channel == successor) else was.size
   @order() == was[..at] + [added] + was[at..]
 }
 
@@ -218,6 +219,7 @@ spec fn can_be_open(group: Int?, mix: Mix) -> Bool {
   mix.strips.get(number) is some(strip) and not strip.is_removed and not strip.members.is_empty()
 }
 
-pub spec fn Layout.has_views_of(self, before: Layout) -> Bool {
+// Whether nothing about any open view has changed.
+pub spec fn Layout.has_identical_views(self, before: Layout) -> Bool {
   @outer == before.outer and @view == before.view
 }
