@@ -146,8 +146,45 @@ pub fn Desk.new(surface: Surface, channels: [Channel]) -> Desk fails Problem {
   Desk { top: surface.top, trust_motors: surface.trust_motors, mix, layout, faders }
 }
 
+pub fn Desk.value(self, channel: Int) -> Value? {
+  if @mix.has(channel) { @mix.strips[channel].value() } else { none }
+}
+
+// A channel's members, in the order that a spill shows them. A plain channel has an empty list.
+pub fn Desk.members(self, channel: Int) -> List<Int>? {
+  if @mix.has(channel) { @mix.strips[channel].members } else { none }
+}
+
+// The number that the next added channel will get. It's also how many values a scene needs.
+pub fn Desk.next_channel(self) -> Int { @mix.strips.size }
+
+pub fn Desk.are_linked(self, a: Int, b: Int) -> Bool {
+  @value(a) is not none and @value(b) is not none and @mix.are_linked(a, b)
+}
+
+// The channel that a fader controls now. It's none for an empty fader, or one that doesn't exist.
+// A held fader may still have a channel that has been removed.
+pub fn Desk.channel_on(self, fader: Int) -> Int? { (try @faders.get(fader)).channel }
+
+pub fn Desk.is_held(self, fader: Int) -> Bool {
+  @faders.get(fader) is some(found) and found.is_held()
+}
+
+pub fn Desk.pinned_to(self, fader: Int) -> Int? { try @layout.pins.get(fader) }
+
+// The group whose members are being shown, if any.
+pub fn Desk.open_group(self) -> Int? { @layout.open_group() }
+
+pub fn Desk.page(self) -> Int { @layout.page() }
+
+pub fn Desk.page_count(self) -> Int { @layout.page_count() }
+
 // Applies an event, and returns what has to be sent because of it.
+//
+// Its claims are under the same headings as in README.md's "What's proved".
 pub fn Desk.handle(edit self, event: Event) -> Update fails Problem {
+  // ## Hands
+
   // A fader is held from its touch to its release. It keeps its channel, and its motor is left
   // alone.
   claim if succeeds {
@@ -165,11 +202,84 @@ pub fn Desk.handle(edit self, event: Event) -> Update fails Problem {
     every motor in result.motors { not @is_held(motor.fader) }
   }
 
+  // A fader is expected at its last report or its last motor target, whichever came later.
+  claim if succeeds {
+    every motor in result.motors {
+      @expects(motor.fader, motor.position) and @is_in_place(motor.fader)
+    }
+  }
+
+  claim if succeeds {
+    every fader, was in old @faders {
+      result.motors.any(motor => motor.fader == fader)
+        or @faders[fader].expected
+          == if event is :move(moved, position) and moved == fader {
+            position
+          } else {
+            was.expected
+          }
+    }
+  }
+
+  // A new hold waits for its first report. Unless motors are trusted, that report changes nothing
+  // if it's far off.
+  claim if succeeds and event is :touch(fader) and not (old self).is_held(fader) {
+    @faders[fader].grip is :caught
+  }
+
+  claim if succeeds
+      and event is :move(fader, position)
+      and (old self).is_surprised(fader, position) {
+    result.changes.is_empty()
+  }
+
+  // ## Moves
+
+  // A held fader's report carries on its move, or begins one, or else changes nothing. A move that
+  // began out of place is re-anchored where it runs out of range.
+  claim if succeeds and event is :move(fader, position) and (old self).is_held(fader) {
+    @follows_report(old self, fader, position)
+  }
+
+  // Going back to where a move last began gives its channel the level that the move counts from.
+  claim if succeeds
+      and event is :move(fader, position)
+      and (old @faders)[fader].grip is :moving(anchor)
+      and position == anchor.position {
+    @channel_on(fader) is some(held) and @mix.strips[held].level() == anchor.level
+  }
+
+  // Nothing but its own reports and its release affects a hold, except that a move ends
+  // when something happens to its link, or when it's at an end and another hand takes the lead.
+  claim if succeeds {
+    every fader, was in old @faders {
+      if was.is_held() and not is_report_or_release(event, fader) {
+        @faders[fader].grip
+          == if (old self).ends_move(event, fader, @mix) { :resting } else { was.grip }
+      }
+    }
+  }
+
+  // A small movement never makes a large change.
+  claim if succeeds and event is :move(fader, position) and @channel_on(fader) is some(held) {
+    @mix.is_within(old @mix, held, (position - (old @faders)[fader].expected).abs(), @top)
+  }
+
+  // ## Values
+
   // Only a hand or a change made elsewhere alters a value. Pages, pins, spills and motors never do.
   claim if not (old self).may_change_values(event) {
     (every channel: Int {
       @value(channel) == (old self).value(channel) or (old self).adds_or_removes(event, channel)
     }) and if succeeds { result.changes.is_empty() }
+  }
+
+  // A hand or a single change made elsewhere reaches only its channel and those linked with it.
+  claim if succeeds {
+    every change in result.changes {
+      (old self).channel_moved_by(event) is some(moved)
+        and (old self).are_linked(moved, change.channel)
+    }
   }
 
   // The changes are exactly the values that the caller didn't supply and that are now different.
@@ -198,6 +308,8 @@ pub fn Desk.handle(edit self, event: Event) -> Update fails Problem {
     every channel, value in values { @value(channel) == value or not @has_channel(channel) }
   }
 
+  // ## Trims
+
   // A trim changes no other value, and reports nothing.
   claim if event is :trim(named, _) {
     (every channel: Int {
@@ -210,43 +322,7 @@ pub fn Desk.handle(edit self, event: Event) -> Update fails Problem {
     succeeds and identical(@mix, old @mix)
   }
 
-  // Only an add uses up a number, and its channel is as the caller described it.
-  claim @next_channel() == (old self).next_channel() + Int(succeeds and event is :add(_, _))
-  claim if succeeds and event is :add(channel, _) {
-    @mix.has_as_described((old self).next_channel(), channel)
-  }
-
-  // A channel exists until it's removed, and never again.
-  claim if succeeds {
-    every channel in 0..old @mix.strips.size {
-      @has_channel(channel) == ((old self).has_channel(channel) and event != :remove(channel))
-    }
-  }
-
-  // The caller's description never changes, apart from the labels and members that they change.
-  claim @has_surface_of(old self)
-  claim every channel, was in old @mix.strips {
-    now = @mix.strips[channel]
-    now.low == was.low and now.high == was.high
-  }
-
-  claim if succeeds {
-    every channel, was in old @mix.strips {
-      @mix.strips[channel].members == match event {
-        :regroup(named, members) if named == channel => members[..]
-        :remove(named) if named == channel => []
-        :remove(named) => was.members.filter(member => member != named)
-        else => was.members
-      }
-    }
-  }
-
-  claim if succeeds {
-    every channel, was in old @mix.strips {
-      @mix.strips[channel].label
-        == if event is :rename(named, label) and named == channel { label } else { was.label }
-    }
-  }
+  // ## Links
 
   // Links and their differences don't change unless the event says so.
   claim sets_differences(event) or @has_links_of(old self)
@@ -300,72 +376,82 @@ pub fn Desk.handle(edit self, event: Event) -> Update fails Problem {
     }
   }
 
-  // A hand or a single change made elsewhere reaches only its channel and those linked with it.
+  // ## Channels and groups
+
+  // The caller's description never changes, apart from the labels and members that they change.
+  claim @has_surface_of(old self)
+  claim every channel, was in old @mix.strips {
+    now = @mix.strips[channel]
+    now.low == was.low and now.high == was.high
+  }
+
   claim if succeeds {
-    every change in result.changes {
-      (old self).channel_moved_by(event) is some(moved)
-        and (old self).are_linked(moved, change.channel)
-    }
-  }
-
-  // A small movement never makes a large change.
-  claim if succeeds and event is :move(fader, position) and @channel_on(fader) is some(held) {
-    @mix.is_within(old @mix, held, (position - (old @faders)[fader].expected).abs(), @top)
-  }
-
-  // A new hold waits for its first report. Unless motors are trusted, that report changes nothing
-  // if it's far off.
-  claim if succeeds and event is :touch(fader) and not (old self).is_held(fader) {
-    @faders[fader].grip is :caught
-  }
-
-  claim if succeeds
-      and event is :move(fader, position)
-      and (old self).is_surprised(fader, position) {
-    result.changes.is_empty()
-  }
-
-  // A held fader's report carries on its move, or begins one, or else changes nothing. A move that
-  // began out of place is re-anchored where it runs out of range.
-  claim if succeeds and event is :move(fader, position) and (old self).is_held(fader) {
-    @follows_report(old self, fader, position)
-  }
-
-  // Going back to where a move last began gives its channel the level that the move counts from.
-  claim if succeeds
-      and event is :move(fader, position)
-      and (old @faders)[fader].grip is :moving(anchor)
-      and position == anchor.position {
-    @channel_on(fader) is some(held) and @mix.strips[held].level() == anchor.level
-  }
-
-  // Nothing but its own reports and its release affects a hold, except that a move ends
-  // when something happens to its link, or when it's at an end and another hand takes the lead.
-  claim if succeeds {
-    every fader, was in old @faders {
-      if was.is_held() and not is_report_or_release(event, fader) {
-        @faders[fader].grip
-          == if (old self).ends_move(event, fader, @mix) { :resting } else { was.grip }
+    every channel, was in old @mix.strips {
+      @mix.strips[channel].members == match event {
+        :regroup(named, members) if named == channel => members[..]
+        :remove(named) if named == channel => []
+        :remove(named) => was.members.filter(member => member != named)
+        else => was.members
       }
     }
   }
 
-  // A fader is expected at its last report or its last motor target, whichever came later.
   claim if succeeds {
-    every motor in result.motors {
-      @expects(motor.fader, motor.position) and @is_in_place(motor.fader)
+    every channel, was in old @mix.strips {
+      @mix.strips[channel].label
+        == if event is :rename(named, label) and named == channel { label } else { was.label }
     }
   }
 
+  // Only an add uses up a number, and its channel is as the caller described it.
+  claim @next_channel() == (old self).next_channel() + Int(succeeds and event is :add(_, _))
+  claim if succeeds and event is :add(channel, _) {
+    @mix.has_as_described((old self).next_channel(), channel)
+  }
+
+  // An added channel goes just before the one that's named, or else last. The rest keep their
+  // order.
   claim if succeeds {
-    every fader, was in old @faders {
-      result.motors.any(motor => motor.fader == fader)
-        or @faders[fader].expected
-          == if event is :move(moved, position) and moved == fader {
-            position
-          } else {
-            was.expected
-          }
+    match event {
+      :add(_, before) => @layout.is_add_on((old self).next_channel(), before, old @layout)
+      :remove(gone) => @layout.order() == (old @layout).order().filter(channel => channel != gone)
+      else => @layout.order() == (old @layout).order()
+    }
+  }
+
+  // A channel exists until it's removed, and never again.
+  claim if succeeds {
+    every channel in 0..old @mix.strips.size {
+      @has_channel(channel) == ((old self).has_channel(channel) and event != :remove(channel))
+    }
+  }
+
+  // A group closes if it's removed or left with no members, and the others stay open, in order.
+  // The faders keep their place in each view.
+  claim if succeeds and event is :regroup(_, _) | :add(_, _) | :remove(_) {
+    @layout.keeps_groups(old @layout, @mix) and @layout.keeps_places(old @layout)
+  }
+
+  // Giving a group the members that it already has changes nothing.
+  claim if event is :regroup(group, members)
+      and (old self).has_channel(group)
+      and (old @mix.strips)[group].members == members {
+    succeeds and @mix.strips == old @mix.strips and @layout.has_identical_views(old @layout)
+  }
+
+  // ## Pages, pins and spills
+
+  // A fader that nobody holds takes the channel that the layout gives it.
+  claim if succeeds {
+    every fader in 0..@faders.size {
+      @is_held(fader) or @channel_on(fader) == @layout.channel_for(fader, @layout.start())
+    }
+  }
+
+  // So it never has one that was removed.
+  claim if succeeds {
+    every fader in 0..@faders.size {
+      if not @is_held(fader) and @channel_on(fader) is some(channel) { @has_channel(channel) }
     }
   }
 
@@ -406,42 +492,7 @@ pub fn Desk.handle(edit self, event: Event) -> Update fails Problem {
     }
   }
 
-  // An added channel goes just before the one that's named, or else last. The rest keep their
-  // order.
-  claim if succeeds {
-    match event {
-      :add(_, before) => @layout.is_add_on((old self).next_channel(), before, old @layout)
-      :remove(gone) => @layout.order() == (old @layout).order().filter(channel => channel != gone)
-      else => @layout.order() == (old @layout).order()
-    }
-  }
-
-  // A group closes if it's removed or left with no members, and the others stay open, in order.
-  // The faders keep their place in each view.
-  claim if succeeds and event is :regroup(_, _) | :add(_, _) | :remove(_) {
-    @layout.keeps_groups(old @layout, @mix) and @layout.keeps_places(old @layout)
-  }
-
-  // Giving a group the members that it already has changes nothing.
-  claim if event is :regroup(group, members)
-      and (old self).has_channel(group)
-      and (old @mix.strips)[group].members == members {
-    succeeds and @mix.strips == old @mix.strips and @layout.has_identical_views(old @layout)
-  }
-
-  // A fader that nobody holds takes the channel that the layout gives it.
-  claim if succeeds {
-    every fader in 0..@faders.size {
-      @is_held(fader) or @channel_on(fader) == @layout.channel_for(fader, @layout.start())
-    }
-  }
-
-  // So it never has one that was removed.
-  claim if succeeds {
-    every fader in 0..@faders.size {
-      if not @is_held(fader) and @channel_on(fader) is some(channel) { @has_channel(channel) }
-    }
-  }
+  // ## Motors and labels
 
   // Whatever is sent is right, and is recorded.
   claim if succeeds {
@@ -471,6 +522,8 @@ pub fn Desk.handle(edit self, event: Event) -> Update fails Problem {
         or (event is not :refresh and was.label is some(sent) and @is_labeled(fader, sent))
     }
   }
+
+  // ## Refusals
 
   // An event is refused only for a good reason, and then nothing has changed.
   claim succeeds == (old self).accepts(event)
@@ -506,39 +559,6 @@ pub fn Desk.handle(edit self, event: Event) -> Update fails Problem {
 
   @update_surface(changes)
 }
-
-pub fn Desk.value(self, channel: Int) -> Value? {
-  if @mix.has(channel) { @mix.strips[channel].value() } else { none }
-}
-
-// A channel's members, in the order that a spill shows them. A plain channel has an empty list.
-pub fn Desk.members(self, channel: Int) -> List<Int>? {
-  if @mix.has(channel) { @mix.strips[channel].members } else { none }
-}
-
-// The number that the next added channel will get. It's also how many values a scene needs.
-pub fn Desk.next_channel(self) -> Int { @mix.strips.size }
-
-pub fn Desk.are_linked(self, a: Int, b: Int) -> Bool {
-  @value(a) is not none and @value(b) is not none and @mix.are_linked(a, b)
-}
-
-// The channel that a fader controls now. It's none for an empty fader, or one that doesn't exist.
-// A held fader may still have a channel that has been removed.
-pub fn Desk.channel_on(self, fader: Int) -> Int? { (try @faders.get(fader)).channel }
-
-pub fn Desk.is_held(self, fader: Int) -> Bool {
-  @faders.get(fader) is some(found) and found.is_held()
-}
-
-pub fn Desk.pinned_to(self, fader: Int) -> Int? { try @layout.pins.get(fader) }
-
-// The group whose members are being shown, if any.
-pub fn Desk.open_group(self) -> Int? { @layout.open_group() }
-
-pub fn Desk.page(self) -> Int { @layout.page() }
-
-pub fn Desk.page_count(self) -> Int { @layout.page_count() }
 
 fn Desk.checked_fader(self, fader: Int) -> Int fails Problem {
   if not 0 <= fader < @faders.size { fail :no_such_fader(fader) }
