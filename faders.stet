@@ -9,7 +9,11 @@ pub module
 // A crash would stop a show, so every index and sum is proved safe.
 must only panic explicitly
 
-part src/lemmas, src/terms
+part src/lemmas
+
+// The terms that the claims are written in, by topic. They are never compiled.
+part src/terms/hands, src/terms/moves, src/terms/values, src/terms/trims, src/terms/links
+part src/terms/channels, src/terms/motors, src/terms/refusals
 
 import ./src/fader as physical { Fader, end_moves, position_of }
 import ./src/layout { Layout, removal_keeps_views_right }
