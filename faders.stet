@@ -13,7 +13,7 @@ part src/lemmas
 
 // The terms that the claims are written in, by topic. They are never compiled.
 part src/terms/hands, src/terms/moves, src/terms/values, src/terms/trims, src/terms/links
-part src/terms/channels, src/terms/motors, src/terms/refusals
+part src/terms/channels, src/terms/pages, src/terms/motors, src/terms/refusals
 
 import ./src/fader as physical { Fader, end_moves, position_of }
 import ./src/layout { Layout, removal_keeps_views_right }
@@ -191,39 +191,13 @@ pub fn Desk.handle(edit self, event: Event) -> Update fails Problem {
 
   // A fader is held from its touch to its release. It keeps its channel, and its motor is left
   // alone.
-  claim if succeeds {
-    every fader in 0..@faders.size {
-      @is_held(fader)
-        == (event == :touch(fader) or ((old self).is_held(fader) and event != :release(fader)))
-    }
-  }
-
-  claim every fader in 0..@faders.size {
-    if @is_held(fader) { @channel_on(fader) == (old self).channel_on(fader) }
-  }
-
-  claim if succeeds {
-    every motor in result.motors { not @is_held(motor.fader) }
-  }
+  claim if succeeds { @has_holds_after(old self, event) }
+  claim @keeps_held_channels(old self)
+  claim if succeeds { result.motors.all(motor => not @is_held(motor.fader)) }
 
   // A fader is expected at its last report or its last motor target, whichever came later.
-  claim if succeeds {
-    every motor in result.motors {
-      @expects(motor.fader, motor.position) and @is_in_place(motor.fader)
-    }
-  }
-
-  claim if succeeds {
-    every fader, was in old @faders {
-      result.motors.any(motor => motor.fader == fader)
-        or @faders[fader].expected
-          == if event is :move(moved, position) and moved == fader {
-            position
-          } else {
-            was.expected
-          }
-    }
-  }
+  claim if succeeds { @expects_targets(result) }
+  claim if succeeds { @expects_last_reports(old self, event, result) }
 
   // A new hold waits for its first report. Unless motors are trusted, that report changes nothing
   // if it's far off.
@@ -245,85 +219,56 @@ pub fn Desk.handle(edit self, event: Event) -> Update fails Problem {
     @follows_report(old self, fader, position)
   }
 
-  // Going back to where a move last began gives its channel the level that the move counts from.
-  claim if succeeds
-      and event is :move(fader, position)
-      and (old @faders)[fader].grip is :moving(anchor)
-      and position == anchor.position {
-    @channel_on(fader) is some(held) and @mix.strips[held].level() == anchor.level
-  }
-
-  // Nothing but its own reports and its release affects a hold, except that a move ends
-  // when something happens to its link, or when it's at an end and another hand takes the lead.
-  claim if succeeds {
-    every fader, was in old @faders {
-      if was.is_held() and not is_report_or_release(event, fader) {
-        @faders[fader].grip
-          == if (old self).ends_move(event, fader, @mix) { :resting } else { was.grip }
-      }
-    }
+  // Going back to a move's anchor gives its channel the level that the move counts from.
+  claim if succeeds and event is :move(fader, position) {
+    @returns_to_anchor(old self, fader, position)
   }
 
   // A small movement never makes a large change.
-  claim if succeeds and event is :move(fader, position) and @channel_on(fader) is some(held) {
-    @mix.is_within(old @mix, held, (position - (old @faders)[fader].expected).abs(), @top)
+  claim if succeeds and event is :move(fader, position) {
+    @is_in_proportion(old self, fader, position)
   }
+
+  // Nothing but its own reports and its release affects a hold, except that a move ends when
+  // something happens to its link, or when it's at an end and another hand takes the lead.
+  claim if succeeds { @keeps_other_grips(old self, event) }
 
   // ## Values
 
   // Only a hand or a change made elsewhere alters a value. Pages, pins, spills and motors never do.
   claim if not (old self).may_change_values(event) {
-    (every channel: Int {
-      @value(channel) == (old self).value(channel) or (old self).adds_or_removes(event, channel)
-    }) and if succeeds { result.changes.is_empty() }
+    @keeps_values(old self, event) and if succeeds { result.changes.is_empty() }
   }
 
-  // A hand or a single change made elsewhere reaches only its channel and those linked with it.
-  claim if succeeds {
-    every change in result.changes {
-      (old self).channel_moved_by(event) is some(moved)
-        and (old self).are_linked(moved, change.channel)
-    }
-  }
+  // A hand or a set reaches only its channel and those linked with it.
+  claim if succeeds { (old self).reaches_only_link(event, result) }
 
-  // The changes are exactly the values that the caller didn't supply and that are now different.
-  claim if succeeds {
-    every change in result.changes {
-      @value(change.channel) == change.value
-        and (old self).value(change.channel) != change.value
-        and not supplies(event, change.channel)
-    }
-  }
-
-  claim if succeeds {
-    every channel in 0..@mix.strips.size {
-      @value(channel) == (old self).value(channel)
-        or supplies(event, channel)
-        or (old self).adds_or_removes(event, channel)
-        or result.changes.any(change => change.channel == channel)
-    }
-  }
-
+  // A channel takes the value that the caller supplies.
   claim if succeeds and event is :set(channel, value) | :trim(channel, value) {
     @value(channel) == value
   }
 
-  claim if succeeds and event is :recall(values) {
-    every channel, value in values { @value(channel) == value or not @has_channel(channel) }
-  }
+  claim if succeeds and event is :recall(values) { @shows_scene(values) }
+
+  // The changes are exactly the values that the caller didn't supply and that are now different.
+  claim if succeeds { @reports_only_changes(old self, event, result) }
+  claim if succeeds { @reports_every_change(old self, event, result) }
 
   // ## Trims
 
   // A trim changes no other value, and reports nothing.
   claim if event is :trim(named, _) {
-    (every channel: Int {
-      channel == named or @value(channel) == (old self).value(channel)
-    }) and if succeeds { result.changes.is_empty() }
+    @keeps_other_values(old self, named) and if succeeds { result.changes.is_empty() }
   }
 
   // One to the value that the channel has changes nothing, even what a limit is hiding.
   claim if event is :trim(channel, value) and (old self).value(channel) == value {
     succeeds and identical(@mix, old @mix)
+  }
+
+  // After any other, the channel's differences count from its new value.
+  claim if succeeds and event is :trim(channel, value) and (old self).value(channel) != value {
+    @level(channel) == value
   }
 
   // ## Links
@@ -333,79 +278,23 @@ pub fn Desk.handle(edit self, event: Event) -> Update fails Problem {
 
   // The channels that a link or an unlink names are then linked with each other and with no others.
   // One that's removed is linked with none. The rest stay linked as they were.
-  claim if succeeds {
-    every a in 0..old @mix.strips.size {
-      every b in 0..old @mix.strips.size {
-        @are_linked(a, b)
-          == if relinks(event, a) or relinks(event, b) {
-            relinks(event, a) and relinks(event, b) and event is not :remove(_)
-          } else {
-            (old self).are_linked(a, b)
-          }
-      }
-    }
-  }
+  claim if succeeds { @has_partners_after(old self, event) }
 
   // Channels that stay linked with each other keep their exact difference, whatever the event,
   // unless it gives their link the differences that show, or is a trim that changes one of the two.
-  claim every a in 0..@mix.strips.size {
-    every b in 0..@mix.strips.size {
-      if (old self).are_linked(a, b)
-          and @are_linked(a, b)
-          and not (old self).takes_shown_differences(event, a)
-          and not (old self).is_trimmed(event, a)
-          and not (old self).is_trimmed(event, b) {
-        @difference(a, b) == (old self).difference(a, b)
-      }
-    }
-  }
+  claim @keeps_differences(old self, event)
 
   // A link keeps what a limit is hiding. An unlink forgets it, and so does a scene that changes a
-  // value in the link, or a trim that has no room. A trimmed channel's differences count from its
-  // new value. Every channel outside its link keeps the value that its differences are measured
-  // from.
-  claim if succeeds {
-    every channel, was in old @mix.strips {
-      if event is :link(channels) and channels.has(channel) {
-        @mix.strips[channel].level() == (old self).joining_level(channels, channel)
-      } else if relinks(event, channel) or (old self).takes_shown_differences(event, channel) {
-        @mix.strips[channel].base == @mix.strips[channel].value()
-          and @mix.strips[channel].shift == 0
-      } else if (old self).is_link_trimmed(event, channel) {
-        not (old self).is_trimmed(event, channel)
-          or @mix.strips[channel].level() == @mix.strips[channel].value()
-      } else {
-        @mix.strips[channel].base == was.base
-      }
-    }
-  }
+  // value in the link, or a trim that has no room.
+  claim if succeeds { @has_bases_after(old self, event) }
 
   // ## Channels and groups
 
   // The caller's description never changes, apart from the labels and members that they change.
   claim @has_surface_of(old self)
-  claim every channel, was in old @mix.strips {
-    now = @mix.strips[channel]
-    now.low == was.low and now.high == was.high
-  }
-
-  claim if succeeds {
-    every channel, was in old @mix.strips {
-      @mix.strips[channel].members == match event {
-        :regroup(named, members) if named == channel => members[..]
-        :remove(named) if named == channel => []
-        :remove(named) => was.members.filter(member => member != named)
-        else => was.members
-      }
-    }
-  }
-
-  claim if succeeds {
-    every channel, was in old @mix.strips {
-      @mix.strips[channel].label
-        == if event is :rename(named, label) and named == channel { label } else { was.label }
-    }
-  }
+  claim @keeps_ranges(old self)
+  claim if succeeds { @has_members_after(old self, event) }
+  claim if succeeds { @has_names_after(old self, event) }
 
   // Only an add uses up a number, and its channel is as the caller described it.
   claim @next_channel() == (old self).next_channel() + Int(succeeds and event is :add(_, _))
@@ -413,22 +302,11 @@ pub fn Desk.handle(edit self, event: Event) -> Update fails Problem {
     @mix.has_as_described((old self).next_channel(), channel)
   }
 
-  // An added channel goes just before the one that's named, or else last. The rest keep their
-  // order.
-  claim if succeeds {
-    match event {
-      :add(_, before) => @layout.is_add_on((old self).next_channel(), before, old @layout)
-      :remove(gone) => @layout.order() == (old @layout).order().filter(channel => channel != gone)
-      else => @layout.order() == (old @layout).order()
-    }
-  }
+  // It goes just before the one that's named, or else last. The rest keep their order.
+  claim if succeeds { @has_order_after(old self, event) }
 
   // A channel exists until it's removed, and never again.
-  claim if succeeds {
-    every channel in 0..old @mix.strips.size {
-      @has_channel(channel) == ((old self).has_channel(channel) and event != :remove(channel))
-    }
-  }
+  claim if succeeds { @has_channels_after(old self, event) }
 
   // A group closes if it's removed or left with no members, and the others stay open, in order.
   // The faders keep their place in each view.
@@ -437,95 +315,39 @@ pub fn Desk.handle(edit self, event: Event) -> Update fails Problem {
   }
 
   // Giving a group the members that it already has changes nothing.
-  claim if event is :regroup(group, members)
-      and (old self).has_channel(group)
-      and (old @mix.strips)[group].members == members {
+  claim if event is :regroup(group, members) and (old self).members(group) == members {
     succeeds and @mix.strips == old @mix.strips and @layout.has_identical_views(old @layout)
   }
 
   // ## Pages, pins and spills
 
-  // A fader that nobody holds takes the channel that the layout gives it.
-  claim if succeeds {
-    every fader in 0..@faders.size {
-      @is_held(fader) or @channel_on(fader) == @layout.channel_for(fader, @layout.start())
-    }
-  }
-
-  // So it never has one that was removed.
-  claim if succeeds {
-    every fader in 0..@faders.size {
-      if not @is_held(fader) and @channel_on(fader) is some(channel) { @has_channel(channel) }
-    }
-  }
+  // A fader that nobody holds takes the channel that the layout gives it, and so never has one that
+  // was removed.
+  claim if succeeds { @follows_layout() }
+  claim if succeeds { @shows_no_removed_channel() }
 
   // Only a pin or an unpin of that fader changes a pin, or the removal of its channel.
-  claim if succeeds {
-    every fader in 0..@faders.size {
-      @pinned_to(fader) == match event {
-        :pin(named, channel) if named == fader => channel
-        :unpin(named) if named == fader => none
-        :remove(channel) if (old self).pinned_to(fader) == channel => none
-        else => (old self).pinned_to(fader)
-      }
-    }
-  }
+  claim if succeeds { @has_pins_after(old self, event) }
 
   // While the channels and groups stay the same, only a spill or its closing changes which groups
   // are open, and only a page button turns a page, or an unpin that goes back to its channel's
   // place.
-  claim if succeeds {
-    match event {
-      :spill(group) => @layout.is_spill_on(group, @mix.strips[group].members, old @layout)
-      :close_spill => @layout.is_close_on(old @layout)
-      :next_page | :previous_page | :go_to_page(_) => @layout.has_only_turned_page(old @layout)
-      :pin(_, _) => @layout.has_same_rows_open(old @layout) and @layout.is_as_far_along(old @layout)
-      :unpin(fader) =>
-        @layout.has_same_rows_open(old @layout) and @layout.is_unpin_on(fader, old @layout)
-      :regroup(_, _) | :add(_, _) | :remove(_) => true
-      else => @layout.has_identical_views(old @layout)
-    }
-  }
-
-  claim if succeeds {
-    match event {
-      :go_to_page(page) => @layout.is_at_page(page)
-      :next_page => @layout.is_next_page_on(old @layout)
-      :previous_page => @layout.is_previous_page_on(old @layout)
-      else => true
-    }
-  }
+  claim if succeeds { @has_views_after(old self, event) }
+  claim if succeeds { @has_page_after(old self, event) }
 
   // ## Motors and labels
 
   // Whatever is sent is right, and is recorded.
   claim if succeeds {
-    every motor in result.motors { @is_driven_to(motor.fader, motor.position) }
+    result.motors.all(motor => @is_driven_to(motor.fader, motor.position))
   }
 
-  claim if succeeds {
-    every label in result.labels { @is_labeled(label.fader, label) }
-  }
+  claim if succeeds { result.labels.all(label => @is_labeled(label.fader, label)) }
 
   // A free fader's motor command and any fader's label are left out only if the record already had
   // them right, and this isn't a refresh. A release or a change of channel always sends the motor.
-  claim if succeeds {
-    every fader, was in old @faders {
-      @is_held(fader)
-        or result.motors.any(motor => motor.fader == fader)
-        or (event is not :refresh
-          and @channel_on(fader) == was.channel
-          and was.grip is :free(some(sent))
-          and @is_driven_to(fader, sent))
-    }
-  }
-
-  claim if succeeds {
-    every fader, was in old @faders {
-      result.labels.any(label => label.fader == fader)
-        or (event is not :refresh and was.label is some(sent) and @is_labeled(fader, sent))
-    }
-  }
+  claim if succeeds { @sends_due_motors(old self, event, result) }
+  claim if succeeds { @sends_due_labels(old self, event, result) }
 
   // ## Refusals
 
@@ -587,11 +409,7 @@ fn Desk.move(edit self, number: Int, position: Int) -> List<Change> fails Proble
     }) and (@is_held(number) or @faders[number].grip == (old @faders)[number].grip)
   }
 
-  claim if succeeds
-      and (old @faders)[number].grip is :moving(anchor)
-      and position == anchor.position {
-    @channel_on(number) is some(held) and @mix.strips[held].level() == anchor.level
-  }
+  claim if succeeds { @returns_to_anchor(old self, number, position) }
 
   claim if succeeds {
     every n, was in old @faders {
@@ -613,9 +431,7 @@ fn Desk.move(edit self, number: Int, position: Int) -> List<Change> fails Proble
     }
   }
 
-  claim if succeeds and @faders[number].channel is some(held) {
-    @mix.is_within(old @mix, held, (position - (old @faders)[number].expected).abs(), @top)
-  }
+  claim if succeeds { @is_in_proportion(old self, number, position) }
 
   if not 0 <= position <= @top { fail :position_out_of_range(number, position) }
 
@@ -691,9 +507,7 @@ fn Desk.recall(edit self, values: [Int]) fails Problem {
   claim if succeeds { @has_moves_of(old self, :recall(values)) }
   claim @has_holds_of(old self)
   claim if succeeds { @mix.is_scene_on(values, old @mix) }
-  claim if succeeds {
-    every channel, value in values { @value(channel) == value or not @has_channel(channel) }
-  }
+  claim if succeeds { @shows_scene(values) }
 
   links = @mix.recall(values)
   end_moves(edit @faders, :scene(links), @mix, @top)

@@ -2,6 +2,35 @@
 
 part of faders
 
+// Whether just the fader that was touched, and those that were held and not released, are held.
+spec fn Desk.has_holds_after(self, before: Desk, event: Event) -> Bool {
+  every fader in 0..@faders.size {
+    @is_held(fader)
+      == (event == :touch(fader) or (before.is_held(fader) and event != :release(fader)))
+  }
+}
+
+spec fn Desk.keeps_held_channels(self, before: Desk) -> Bool {
+  every fader in 0..@faders.size {
+    if @is_held(fader) { @channel_on(fader) == before.channel_on(fader) }
+  }
+}
+
+// Whether each fader whose motor was sent somewhere is expected there, and so is in place.
+spec fn Desk.expects_targets(self, update: Update) -> Bool {
+  every motor in update.motors {
+    @expects(motor.fader, motor.position) and @is_in_place(motor.fader)
+  }
+}
+
+// Whether each of the others is expected where it has just reported, or else where it was before.
+spec fn Desk.expects_last_reports(self, before: Desk, event: Event, update: Update) -> Bool {
+  every fader, was in before.faders {
+    last = if event is :move(moved, position) and moved == fader { position } else { was.expected }
+    update.motors.any(motor => motor.fader == fader) or @expects(fader, last)
+  }
+}
+
 spec fn Desk.has_holds_of(self, other: Desk) -> Bool {
   @faders.size == other.faders.size and every number, was in other.faders {
     @faders[number].is_held() == was.is_held() and @faders[number].channel == was.channel

@@ -18,6 +18,53 @@ spec fn Desk.has_links_of(self, other: Desk) -> Bool {
   }
 }
 
+// Whether the channels that the event relinks are linked with each other alone, unless it removes
+// them, and the rest are linked as they were.
+spec fn Desk.has_partners_after(self, before: Desk, event: Event) -> Bool {
+  every a in 0..before.mix.strips.size {
+    every b in 0..before.mix.strips.size {
+      @are_linked(a, b)
+        == if relinks(event, a) or relinks(event, b) {
+          relinks(event, a) and relinks(event, b) and event is not :remove(_)
+        } else {
+          before.are_linked(a, b)
+        }
+    }
+  }
+}
+
+// Whether any two channels that stay linked have the same difference, unless the event gives them a
+// new one.
+spec fn Desk.keeps_differences(self, before: Desk, event: Event) -> Bool {
+  every a in 0..@mix.strips.size {
+    every b in 0..@mix.strips.size {
+      if before.are_linked(a, b)
+          and @are_linked(a, b)
+          and not before.takes_shown_differences(event, a)
+          and not before.is_trimmed(event, a)
+          and not before.is_trimmed(event, b) {
+        @difference(a, b) == before.difference(a, b)
+      }
+    }
+  }
+}
+
+// Whether each channel's differences are measured from the right value. A link's channels have
+// their joining levels, those that forget what was hidden start from what shows, and the rest keep
+// their bases, unless their link is trimmed.
+spec fn Desk.has_bases_after(self, before: Desk, event: Event) -> Bool {
+  @mix.strips.size >= before.mix.strips.size and every channel, was in before.mix.strips {
+    now = @mix.strips[channel]
+    if event is :link(channels) and channels.has(channel) {
+      now.level() == before.joining_level(channels, channel)
+    } else if relinks(event, channel) or before.takes_shown_differences(event, channel) {
+      now.base == now.value() and now.shift == 0
+    } else {
+      now.base == was.base or before.is_link_trimmed(event, channel)
+    }
+  }
+}
+
 pub spec fn Desk.is_alone(self, channel: Int) -> Bool {
   every n in 0..@mix.strips.size { n == channel or not @are_linked(n, channel) }
 }

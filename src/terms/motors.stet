@@ -30,3 +30,24 @@ pub spec fn Desk.is_driven_to(self, fader: Int, position: Int) -> Bool {
 pub spec fn Desk.is_labeled(self, fader: Int, label: Label) -> Bool {
   @faders.get(fader) is some(found) and found.label == label and @is_right_label(fader, label)
 }
+
+// Whether each free fader's motor is sent, unless it had already been sent to the right position
+// for the same channel, and this isn't a refresh.
+spec fn Desk.sends_due_motors(self, before: Desk, event: Event, update: Update) -> Bool {
+  every fader, was in before.faders {
+    @is_held(fader)
+      or update.motors.any(motor => motor.fader == fader)
+      or (event is not :refresh
+        and @channel_on(fader) == was.channel
+        and was.grip is :free(some(sent))
+        and @is_driven_to(fader, sent))
+  }
+}
+
+// The same for each fader's label, whether or not it's held.
+spec fn Desk.sends_due_labels(self, before: Desk, event: Event, update: Update) -> Bool {
+  every fader, was in before.faders {
+    update.labels.any(label => label.fader == fader)
+      or (event is not :refresh and was.label is some(sent) and @is_labeled(fader, sent))
+  }
+}

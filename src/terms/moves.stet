@@ -37,6 +37,7 @@ pub spec fn Desk.takes_lead(self, event: Event, fader: Int) -> Bool {
     and @are_linked(held, channel)
 }
 
+// Whether a held fader's report has carried on, begun or re-anchored its move, or changed nothing.
 spec fn Desk.follows_report(self, before: Desk, fader: Int, position: Int) -> Bool {
   was = before.faders.get(fader) else return false
   now = @faders.get(fader) else return false
@@ -59,6 +60,23 @@ spec fn Desk.follows_report(self, before: Desk, fader: Int, position: Int) -> Bo
   }
 
   now.grip is :resting and identical(@mix, before.mix)
+}
+
+// Whether the held channel has its anchor's level, if this report took its fader back to the
+// anchor.
+spec fn Desk.returns_to_anchor(self, before: Desk, fader: Int, position: Int) -> Bool {
+  was = before.faders.get(fader) else return false
+  if was.grip is :moving(anchor) and position == anchor.position {
+    @channel_on(fader) is some(held) and @level(held) == anchor.level
+  }
+}
+
+// Whether no value has changed by more than the steps to this report allow.
+spec fn Desk.is_in_proportion(self, before: Desk, fader: Int, position: Int) -> Bool {
+  was = before.faders.get(fader) else return false
+  if @channel_on(fader) is some(held) {
+    @mix.is_within(before.mix, held, (position - was.expected).abs(), @top)
+  }
 }
 
 // Whether the fader has a move under way that began from where it and its link's values were
@@ -119,6 +137,16 @@ pub spec fn is_report_or_release(event: Event, fader: Int) -> Bool {
   (event is :move(moved, _) and moved == fader) or event == :release(fader)
 }
 
+// Whether each held fader that didn't report or let go has the same grip, unless its move was
+// ended.
+spec fn Desk.keeps_other_grips(self, before: Desk, event: Event) -> Bool {
+  @faders.size == before.faders.size and every fader, was in before.faders {
+    if was.is_held() and not is_report_or_release(event, fader) {
+      @faders[fader].grip == if before.ends_move(event, fader, @mix) { :resting } else { was.grip }
+    }
+  }
+}
+
 // Whether the fader has a move under way that this event ends, given the channels as they are after
 // it.
 spec fn Desk.ends_move(self, event: Event, fader: Int, after: Mix) -> Bool {
@@ -128,7 +156,6 @@ spec fn Desk.ends_move(self, event: Event, fader: Int, after: Mix) -> Bool {
   was = @mix.strips.get(held) else return false
   now = after.strips.get(held) else return false
 
-  // The level is the value, and how far it is beyond a limit.
   is_upset = now.level() != was.level() or after.is_stranded(held, anchor.level)
   match event {
     :move(_, _) => @takes_lead(event, fader)

@@ -2,6 +2,12 @@
 
 part of faders
 
+spec fn Desk.keeps_other_values(self, before: Desk, trimmed: Int) -> Bool {
+  every channel: Int {
+    channel == trimmed or @value(channel) == before.value(channel)
+  }
+}
+
 // Whether the event is a trim that changes this channel's value.
 spec fn Desk.is_trimmed(self, event: Event, channel: Int) -> Bool {
   event is :trim(named, value) and named == channel and @value(channel) != value
