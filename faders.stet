@@ -452,9 +452,28 @@ fn Desk.begin_move(edit self, number: Int, channel: Int, from: Position) -> List
   proved require @faders[number].channel == channel and @mix.has(channel)
   proved require from <= @top and from != @faders[number].expected
 
+  claim if not (old self).is_in_place_at(number, from) and @has_run_out(number, from) {
+    @is_moving_from_here(number)
+  } else {
+    @is_anchored_at(old self, number, from)
+  }
+
   end_moves(edit @faders, :other_hand(channel), @mix, @top)
   anchor = @mix.begin_move(channel, from, @top)
-  @faders[number].follow_hand(channel, anchor, edit @mix, @top)
+  changes = @faders[number].follow_hand(channel, anchor, edit @mix, @top)
+
+  // This move is sound, and any other is in another link, which hasn't changed.
+  prove @mix.is_shift_of(old @mix, channel)
+  prove @faders[number].is_in_step(@mix, @top) and @faders[number].has_follower(@mix)
+  prove every n, fader in @faders {
+    if n != number and fader.grip is :moving(_) {
+      identical(fader, (old @faders)[n])
+        and fader.channel is some(own)
+        and identical(@mix.strips[own], (old @mix.strips)[own])
+    }
+  }
+
+  changes
 }
 
 fn Desk.set(edit self, channel: Int, value: Int) -> List<Change> fails Problem {

@@ -54,19 +54,23 @@ pub fn Strip.value(self) -> Value {
   @level().clamp(@low, @high)
 }
 
-// How far it has been pushed beyond a limit, which is negative below its range.
-fn Strip.overshoot(self) -> Int { @level() - @value() }
+// How far a channel has been pushed beyond a limit, which is negative below its range.
+type Overshoot = Int where -(1 << 33) < it < 1 << 33
+
+fn Strip.overshoot(self) -> Overshoot { @level() - @value() }
 
 // The *slack* of some linked channels is the overshoot of the one that's nearest its range, so it's
 // 0 unless they are all beyond a limit. Bringing them back by that much puts the nearest just at
 // its limit, and changes no value. This returns the slack of this channel and others that have
 // `slack`.
-fn Strip.slack_with(self, slack: Int) -> Int {
+fn Strip.slack_with(self, slack: Overshoot) -> Overshoot {
   if @overshoot().abs() < slack.abs() { @overshoot() } else { slack }
 }
 
 // Gives it a level, in a link that has this shift.
 fn Strip.rebase(edit self, level: Int, shift: Shift) {
+  proved require @low <= level - shift <= @high
+
   @base = level - shift
   @shift = shift
 }
@@ -230,7 +234,7 @@ fn Mix.joiners(self, channels: [Int]) -> List<Joiner> {
       and joiner.level == @joining_level(channels, joiner.channel)
   }
 
-  var slacks = Map<Int, Int>()
+  var slacks = Map<Int, Overshoot>()
   for at, channel in channels {
     invariant every n in channels[..at] {
       slacks.get(@strips[n].link) is some(slack) and slack.abs() <= @strips[n].overshoot().abs()
@@ -297,15 +301,39 @@ pub fn Mix.trim(edit self, channel: Int, value: Int) fails Problem {
 }
 
 // How far some linked channels are beyond a limit. That of the nearest is their slack.
-data Overshoots { nearest: Int, furthest: Int }
+data Overshoots { nearest: Overshoot, furthest: Overshoot }
 
 // Those of the other channels in this one's link, or its own if it's alone.
 fn Mix.partner_overshoots(self, channel: Int) -> Overshoots {
   proved require fits(channel, @strips.size)
 
+  claim if any n in 0..@strips.size { @are_partners(channel, n) } {
+    @has_partner_at(channel, result.nearest) and @has_partner_at(channel, result.furthest)
+  } else {
+    result.nearest == @strips[channel].overshoot() and result.furthest == result.nearest
+  }
+
+  claim every n, strip in @strips {
+    if @are_partners(channel, n) {
+      result.nearest.abs() <= strip.overshoot().abs() <= result.furthest.abs()
+    }
+  }
+
   own = @strips[channel]
-  var nearest: Int? = none, furthest = 0
+  var nearest: Overshoot? = none, furthest: Overshoot = 0
   for n, strip in @strips {
+    invariant if nearest is some(slack) {
+      @has_partner_at(channel, slack) and @has_partner_at(channel, furthest)
+    } else {
+      furthest == 0
+    }
+
+    invariant every m, seen in @strips[..n] {
+      if @are_partners(channel, m) {
+        nearest is some(slack) and slack.abs() <= seen.overshoot().abs() <= furthest.abs()
+      }
+    }
+
     if n == channel or strip.link != own.link { continue }
     nearest = strip.slack_with(nearest else strip.overshoot())
     if strip.overshoot().abs() > furthest.abs() { furthest = strip.overshoot() }
@@ -671,6 +699,11 @@ pub spec fn Mix.are_partners(self, a: Int, b: Int) -> Bool {
     and @strips.get(a) is some(one)
     and @strips.get(b) is some(other)
     and one.link == other.link
+}
+
+// Whether one of this channel's partners has this overshoot.
+spec fn Mix.has_partner_at(self, channel: Int, overshoot: Int) -> Bool {
+  any n, strip in @strips { @are_partners(channel, n) and strip.overshoot() == overshoot }
 }
 
 // Whether nothing has changed but the shift of this channel's link.

@@ -19,6 +19,7 @@ pub type Cause =
   // This channel has left its link, and is about to be removed.
   | removal(channel: Int)
 
+// Ends each move that can't go on after what has happened.
 pub fn end_moves(edit faders: [Fader], cause: Cause, mix: Mix, top: Position) {
   proved require cause.fits(mix)
   proved require every fader in faders { fader.has_valid_move(mix, top) }
@@ -85,8 +86,11 @@ pub fn Fader.follow_hand(
   edit mix: Mix,
   top: Position,
 ) -> List<Change> {
-  proved require fits(channel, mix.strips.size) and not mix.is_stranded(channel, anchor.level)
+  proved require @channel == channel and mix.has(channel)
+  proved require not mix.is_stranded(channel, anchor.level)
   proved require @expected <= top and anchor.position <= top and top >= 1
+
+  claim @is_in_step(mix, top) and @has_follower(mix)
 
   changes = mix.follow(channel, anchor, @expected, top)
   @grip = :moving(mix.strips[channel].anchor_after(anchor, @expected, top))

@@ -43,7 +43,11 @@ pub spec fn Desk.expects(self, fader: Int, position: Int) -> Bool {
 
 // Whether the fader is expected just where its motor would be sent, even if two steps are as near.
 pub spec fn Desk.is_in_place(self, fader: Int) -> Bool {
-  @faders.get(fader) is some(found) and found.expected == position_of(found.channel, @mix, @top)
+  @faders.get(fader) is some(found) and @is_in_place_at(fader, found.expected)
+}
+
+spec fn Desk.is_in_place_at(self, fader: Int, position: Int) -> Bool {
+  @faders.get(fader) is some(found) and position == position_of(found.channel, @mix, @top)
 }
 
 // Whether this is more than a hundredth of the travel from where the fader is expected.

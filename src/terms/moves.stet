@@ -82,14 +82,18 @@ spec fn Desk.is_in_proportion(self, before: Desk, fader: Int, position: Int) -> 
 // Whether the fader has a move under way that began from where it and its link's values were
 // before, less any gap to the end of the range.
 pub spec fn Desk.is_moving_from(self, before: Desk, fader: Int) -> Bool {
-  was = before.faders.get(fader) else return false
-  channel = was.channel else return false
+  before.faders.get(fader) is some(was) and @is_anchored_at(before, fader, was.expected)
+}
+
+// The same, for a fader that was at `start`.
+spec fn Desk.is_anchored_at(self, before: Desk, fader: Int, start: Int) -> Bool {
+  channel = before.channel_on(fader) else return false
   @faders.get(fader) is some(now)
     and now.channel == channel
     and now.grip is :moving(anchor)
-    and anchor.position == was.expected
-    and anchor.is_out_of_place == not before.is_in_place(fader)
-    and before.mix.has_values_at(channel, anchor.level + before.gap_to_end(fader))
+    and anchor.position == start
+    and anchor.is_out_of_place == not before.is_in_place_at(fader, start)
+    and before.mix.has_values_at(channel, anchor.level + before.gap_at(fader, start))
 }
 
 // Whether the fader has a move under way that begins where it and its link's values are now.
@@ -100,11 +104,16 @@ spec fn Desk.is_moving_from_here(self, fader: Int) -> Bool {
 // How far the fader's channel is above the end of its range that a move would begin from. It's 0
 // unless the fader is in place at an end of its travel, and the value isn't quite at that end.
 pub spec fn Desk.gap_to_end(self, fader: Int) -> Int {
+  if @faders.get(fader) is some(found) { @gap_at(fader, found.expected) } else { 0 }
+}
+
+// The same, if the fader were at this position.
+spec fn Desk.gap_at(self, fader: Int, position: Int) -> Int {
   channel = @channel_on(fader) else return 0
   strip = @mix.strips.get(channel) else return 0
-  if not @is_in_place(fader) { return 0 }
-  if @expects(fader, 0) { return strip.value() - strip.low }
-  if @expects(fader, @top) { strip.value() - strip.high } else { 0 }
+  if not @is_in_place_at(fader, position) { return 0 }
+  if position == 0 { return strip.value() - strip.low }
+  if position == @top { strip.value() - strip.high } else { 0 }
 }
 
 // Whether the channel is at the matching end of its range, if this is an end of the travel.
