@@ -67,14 +67,6 @@ fn Strip.slack_with(self, slack: Overshoot) -> Overshoot {
   if @overshoot().abs() < slack.abs() { @overshoot() } else { slack }
 }
 
-// Gives it a level, in a link that has this shift.
-fn Strip.rebase(edit self, level: Int, shift: Shift) {
-  proved require @low <= level - shift <= @high
-
-  @base = level - shift
-  @shift = shift
-}
-
 // Where a fader has to be to show this channel's value.
 pub fn Strip.position(self, top: Position) -> Position {
   // It's the nearest step to the value's place in the range.
@@ -211,7 +203,8 @@ pub fn Mix.link(edit self, channels: [Int]) fails Problem {
     }
 
     edit strip = @strips[joiner.channel]
-    strip.rebase(joiner.level, shift)
+    strip.base = joiner.level - shift
+    strip.shift = shift
     strip.link = @next_link
   }
 
@@ -251,7 +244,8 @@ fn Mix.joiners(self, channels: [Int]) -> List<Joiner> {
 
   channels.map(channel => {
     strip = @strips[channel]
-    Joiner { channel, low: strip.low, high: strip.high, level: strip.level() - slacks[strip.link] }
+    slack = slacks[strip.link]
+    Joiner { channel, low: strip.low, high: strip.high, level: strip.level() - slack }
   })
 }
 
@@ -283,20 +277,20 @@ pub fn Mix.trim(edit self, channel: Int, value: Int) fails Problem {
   if not low <= value <= high { fail :value_out_of_range(channel, value) }
   if value == @strips[channel].value() { return }
 
-  // The whole link is first brought back by its slack. The new bases have the furthest partner just
-  // at its limit. If this channel hasn't the room to go that far with them, they're brought back
-  // the rest of the way now.
+  // The partners are brought back by the link's slack. They come further if this channel hasn't the
+  // room to go with them until the furthest is just at its limit, which is where the new bases are.
   Overshoots { nearest, furthest } = @partner_overshoots(channel)
   slack = @strips[channel].slack_with(nearest)
-  shift = (furthest - slack).clamp(value - high, value - low)
-  way_back = furthest - shift
+  way_back = slack.clamp(furthest - (value - low), furthest + (high - value))
 
   // If that would change a value, the link takes the differences that show instead.
   has_room = way_back.abs() <= nearest.abs()
+  shift = if has_room { furthest - way_back } else { 0 }
   for n, edit strip in @strips {
     if strip.link != link { continue }
     kept_level = if has_room { strip.level() - way_back } else { strip.value() }
-    strip.rebase(if n == channel { value } else { kept_level }, if has_room { shift } else { 0 })
+    strip.base = (if n == channel { value } else { kept_level }) - shift
+    strip.shift = shift
   }
 }
 
@@ -384,7 +378,10 @@ pub fn Mix.recall(edit self, values: [Int]) -> Set<Int> fails Problem {
   prove every strip in @strips { not (strip.is_removed and changed.has(strip.link)) }
   prove every n, strip in @strips { changed.has(strip.link) == @is_changed_by(values, n) }
   for channel, edit strip in @strips {
-    if changed.has(strip.link) { strip.rebase(values[channel], 0) }
+    if changed.has(strip.link) {
+      strip.base = values[channel]
+      strip.shift = 0
+    }
   }
 
   changed
