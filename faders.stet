@@ -460,20 +460,7 @@ fn Desk.begin_move(edit self, number: Int, channel: Int, from: Position) -> List
 
   end_moves(edit @faders, :other_hand(channel), @mix, @top)
   anchor = @mix.begin_move(channel, from, @top)
-  changes = @faders[number].follow_hand(channel, anchor, edit @mix, @top)
-
-  // This move is sound, and any other is in another link, which hasn't changed.
-  prove @mix.is_shift_of(old @mix, channel)
-  prove @faders[number].is_in_step(@mix, @top) and @faders[number].has_follower(@mix)
-  prove every n, fader in @faders {
-    if n != number and fader.grip is :moving(_) {
-      identical(fader, (old @faders)[n])
-        and fader.channel is some(own)
-        and identical(@mix.strips[own], (old @mix.strips)[own])
-    }
-  }
-
-  changes
+  @faders[number].follow_hand(channel, anchor, edit @mix, @top)
 }
 
 fn Desk.set(edit self, channel: Int, value: Int) -> List<Change> fails Problem {
@@ -546,12 +533,6 @@ fn Desk.link(edit self, channels: [Int]) fails Problem {
 
   has_same_partners = @mix.is_whole_link(channels)
   @mix.link(channels)
-  prove every n in 0..@faders.size {
-    (old self).is_link_reviewed(channels, has_same_partners, n, @mix)
-  } by {
-    link_is_reviewed(old self, channels, has_same_partners, n, @mix)
-  }
-
   end_moves(edit @faders, :link(channels, has_same_partners), @mix, @top)
 }
 

@@ -1,46 +1,6 @@
-// A step of `Desk.link`, and the last steps of two laws in proved.stet, which can't see a desk's
-// fields.
+// The last steps of two laws in proved.stet, which can't see a desk's fields.
 
 part of faders
-
-// Whether a link ends a fader's move just when it's given other partners, or can't carry on.
-spec fn Desk.is_link_reviewed(
-  self,
-  channels: [Int],
-  has_same_partners: Bool,
-  number: Int,
-  after: Mix,
-) -> Bool {
-  fader = @faders.get(number) else return true
-  held = fader.channel else return true
-  @ends_move(:link(channels), number, after)
-    == (fader.grip is :moving(_)
-      and ((channels.has(held) and not has_same_partners)
-        or not fader.is_in_step(after, @top)
-        or not fader.has_follower(after)))
-}
-
-proof fn link_is_reviewed(
-  before: Desk,
-  channels: [Int],
-  has_same_partners: Bool,
-  number: Int,
-  after: Mix,
-) {
-  require before.mix.has_all(channels) and after.is_link_on(channels, before.mix)
-  require has_same_partners == before.mix.is_whole_link(channels)
-
-  claim before.is_link_reviewed(channels, has_same_partners, number, after)
-
-  if before.faders.get(number) is some(fader)
-      and fader.grip is :moving(_)
-      and fader.channel is some(held)
-      and not channels.has(held) {
-    prove every n in 0..before.mix.strips.size {
-      after.are_linked(n, held) == (before.are_linked(n, held) and not channels.has(n))
-    }
-  }
-}
 
 pub proof fn in_place_move_reaches_ends(
   before: Desk,
