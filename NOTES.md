@@ -35,8 +35,8 @@
 - Touching a fader that's already held begins no new hold.
 - Until a new desk has sent a fader anywhere, it expects that fader at its channel's value.
 - A move begins with the first report that counts and is somewhere new. No other takes the lead.
-- The limit on steepness: the change since the anchor is at most twice the held channel's range,
-  times the steps from the anchor, divided by the whole travel. That holds even if motors are trusted.
+- A move's whole change is at most twice the held channel's range, times the steps from its anchor,
+  divided by the whole travel. That holds even if motors are trusted.
 - That limit and the scale round to the nearest, and an exact half to the even number. So if `top` is
   odd, a value just half a step below it is shown a step down, and isn't at the end.
 - A move from an end is one that begins in place at an end of the travel, on a channel that isn't

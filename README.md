@@ -107,7 +107,7 @@ These rules hold for any desk and any events. The claims on `Desk.handle` in fad
 ### Moves
 A *move* is the travel of one hand, counted from its *anchor*, which is where the fader was as the move began. A fader is *in place* if it's where its motor would be sent.
 
-- No report changes a value by more than twice what its steps from where the fader was expected are worth on the held channel's scale, plus one for rounding.
+- No report changes a value by more than twice what its steps from where the fader was expected are worth on the held channel's scale, plus one for rounding. This is the *limit on steepness*.
 - A fader that's in place takes its channel to both ends of its range, even the end where it started, once it has moved. This covers a channel with no link and no other hand moving it, through a touch and then only that fader's reports, of which the first counts.
 - Going back to the anchor gives the held channel exactly the value that it had, unless the move began in place at an end of the travel, which stands for that end of the range. With the same exception, linked channels get their values back too, if the move has kept its anchor, and nothing else has changed, linked, unlinked or removed a channel in that link.
 - A move never begins with its whole link pushed beyond a limit.
@@ -164,7 +164,7 @@ The tests in tests/ give examples for each subject. agreement.tests also compare
 ## Limits
 - **The hardware has to cut its motor on touch.** A motor that runs on under a finger changes the value.
 - **A motor's last report can count as the hand's,** even on such hardware, if it comes just after a touch and is within a hundredth of the travel of where the fader is expected. Page a fader of 1023 steps to a lamp at 0 of 255, and touch it just before it lands. A report of 10 lights the lamp at 2, while one of 12 leaves it out.
-- **A fader may stop short of the end of its range** if it's far out of place, or if a flick's first report is too far off to count. On a fader of 1023 steps, a lamp at 25 of 255 has its fader at 100. Reports of 20 and 0 leave it at 15, and the motor lifts the fader again on release.
+- **A fader may stop short of the end of its range** if it's far out of place, until it's released and its motor has put it right. So may a flick whose first report is too far off to count. On a fader of 1023 steps, a lamp at 25 of 255 has its fader at 100. Reports of 20 and 0 leave it at 15, and the motor lifts the fader again on release.
 - **Link only channels that share a unit and have similar ranges,** since linked channels move by the same amount. A few steps of a 16-bit channel take an 8-bit one through its whole range, and the narrow channel's fader may move only its partner. Link a level of -900 to 100 with a gain of -120 to 120, both at 0, and fade the level out. The whole travel of the gain's fader then leaves the gain at -120, and raises the level to -420.
 - **The faders may be between two pages** after a pin, an unpin or a change to a list. The next page may then repeat some channels, and `page` gives the earlier of the two. So it may be 0 while there are channels to go back to, and you shouldn't disable the back button by it.
 - **A trembling finger can take the lead.** One step is enough, if no other hand is moving that link or the leader is at an end. The others then change nothing until it lets go or reaches an end.
